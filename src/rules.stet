@@ -1,0 +1,95 @@
+// The symbols that cells are drawn with, and the table that says what each cell does next.
+
+// A symbol is a position in this text. The first 15 are the states that a waiting cell can be in.
+const letters = ".GABCDEHIJKLMNO|*?"
+const symbol_count = 18
+
+pub type Symbol = u8 where it < symbol_count
+
+pub const rest: Symbol = 0
+pub const touched: Symbol = 1
+pub const wall: Symbol = 15  // what an end cell sees on its open side
+pub const flash: Symbol = 16
+pub const blank: Symbol = 17  // an entry that nobody has chosen
+
+// This counts rest, touched and flash. Four bits hold the 15 waiting states and the wall.
+pub type StateCount = Int where 3 <= it <= 16
+
+pub fn letter(symbol: Symbol) -> Char { Char(letters[symbol]) }
+
+pub fn symbol_for(byte: u8) -> Symbol? { letters.bytes.find(byte).map(at => Symbol(at)) }
+
+// What a cell sees: its own state and its two neighbors'.
+pub data View { left: Symbol, own: Symbol, right: Symbol }
+
+pub fn View.letters(self) -> Text { "{letter(@left)}{letter(@own)}{letter(@right)}" }
+
+pub fn View.is_quiet(self) -> Bool {
+  @own == rest and (@left == rest or @left == wall) and (@right == rest or @right == wall)
+}
+
+type Entries = [[[Symbol; symbol_count]; symbol_count]; symbol_count]
+
+// A table of entries, some of which may be blank.
+pub type Rule { pub readonly states: StateCount, entries: Entries }
+  // A resting cell with resting neighbors stays at rest, at either end too.
+  claim @entries[rest][rest][rest] == rest and @entries[wall][rest][wall] == rest
+  claim @entries[wall][rest][rest] == rest and @entries[rest][rest][wall] == rest
+
+// Returns a table that's blank, apart from the entries that keep resting cells at rest.
+pub fn Rule.new(states: StateCount) -> Rule {
+  var entries: Entries = [[[blank; symbol_count]; symbol_count]; symbol_count]
+  entries[rest][rest][rest] = rest
+  entries[wall][rest][rest] = rest
+  entries[rest][rest][wall] = rest
+  entries[wall][rest][wall] = rest
+  Rule { states, entries }
+}
+
+pub fn Rule.next(self, view: View) -> Symbol { @entries[view.left][view.own][view.right] }
+
+// Returns the states that a cell can be in before it flashes.
+pub fn Rule.waiting_states(self) -> List<Symbol> { List.filled_by(@states - 1, at => Symbol(at)) }
+
+// Returns all that a cell can see on one side.
+pub fn Rule.neighbors(self) -> List<Symbol> { @waiting_states() + [wall] }
+
+// Returns every view that the table has room for.
+pub fn Rule.views(self) -> List<View> {
+  var views = List<View>()
+  for own in @waiting_states() {
+    for left in @neighbors() {
+      for right in @neighbors() { views.push(View { left, own, right }) }
+    }
+  }
+
+  views
+}
+
+pub table Refusal | message: LogLine {
+  misplaced       | "| can only be a neighbor, and * can only come after the arrow"
+  too_few_states  | "this uses a state that --states leaves no room for"
+  wakes_rest      | "a resting cell with resting neighbors has to stay at rest"
+  already_chosen  | "an earlier line gives this entry a different state"
+}
+
+// Fills in a blank entry. This is the only way to change a table.
+pub fn Rule.choose(edit self, view: View, next: Symbol) {
+  claim @states == old @states
+  claim if succeeds { @next(view) == next }
+  claim every other: View {
+    if other != view or (old self).next(other) != blank { @next(other) == (old self).next(other) }
+  }
+
+  if view.left > wall or view.own >= wall or view.right > wall or next == wall or next == blank {
+    fail Refusal.misplaced
+  }
+
+  if [view.left, view.own, view.right, next].any(symbol => @states - 1 <= symbol < wall) {
+    fail Refusal.too_few_states
+  }
+
+  if view.is_quiet() and next != rest { fail Refusal.wakes_rest }
+  if @next(view) != blank and @next(view) != next { fail Refusal.already_chosen }
+  @entries[view.left][view.own][view.right] = next
+}
