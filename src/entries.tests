@@ -1,0 +1,37 @@
+const quiet_entries = "... -> .\n..| -> .\n|.. -> .\n|.| -> .\n"
+
+test "spaces, comments and empty lines are ignored" {
+  text = "\u{feff}# mine\r\n\n | G . -> A  # the first, and best\nG.|->A, |AA -> *,\n"
+  expect format(parse(text, 4))
+    == "... -> .\n..| -> .\nG.| -> A\n|.. -> .\n|.| -> .\n|G. -> A\n|AA -> *\n"
+  expect format(parse("", 4)) == quiet_entries
+}
+
+test "a line that isn't an entry is refused" {
+  line = each("G. -> A", "|G. A", "|G. -> AA", "|g. -> A", "|G. -> é", "|G. -> A |AA -> *")
+  expect parse("\n{line}", 4) fails BadLine {
+    number: 2,
+    message: "expected an entry such as |G. -> A",
+  }
+}
+
+fn refusal(text: Str) -> Text {
+  _ = parse(text, 4) catch bad { return "{bad.number}: {bad.message}" }
+  "accepted"
+}
+
+test "an entry that breaks a rule is refused, with its line" {
+  expect refusal("|G. -> A\n|G. -> A") == "accepted"
+  expect refusal("|G. -> A\n|G. -> G") == "2: an earlier line gives this entry a different state"
+  expect refusal("..| -> G") == "1: a resting cell with resting neighbors has to stay at rest"
+  expect refusal("|G. -> B") == "1: this uses a state that --states leaves no room for"
+}
+
+test "a table reads back as it was written" (states: StateCount, wishes: List<(View, Symbol)>) {
+  var rule = Rule.new(states)
+  for (view, next) in wishes {
+    rule.choose(view, next) catch _ {}
+  }
+
+  expect parse(format(rule), states) == rule
+}
