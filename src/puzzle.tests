@@ -1,0 +1,43 @@
+fn listed(lengths: Lengths) -> List<Int> {
+  var all = List<Int>(), next: Length? = lengths.shortest()
+  while next is some(length) {
+    all.push(length)
+    next = lengths.after(length)
+  }
+
+  all
+}
+
+test "lengths are sorted and merged" {
+  lengths = Lengths.read("12,5-8,2-4,6,10") else panic("they're valid")
+  expect "{lengths}" == "2-8,10,12"
+  expect listed(lengths) == [2, 3, 4, 5, 6, 7, 8, 10, 12]
+}
+
+type Few = Int where 1 <= it <= 20
+
+test "the lengths are just those that were named" (first: (Few, Few), more: List<(Few, Few)>) {
+  pairs = (more + [first]).map(((a, b)) => (min(a, b), max(a, b)))
+  lengths = Lengths.read(pairs.map(((a, b)) => "{a}-{b}").join(",")) else panic("they're valid")
+  named = List.filled_by(21, n => n).filter(n => pairs.any(((a, b)) => a <= n <= b))
+  expect listed(lengths) == named
+  expect named.last() == lengths.longest()
+  expect Lengths.read("{lengths}") == lengths
+}
+
+test "bad lengths are refused" {
+  expect Lengths.read(each("", "0", "3-2", "2-", "-2", "2,,3", "2-3-4", "x", "2147483648")) is none
+}
+
+test "a deadline may depend on the length" {
+  (text, at_ten) = each(("2n-2", 18), ("3n", 30), ("n+5", 15), ("20", 20))
+  expect Deadline.read(text)?.tick(10) == at_ten
+}
+
+test "a deadline reads back as it's shown" (deadline: Deadline) {
+  expect Deadline.read("{deadline}") == deadline
+}
+
+test "a bad deadline is refused" {
+  expect Deadline.read(each("", "2n2", "2n-", "-2n", "nn", "2m", "2.5n", "2147483648n")) is none
+}
