@@ -1,0 +1,104 @@
+// Runs one chain the plain way, a cell at a time. It shares no stepping code with the search, whose
+// answers it judges.
+import ./puzzle { Length }
+import ./rules { Rule, Symbol, View, blank, flash, rest, touched, wall }
+
+// The puzzle's definition. Cells are numbered from 1, and cell 1 is touched at tick 0.
+pub spec fn state_at(rule: Rule, length: Int, tick: Int, cell: Int) -> Symbol {
+  if cell < 1 or cell > length { return wall }
+  if tick <= 0 {
+    return if cell == 1 { touched } else { rest }
+  }
+
+  rule.next(View {
+    left: state_at(rule, length, tick - 1, cell - 1),
+    own: state_at(rule, length, tick - 1, cell),
+    right: state_at(rule, length, tick - 1, cell + 1),
+  })
+}
+
+// Every cell flashes at this tick. Before it, none has flashed or needed a blank entry.
+pub spec fn flashes_together(rule: Rule, length: Int, tick: Int) -> Bool {
+  (every cell in 1..=length { state_at(rule, length, tick, cell) == flash })
+    and every earlier in 0..tick { is_waiting_at(rule, length, earlier) }
+}
+
+pub spec fn is_waiting_at(rule: Rule, length: Int, tick: Int) -> Bool {
+  every cell in 1..=length { state_at(rule, length, tick, cell) < wall }
+}
+
+// A row has a wall at each end, so cell 1 is at index 1.
+spec fn is_row_at(row: [Symbol], rule: Rule, length: Int, tick: Int) -> Bool {
+  row.size == length + 2
+    and every cell in 0..row.size { row[cell] == state_at(rule, length, tick, cell) }
+}
+
+pub fn first_row(length: Length) -> List<Symbol> {
+  var row = List.filled(length + 2, rest)
+  row[0] = wall
+  row[1] = touched
+  row[length + 1] = wall
+  row
+}
+
+pub fn next_row(rule: Rule, row: [Symbol]) -> List<Symbol> {
+  claim result.size == row.size
+  claim every cell in 0..row.size {
+    result[cell] == if 0 < cell < row.size - 1 { rule.next(view_of(row, cell)) } else { wall }
+  }
+
+  var next = List.filled(row.size, wall)
+  for cell in 1..row.size - 1 { next[cell] = rule.next(view_of(row, cell)) }
+  next
+}
+
+fn view_of(row: [Symbol], cell: Int) -> View {
+  View { left: row[cell - 1], own: row[cell], right: row[cell + 1] }
+}
+
+pub type Ending =
+  | together       // every cell flashed
+  | early(Int)     // this cell flashed, and another didn't
+  | missing(View)  // a cell needed this entry, which is blank
+  | late           // no cell had flashed by the deadline
+
+pub data Run { tick: Int, ending: Ending }
+
+// Steps a chain until a cell flashes or needs a blank entry, or else until the deadline.
+pub fn run(rule: Rule, length: Length, deadline: Int) -> Run {
+  claim if result.ending is :together {
+    1 <= result.tick <= deadline and flashes_together(rule, length, result.tick)
+  }
+
+  // A chain that keeps the rules is never turned down.
+  claim every tick in 1..=deadline {
+    if flashes_together(rule, length, tick) { result.ending is :together }
+  }
+
+  var row = first_row(length), tick = 0
+  while tick < deadline {
+    invariant 0 <= tick and is_row_at(row, rule, length, tick)
+    invariant every earlier in 0..=tick { is_waiting_at(rule, length, earlier) }
+
+    next = next_row(rule, row)
+    tick += 1
+    prove is_row_at(next, rule, length, tick)
+    if ending_of(row, next) is some(ending) { return Run { tick, ending } }
+    row = next
+  }
+
+  Run { tick, ending: :late }
+}
+
+// Returns none if every cell is still waiting.
+fn ending_of(row: [Symbol], next: [Symbol]) -> Ending? {
+  require row.size == next.size, next.size >= 3
+  claim (result is none) == every cell in 1..next.size - 1 { next[cell] < wall }
+  claim (result is some(:together)) == every cell in 1..next.size - 1 { next[cell] == flash }
+
+  cells = next[1..next.size - 1]
+  if cells.all(state => state < wall) { return none }
+  if cells.all(state => state == flash) { return :together }
+  if cells.find(blank) is some(at) { return :missing(view_of(row, at + 1)) }
+  :early(next.find(flash) else panic("a table never turns a cell into a wall"))
+}
