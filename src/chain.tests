@@ -1,6 +1,5 @@
 import ./entries
-
-const mazoyer: Str = embed "../examples/mazoyer.txt"
+import ./helpers { mazoyer }
 
 test "Mazoyer's table flashes at tick 2n-2, and no sooner" {
   rule = entries.parse(mazoyer, 6)

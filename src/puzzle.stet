@@ -8,10 +8,6 @@ pub data Span { first: Length, last: Length } where first <= last
 // The spans are in rising order, with a gap between each two.
 pub type Lengths { pub readonly spans: List<Span> } where spans.size > 0
 
-pub spec fn Lengths.has(self, length: Int) -> Bool {
-  any span in @spans { span.first <= length <= span.last }
-}
-
 pub fn Lengths.shortest(self) -> Length { @spans[0].first }
 pub fn Lengths.longest(self) -> Length { @spans[@spans.size - 1].last }
 

@@ -1,0 +1,17 @@
+import ./entries
+import ./helpers { mazoyer, puzzle_of }
+
+const pair_only = "|G. -> G, G.| -> G, |GG -> *, GG| -> *"
+
+test "a table that works at every length is accepted" {
+  expect check(entries.parse(mazoyer, 6), puzzle_of("2-12,33")).rule.states == 6
+  expect check(entries.parse(pair_only, 3), puzzle_of("2")).rule.states == 3
+}
+
+test "the shortest length that fails is named" {
+  expect check(entries.parse(pair_only, 3), puzzle_of("2,5-7")) fails Flaw { length: 5, .. }
+  expect check(entries.parse(mazoyer, 6), puzzle_of("2-12", "20")) fails Flaw {
+    length: 12,
+    run: Run { tick: 20, ending: :late },
+  }
+}
