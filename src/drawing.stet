@@ -52,13 +52,11 @@ pub fn print_pictures(rule: Rule, puzzle: Puzzle, spans: [Span], print: fn(Str))
   for span in spans {
     for length in span.first..=span.last {
       run = chain.run(rule, length, puzzle.deadline.tick(length))
-      picture = Picture { length, last_tick: run.tick }
-      if not band.is_empty() and band_width(band + [picture]) > page_width {
-        print_band(rule, band, print)
-        band.clear()
+      band.push(Picture { length, last_tick: run.tick })
+      if band.size > 1 and band_width(band) > page_width {
+        print_band(rule, band[..band.size - 1], print)
+        band.remove_range(0, band.size - 1)
       }
-
-      band.push(picture)
     }
   }
 

@@ -1,0 +1,74 @@
+import server/scenarios { CommandResult, run_command }
+import ./helpers { mazoyer }
+
+const pair_only = "|G. -> G, G.| -> G, |GG -> *, GG| -> *"
+
+fn with_tool(scene: fn()) {
+  scenarios.run(main, autostart: false, files: [("mazoyer", mazoyer), ("pair", pair_only)], scene)
+}
+
+test "an accepted table is printed with its pictures" with scenarios {
+  with_tool(() => {
+    expect run_command("-s 3 -n 2 -e pair") == CommandResult {
+      stdout: """
+        Accepted: with 3 states, all cells flash together by tick 2n-2.
+        Checked for n = 2, and for no other length.
+
+        A cell in [a state] looks up its left neighbor at the side and its right one
+        at the top. | is the chain's end, * is the flash, and - is left open.
+
+        [.] . G |    [G] . G |
+         .  . - .     .  - - -
+         G  - - G     G  - - *
+         |  . - .     |  G * -
+
+        tick    n=2
+           0    G .
+           1    G G
+           2    * *
+
+        """,
+    }
+  })
+}
+
+test "pictures can be cut down" with scenarios {
+  with_tool(() => {
+    expect run_command("-s 6 -n 2-5 -e mazoyer").stdout.count("n=") == 4
+    longest = run_command("-s 6 -n 2-5 -e mazoyer --pictures longest").stdout
+    expect longest.count("n=") == 1 and longest.contains("n=5")
+    expect run_command("-s 6 -n 2-5 -e mazoyer --pictures off").stdout.count("n=") == 0
+  })
+}
+
+fn rejection(reason: Str) -> CommandResult {
+  CommandResult { exit_code: 1, stdout: "Rejected: {reason}\n" }
+}
+
+test "a rejected table is shown where it goes wrong" with scenarios {
+  with_tool(() => {
+    expect run_command("-s 3 -n 2-3 -e pair") == rejection(
+      "for n = 3, the entry G.. is missing at tick 1.\n\ntick    n=3\n   0    G . .\n   1    G ? ."
+    )
+    expect run_command("-s 6 -n 2-9 -d 13 -e mazoyer --pictures off")
+      == rejection("for n = 8, no cell has flashed by tick 13.")
+    expect run_command("-s 3 -n 2 -e - --pictures off", input: "|G. -> *, G.| -> G")
+      == rejection("for n = 2, cell 1 flashes at tick 1, before some others.")
+  })
+}
+
+test "bad input exits with 2" with scenarios {
+  with_tool(() => {
+    expect run_command("-s 3 -n 2 -e nothing")
+      == CommandResult { exit_code: 2, stderr: "lights: \"nothing\": no such file or folder\n" }
+    expect run_command("-s 3 -n 2 -e -", input: "\nG") == CommandResult {
+      exit_code: 2,
+      stderr: "lights: line 2: expected an entry such as |G. -> A\n",
+    }
+
+    for arguments in ["-s 2 -n 2", "-s 17 -n 2", "-s 4 -n 0", "-s 4 -n 2 -d soon", "-s 4", "-n 2"] {
+      refused = run_command(arguments)
+      expect refused.exit_code == 2 and refused.stdout == ""
+    }
+  })
+}
