@@ -4,6 +4,8 @@ pub type ChoiceSet<w> { words: [u64; w] }
 
 pub inline fn ChoiceSet.empty<w>() -> ChoiceSet<w> { ChoiceSet { words: [0; w] } }
 
+pub inline fn ChoiceSet.full<w>() -> ChoiceSet<w> { ChoiceSet { words: [u64.max_value(); w] } }
+
 pub inline fn ChoiceSet.only<w>(depth: Size) -> ChoiceSet<w> {
   require depth < 64 * w
 

@@ -1,0 +1,47 @@
+// A plain search for the tests to compare with. It runs every chain again after each choice, and
+// backtracks one choice at a time.
+import ./puzzle { Puzzle }
+import ./rules { Rule, View, blank, flash, rest, touched, wall }
+
+type Trial = works | broken | needs(View)
+
+fn try_chain(rule: Rule, length: Int, deadline: Int) -> Trial {
+  var cells = List.filled_by(length, at => if at == 0 { touched } else { rest })
+  for tick in 1..=deadline {
+    views = List.filled_by(length, at => View {
+      left: cells.get(at - 1) else wall,
+      own: cells[at],
+      right: cells.get(at + 1) else wall,
+    })
+
+    cells = views.map(view => rule.next(view))
+    if cells.any(cell => cell < wall) and (cells.has(flash) or tick == deadline) { return :broken }
+    if cells.find(blank) is some(at) { return :needs(views[at]) }
+    if cells.has(flash) { return :works }
+  }
+
+  :broken
+}
+
+// Returns the first table that works, trying each entry's states in rising order.
+pub fn first_table(rule: Rule, puzzle: Puzzle) -> Rule? {
+  for span in puzzle.lengths.spans {
+    for length in span.first..=span.last {
+      match try_chain(rule, length, puzzle.deadline.tick(length)) {
+        :works => {}
+        :broken => return none
+        :needs(view) => {
+          for state in rule.waiting_states() + [flash] {
+            var longer = copy rule
+            longer.choose(view, state) catch _ { panic("the entry was blank") }
+            if first_table(longer, puzzle) is some(table) { return table }
+          }
+
+          return none
+        }
+      }
+    }
+  }
+
+  rule
+}

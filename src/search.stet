@@ -1,0 +1,239 @@
+// Searches for a table, by conflict-directed backjumping.
+//
+// It steps each chain in turn, shortest first, and chooses an entry when a cell first needs it.
+// Every cell carries its causes: the choices that were used anywhere in its past. When a row goes
+// wrong, the search jumps back to the latest choice behind one or two of its cells, and resumes
+// from the row where that choice was made.
+import ./choice_set { ChoiceSet }
+import ./packed { Entry, entry_count }
+import ./puzzle { Length, Puzzle }
+import ./rules { Rule, Symbol }
+
+// An entry's code is one of these flags. A waiting state is in the low four bits.
+const waits: u8 = 0x10
+const flashes: u8 = 0x20
+const is_open: u8 = 0x40
+
+// Rows that no choice needs are dropped once they take up this many cells.
+const max_stale_cells = 256
+
+// A row's words and its causes both start at index `at` of their lists.
+type Row { at: Size, length: Length, tick: Int, deadline: Int }
+
+// The causes include an empty set for the wall at each end.
+inline fn Row.end(self) -> Size { @at + @length + 2 }
+
+type Choice<w> {
+  row: Row,  // the row whose step first needed the entry
+  entry: Entry,
+  untried: u32,         // a bit for each Symbol
+  blame: ChoiceSet<w>,  // the earlier choices behind the failures of the states tried so far
+}
+
+// It can make up to 64 * w choices.
+pub type Search<w> {
+  given: Rule,
+  puzzle: Puzzle,
+  codes: [u8; entry_count],
+  chosen_by: List<ChoiceSet<w>>,  // for each entry, its own choice, or nothing if it was given
+  choices: List<Choice<w>>,
+  row: Row,
+  words: List<u64>,
+  causes: List<ChoiceSet<w>>,
+  next_codes: List<u8>,  // what each cell of the row became in the latest step
+}
+
+pub type Progress = searching | found | exhausted
+
+pub fn Search.new<w>(given: Rule, puzzle: Puzzle) -> Search<w> {
+  var codes = [is_open; entry_count]
+  for view in given.views() { codes[packed.entry_of(view)] = code_of(given.next(view)) }
+
+  var search = Search<w> {
+    given,
+    puzzle,
+    codes,
+    chosen_by: List.filled(entry_count, ChoiceSet.empty<w>()),
+    choices: [],
+    row: Row { at: 0, length: 1, tick: 0, deadline: 0 },
+    words: [],
+    causes: [],
+    next_codes: [],
+  }
+
+  search.start_chain(puzzle.lengths.shortest())
+  search
+}
+
+inline fn code_of(symbol: Symbol) -> u8 {
+  if symbol == rules.blank {
+    is_open
+  } else if symbol == rules.flash {
+    flashes
+  } else {
+    waits | symbol
+  }
+}
+
+// Returns the entries that have been chosen, which don't include the given ones.
+pub fn Search.chosen(self) -> List<(rules.View, Symbol)> {
+  @choices.map(choice => {
+    code = @codes[choice.entry]
+    (packed.view_of(choice.entry), if code == flashes { rules.flash } else { Symbol(code & 15) })
+  })
+}
+
+// Searches on for about this many cell steps. Call it again only if it's still searching.
+pub simd fn Search.run(edit self, cell_steps: Int) -> Progress {
+  var remaining = cell_steps
+  while remaining > 0 {
+    remaining -= @row.length
+    seen = @step()
+    if @conflict(seen) is some(blame) {
+      if not @jump_back(blame) { return :exhausted }
+    } else if seen & is_open != 0 {
+      @choose()
+    } else if seen & waits != 0 {
+      @advance()
+    } else {
+      @start_chain(@puzzle.lengths.after(@row.length) else return :found)
+    }
+  }
+
+  :searching
+}
+
+// Returns where the rows that choices will resume from end.
+inline fn Search.kept_end(self) -> Size {
+  if @choices.last() is some(choice) { choice.row.end() } else { 0 }
+}
+
+fn Search.start_chain(edit self, length: Length) {
+  @row = Row { at: @kept_end(), length, tick: 0, deadline: @puzzle.deadline.tick(length) }
+  @next_codes.grow_to(length, is_open)
+  @make_room()
+  packed.write_first_row(edit @words[@row.at..], length)
+  @causes[@row.at..@row.end()].fill(ChoiceSet.empty<w>())
+}
+
+// Makes room for the current row, and for the one that a step writes after it.
+inline fn Search.make_room(edit self) {
+  size = @row.end() + @row.length + 2
+  if size > @words.size {
+    @words.grow_to(size, 0)
+    @causes.grow_to(size, ChoiceSet.empty<w>())
+  }
+}
+
+// Writes the next row just after the current one, and returns all of its codes or'd together.
+inline fn Search.step(edit self) -> u8 {
+  Row { at, length, .. } = @row
+  end = @row.end()
+  step_row<w>(
+    @codes,
+    @chosen_by[..entry_count],
+    @words[..end][at..],
+    @causes[..end][at..],
+    edit @words[end..],
+    edit @causes[end..][..length + 2],
+    edit @next_codes[..length],
+  )
+}
+
+inline fn step_row<w>(
+  codes: [u8; entry_count],
+  chosen_by: [ChoiceSet<w>],
+  words: [u64],
+  causes: [ChoiceSet<w>],
+  edit next_words: [u64],
+  edit next_causes: [ChoiceSet<w>],
+  edit next_codes: [u8],
+) -> u8 {
+  length = Length(next_codes.size)
+  var seen: u8 = 0
+  packed.step(words, edit next_words, length, (cell, entry) => {
+    inherited = causes[cell].union(causes[cell + 1]).union(causes[cell + 2])
+    next_causes[cell + 1] = inherited.union(chosen_by[entry])
+    code = codes[entry]
+    next_codes[cell] = code
+    seen |= code
+    code
+  })
+
+  next_causes[0] = ChoiceSet.empty<w>()
+  next_causes[length + 1] = ChoiceSet.empty<w>()
+  seen
+}
+
+// If the next row has already gone wrong, returns choices that can't all stand.
+inline fn Search.conflict(self, seen: u8) -> ChoiceSet<w>? {
+  if @row.deadline < 1 { return ChoiceSet.empty<w>() }
+  if seen & waits == 0 { return none }
+  if @row.tick + 1 >= @row.deadline { return @oldest_causes(waits) }
+  if seen & flashes != 0 { return @oldest_causes(waits).union(@oldest_causes(flashes)) }
+  none
+}
+
+// Of the next row's cells that have this flag, returns the causes that allow the longest jump.
+inline fn Search.oldest_causes(self, flag: u8) -> ChoiceSet<w> {
+  causes = @causes[@row.end() + 1..][..@row.length]
+  var oldest = ChoiceSet.full<w>()
+  for cell, code in @next_codes[..@row.length] {
+    if (code & flag != 0) & causes[cell].is_older_than(oldest) { oldest = causes[cell] }
+  }
+
+  oldest
+}
+
+// Makes a choice for the first cell whose entry is open.
+inline fn Search.choose(edit self) {
+  cell = @next_codes[..@row.length].find(is_open) else panic("the step saw an open entry")
+  entry = packed.entry_at(@words[@row.at..], cell)
+  untried = ((u32(1) << (@given.states - 1)) - 1) | (u32(1) << rules.flash)
+  @chosen_by[entry] = ChoiceSet.only<w>(@choices.size)
+  @choices.push(Choice { row: @row, entry, untried, blame: ChoiceSet.empty<w>() })
+  @try_next_state()
+}
+
+// Gives the latest choice a state that it hasn't had, and goes back to its row.
+inline fn Search.try_next_state(edit self) {
+  edit choice = @choices[@choices.size - 1]
+  state = Symbol(choice.untried.trailing_zeros())
+  choice.untried &= ~(u32(1) << state)
+  @codes[choice.entry] = code_of(state)
+  @row = choice.row
+}
+
+// Undoes every choice after the latest one that's to blame, and changes that one. If it has no
+// state left to try, the blame passes to all that made its states fail. Returns false if no choice
+// is to blame, which means that there's no table.
+inline fn Search.jump_back(edit self, conflict: ChoiceSet<w>) -> Bool {
+  var blame = conflict
+  while blame.latest() is some(depth) {
+    for undone in @choices[depth + 1..] { @codes[undone.entry] = is_open }
+    @choices.truncate(depth + 1)
+
+    edit choice = @choices[depth]
+    choice.blame = choice.blame.union(blame.without(@chosen_by[choice.entry]))
+    if choice.untried != 0 {
+      @try_next_state()
+      return true
+    }
+
+    blame = choice.blame
+  }
+
+  false
+}
+
+inline fn Search.advance(edit self) {
+  @row = Row { ..@row, at: @row.end(), tick: @row.tick + 1 }
+  kept_end = @kept_end()
+  if @row.at - kept_end > max_stale_cells {
+    @words.copy_items(@row.at, kept_end, packed.word_count(@row.length))
+    @causes.copy_items(@row.at, kept_end, @row.length + 2)
+    @row.at = kept_end
+  }
+
+  @make_room()
+}

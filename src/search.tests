@@ -1,0 +1,77 @@
+import random
+import ./entries
+import ./helpers { mazoyer, puzzle_of }
+import ./model
+
+fn searched(given: Rule, puzzle: Puzzle) -> Rule? {
+  var search = Search.new<4>(given, puzzle), rule = copy given
+  loop {
+    match search.run(50) {
+      :searching => {}
+      :exhausted => return none
+      :found => break
+    }
+  }
+
+  for (view, state) in search.chosen() {
+    expect rule.next(view) == rules.blank
+    rule.choose(view, state)
+  }
+
+  rule
+}
+
+// A jump that went too far would skip the plain search's table, so the two have to be the same one.
+fn expect_same_table(given: Rule, puzzle: Puzzle) {
+  expect searched(given, puzzle).map(rule => entries.format(rule))
+    == model.first_table(given, puzzle).map(rule => entries.format(rule))
+}
+
+test "with three states, it finds the plain search's table" {
+  lengths = each("1", "2", "3", "5", "1-3", "2-3", "2-4", "2,5", "3-6")
+  expect_same_table(
+    Rule.new(3),
+    puzzle_of(lengths, each("0", "n-1", "n", "2n-3", "2n-2", "2n", "7")),
+  )
+}
+
+test "with some entries given, it finds the plain search's table" (seed: u64) {
+  var rng = random.new(seed), given = Rule.new(rng.between(4, 5))
+  states = given.waiting_states() + [rules.flash]
+  for view in given.views() {
+    if not view.is_quiet() and rng.below(3) == 0 {
+      given.choose(view, states[rng.below(states.size)])
+    }
+  }
+
+  lengths = ["2-3", "3", "1-3", "2,4"][rng.below(4)]
+  expect_same_table(given, puzzle_of(lengths, ["2n-2", "n+1", "n+2"][rng.below(3)]))
+}
+
+test "it fills the holes in Mazoyer's table as the plain search does" (seed: u64) {
+  whole = entries.parse(mazoyer, 6)
+  var rng = random.new(seed), given = Rule.new(6)
+  for view in whole.views() {
+    if whole.next(view) != rules.blank and rng.below(16) > 0 {
+      given.choose(view, whole.next(view))
+    }
+  }
+
+  puzzle = puzzle_of("2-7")
+  expect searched(given, puzzle) is not none
+  expect_same_table(given, puzzle)
+}
+
+// Mazoyer's unused entries are filled in, or a wrong guess would open up a search of them all.
+test "a chain of several words resumes from the right row" {
+  whole = entries.parse(mazoyer, 6)
+  var given = Rule.new(6)
+  for view in whole.views() {
+    if ["AAA", "BBB", "CCC"].has(view.letters()) { continue }
+    given.choose(view, if whole.next(view) == rules.blank { rules.flash } else { whole.next(view) })
+  }
+
+  puzzle = puzzle_of(each("2-12,15", "29,30", "45"))
+  expect searched(given, puzzle) is not none
+  expect_same_table(given, puzzle)
+}
