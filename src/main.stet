@@ -5,17 +5,19 @@ import ./entries
 import ./puzzle { Deadline, Lengths, Puzzle, Span }
 import ./rules { Rule, StateCount }
 import ./solution { Flaw, Solution }
+import ./solver
 
 const accepted: u8 = 0
 const rejected: u8 = 1
 const bad_input: u8 = 2
 
-// Checks a rule that makes a chain of cells flash together after one end is touched.
+// Searches for a rule that makes a chain of cells flash together after one end is touched.
 data Options {
   states: StateCount,  // how many states a cell has, counting rest, touched and flash
   lengths: Lengths,  // the chain lengths, such as 2-8,12
   deadline: Deadline = puzzle.minimal_time,  // the last tick for a chain of n cells to flash
   entries: cli.FileOrDash?,  // your own entries, such as |G. -> A
+  check: Bool,  // run your entries as they are, with no search
   pictures: Pictures = :every,  // which lengths to draw
 }
 
@@ -38,13 +40,29 @@ fn main() -> u8 {
     }
   }
 
-  check(given, Puzzle { lengths: options.lengths, deadline: options.deadline }, options)
+  asked = Puzzle { lengths: options.lengths, deadline: options.deadline }
+  if options.check { check(given, asked, options) } else { search(given, asked, options) }
 }
 
 fn read_entries(options: Options) -> Rule {
   file = options.entries else return Rule.new(options.states)
   var reader = io.reader_or_stdin(file.path())
   entries.parse(reader.read_all().utf8_lossy(), options.states)
+}
+
+fn search(given: Rule, puzzle: Puzzle, options: Options) -> u8 {
+  match solver.solve(given, puzzle) {
+    :solved(found) => {
+      print_solution(found, options.pictures)
+      accepted
+    }
+    :impossible => {
+      table = if options.entries is none { "table" } else { "table that keeps your entries" }
+      Console.print("Impossible: with {given.states} states, no {table} makes all cells")
+      Console.print("flash together by tick {puzzle.deadline} for n = {puzzle.lengths}.")
+      rejected
+    }
+  }
 }
 
 fn check(given: Rule, puzzle: Puzzle, options: Options) -> u8 {

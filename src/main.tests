@@ -8,8 +8,9 @@ fn with_tool(scene: fn()) {
 }
 
 test "an accepted table is printed with its pictures" with scenarios {
+  mode = each("--check", "")
   with_tool(() => {
-    expect run_command("-s 3 -n 2 -e pair") == CommandResult {
+    expect run_command("-s 3 -n 2 -e pair {mode}") == CommandResult {
       stdout: """
         Accepted: with 3 states, all cells flash together by tick 2n-2.
         Checked for n = 2, and for no other length.
@@ -47,13 +48,26 @@ fn rejection(reason: Str) -> CommandResult {
 
 test "a rejected table is shown where it goes wrong" with scenarios {
   with_tool(() => {
-    expect run_command("-s 3 -n 2-3 -e pair") == rejection(
+    expect run_command("-s 3 -n 2-3 -e pair --check") == rejection(
       "for n = 3, the entry G.. is missing at tick 1.\n\ntick    n=3\n   0    G . .\n   1    G ? ."
     )
-    expect run_command("-s 6 -n 2-9 -d 13 -e mazoyer --pictures off")
+    expect run_command("-s 6 -n 2-9 -d 13 -e mazoyer --check --pictures off")
       == rejection("for n = 8, no cell has flashed by tick 13.")
-    expect run_command("-s 3 -n 2 -e - --pictures off", input: "|G. -> *, G.| -> G")
+    expect run_command("-s 3 -n 2 -e - --check --pictures off", input: "|G. -> *, G.| -> G")
       == rejection("for n = 2, cell 1 flashes at tick 1, before some others.")
+  })
+}
+
+test "a search completes the entries, or says that nothing can" with scenarios {
+  with_tool(() => {
+    found = run_command("-s 4 -n 2-4 -e pair")
+    expect found.exit_code == 0 and found.stdout.contains("Checked for n = 2-4, and for no other")
+    expect run_command("-s 3 -n 2-6") == CommandResult {
+      exit_code: 1,
+      stdout: "Impossible: with 3 states, no table makes all cells\nflash together by tick 2n-2 for n = 2-6.\n",
+    }
+
+    expect run_command("-s 4 -n 2-3 -e -", input: "|G. -> *").stdout.contains("keeps your entries")
   })
 }
 

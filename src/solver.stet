@@ -1,0 +1,56 @@
+// Runs the search, and accepts what it finds only after the plain check.
+import ./puzzle { Puzzle }
+import ./rules { Rule, Symbol, View }
+import ./search { Search }
+import ./solution { Solution }
+
+const cell_steps_per_round = 1 << 20
+
+pub type Answer = solved(Solution) | impossible
+
+pub fn solve(given: Rule, puzzle: Puzzle) -> Answer {
+  claim if result is :solved(found) { found.puzzle == puzzle and keeps(found.rule, given) }
+
+  chosen = search_for(given, puzzle) else return :impossible
+  var rule = copy given
+  for (view, state) in chosen {
+    invariant keeps(rule, given)
+
+    rule.choose(view, state) catch refusal { panic("the search broke a rule: {refusal.message}") }
+  }
+
+  :solved(solution.check(rule, puzzle) catch flaw {
+    panic("the search's table fails for n = {flaw.length}")
+  })
+}
+
+// The table has the states that were asked for, and every entry that was given.
+spec fn keeps(rule: Rule, given: Rule) -> Bool {
+  rule.states == given.states and every view: View {
+    if given.next(view) != rules.blank { rule.next(view) == given.next(view) }
+  }
+}
+
+// Every cell carries a bit for each open entry, so the narrowest set that holds them is fastest.
+fn search_for(given: Rule, puzzle: Puzzle) -> List<(View, Symbol)>? {
+  open_count = given.views().count(view => given.next(view) == rules.blank)
+  match open_count.ceil_div(64) {
+    0..=1 => search_with<1>(given, puzzle)
+    2 => search_with<2>(given, puzzle)
+    3..=4 => search_with<4>(given, puzzle)
+    5..=8 => search_with<8>(given, puzzle)
+    9..=16 => search_with<16>(given, puzzle)
+    else => search_with<64>(given, puzzle)
+  }
+}
+
+fn search_with<w>(given: Rule, puzzle: Puzzle) -> List<(View, Symbol)>? {
+  var search = Search.new<w>(given, puzzle)
+  loop {
+    match search.run(cell_steps_per_round) {
+      :searching => {}
+      :found => return search.chosen()
+      :exhausted => return none
+    }
+  }
+}
