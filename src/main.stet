@@ -10,6 +10,9 @@ import ./solver
 const accepted: u8 = 0
 const rejected: u8 = 1
 const bad_input: u8 = 2
+const undecided: u8 = 3
+
+const note_interval = 10s
 
 // Searches for a rule that makes a chain of cells flash together after one end is touched.
 data Options {
@@ -18,6 +21,7 @@ data Options {
   deadline: Deadline = puzzle.minimal_time,  // the last tick for a chain of n cells to flash
   entries: cli.FileOrDash?,  // your own entries, such as |G. -> A
   check: Bool,  // run your entries as they are, with no search
+  time_limit: Duration?,  // give up the search after this long, such as 30s
   pictures: Pictures = :every,  // which lengths to draw
 }
 
@@ -26,6 +30,7 @@ Options is cli.Cli {
   lengths as "-n --lengths LIST",
   deadline as "-d --deadline TICK",
   entries as "-e --entries FILE",
+  time_limit as "-t --time-limit TIME",
   pictures as "--pictures"
 }
 
@@ -51,7 +56,23 @@ fn read_entries(options: Options) -> Rule {
 }
 
 fn search(given: Rule, puzzle: Puzzle, options: Options) -> u8 {
-  match solver.solve(given, puzzle) {
+  start = Clock.monotonic()
+  var next_note = note_interval
+  answer = solver.solve(given, puzzle, furthest => {
+    elapsed = Clock.monotonic() - start
+    if elapsed >= next_note {
+      Log.line("lights: still searching after {elapsed.seconds()}s, and has reached n = {furthest}")
+      next_note += note_interval
+    }
+
+    not (options.time_limit is some(limit) and elapsed >= limit)
+  }) catch stopped {
+    Console.print("Undecided: time ran out, and a table may or may not exist.")
+    Console.print("The longest chain that the search reached was n = {stopped.furthest}.")
+    return undecided
+  }
+
+  match answer {
     :solved(found) => {
       print_solution(found, options.pictures)
       accepted

@@ -71,6 +71,13 @@ test "a search completes the entries, or says that nothing can" with scenarios {
   })
 }
 
+test "running out of time is neither success nor proof that there's no table" with scenarios {
+  with_tool(() => {
+    stopped = run_command("-s 5 -n 2-100 -t 0s")
+    expect stopped.exit_code == 3 and stopped.stdout.starts_with("Undecided: time ran out")
+  })
+}
+
 test "bad input exits with 2" with scenarios {
   with_tool(() => {
     expect run_command("-s 3 -n 2 -e nothing")

@@ -38,6 +38,7 @@ pub type Search<w> {
   chosen_by: List<ChoiceSet<w>>,  // for each entry, its own choice, or nothing if it was given
   choices: List<Choice<w>>,
   row: Row,
+  pub readonly furthest: Length,  // the longest chain that it has started
   words: List<u64>,
   causes: List<ChoiceSet<w>>,
   next_codes: List<u8>,  // what each cell of the row became in the latest step
@@ -56,6 +57,7 @@ pub fn Search.new<w>(given: Rule, puzzle: Puzzle) -> Search<w> {
     chosen_by: List.filled(entry_count, ChoiceSet.empty<w>()),
     choices: [],
     row: Row { at: 0, length: 1, tick: 0, deadline: 0 },
+    furthest: 1,
     words: [],
     causes: [],
     next_codes: [],
@@ -110,6 +112,7 @@ inline fn Search.kept_end(self) -> Size {
 
 fn Search.start_chain(edit self, length: Length) {
   @row = Row { at: @kept_end(), length, tick: 0, deadline: @puzzle.deadline.tick(length) }
+  @furthest = max(@furthest, length)
   @next_codes.grow_to(length, is_open)
   @make_room()
   packed.write_first_row(edit @words[@row.at..], length)

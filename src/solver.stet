@@ -1,5 +1,5 @@
 // Runs the search, and accepts what it finds only after the plain check.
-import ./puzzle { Puzzle }
+import ./puzzle { Length, Puzzle }
 import ./rules { Rule, Symbol, View }
 import ./search { Search }
 import ./solution { Solution }
@@ -8,10 +8,16 @@ const cell_steps_per_round = 1 << 20
 
 pub type Answer = solved(Solution) | impossible
 
-pub fn solve(given: Rule, puzzle: Puzzle) -> Answer {
-  claim if result is :solved(found) { found.puzzle == puzzle and keeps(found.rule, given) }
+// The search was stopped with no answer. This is the longest chain that it had started.
+pub data Stopped { furthest: Length }
 
-  chosen = search_for(given, puzzle) else return :impossible
+// Every few milliseconds, it calls `keeps_going` with the longest chain that it has started.
+pub fn solve(given: Rule, puzzle: Puzzle, keeps_going: fn(Length) -> Bool) -> Answer {
+  claim if succeeds and result is :solved(found) {
+    found.puzzle == puzzle and keeps(found.rule, given)
+  }
+
+  chosen = search_for(given, puzzle, keeps_going) else return :impossible
   var rule = copy given
   for (view, state) in chosen {
     invariant keeps(rule, given)
@@ -32,23 +38,33 @@ spec fn keeps(rule: Rule, given: Rule) -> Bool {
 }
 
 // Every cell carries a bit for each open entry, so the narrowest set that holds them is fastest.
-fn search_for(given: Rule, puzzle: Puzzle) -> List<(View, Symbol)>? {
+fn search_for(
+  given: Rule,
+  puzzle: Puzzle,
+  keeps_going: fn(Length) -> Bool,
+) -> List<(View, Symbol)>? {
   open_count = given.views().count(view => given.next(view) == rules.blank)
   match open_count.ceil_div(64) {
-    0..=1 => search_with<1>(given, puzzle)
-    2 => search_with<2>(given, puzzle)
-    3..=4 => search_with<4>(given, puzzle)
-    5..=8 => search_with<8>(given, puzzle)
-    9..=16 => search_with<16>(given, puzzle)
-    else => search_with<64>(given, puzzle)
+    0..=1 => search_with<1>(given, puzzle, keeps_going)
+    2 => search_with<2>(given, puzzle, keeps_going)
+    3..=4 => search_with<4>(given, puzzle, keeps_going)
+    5..=8 => search_with<8>(given, puzzle, keeps_going)
+    9..=16 => search_with<16>(given, puzzle, keeps_going)
+    else => search_with<64>(given, puzzle, keeps_going)
   }
 }
 
-fn search_with<w>(given: Rule, puzzle: Puzzle) -> List<(View, Symbol)>? {
+fn search_with<w>(
+  given: Rule,
+  puzzle: Puzzle,
+  keeps_going: fn(Length) -> Bool,
+) -> List<(View, Symbol)>? {
   var search = Search.new<w>(given, puzzle)
   loop {
     match search.run(cell_steps_per_round) {
-      :searching => {}
+      :searching => if not keeps_going(search.furthest) {
+        fail Stopped { furthest: search.furthest }
+      }
       :found => return search.chosen()
       :exhausted => return none
     }

@@ -3,12 +3,16 @@ import ./helpers { puzzle_of }
 
 test "every number of states can solve short chains, and keeps what was given" {
   given = entries.parse("|G. -> A, G.| -> G", each(4..=16))
-  :solved(found) = solve(given, puzzle_of("2-4")) else panic("there's a table")
+  :solved(found) = solve(given, puzzle_of("2-4"), _ => true) else panic("there's a table")
   expect entries.format(found.rule).contains("|G. -> A\n")
   expect entries.format(found.rule).contains("G.| -> G\n")
 }
 
 test "a given entry can rule out every table" {
-  expect solve(entries.parse("|G. -> *", 5), puzzle_of("2")) is :solved(_)
-  expect solve(entries.parse("|G. -> *", 5), puzzle_of("2-3")) is :impossible
+  expect solve(entries.parse("|G. -> *", 5), puzzle_of("2"), _ => true) is :solved(_)
+  expect solve(entries.parse("|G. -> *", 5), puzzle_of("2-3"), _ => true) is :impossible
+}
+
+test "a search that's stopped claims nothing" {
+  expect solve(Rule.new(5), puzzle_of("2-100"), _ => false) fails Stopped { .. }
 }
