@@ -22,6 +22,7 @@ data Options {
   entries: cli.FileOrDash?,  // your own entries, such as |G. -> A
   check: Bool,  // run your entries as they are, with no search
   time_limit: Duration?,  // give up the search after this long, such as 30s
+  out: cli.File?,  // save an accepted table, as entries
   pictures: Pictures = :every,  // which lengths to draw
 }
 
@@ -31,6 +32,7 @@ Options is cli.Cli {
   deadline as "-d --deadline TICK",
   entries as "-e --entries FILE",
   time_limit as "-t --time-limit TIME",
+  out as "-o --out FILE",
   pictures as "--pictures"
 }
 
@@ -41,6 +43,7 @@ fn main() -> u8 {
   given = read_entries(options) catch e {
     return match e {
       entries.BadLine(bad) => io.report(bad_input, "lights: line {bad.number}: {bad.message}")
+      cli.Error(error) => cli.report(error)
       io.Error(error) => io.report(bad_input, "lights: {error}")
     }
   }
@@ -51,6 +54,10 @@ fn main() -> u8 {
 
 fn read_entries(options: Options) -> Rule {
   file = options.entries else return Rule.new(options.states)
+  if file.path() is some(path) and options.out is some(out) and io.is_same_file(path, out.path()) {
+    fail cli.invalid("lights", "--out would overwrite your entries")
+  }
+
   var reader = io.reader_or_stdin(file.path())
   entries.parse(reader.read_all().utf8_lossy(), options.states)
 }
@@ -73,10 +80,7 @@ fn search(given: Rule, puzzle: Puzzle, options: Options) -> u8 {
   }
 
   match answer {
-    :solved(found) => {
-      print_solution(found, options.pictures)
-      accepted
-    }
+    :solved(found) => accept(found, options)
     :impossible => {
       table = if options.entries is none { "table" } else { "table that keeps your entries" }
       Console.print("Impossible: with {given.states} states, no {table} makes all cells")
@@ -92,8 +96,29 @@ fn check(given: Rule, puzzle: Puzzle, options: Options) -> u8 {
     return rejected
   }
 
+  accept(checked, options)
+}
+
+// A table may have taken hours to find. So it's saved before a closed pipe can end the program, and
+// it's printed even if it can't be saved.
+fn accept(checked: Solution, options: Options) -> u8 {
+  var exit_code = accepted
+  if options.out is some(out) {
+    save(checked, out.path()) catch e { exit_code = io.report(bad_input, "lights: {e}") }
+  }
+
   print_solution(checked, options.pictures)
-  accepted
+  exit_code
+}
+
+fn save(checked: Solution, path: Path) {
+  Solution { rule, puzzle } = checked
+  io.save_or_print(path, add => {
+    add(
+      "# Checked with {rule.states} states, by tick {puzzle.deadline}, for n = {puzzle.lengths}.\n"
+    )
+    add(entries.format(rule))
+  })
 }
 
 fn print_solution(checked: Solution, pictures: Pictures) {

@@ -1,4 +1,4 @@
-import server/scenarios { CommandResult, run_command }
+import server/scenarios { CommandResult, read_file, run_command }
 import ./helpers { mazoyer }
 
 const pair_only = "|G. -> G, G.| -> G, |GG -> *, GG| -> *"
@@ -75,6 +75,35 @@ test "running out of time is neither success nor proof that there's no table" wi
   with_tool(() => {
     stopped = run_command("-s 5 -n 2-100 -t 0s")
     expect stopped.exit_code == 3 and stopped.stdout.starts_with("Undecided: time ran out")
+  })
+}
+
+test "a saved table passes the check, and prints the same" with scenarios {
+  with_tool(() => {
+    found = run_command("-s 4 -n 2-5 -e pair -o found")
+    expect found.exit_code == 0 and run_command("-s 4 -n 2-5 -e found --check") == found
+    saved = read_file("found") else panic("it was saved")
+    expect saved.starts_with("# Checked with 4 states, by tick 2n-2, for n = 2-5.\n")
+    expect pair_only.split(',').all(entry => saved.contains("\n{entry.trim()}\n"))
+  })
+}
+
+test "only an accepted table is saved, and never over the student's entries" with scenarios {
+  with_tool(() => {
+    expect run_command("-s 3 -n 2-6 -o found").exit_code == 1
+    expect run_command("-s 3 -n 3 -e pair --check -o found").exit_code == 1
+    expect read_file("found") is none
+
+    refused = run_command("-s 4 -n 2-4 -e pair -o ./pair")
+    expect refused.exit_code == 2 and refused.stderr.contains("would overwrite your entries")
+    expect read_file("pair") == pair_only
+  })
+}
+
+test "a table that can't be saved is still printed" with scenarios {
+  with_tool(() => {
+    unsaved = run_command("-s 3 -n 2 -o nowhere/found")
+    expect unsaved.exit_code == 2 and unsaved.stdout.starts_with("Accepted")
   })
 }
 
