@@ -81,6 +81,13 @@ fn search(given: Rule, puzzle: Puzzle, options: Options) -> u8 {
 
   match answer {
     :solved(found) => accept(found, options)
+    :rushed(length) => {
+      Console.print(
+        "Impossible: for n = {length}, the deadline is tick {puzzle.deadline.tick(length)}, but with these"
+      )
+      Console.print("lengths no table can flash there before tick {puzzle.earliest(length)}.")
+      rejected
+    }
     :impossible => {
       table = if options.entries is none { "table" } else { "table that keeps your entries" }
       Console.print("Impossible: with {given.states} states, no {table} makes all cells")

@@ -71,6 +71,15 @@ test "a search completes the entries, or says that nothing can" with scenarios {
   })
 }
 
+test "a deadline that no signal could meet is refused at once" with scenarios {
+  with_tool(() => {
+    expect run_command("-s 6 -n 2-30 -d 25") == CommandResult {
+      exit_code: 1,
+      stdout: "Impossible: for n = 14, the deadline is tick 25, but with these\nlengths no table can flash there before tick 26.\n",
+    }
+  })
+}
+
 test "running out of time is neither success nor proof that there's no table" with scenarios {
   with_tool(() => {
     stopped = run_command("-s 5 -n 2-100 -t 0s")

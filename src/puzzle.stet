@@ -87,3 +87,23 @@ pub Deadline is FromText {
 }
 
 pub data Puzzle { lengths: Lengths, deadline: Deadline }
+
+// No table that solves the puzzle flashes at this length before this tick.
+//
+// The touch moves at most one cell a tick, so the longest chain's far end rests until tick
+// longest - 1. A shorter chain's first cell can't tell that it isn't in the longest one until word
+// comes back from its far end, at tick 2n - 2. If it flashed before both, it would be early there.
+pub fn Puzzle.earliest(self, length: Length) -> Int {
+  max(1, min(2 * length - 2, @lengths.longest() - 1))
+}
+
+// Returns the shortest length whose deadline comes before it could flash.
+pub fn Puzzle.rushed_length(self) -> Length? {
+  for span in @lengths.spans {
+    for length in span.first..=span.last {
+      if @deadline.tick(length) < @earliest(length) { return length }
+    }
+  }
+
+  none
+}

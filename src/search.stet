@@ -18,7 +18,7 @@ const is_open: u8 = 0x40
 const max_stale_cells = 256
 
 // A row's words and its causes both start at index `at` of their lists.
-type Row { at: Size, length: Length, tick: Int, deadline: Int }
+type Row { at: Size, length: Length, tick: Int, earliest: Int, deadline: Int }
 
 // The causes include an empty set for the wall at each end.
 inline fn Row.end(self) -> Size { @at + @length + 2 }
@@ -47,6 +47,8 @@ pub type Search<w> {
 pub type Progress = searching | found | exhausted
 
 pub fn Search.new<w>(given: Rule, puzzle: Puzzle) -> Search<w> {
+  require puzzle.deadline.tick(puzzle.lengths.shortest()) >= 1
+
   var codes = [is_open; entry_count]
   for view in given.views() { codes[packed.entry_of(view)] = code_of(given.next(view)) }
 
@@ -56,7 +58,7 @@ pub fn Search.new<w>(given: Rule, puzzle: Puzzle) -> Search<w> {
     codes,
     chosen_by: List.filled(entry_count, ChoiceSet.empty<w>()),
     choices: [],
-    row: Row { at: 0, length: 1, tick: 0, deadline: 0 },
+    row: Row { at: 0, length: 1, tick: 0, earliest: 0, deadline: 0 },
     furthest: 1,
     words: [],
     causes: [],
@@ -111,7 +113,14 @@ inline fn Search.kept_end(self) -> Size {
 }
 
 fn Search.start_chain(edit self, length: Length) {
-  @row = Row { at: @kept_end(), length, tick: 0, deadline: @puzzle.deadline.tick(length) }
+  @row = Row {
+    at: @kept_end(),
+    length,
+    tick: 0,
+    earliest: @puzzle.earliest(length),
+    deadline: @puzzle.deadline.tick(length),
+  }
+
   @furthest = max(@furthest, length)
   @next_codes.grow_to(length, is_open)
   @make_room()
@@ -170,7 +179,7 @@ inline fn step_row<w>(
 
 // If the next row has already gone wrong, returns choices that can't all stand.
 inline fn Search.conflict(self, seen: u8) -> ChoiceSet<w>? {
-  if @row.deadline < 1 { return ChoiceSet.empty<w>() }
+  if (seen & flashes != 0) & (@row.tick + 1 < @row.earliest) { return @oldest_causes(flashes) }
   if seen & waits == 0 { return none }
   if @row.tick + 1 >= @row.deadline { return @oldest_causes(waits) }
   if seen & flashes != 0 { return @oldest_causes(waits).union(@oldest_causes(flashes)) }

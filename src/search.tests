@@ -4,6 +4,7 @@ import ./helpers { mazoyer, puzzle_of }
 import ./model
 
 fn searched(given: Rule, puzzle: Puzzle) -> Rule? {
+  if puzzle.rushed_length() is not none { return none }
   var search = Search.new<4>(given, puzzle), rule = copy given
   loop {
     match search.run(50) {

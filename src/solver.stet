@@ -6,7 +6,10 @@ import ./solution { Solution }
 
 const cell_steps_per_round = 1 << 20
 
-pub type Answer = solved(Solution) | impossible
+pub type Answer =
+  | solved(Solution)
+  | impossible
+  | rushed(Length)  // it's impossible, because this length's deadline is too soon for any table
 
 // The search was stopped with no answer. This is the longest chain that it had started.
 pub data Stopped { furthest: Length }
@@ -17,6 +20,7 @@ pub fn solve(given: Rule, puzzle: Puzzle, keeps_going: fn(Length) -> Bool) -> An
     found.puzzle == puzzle and keeps(found.rule, given)
   }
 
+  if puzzle.rushed_length() is some(length) { return :rushed(length) }
   chosen = search_for(given, puzzle, keeps_going) else return :impossible
   var rule = copy given
   for (view, state) in chosen {

@@ -13,6 +13,13 @@ test "a given entry can rule out every table" {
   expect solve(entries.parse("|G. -> *", 5), puzzle_of("2-3"), _ => true) is :impossible
 }
 
+test "a deadline may be as tight as the signals allow" {
+  expect solve(Rule.new(4), puzzle_of("6", "n-1"), _ => true) is :solved(_)
+  expect solve(Rule.new(4), puzzle_of("6", "n-2"), _ => true) is :rushed(6)
+  expect solve(Rule.new(4), puzzle_of("3-4", "3"), _ => true) is :solved(_)
+  expect solve(Rule.new(4), puzzle_of("3,5", "n"), _ => true) is :rushed(3)
+}
+
 test "a search that's stopped claims nothing" {
   expect solve(Rule.new(5), puzzle_of("2-100"), _ => false) fails Stopped { .. }
 }
