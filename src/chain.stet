@@ -72,7 +72,7 @@ pub fn run(rule: Rule, length: Length, deadline: Int) -> Run {
 
   // A chain that keeps the rules is never turned down.
   claim every tick in 1..=deadline {
-    if flashes_together(rule, length, tick) { result.ending is :together }
+    if flashes_together(rule, length, tick) { result.ending is :together and result.tick == tick }
   }
 
   var row = first_row(length), tick = 0

@@ -19,6 +19,7 @@ data Options {
   states: StateCount,  // how many states a cell has, counting rest, touched and flash
   lengths: Lengths,  // the chain lengths, such as 2-8,12
   deadline: Deadline = puzzle.minimal_time,  // the last tick for a chain of n cells to flash
+  exact: Bool,  // flash on the deadline, and not sooner
   entries: cli.FileOrDash?,  // your own entries, such as |G. -> A
   check: Bool,  // run your entries as they are, with no search
   time_limit: Duration?,  // give up the search after this long, such as 30s
@@ -48,7 +49,7 @@ fn main() -> u8 {
     }
   }
 
-  asked = Puzzle { lengths: options.lengths, deadline: options.deadline }
+  asked = Puzzle { lengths: options.lengths, deadline: options.deadline, is_exact: options.exact }
   if options.check { check(given, asked, options) } else { search(given, asked, options) }
 }
 
@@ -91,7 +92,7 @@ fn search(given: Rule, puzzle: Puzzle, options: Options) -> u8 {
     :impossible => {
       table = if options.entries is none { "table" } else { "table that keeps your entries" }
       Console.print("Impossible: with {given.states} states, no {table} makes all cells")
-      Console.print("flash together by tick {puzzle.deadline} for n = {puzzle.lengths}.")
+      Console.print("flash together {puzzle.timing()} for n = {puzzle.lengths}.")
       rejected
     }
   }
@@ -121,18 +122,14 @@ fn accept(checked: Solution, options: Options) -> u8 {
 fn save(checked: Solution, path: Path) {
   Solution { rule, puzzle } = checked
   io.save_or_print(path, add => {
-    add(
-      "# Checked with {rule.states} states, by tick {puzzle.deadline}, for n = {puzzle.lengths}.\n"
-    )
+    add("# Checked with {rule.states} states, {puzzle.timing()}, for n = {puzzle.lengths}.\n")
     add(entries.format(rule))
   })
 }
 
 fn print_solution(checked: Solution, pictures: Pictures) {
   Solution { rule, puzzle } = checked
-  Console.print(
-    "Accepted: with {rule.states} states, all cells flash together by tick {puzzle.deadline}."
-  )
+  Console.print("Accepted: with {rule.states} states, all cells flash together {puzzle.timing()}.")
   Console.print("Checked for n = {puzzle.lengths}, and for no other length.")
   drawing.print_table(rule, line => Console.print(line))
 
@@ -152,7 +149,7 @@ fn print_flaw(flaw: Flaw, rule: Rule, puzzle: Puzzle, pictures: Pictures) {
     :early(cell) => "cell {cell} flashes at tick {run.tick}, before some others"
     :missing(view) => "the entry {view.letters()} is missing at tick {run.tick}"
     :late => "no cell has flashed by tick {puzzle.deadline.tick(length)}"
-    :together => panic("a chain that flashes together has no flaw")
+    :together => "all cells flash at tick {run.tick}, ahead of the deadline"
   }
 
   Console.print("Rejected: for n = {length}, {reason}.")

@@ -80,6 +80,17 @@ test "a deadline that no signal could meet is refused at once" with scenarios {
   })
 }
 
+test "with --exact, a flash ahead of the deadline doesn't count" with scenarios {
+  with_tool(() => {
+    expect run_command("-s 3 -n 2 -d 3 -e pair --check").exit_code == 0
+    expect run_command("-s 3 -n 2 -d 3 -e pair --check --exact --pictures off")
+      == rejection("for n = 2, all cells flash at tick 2, ahead of the deadline.")
+
+    found = run_command("-s 4 -n 3 -d 5 --exact").stdout
+    expect found.contains("together at tick 5.") and found.ends_with("   5    * * *\n")
+  })
+}
+
 test "running out of time is neither success nor proof that there's no table" with scenarios {
   with_tool(() => {
     stopped = run_command("-s 5 -n 2-100 -t 0s")

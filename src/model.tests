@@ -5,7 +5,7 @@ import ./rules { Rule, View, blank, flash, rest, touched, wall }
 
 type Trial = works | broken | needs(View)
 
-fn try_chain(rule: Rule, length: Int, deadline: Int) -> Trial {
+fn try_chain(rule: Rule, length: Int, deadline: Int, is_exact: Bool) -> Trial {
   var cells = List.filled_by(length, at => if at == 0 { touched } else { rest })
   for tick in 1..=deadline {
     views = List.filled_by(length, at => View {
@@ -16,6 +16,7 @@ fn try_chain(rule: Rule, length: Int, deadline: Int) -> Trial {
 
     cells = views.map(view => rule.next(view))
     if cells.any(cell => cell < wall) and (cells.has(flash) or tick == deadline) { return :broken }
+    if is_exact and tick < deadline and cells.has(flash) { return :broken }
     if cells.find(blank) is some(at) { return :needs(views[at]) }
     if cells.has(flash) { return :works }
   }
@@ -27,7 +28,7 @@ fn try_chain(rule: Rule, length: Int, deadline: Int) -> Trial {
 pub fn first_table(rule: Rule, puzzle: Puzzle) -> Rule? {
   for span in puzzle.lengths.spans {
     for length in span.first..=span.last {
-      match try_chain(rule, length, puzzle.deadline.tick(length)) {
+      match try_chain(rule, length, puzzle.deadline.tick(length), puzzle.is_exact) {
         :works => {}
         :broken => return none
         :needs(view) => {

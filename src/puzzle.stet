@@ -86,7 +86,11 @@ pub Deadline is FromText {
   }
 }
 
-pub data Puzzle { lengths: Lengths, deadline: Deadline }
+// If it's exact, a chain has to flash on its deadline, and not sooner.
+pub data Puzzle { lengths: Lengths, deadline: Deadline, is_exact: Bool = false }
+
+// Words the deadline, as in "by tick 2n-2".
+pub fn Puzzle.timing(self) -> Text { "{if @is_exact { "at" } else { "by" }} tick {@deadline}" }
 
 // No table that solves the puzzle flashes at this length before this tick.
 //
@@ -94,7 +98,8 @@ pub data Puzzle { lengths: Lengths, deadline: Deadline }
 // longest - 1. A shorter chain's first cell can't tell that it isn't in the longest one until word
 // comes back from its far end, at tick 2n - 2. If it flashed before both, it would be early there.
 pub fn Puzzle.earliest(self, length: Length) -> Int {
-  max(1, min(2 * length - 2, @lengths.longest() - 1))
+  by_signals = max(1, min(2 * length - 2, @lengths.longest() - 1))
+  if @is_exact { max(by_signals, @deadline.tick(length)) } else { by_signals }
 }
 
 // Returns the shortest length whose deadline comes before it could flash.

@@ -23,7 +23,8 @@ fn searched(given: Rule, puzzle: Puzzle) -> Rule? {
 }
 
 // A jump that went too far would skip the plain search's table, so the two have to be the same one.
-fn expect_same_table(given: Rule, puzzle: Puzzle) {
+fn expect_same_table(given: Rule, asked: Puzzle) {
+  puzzle = Puzzle { ..asked, is_exact: each(false, true) }
   expect searched(given, puzzle).map(rule => entries.format(rule))
     == model.first_table(given, puzzle).map(rule => entries.format(rule))
 }

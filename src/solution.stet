@@ -14,7 +14,9 @@ pub spec fn solves(rule: Rule, puzzle: Puzzle) -> Bool {
 
 spec fn works_at(rule: Rule, puzzle: Puzzle, length: Int) -> Bool {
   deadline = puzzle.deadline.per_cell * length + puzzle.deadline.extra
-  any tick in 1..=deadline { chain.flashes_together(rule, length, tick) }
+  any tick in 1..=deadline {
+    chain.flashes_together(rule, length, tick) and (tick == deadline or not puzzle.is_exact)
+  }
 }
 
 // The shortest chain that a table fails on.
@@ -26,8 +28,11 @@ pub fn check(rule: Rule, puzzle: Puzzle) -> Solution {
 
   for span in puzzle.lengths.spans {
     for length in span.first..span.last + 1 {
-      run = chain.run(rule, length, puzzle.deadline.tick(length))
-      if run.ending is not :together { fail Flaw { length, run } }
+      deadline = puzzle.deadline.tick(length)
+      run = chain.run(rule, length, deadline)
+      if run.ending is not :together or (puzzle.is_exact and run.tick < deadline) {
+        fail Flaw { length, run }
+      }
     }
   }
 
