@@ -23,17 +23,24 @@ type Row { at: Size, length: Length, tick: Int, earliest: Int, deadline: Int }
 // The causes include an empty set for the wall at each end.
 inline fn Row.end(self) -> Size { @at + @length + 2 }
 
+// A bit for each Symbol.
+type States = u32
+
+inline fn only(symbol: Symbol) -> States { u32(1) << symbol }
+
 type Choice<w> {
   row: Row,  // the row whose step first needed the entry
   entry: Entry,
-  untried: u32,         // a bit for each Symbol
+  named: States,  // the states that the given entries and the earlier choices mention
+  untried: States,
   blame: ChoiceSet<w>,  // the earlier choices behind the failures of the states tried so far
 }
 
 // It can make up to 64 * w choices.
 pub type Search<w> {
-  given: Rule,
   puzzle: Puzzle,
+  waiting_states: States,
+  given_states: States,
   codes: [u8; entry_count],
   chosen_by: List<ChoiceSet<w>>,  // for each entry, its own choice, or nothing if it was given
   choices: List<Choice<w>>,
@@ -53,8 +60,9 @@ pub fn Search.new<w>(given: Rule, puzzle: Puzzle) -> Search<w> {
   for view in given.views() { codes[packed.entry_of(view)] = code_of(given.next(view)) }
 
   var search = Search<w> {
-    given,
     puzzle,
+    waiting_states: (u32(1) << (given.states - 1)) - 1,
+    given_states: states_named_by(given),
     codes,
     chosen_by: List.filled(entry_count, ChoiceSet.empty<w>()),
     choices: [],
@@ -69,6 +77,21 @@ pub fn Search.new<w>(given: Rule, puzzle: Puzzle) -> Search<w> {
   search
 }
 
+fn states_named_by(given: Rule) -> States {
+  var named = only(rules.rest) | only(rules.touched) | only(rules.flash)
+  for view in given.views() {
+    next = given.next(view)
+    if next == rules.blank { continue }
+    named |= only(view.left) | only(view.own) | only(view.right) | only(next)
+  }
+
+  named & ~only(rules.wall)
+}
+
+inline fn symbol_of(code: u8) -> Symbol {
+  if code == flashes { rules.flash } else { code & 15 }
+}
+
 inline fn code_of(symbol: Symbol) -> u8 {
   if symbol == rules.blank {
     is_open
@@ -81,10 +104,7 @@ inline fn code_of(symbol: Symbol) -> u8 {
 
 // Returns the entries that have been chosen, which don't include the given ones.
 pub fn Search.chosen(self) -> List<(rules.View, Symbol)> {
-  @choices.map(choice => {
-    code = @codes[choice.entry]
-    (packed.view_of(choice.entry), if code == flashes { rules.flash } else { Symbol(code & 15) })
-  })
+  @choices.map(choice => (packed.view_of(choice.entry), symbol_of(@codes[choice.entry])))
 }
 
 // Searches on for about this many cell steps. Call it again only if it's still searching.
@@ -201,9 +221,17 @@ inline fn Search.oldest_causes(self, flag: u8) -> ChoiceSet<w> {
 inline fn Search.choose(edit self) {
   cell = @next_codes[..@row.length].find(is_open) else panic("the step saw an open entry")
   entry = packed.entry_at(@words[@row.at..], cell)
-  untried = ((u32(1) << (@given.states - 1)) - 1) | (u32(1) << rules.flash)
+  named = if @choices.last() is some(previous) {
+    previous.named | only(symbol_of(@codes[previous.entry]))
+  } else {
+    @given_states
+  }
+
+  // States that nothing mentions yet differ only in their letters, so one stands for them all.
+  unnamed = @waiting_states & ~named
+  untried = named | (unnamed & (0 -% unnamed))
   @chosen_by[entry] = ChoiceSet.only<w>(@choices.size)
-  @choices.push(Choice { row: @row, entry, untried, blame: ChoiceSet.empty<w>() })
+  @choices.push(Choice { row: @row, entry, named, untried, blame: ChoiceSet.empty<w>() })
   @try_next_state()
 }
 
@@ -211,7 +239,7 @@ inline fn Search.choose(edit self) {
 inline fn Search.try_next_state(edit self) {
   edit choice = @choices[@choices.size - 1]
   state = Symbol(choice.untried.trailing_zeros())
-  choice.untried &= ~(u32(1) << state)
+  choice.untried &= ~only(state)
   @codes[choice.entry] = code_of(state)
   @row = choice.row
 }

@@ -77,3 +77,11 @@ test "a chain of several words resumes from the right row" {
   expect searched(given, puzzle) is not none
   expect_same_table(given, puzzle)
 }
+
+test "a state that only the given entries' views mention isn't taken for a spare one" {
+  // The first cell can flash at tick 2 only if the second has become B.
+  given = entries.parse("|G. -> G, |GG -> G, |GA -> G", 5)
+  puzzle = puzzle_of("2", "2")
+  expect searched(given, puzzle) is not none
+  expect_same_table(given, puzzle)
+}
