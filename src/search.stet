@@ -49,6 +49,7 @@ pub type Search<w> {
   words: List<u64>,
   causes: List<ChoiceSet<w>>,
   next_codes: List<u8>,  // what each cell of the row became in the latest step
+  landmark: List<u64>,   // an earlier row of this run, or nothing
 }
 
 pub type Progress = searching | found | exhausted
@@ -71,6 +72,7 @@ pub fn Search.new<w>(given: Rule, puzzle: Puzzle) -> Search<w> {
     words: [],
     causes: [],
     next_codes: [],
+    landmark: [],
   }
 
   search.start_chain(puzzle.lengths.shortest())
@@ -119,6 +121,7 @@ pub simd fn Search.run(edit self, cell_steps: Int) -> Progress {
       @choose()
     } else if seen & waits != 0 {
       @advance()
+      if @is_going_in_circles() and not @jump_back(@all_causes()) { return :exhausted }
     } else {
       @start_chain(@puzzle.lengths.after(@row.length) else return :found)
     }
@@ -141,6 +144,7 @@ fn Search.start_chain(edit self, length: Length) {
     deadline: @puzzle.deadline.tick(length),
   }
 
+  @landmark.clear()
   @furthest = max(@furthest, length)
   @next_codes.grow_to(length, is_open)
   @make_room()
@@ -257,6 +261,7 @@ inline fn Search.jump_back(edit self, conflict: ChoiceSet<w>) -> Bool {
     choice.blame = choice.blame.union(blame.without(@chosen_by[choice.entry]))
     if choice.untried != 0 {
       @try_next_state()
+      @landmark.clear()
       return true
     }
 
@@ -276,4 +281,24 @@ inline fn Search.advance(edit self) {
   }
 
   @make_room()
+}
+
+// A chain that repeats a row will never flash, so there's no need to wait for a distant deadline.
+// The landmark moves up at each power of two, which finds a cycle of any period (Brent's method).
+inline fn Search.is_going_in_circles(edit self) -> Bool {
+  if @row.tick < 2 * @row.length { return false }  // Few chains repeat this soon.
+  words = @words[@row.at..][..packed.word_count(@row.length)]
+  if words == @landmark { return true }
+  if @row.tick.is_power_of_two() {
+    @landmark.clear()
+    @landmark.extend(words)
+  }
+
+  false
+}
+
+fn Search.all_causes(self) -> ChoiceSet<w> {
+  var all = ChoiceSet.empty<w>()
+  for causes in @causes[@row.at..@row.end()] { all = all.union(causes) }
+  all
 }

@@ -85,3 +85,21 @@ test "a state that only the given entries' views mention isn't taken for a spare
   expect searched(given, puzzle) is not none
   expect_same_table(given, puzzle)
 }
+
+test "cutting a cycle short loses no table" {
+  expect_same_table(Rule.new(3), puzzle_of(each("2", "3", "2-3", "2-4", "3-5"), each("9", "20")))
+}
+
+test "a distant deadline isn't waited for" {
+  expect searched(Rule.new(4), puzzle_of("2-5", "2000000000")) is not none
+  expect searched(
+    entries.parse("|G. -> ., G.| -> G, |.G -> G, .G| -> .", 4),
+    puzzle_of("2", "2000000000"),
+  ) is none
+}
+
+test "a long run keeps its rows as it drops the stale ones" {
+  // The touch crosses the chain, and only then is anything left to choose.
+  given = entries.parse("|G. -> G, G.. -> G, |GG -> G, GGG -> G, GG. -> G", 3)
+  expect_same_table(given, puzzle_of(each("30", "40"), "n+2"))
+}
