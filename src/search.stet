@@ -42,7 +42,7 @@ pub type Search<w> {
   waiting_states: States,
   given_states: States,
   codes: [u8; entry_count],
-  chosen_by: List<ChoiceSet<w>>,  // for each entry, its own choice, or nothing if it was given
+  chosen_by: List<ChoiceSet<w>>,  // each entry's choice: empty if it's given, stale if it's open
   choices: List<Choice<w>>,
   row: Row,
   pub readonly furthest: Length,  // the longest chain that it has started
@@ -118,7 +118,7 @@ pub simd fn Search.run(edit self, cell_steps: Int) -> Progress {
     if @conflict(seen) is some(blame) {
       if not @jump_back(blame) { return :exhausted }
     } else if seen & is_open != 0 {
-      @choose()
+      @choose(seen)
     } else if seen & waits != 0 {
       @advance()
       if @is_going_in_circles() and not @jump_back(@all_causes()) { return :exhausted }
@@ -222,7 +222,7 @@ inline fn Search.oldest_causes(self, flag: u8) -> ChoiceSet<w> {
 }
 
 // Makes a choice for the first cell whose entry is open.
-inline fn Search.choose(edit self) {
+inline fn Search.choose(edit self, seen: u8) {
   cell = @next_codes[..@row.length].find(is_open) else panic("the step saw an open entry")
   entry = packed.entry_at(@words[@row.at..], cell)
   named = if @choices.last() is some(previous) {
@@ -233,9 +233,29 @@ inline fn Search.choose(edit self) {
 
   // States that nothing mentions yet differ only in their letters, so one stands for them all.
   unnamed = @waiting_states & ~named
-  untried = named | (unnamed & (0 -% unnamed))
+  var untried = named | (unnamed & (0 -% unnamed))
+
+  // The row often settles whether this cell flashes. The states that it rules out aren't tried, but
+  // they're blamed on the same choices as if they had been.
+  parents = @causes[@row.at + cell..]
+  var blame = parents[0].union(parents[1]).union(parents[2])
+  tick = @row.tick + 1
+  if tick < @row.earliest {
+    untried &= ~only(rules.flash)
+  } else if tick >= @row.deadline {
+    untried = only(rules.flash)
+  } else if seen & waits != 0 {
+    untried &= ~only(rules.flash)
+    blame = blame.union(@oldest_causes(waits))
+  } else if seen & flashes != 0 {
+    untried = only(rules.flash)
+    blame = blame.union(@oldest_causes(flashes))
+  } else {
+    blame = ChoiceSet.empty<w>()
+  }
+
   @chosen_by[entry] = ChoiceSet.only<w>(@choices.size)
-  @choices.push(Choice { row: @row, entry, named, untried, blame: ChoiceSet.empty<w>() })
+  @choices.push(Choice { row: @row, entry, named, untried, blame })
   @try_next_state()
 }
 
