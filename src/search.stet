@@ -36,9 +36,16 @@ type Choice<w> {
   blame: ChoiceSet<w>,  // the earlier choices behind the failures of the states tried so far
 }
 
+// Which of a row's open entries is chosen first, and which state is tried first for it. The other
+// states follow in rising order.
+pub data Order { cell: End, state: Favorite }
+pub type End = leftmost | rightmost
+pub type Favorite = rest | touched | own
+
 // It can make up to 64 * w choices.
 pub type Search<w> {
   puzzle: Puzzle,
+  order: Order,
   waiting_states: States,
   given_states: States,
   codes: [u8; entry_count],
@@ -54,7 +61,7 @@ pub type Search<w> {
 
 pub type Progress = searching | found | exhausted
 
-pub fn Search.new<w>(given: Rule, puzzle: Puzzle) -> Search<w> {
+pub fn Search.new<w>(given: Rule, puzzle: Puzzle, order: Order) -> Search<w> {
   require puzzle.deadline.tick(puzzle.lengths.shortest()) >= 1
 
   var codes = [is_open; entry_count]
@@ -62,6 +69,7 @@ pub fn Search.new<w>(given: Rule, puzzle: Puzzle) -> Search<w> {
 
   var search = Search<w> {
     puzzle,
+    order,
     waiting_states: (u32(1) << (given.states - 1)) - 1,
     given_states: states_named_by(given),
     codes,
@@ -221,9 +229,17 @@ inline fn Search.oldest_causes(self, flag: u8) -> ChoiceSet<w> {
   oldest
 }
 
-// Makes a choice for the first cell whose entry is open.
+// A plain loop beats `find` here, whose wide loads have to wait for the step's narrow stores.
+inline fn Search.open_cell(self) -> Size {
+  var cell = if @order.cell is :leftmost { 0 } else { @row.length - 1 }
+  stride = if @order.cell is :leftmost { 1 } else { -1 }
+  while @next_codes[cell] != is_open { cell += stride }
+  cell
+}
+
+// Makes a choice for a cell whose entry is open.
 inline fn Search.choose(edit self, seen: u8) {
-  cell = @next_codes[..@row.length].find(is_open) else panic("the step saw an open entry")
+  cell = @open_cell()
   entry = packed.entry_at(@words[@row.at..], cell)
   named = if @choices.last() is some(previous) {
     previous.named | only(symbol_of(@codes[previous.entry]))
@@ -262,7 +278,18 @@ inline fn Search.choose(edit self, seen: u8) {
 // Gives the latest choice a state that it hasn't had, and goes back to its row.
 inline fn Search.try_next_state(edit self) {
   edit choice = @choices[@choices.size - 1]
-  state = Symbol(choice.untried.trailing_zeros())
+  favorite = match @order.state {
+    :rest => rules.rest
+    :touched => rules.touched
+    :own => packed.view_of(choice.entry).own
+  }
+
+  state = if choice.untried & only(favorite) != 0 {
+    favorite
+  } else {
+    Symbol(choice.untried.trailing_zeros())
+  }
+
   choice.untried &= ~only(state)
   @codes[choice.entry] = code_of(state)
   @row = choice.row

@@ -3,9 +3,11 @@ import ./entries
 import ./helpers { mazoyer, puzzle_of }
 import ./model
 
-fn searched(given: Rule, puzzle: Puzzle) -> Rule? {
+const rest_first = Order { cell: :leftmost, state: :rest }
+
+fn searched(given: Rule, puzzle: Puzzle, order: Order = rest_first) -> Rule? {
   if puzzle.rushed_length() is not none { return none }
-  var search = Search.new<4>(given, puzzle), rule = copy given
+  var search = Search.new<4>(given, puzzle, order), rule = copy given
   loop {
     match search.run(50) {
       :searching => {}
@@ -23,10 +25,10 @@ fn searched(given: Rule, puzzle: Puzzle) -> Rule? {
 }
 
 // A jump that went too far would skip the plain search's table, so the two have to be the same one.
-fn expect_same_table(given: Rule, asked: Puzzle) {
+fn expect_same_table(given: Rule, asked: Puzzle, order: Order = rest_first) {
   puzzle = Puzzle { ..asked, is_exact: each(false, true) }
-  expect searched(given, puzzle).map(rule => entries.format(rule))
-    == model.first_table(given, puzzle).map(rule => entries.format(rule))
+  expect searched(given, puzzle, order).map(rule => entries.format(rule))
+    == model.first_table(given, puzzle, order).map(rule => entries.format(rule))
 }
 
 test "with three states, it finds the plain search's table" {
@@ -37,7 +39,7 @@ test "with three states, it finds the plain search's table" {
   )
 }
 
-test "with some entries given, it finds the plain search's table" (seed: u64) {
+test "with some entries given, it finds the plain search's table" (seed: u64, order: Order) {
   var rng = random.new(seed), given = Rule.new(rng.between(4, 5))
   states = given.waiting_states() + [rules.flash]
   for view in given.views() {
@@ -47,10 +49,10 @@ test "with some entries given, it finds the plain search's table" (seed: u64) {
   }
 
   lengths = ["2-3", "3", "1-3", "2,4"][rng.below(4)]
-  expect_same_table(given, puzzle_of(lengths, ["2n-2", "n+1", "n+2"][rng.below(3)]))
+  expect_same_table(given, puzzle_of(lengths, ["2n-2", "n+1", "n+2"][rng.below(3)]), order)
 }
 
-test "it fills the holes in Mazoyer's table as the plain search does" (seed: u64) {
+test "it fills the holes in Mazoyer's table as the plain search does" (seed: u64, order: Order) {
   whole = entries.parse(mazoyer, 6)
   var rng = random.new(seed), given = Rule.new(6)
   for view in whole.views() {
@@ -60,8 +62,8 @@ test "it fills the holes in Mazoyer's table as the plain search does" (seed: u64
   }
 
   puzzle = puzzle_of("2-7")
-  expect searched(given, puzzle) is not none
-  expect_same_table(given, puzzle)
+  expect searched(given, puzzle, order) is not none
+  expect_same_table(given, puzzle, order)
 }
 
 // Mazoyer's unused entries are filled in, or a wrong guess would open up a search of them all.

@@ -1,10 +1,21 @@
 // Runs the search, and accepts what it finds only after the plain check.
 import ./puzzle { Length, Puzzle }
 import ./rules { Rule, Symbol, View }
-import ./search { Search }
+import ./search { Order, Progress, Search }
 import ./solution { Solution }
 
-const cell_steps_per_round = 1 << 20
+// One order may be thousands of times luckier than another, so these race on separate cores. Each
+// covers every table by itself. Rounds are counted in cell steps and not in time, so the same one
+// wins on every machine.
+const orders = [
+  Order { cell: :leftmost, state: :rest },
+  Order { cell: :leftmost, state: :touched },
+  Order { cell: :leftmost, state: :own },
+  Order { cell: :rightmost, state: :own },
+]
+
+const first_round_steps = 1 << 10
+const max_round_steps = 1 << 21
 
 pub type Answer =
   | solved(Solution)
@@ -14,7 +25,7 @@ pub type Answer =
 // The search was stopped with no answer. This is the longest chain that it had started.
 pub data Stopped { furthest: Length }
 
-// Every few milliseconds, it calls `keeps_going` with the longest chain that it has started.
+// Between rounds, it calls `keeps_going` with the longest chain that it has started.
 pub fn solve(given: Rule, puzzle: Puzzle, keeps_going: fn(Length) -> Bool) -> Answer {
   claim if succeeds and result is :solved(found) {
     found.puzzle == puzzle and keeps(found.rule, given)
@@ -63,14 +74,22 @@ fn search_with<w>(
   puzzle: Puzzle,
   keeps_going: fn(Length) -> Bool,
 ) -> List<(View, Symbol)>? {
-  var search = Search.new<w>(given, puzzle)
+  var racers = orders.map(order => Racer { search: Search.new<w>(given, puzzle, order) })
+  var cell_steps = first_round_steps
   loop {
-    match search.run(cell_steps_per_round) {
-      :searching => if not keeps_going(search.furthest) {
-        fail Stopped { furthest: search.furthest }
+    racers.parallel_each((_, edit racer) => { racer.progress = racer.search.run(cell_steps) })
+    for racer in racers {
+      match racer.progress {
+        :searching => {}
+        :found => return racer.search.chosen()
+        :exhausted => return none
       }
-      :found => return search.chosen()
-      :exhausted => return none
     }
+
+    furthest = racers.map(racer => racer.search.furthest).max() else panic("there are racers")
+    if not keeps_going(furthest) { fail Stopped { furthest } }
+    cell_steps = min(2 * cell_steps, max_round_steps)
   }
 }
+
+type Racer<w> { search: Search<w>, progress: Progress = :searching }
