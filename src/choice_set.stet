@@ -17,6 +17,22 @@ pub inline fn ChoiceSet.only<w>(depth: Size) -> ChoiceSet<w> {
   ChoiceSet { words }
 }
 
+// Returns all the choices that are earlier than this depth.
+pub inline fn ChoiceSet.below<w>(depth: Size) -> ChoiceSet<w> {
+  var words = [u64(0); w]
+  for at in 0..w {
+    words[at] = if at < depth / 64 {
+      u64.max_value()
+    } else if at == depth / 64 {
+      (u64(1) << (depth % 64)) - 1
+    } else {
+      0
+    }
+  }
+
+  ChoiceSet { words }
+}
+
 pub inline fn ChoiceSet.union(self, other: ChoiceSet<w>) -> ChoiceSet<w> {
   var words = @words
   for at in 0..w { words[at] |= other.words[at] }

@@ -38,7 +38,10 @@ type Choice<w> {
 
 // Which of a row's open entries is chosen first, and which state is tried first for it. The other
 // states follow in rising order.
-pub data Order { cell: End, state: Favorite }
+//
+// A frugal search limits its number of choices, and raises the limit only when nothing fits in it.
+// That suits a table with a few holes, where others bury a wrong guess under ever more entries.
+pub data Order { cell: End, state: Favorite, is_frugal: Bool = false }
 pub type End = leftmost | rightmost
 pub type Favorite = rest | touched | own
 
@@ -46,6 +49,8 @@ pub type Favorite = rest | touched | own
 pub type Search<w> {
   puzzle: Puzzle,
   order: Order,
+  max_choices: Size,
+  was_cut_short: Bool = false,  // has this pass skipped anything because of max_choices?
   waiting_states: States,
   given_states: States,
   codes: [u8; entry_count],
@@ -70,6 +75,7 @@ pub fn Search.new<w>(given: Rule, puzzle: Puzzle, order: Order) -> Search<w> {
   var search = Search<w> {
     puzzle,
     order,
+    max_choices: if order.is_frugal { 1 } else { 64 * w },
     waiting_states: (u32(1) << (given.states - 1)) - 1,
     given_states: states_named_by(given),
     codes,
@@ -123,16 +129,19 @@ pub simd fn Search.run(edit self, cell_steps: Int) -> Progress {
   while remaining > 0 {
     remaining -= @row.length
     seen = @step()
-    if @conflict(seen) is some(blame) {
-      if not @jump_back(blame) { return :exhausted }
-    } else if seen & is_open != 0 {
-      @choose(seen)
-    } else if seen & waits != 0 {
-      @advance()
-      if @is_going_in_circles() and not @jump_back(@all_causes()) { return :exhausted }
-    } else {
-      @start_chain(@puzzle.lengths.after(@row.length) else return :found)
+    var dead_end = @conflict(seen)
+    if dead_end is none {
+      if seen & is_open != 0 {
+        if @choices.size < @max_choices { @choose(seen) } else { dead_end = @cut_short() }
+      } else if seen & waits != 0 {
+        @advance()
+        if @is_going_in_circles() { dead_end = @all_causes() }
+      } else {
+        @start_chain(@puzzle.lengths.after(@row.length) else return :found)
+      }
     }
+
+    if dead_end is some(blame) and not @jump_back(blame) and not @start_over() { return :exhausted }
   }
 
   :searching
@@ -297,7 +306,7 @@ inline fn Search.try_next_state(edit self) {
 
 // Undoes every choice after the latest one that's to blame, and changes that one. If it has no
 // state left to try, the blame passes to all that made its states fail. Returns false if no choice
-// is to blame, which means that there's no table.
+// is to blame.
 inline fn Search.jump_back(edit self, conflict: ChoiceSet<w>) -> Bool {
   var blame = conflict
   while blame.latest() is some(depth) {
@@ -316,6 +325,23 @@ inline fn Search.jump_back(edit self, conflict: ChoiceSet<w>) -> Bool {
   }
 
   false
+}
+
+// Every choice is to blame for reaching the limit.
+inline fn Search.cut_short(edit self) -> ChoiceSet<w> {
+  @was_cut_short = true
+  ChoiceSet.below<w>(@choices.size)
+}
+
+// Begins a new pass with a higher limit, unless this one has covered every table.
+fn Search.start_over(edit self) -> Bool {
+  if not @was_cut_short { return false }
+  for undone in @choices { @codes[undone.entry] = is_open }
+  @choices.clear()
+  @max_choices += 2  // Steps of one repeat more work, and were measured to be slower.
+  @was_cut_short = false
+  @start_chain(@puzzle.lengths.shortest())
+  true
 }
 
 inline fn Search.advance(edit self) {

@@ -2,6 +2,7 @@ import random
 import ./entries
 import ./helpers { mazoyer, puzzle_of }
 import ./model
+import ./solution
 
 const rest_first = Order { cell: :leftmost, state: :rest }
 
@@ -25,10 +26,17 @@ fn searched(given: Rule, puzzle: Puzzle, order: Order = rest_first) -> Rule? {
 }
 
 // A jump that went too far would skip the plain search's table, so the two have to be the same one.
+// A frugal search meets tables in another order, so it only has to find one whenever there is one.
 fn expect_same_table(given: Rule, asked: Puzzle, order: Order = rest_first) {
   puzzle = Puzzle { ..asked, is_exact: each(false, true) }
-  expect searched(given, puzzle, order).map(rule => entries.format(rule))
-    == model.first_table(given, puzzle, order).map(rule => entries.format(rule))
+  found = searched(given, puzzle, order)
+  expected = model.first_table(given, puzzle, order)
+  if order.is_frugal {
+    expect (found is none) == (expected is none)
+    if found is some(rule) { _ = solution.check(rule, puzzle) }
+  } else {
+    expect found.map(rule => entries.format(rule)) == expected.map(rule => entries.format(rule))
+  }
 }
 
 test "with three states, it finds the plain search's table" {

@@ -9,7 +9,7 @@ import ./solution { Solution }
 // wins on every machine.
 const orders = [
   Order { cell: :leftmost, state: :rest },
-  Order { cell: :leftmost, state: :touched },
+  Order { cell: :leftmost, state: :rest, is_frugal: true },
   Order { cell: :leftmost, state: :own },
   Order { cell: :rightmost, state: :own },
 ]

@@ -1,11 +1,17 @@
 import ./entries
-import ./helpers { puzzle_of }
+import ./helpers { mazoyer, puzzle_of }
 
 test "every number of states can solve short chains, and keeps what was given" {
   given = entries.parse("|G. -> A, G.| -> G", each(4..=16))
   :solved(found) = solve(given, puzzle_of("2-4"), _ => true) else panic("there's a table")
   expect entries.format(found.rule).contains("|G. -> A\n")
   expect entries.format(found.rule).contains("G.| -> G\n")
+}
+
+test "a table that has lost a few lines is mended" {
+  lost = ["AC", "BC", "CC"]
+  kept = mazoyer.lines().filter(line => not lost.any(start => line.starts_with(start)))
+  expect solve(entries.parse(kept.join("\n"), 6), puzzle_of("2-16"), _ => true) is :solved(_)
 }
 
 test "a given entry can rule out every table" {
