@@ -1,4 +1,5 @@
 import random
+import ./chain
 import ./entries
 import ./helpers { mazoyer, puzzle_of }
 import ./model
@@ -47,15 +48,20 @@ test "with three states, it finds the plain search's table" {
   )
 }
 
-test "with some entries given, it finds the plain search's table" (seed: u64, order: Order) {
-  var rng = random.new(seed), given = Rule.new(rng.between(4, 5))
-  states = given.waiting_states() + [rules.flash]
-  for view in given.views() {
-    if not view.is_quiet() and rng.below(3) == 0 {
-      given.choose(view, states[rng.below(states.size)])
-    }
+// Fills in about this percentage of the entries. Few of them flash, or most runs would be short.
+fn random_rule(edit rng: random.Rng, states: Int, percent: Int) -> Rule {
+  var rule = Rule.new(states)
+  for view in rule.views() {
+    if view.is_quiet() or rng.below(100) >= percent { continue }
+    rule.choose(view, if rng.below(6) == 0 { rules.flash } else { Symbol(rng.below(states - 1)) })
   }
 
+  rule
+}
+
+test "with some entries given, it finds the plain search's table" (seed: u64, order: Order) {
+  var rng = random.new(seed)
+  given = random_rule(edit rng, each(4, 5), 33)
   lengths = ["2-3", "3", "1-3", "2,4"][rng.below(4)]
   expect_same_table(given, puzzle_of(lengths, ["2n-2", "n+1", "n+2"][rng.below(3)]), order)
 }
@@ -112,4 +118,94 @@ test "a long run keeps its rows as it drops the stale ones" {
   // The touch crosses the chain, and only then is anything left to choose.
   given = entries.parse("|G. -> G, G.. -> G, |GG -> G, GGG -> G, GG. -> G", 3)
   expect_same_table(given, puzzle_of(each("30", "40"), "n+2"))
+}
+
+// Too little blame seldom changes the answer, since another table is usually left to find. So this
+// checks the blame itself: with only the blamed choices, no state that was given up on can work.
+fn expect_blame_is_enough(given: Rule, puzzle: Puzzle, order: Order, steps: Int) {
+  var search = Search.new<1>(given, puzzle, order)
+  for _ in 0..steps {
+    if search.run(1) is not :searching { return }
+    choice = search.choices.last() else continue
+    chosen = search.chosen()
+    var blamed = copy given
+    for depth, (view, state) in chosen {
+      if choice.blame.without(ChoiceSet.only<1>(depth)) != choice.blame {
+        blamed.choose(view, state)
+      }
+    }
+
+    (view, current) = chosen[chosen.size - 1]
+    for state in given.waiting_states() + [rules.flash] {
+      if state == current or choice.untried & only(state) != 0 { continue }
+      var trial = copy blamed
+      trial.choose(view, state)
+      expect model.first_table(trial, puzzle, order) is none
+    }
+  }
+}
+
+test "the blamed choices alone rule out each state that's given up on" {
+  order = Order { cell: each(End.all), state: each(Favorite.all) }
+  (states, lengths, deadline) = each(
+    (3, "2-3", "9"),
+    (3, "3-4", "12"),
+    (3, "4", "6"),
+    (3, "5", "12"),
+    (4, "2", "9"),
+    (4, "3", "7"),
+    (4, "4", "5"),
+  )
+
+  puzzle = Puzzle { ..puzzle_of(lengths, deadline), is_exact: each(false, true) }
+  expect_blame_is_enough(Rule.new(states), puzzle, order, 200)
+}
+
+test "the blame is enough with entries given, too" {
+  for seed in 0..1500 {
+    var rng = random.new(seed)
+    given = random_rule(edit rng, 4, rng.between(40, 80))
+    order = Order { cell: End.all[rng.below(2)], state: Favorite.all[rng.below(3)] }
+    lengths = ["2-3", "3", "3-4", "4", "5", "6"][rng.below(6)]
+    expect_blame_is_enough(given, puzzle_of(lengths, "{rng.between(5, 24)}"), order, 100)
+  }
+}
+
+fn views_in(row: [Symbol]) -> List<rules.View> {
+  List.filled_by(row.size - 2, at => rules.View {
+    left: row[at],
+    own: row[at + 1],
+    right: row[at + 2],
+  })
+}
+
+test "a cycle is judged by the current chain's past, and blamed on all of it" {
+  var search =
+    Search.new<1>(Rule.new(4), puzzle_of(each("2-5", "3-6"), each("9", "40")), rest_first)
+  for _ in 0..1500 {
+    if search.run(1) is not :searching { return }
+    var rule = Rule.new(4)
+    chosen = search.chosen()
+    for (view, state) in chosen { rule.choose(view, state) }
+
+    length = search.row.length
+    var row = chain.first_row(length)
+    var past: List<List<rules.View>> = [views_in(row)]
+    var used = ChoiceSet.empty<1>()
+    for _ in 0..search.row.tick {
+      for depth, (view, _) in chosen {
+        if views_in(row).has(view) { used = used.union(ChoiceSet.only<1>(depth)) }
+      }
+
+      row = chain.next_row(rule, row)
+      past.push(views_in(row))
+    }
+
+    expect search.all_causes() == used
+    if not search.landmark.is_empty() {
+      expect past.has(
+        List.filled_by(length, cell => packed.view_of(packed.entry_at(search.landmark, cell)))
+      )
+    }
+  }
 }
