@@ -23,6 +23,23 @@ test "a grid has the left neighbor at its side, and the right one at its top" {
     """
 }
 
+test "each entry is drawn in its place, however the grids wrap" {
+  rule = entries.parse(mazoyer, each(6, 9))
+  lines = grids(rule)
+  for view in rule.views() {
+    heading = "[{letter(view.own)}]"
+    top = lines.find_where(line => line.contains(heading)) else panic("each state has a grid")
+    edge = lines[top].find_bytes(heading) else panic("it's on this line")
+    down = rule.neighbors().find(view.left) else panic("it's a neighbor")
+    across = rule.neighbors().find(view.right) else panic("it's a neighbor")
+    line = lines[top + 1 + down]
+    column = edge + 4 + 2 * across
+    expect Char(line[edge + 1]) == letter(view.left)
+      and Char(lines[top][column]) == letter(view.right)
+    expect "{Char(line[column])}" == "{letter(rule.next(view))}".replace("?", "-")
+  }
+}
+
 test "every grid fits on the page" (states: StateCount) {
   lines = grids(Rule.new(states))
   expect lines.all(line => line.size <= 80)
