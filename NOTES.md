@@ -3,8 +3,11 @@
 ## Open questions
 - **Does "none early" mean before the other cells, or before the deadline?** It's taken to mean
   before the others, since the spec says "by the deadline". So a chain may flash together sooner.
+  `--exact` gives the other reading. It matters: four states can do lengths 2-9 by tick 2n-2, but
+  only 2-8 at tick 2n-2.
 - **Does an end cell with one resting neighbor have "resting neighbors"?** It's taken to, at both
   ends, so `|..`, `..|` and `|.|` stay at rest as `...` does.
+- **How many states is "tiny"?** At most 16, which is what four bits a cell can hold.
 
 ## Rules that must always hold
 1. With an accepted table, every cell flashes on the same tick, by the deadline, and none flashes
@@ -14,3 +17,16 @@
 4. Success is claimed only for lengths that were checked.
 5. I'm told that no table exists only if none does.
 6. The table and the pictures that I see are the ones that were checked.
+
+## Other rules
+- The same request gives the same table on every machine, unless a time limit stops it first.
+- A table may use fewer states than `--states` allows.
+- An entry is refused, with its line, if it wakes a resting cell, contradicts an earlier entry, uses
+  a state beyond `--states`, or has a flashing cell before its arrow. Repeating one is fine.
+- `--check` doesn't guess: a table that lacks an entry that a chain needs is rejected, and `?` marks
+  that cell in the picture.
+- `--out` is refused if it names the `--entries` file. A table that can't be saved is still printed.
+- Nothing flashes at tick 0, so a chain of one cell needs a later deadline than 2n-2.
+- A length, and each number in a deadline, has to fit in a signed 32-bit integer.
+- The time limit covers the search, and not `--check`, the final check or the pictures.
+- A long search reports the longest chain it has reached every 10 seconds, on standard error.
