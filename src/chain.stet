@@ -77,7 +77,10 @@ pub fn run(rule: Rule, length: Length, deadline: Int) -> Run {
 
   var row = first_row(length), tick = 0
   while tick < deadline {
+    // The row is the one that the puzzle's definition gives.
     invariant 0 <= tick and is_row_at(row, rule, length, tick)
+
+    // No cell has flashed so far.
     invariant every earlier in 0..=tick { is_waiting_at(rule, length, earlier) }
 
     next = next_row(rule, row)
