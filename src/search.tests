@@ -66,29 +66,28 @@ test "with some entries given, it finds the plain search's table" (seed: u64, or
   expect_same_table(given, puzzle_of(lengths, ["2n-2", "n+1", "n+2"][rng.below(3)]), order)
 }
 
-test "it fills the holes in Mazoyer's table as the plain search does" (seed: u64, order: Order) {
+// Its unused entries are filled in too, or a wrong guess would open up a search of them all.
+fn mazoyer_without(holes: [Text]) -> Rule {
   whole = entries.parse(mazoyer, 6)
-  var rng = random.new(seed), given = Rule.new(6)
+  var given = Rule.new(6)
   for view in whole.views() {
-    if whole.next(view) != rules.blank and rng.below(16) > 0 {
-      given.choose(view, whole.next(view))
-    }
+    if holes.has(view.letters()) { continue }
+    given.choose(view, if whole.next(view) == rules.blank { rules.flash } else { whole.next(view) })
   }
 
+  given
+}
+
+test "it fills the holes in Mazoyer's table as the plain search does" (seed: u64, order: Order) {
+  var rng = random.new(seed)
+  given = mazoyer_without(rng.sample(Rule.new(6).views(), 16).map(view => view.letters()))
   puzzle = puzzle_of("2-7")
   expect searched(given, puzzle, order) is not none
   expect_same_table(given, puzzle, order)
 }
 
-// Mazoyer's unused entries are filled in, or a wrong guess would open up a search of them all.
 test "a chain of several words resumes from the right row" {
-  whole = entries.parse(mazoyer, 6)
-  var given = Rule.new(6)
-  for view in whole.views() {
-    if ["AAA", "BBB", "CCC"].has(view.letters()) { continue }
-    given.choose(view, if whole.next(view) == rules.blank { rules.flash } else { whole.next(view) })
-  }
-
+  given = mazoyer_without(["AAA", "BBB", "CCC"])
   puzzle = puzzle_of(each("2-12,15", "29,30", "45"))
   expect searched(given, puzzle) is not none
   expect_same_table(given, puzzle)
