@@ -27,6 +27,7 @@
   that cell in the picture.
 - `--out` is refused if it names the `--entries` file. A table that can't be saved is still printed.
 - Nothing flashes at tick 0, so a chain of one cell needs a later deadline than 2n-2.
-- A length, and each number in a deadline, has to fit in a signed 32-bit integer.
+- A length, and each number in a deadline, has to fit in a signed 32-bit integer. There's no
+  other limit, so memory grows with the longest chain, and millions of cells can take gigabytes.
 - The time limit covers the search, and not `--check`, the final check or the pictures.
 - A long search reports the longest chain it has reached every 10 seconds, on standard error.
