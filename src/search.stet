@@ -5,28 +5,27 @@
 // wrong, the search jumps back to the latest choice behind one or two of its cells, and resumes
 // from the row where that choice was made.
 import ./choice_set { ChoiceSet }
+import ./order { Order, States, only }
 import ./packed { Entry, entry_count }
 import ./puzzle { Length, Puzzle }
 import ./rules { Rule, Symbol }
 
 // An entry's code is one of these flags. A waiting state is in the low four bits.
-const waits: u8 = 0x10
-const flashes: u8 = 0x20
-const is_open: u8 = 0x40
+pub const waits: u8 = 0x10
+pub const flashes: u8 = 0x20
+pub const is_open: u8 = 0x40
 
 // Rows that no choice needs are dropped once they take up this many cells.
 const max_stale_cells = 256
+
+// Beyond its cells, a row takes about as long as this many cell steps.
+const steps_per_row = 16
 
 // A row's words and its causes both start at index `at` of their lists.
 type Row { at: Size, length: Length, tick: Int, earliest: Int, deadline: Int }
 
 // The causes include an empty set for the wall at each end.
 inline fn Row.end(self) -> Size { @at + @length + 2 }
-
-// A bit for each Symbol.
-type States = u32
-
-inline fn only(symbol: Symbol) -> States { u32(1) << symbol }
 
 type Choice<w> {
   row: Row,  // the row whose step first needed the entry
@@ -36,27 +35,23 @@ type Choice<w> {
   blame: ChoiceSet<w>,  // the earlier choices behind the failures of the states tried so far
 }
 
-// Which of a row's open entries is chosen first, and which state is tried first for it. The other
-// states follow in rising order.
-//
-// A frugal search limits its number of choices, and raises the limit only when nothing fits in it.
-// That suits a table with a few holes, where others bury a wrong guess under ever more entries.
-pub data Order { cell: End, state: Favorite, is_frugal: Bool = false }
-pub type End = leftmost | rightmost
-pub type Favorite = rest | touched | own
+// An entry, and the state that was chosen for it.
+pub data Pick { entry: u16 where it < entry_count, state: Symbol }
 
 // It can make up to 64 * w choices.
 pub type Search<w> {
   puzzle: Puzzle,
-  order: Order,
-  max_choices: Size,
-  was_cut_short: Bool = false,  // has this pass skipped anything because of max_choices?
+  pub order: Order,
   waiting_states: States,
   given_states: States,
-  codes: [u8; entry_count],
+  assumed: List<Pick>,  // these count as given, until the next `restart`
+  assumed_states: States,
+  pub readonly codes: [u8; entry_count],
   chosen_by: List<ChoiceSet<w>>,  // each entry's choice: empty if it's given, stale if it's open
   choices: List<Choice<w>>,
+  tries_left: Int,
   row: Row,
+  first_length: Length,
   pub readonly furthest: Length,  // the longest chain that it has started
   words: List<u64>,
   causes: List<ChoiceSet<w>>,
@@ -64,9 +59,14 @@ pub type Search<w> {
   landmark: List<u64>,   // an earlier row of this run, or nothing
 }
 
-pub type Progress = searching | found | exhausted
+pub type Progress =
+  | searching
+  | found
+  | exhausted
+  | entered(Length)  // it has just made its first choice in this chain, having passed a shorter one
+  | gave_up          // it has run out of tries, or of room for choices
 
-pub fn Search.new<w>(given: Rule, puzzle: Puzzle, order: Order) -> Search<w> {
+pub fn Search.new<w>(given: Rule, puzzle: Puzzle) -> Search<w> {
   require puzzle.deadline.tick(puzzle.lengths.shortest()) >= 1
 
   var codes = [is_open; entry_count]
@@ -74,14 +74,17 @@ pub fn Search.new<w>(given: Rule, puzzle: Puzzle, order: Order) -> Search<w> {
 
   var search = Search<w> {
     puzzle,
-    order,
-    max_choices: if order.is_frugal { 1 } else { 64 * w },
+    order: Order.rising(),
     waiting_states: (u32(1) << (given.states - 1)) - 1,
     given_states: states_named_by(given),
+    assumed: [],
+    assumed_states: 0,
     codes,
     chosen_by: List.filled(entry_count, ChoiceSet.empty<w>()),
     choices: [],
+    tries_left: Int.max_value(),
     row: Row { at: 0, length: 1, tick: 0, earliest: 0, deadline: 0 },
+    first_length: puzzle.lengths.shortest(),
     furthest: 1,
     words: [],
     causes: [],
@@ -91,6 +94,26 @@ pub fn Search.new<w>(given: Rule, puzzle: Puzzle, order: Order) -> Search<w> {
 
   search.start_chain(puzzle.lengths.shortest())
   search
+}
+
+// Begins again at this length, with some open entries filled in. It will try about this many
+// states.
+pub fn Search.restart(edit self, assumed: [Pick], length: Length, tries: Int) {
+  for choice in @choices { @codes[choice.entry] = is_open }
+  for pick in @assumed { @codes[pick.entry] = is_open }
+  @choices.clear()
+  @assumed.clear()
+  @assumed.extend(assumed)
+  @assumed_states = 0
+  for pick in assumed {
+    @codes[pick.entry] = code_of(pick.state)
+    @chosen_by[pick.entry] = ChoiceSet.empty<w>()
+    @assumed_states |= only(pick.state)
+  }
+
+  @tries_left = tries
+  @first_length = length
+  @start_chain(length)
 }
 
 fn states_named_by(given: Rule) -> States {
@@ -118,21 +141,35 @@ inline fn code_of(symbol: Symbol) -> u8 {
   }
 }
 
-// Returns the entries that have been chosen, which don't include the given ones.
-pub fn Search.chosen(self) -> List<(rules.View, Symbol)> {
-  @choices.map(choice => (packed.view_of(choice.entry), symbol_of(@codes[choice.entry])))
+// Returns the entries that have been assumed or chosen, in that order.
+pub fn Search.picks(self) -> List<Pick> {
+  var picks = List<Pick>()
+  picks.reserve(@assumed.size + @choices.size)
+  picks.extend(@assumed)
+  for choice in @choices {
+    picks.push(Pick { entry: u16(choice.entry), state: symbol_of(@codes[choice.entry]) })
+  }
+
+  picks
 }
 
-// Searches on for about this many cell steps. Call it again only if it's still searching.
-pub simd fn Search.run(edit self, cell_steps: Int) -> Progress {
-  var remaining = cell_steps
-  while remaining > 0 {
-    remaining -= @row.length
+// Searches on until it has something to report, or has used up these cell steps.
+pub simd fn Search.run(edit self, edit cell_steps: Int) -> Progress {
+  while cell_steps > 0 {
+    cell_steps -= @row.length + steps_per_row
     seen = @step()
     var dead_end = @conflict(seen)
     if dead_end is none {
       if seen & is_open != 0 {
-        if @choices.size < @max_choices { @choose(seen) } else { dead_end = @cut_short() }
+        if @choices.size == 64 * w or @tries_left <= 0 { return :gave_up }
+        previous_length = if @choices.last() is some(last) {
+          last.row.length
+        } else {
+          @first_length
+        }
+
+        @choose(seen)
+        if previous_length < @row.length { return :entered(@row.length) }
       } else if seen & waits != 0 {
         @advance()
         if @is_going_in_circles() { dead_end = @all_causes() }
@@ -141,7 +178,7 @@ pub simd fn Search.run(edit self, cell_steps: Int) -> Progress {
       }
     }
 
-    if dead_end is some(blame) and not @jump_back(blame) and not @start_over() { return :exhausted }
+    if dead_end is some(blame) and not @jump_back(blame) { return :exhausted }
   }
 
   :searching
@@ -240,9 +277,8 @@ inline fn Search.oldest_causes(self, flag: u8) -> ChoiceSet<w> {
 
 // A plain loop beats `find` here, whose wide loads have to wait for the step's narrow stores.
 inline fn Search.open_cell(self) -> Size {
-  var cell = if @order.cell is :leftmost { 0 } else { @row.length - 1 }
-  stride = if @order.cell is :leftmost { 1 } else { -1 }
-  while @next_codes[cell] != is_open { cell += stride }
+  var cell: Size = 0
+  while @next_codes[cell] != is_open { cell += 1 }
   cell
 }
 
@@ -253,7 +289,7 @@ inline fn Search.choose(edit self, seen: u8) {
   named = if @choices.last() is some(previous) {
     previous.named | only(symbol_of(@codes[previous.entry]))
   } else {
-    @given_states
+    @given_states | @assumed_states
   }
 
   // States that nothing mentions yet differ only in their letters, so one stands for them all.
@@ -287,18 +323,8 @@ inline fn Search.choose(edit self, seen: u8) {
 // Gives the latest choice a state that it hasn't had, and goes back to its row.
 inline fn Search.try_next_state(edit self) {
   edit choice = @choices[@choices.size - 1]
-  favorite = match @order.state {
-    :rest => rules.rest
-    :touched => rules.touched
-    :own => packed.view_of(choice.entry).own
-  }
-
-  state = if choice.untried & only(favorite) != 0 {
-    favorite
-  } else {
-    Symbol(choice.untried.trailing_zeros())
-  }
-
+  state = @order.next(choice.entry, choice.untried)
+  @tries_left -= 1
   choice.untried &= ~only(state)
   @codes[choice.entry] = code_of(state)
   @row = choice.row
@@ -325,23 +351,6 @@ inline fn Search.jump_back(edit self, conflict: ChoiceSet<w>) -> Bool {
   }
 
   false
-}
-
-// Every choice is to blame for reaching the limit.
-inline fn Search.cut_short(edit self) -> ChoiceSet<w> {
-  @was_cut_short = true
-  ChoiceSet.below<w>(@choices.size)
-}
-
-// Begins a new pass with a higher limit, unless this one has covered every table.
-fn Search.start_over(edit self) -> Bool {
-  if not @was_cut_short { return false }
-  for undone in @choices { @codes[undone.entry] = is_open }
-  @choices.clear()
-  @max_choices += 2  // Steps of one repeat more work, and were measured to be slower.
-  @was_cut_short = false
-  @start_chain(@puzzle.lengths.shortest())
-  true
 }
 
 inline fn Search.advance(edit self) {

@@ -3,16 +3,34 @@ import ./chain
 import ./entries
 import ./helpers { mazoyer, puzzle_of }
 import ./model
-import ./solution
 
-const rest_first = Order { cell: :leftmost, state: :rest }
+const rest_first = Order.rising()
+
+fn shuffled(salt: u64) -> Order {
+  var order = Order.rising()
+  order.shuffle(salt)
+  order
+}
+
+fn Search.chosen(self) -> List<(rules.View, Symbol)> {
+  @picks().map(pick => (packed.view_of(pick.entry), pick.state))
+}
+
+// Steps one row, and returns whether the search goes on.
+fn Search.goes_on(edit self) -> Bool {
+  var cell_steps = 1
+  @run(edit cell_steps) is :searching | :entered(_)
+}
 
 fn searched(given: Rule, puzzle: Puzzle, order: Order = rest_first) -> Rule? {
   if puzzle.rushed_length() is not none { return none }
-  var search = Search.new<4>(given, puzzle, order), rule = copy given
+  var search = Search.new<4>(given, puzzle), rule = copy given
+  search.order = order
   loop {
-    match search.run(50) {
-      :searching => {}
+    var cell_steps = 200
+    match search.run(edit cell_steps) {
+      :searching | :entered(_) => {}
+      :gave_up => panic("it has no limit")
       :exhausted => return none
       :found => break
     }
@@ -27,17 +45,11 @@ fn searched(given: Rule, puzzle: Puzzle, order: Order = rest_first) -> Rule? {
 }
 
 // A jump that went too far would skip the plain search's table, so the two have to be the same one.
-// A frugal search meets tables in another order, so it only has to find one whenever there is one.
 fn expect_same_table(given: Rule, asked: Puzzle, order: Order = rest_first) {
   puzzle = Puzzle { ..asked, is_exact: each(false, true) }
   found = searched(given, puzzle, order)
   expected = model.first_table(given, puzzle, order)
-  if order.is_frugal {
-    expect (found is none) == (expected is none)
-    if found is some(rule) { _ = solution.check(rule, puzzle) }
-  } else {
-    expect found.map(rule => entries.format(rule)) == expected.map(rule => entries.format(rule))
-  }
+  expect found.map(rule => entries.format(rule)) == expected.map(rule => entries.format(rule))
 }
 
 test "with three states, it finds the plain search's table" {
@@ -59,7 +71,8 @@ fn random_rule(edit rng: random.Rng, states: Int, percent: Int) -> Rule {
   rule
 }
 
-test "with some entries given, it finds the plain search's table" (seed: u64, order: Order) {
+test "with some entries given, it finds the plain search's table" (seed: u64, is_shuffled: Bool) {
+  order = if is_shuffled { shuffled(seed) } else { rest_first }
   var rng = random.new(seed)
   given = random_rule(edit rng, each(4, 5), 33)
   lengths = ["2-3", "3", "1-3", "2,4"][rng.below(4)]
@@ -78,7 +91,11 @@ fn mazoyer_without(holes: [Text]) -> Rule {
   given
 }
 
-test "it fills the holes in Mazoyer's table as the plain search does" (seed: u64, order: Order) {
+test "it fills the holes in Mazoyer's table as the plain search does" (
+  seed: u64,
+  is_shuffled: Bool,
+) {
+  order = if is_shuffled { shuffled(seed) } else { rest_first }
   var rng = random.new(seed)
   given = mazoyer_without(rng.sample(Rule.new(6).views(), 16).map(view => view.letters()))
   puzzle = puzzle_of("2-7")
@@ -122,9 +139,10 @@ test "a long run keeps its rows as it drops the stale ones" {
 // Too little blame seldom changes the answer, since another table is usually left to find. So this
 // checks the blame itself: with only the blamed choices, no state that was given up on can work.
 fn expect_blame_is_enough(given: Rule, puzzle: Puzzle, order: Order, steps: Int) {
-  var search = Search.new<1>(given, puzzle, order)
+  var search = Search.new<1>(given, puzzle)
+  search.order = order
   for _ in 0..steps {
-    if search.run(1) is not :searching { return }
+    if not search.goes_on() { return }
     choice = search.choices.last() else continue
     chosen = search.chosen()
     var blamed = copy given
@@ -145,7 +163,7 @@ fn expect_blame_is_enough(given: Rule, puzzle: Puzzle, order: Order, steps: Int)
 }
 
 test "the blamed choices alone rule out each state that's given up on" {
-  order = Order { cell: each(End.all), state: each(Favorite.all) }
+  order = each(rest_first, shuffled(1), shuffled(2), shuffled(3), shuffled(4), shuffled(5))
   (states, lengths, deadline) = each(
     (3, "2-3", "9"),
     (3, "3-4", "12"),
@@ -164,7 +182,7 @@ test "the blame is enough with entries given, too" {
   for seed in 0..1500 {
     var rng = random.new(seed)
     given = random_rule(edit rng, 4, rng.between(40, 80))
-    order = Order { cell: End.all[rng.below(2)], state: Favorite.all[rng.below(3)] }
+    order = if rng.below(6) == 0 { rest_first } else { shuffled(rng.next()) }
     lengths = ["2-3", "3", "3-4", "4", "5", "6"][rng.below(6)]
     expect_blame_is_enough(given, puzzle_of(lengths, "{rng.between(5, 24)}"), order, 100)
   }
@@ -179,10 +197,9 @@ fn views_in(row: [Symbol]) -> List<rules.View> {
 }
 
 test "a cycle is judged by the current chain's past, and blamed on all of it" {
-  var search =
-    Search.new<1>(Rule.new(4), puzzle_of(each("2-5", "3-6"), each("9", "40")), rest_first)
+  var search = Search.new<1>(Rule.new(4), puzzle_of(each("2-5", "3-6"), each("9", "40")))
   for _ in 0..1500 {
-    if search.run(1) is not :searching { return }
+    if not search.goes_on() { return }
     var rule = Rule.new(4)
     chosen = search.chosen()
     for (view, state) in chosen { rule.choose(view, state) }
@@ -206,5 +223,19 @@ test "a cycle is judged by the current chain's past, and blamed on all of it" {
         List.filled_by(length, cell => packed.view_of(packed.entry_at(search.landmark, cell)))
       )
     }
+  }
+}
+
+test "a restart forgets the last one's entries, and takes its own as given" (seed: u64) {
+  var rng = random.new(seed), search = Search.new<1>(Rule.new(4), puzzle_of("2-3"))
+  for _ in 0..3 {
+    given = random_rule(edit rng, 4, 33)
+    views = given.views().filter(view => given.next(view) != rules.blank and not view.is_quiet())
+    assumed = views.map(view => Pick { entry: u16(packed.entry_of(view)), state: given.next(view) })
+    search.restart(assumed, 2, Int.max_value())
+    var fresh = Search.new<1>(given, puzzle_of("2-3"))
+    while fresh.goes_on() { expect search.goes_on() }
+    expect not search.goes_on()
+    expect search.picks() == assumed + fresh.picks()
   }
 }

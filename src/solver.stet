@@ -1,21 +1,14 @@
 // Runs the search, and accepts what it finds only after the plain check.
+import ./packed
 import ./puzzle { Length, Puzzle }
-import ./rules { Rule, Symbol, View }
-import ./search { Order, Progress, Search }
+import ./rules { Rule, View }
+import ./scouts { Scouts }
+import ./search { Pick, Search }
 import ./solution { Solution }
 
-// One order may be thousands of times luckier than another, so these race on separate cores. Each
-// covers every table by itself. Rounds are counted in cell steps and not in time, so the same one
-// wins on every machine.
-const orders = [
-  Order { cell: :leftmost, state: :rest },
-  Order { cell: :leftmost, state: :rest, is_frugal: true },
-  Order { cell: :leftmost, state: :own },
-  Order { cell: :rightmost, state: :own },
-]
-
-const first_round_steps = 1 << 10
-const max_round_steps = 1 << 21
+// Rounds are counted in cell steps and not in time, so every machine finds the same table.
+const first_round_steps = 1 << 12
+const max_round_steps = 1 << 19
 
 pub type Answer =
   | solved(Solution)
@@ -32,12 +25,14 @@ pub fn solve(given: Rule, puzzle: Puzzle, keeps_going: fn(Length) -> Bool) -> An
   }
 
   if puzzle.rushed_length() is some(length) { return :rushed(length) }
-  chosen = search_for(given, puzzle, keeps_going) else return :impossible
+  picks = search_for(given, puzzle, keeps_going) else return :impossible
   var rule = copy given
-  for (view, state) in chosen {
+  for pick in picks {
     invariant keeps(rule, given)
 
-    rule.choose(view, state) catch refusal { panic("the search broke a rule: {refusal.message}") }
+    rule.choose(packed.view_of(pick.entry), pick.state) catch refusal {
+      panic("the search broke a rule: {refusal.message}")
+    }
   }
 
   :solved(solution.check(rule, puzzle) catch flaw {
@@ -53,43 +48,38 @@ spec fn keeps(rule: Rule, given: Rule) -> Bool {
 }
 
 // Every cell carries a bit for each open entry, so the narrowest set that holds them is fastest.
-fn search_for(
-  given: Rule,
-  puzzle: Puzzle,
-  keeps_going: fn(Length) -> Bool,
-) -> List<(View, Symbol)>? {
+// A scout makes only a few choices on each trip, so its sets are narrower.
+fn search_for(given: Rule, puzzle: Puzzle, keeps_going: fn(Length) -> Bool) -> List<Pick>? {
   open_count = given.views().count(view => given.next(view) == rules.blank)
   match open_count.ceil_div(64) {
-    0..=1 => search_with<1>(given, puzzle, keeps_going)
-    2 => search_with<2>(given, puzzle, keeps_going)
-    3..=4 => search_with<4>(given, puzzle, keeps_going)
-    5..=8 => search_with<8>(given, puzzle, keeps_going)
-    9..=16 => search_with<16>(given, puzzle, keeps_going)
-    else => search_with<64>(given, puzzle, keeps_going)
+    0..=1 => search_with<1, 1>(given, puzzle, keeps_going)
+    2 => search_with<2, 1>(given, puzzle, keeps_going)
+    3..=4 => search_with<4, 2>(given, puzzle, keeps_going)
+    5..=8 => search_with<8, 4>(given, puzzle, keeps_going)
+    9..=16 => search_with<16, 4>(given, puzzle, keeps_going)
+    else => search_with<64, 16>(given, puzzle, keeps_going)
   }
 }
 
-fn search_with<w>(
+// The scouts are likelier to find a table, but only the sweep can rule them all out.
+fn search_with<w, scout_w>(
   given: Rule,
   puzzle: Puzzle,
   keeps_going: fn(Length) -> Bool,
-) -> List<(View, Symbol)>? {
-  var racers = orders.map(order => Racer { search: Search.new<w>(given, puzzle, order) })
+) -> List<Pick>? {
+  var sweep = Search.new<w>(given, puzzle), team = Scouts.new<scout_w>(given, puzzle)
   var cell_steps = first_round_steps
   loop {
-    racers.parallel_each((_, edit racer) => { racer.progress = racer.search.run(cell_steps) })
-    for racer in racers {
-      match racer.progress {
-        :searching => {}
-        :found => return racer.search.chosen()
-        :exhausted => return none
-      }
+    var remaining = cell_steps
+    while remaining > 0 {
+      progress = sweep.run(edit remaining)
+      if progress is :found { return sweep.picks() }
+      if progress is :exhausted { return none }
     }
 
-    furthest = racers.map(racer => racer.search.furthest).max() else panic("there are racers")
+    if team.run(cell_steps) is some(picks) { return picks }
+    furthest = max(sweep.furthest, team.furthest())
     if not keeps_going(furthest) { fail Stopped { furthest } }
     cell_steps = min(2 * cell_steps, max_round_steps)
   }
 }
-
-type Racer<w> { search: Search<w>, progress: Progress = :searching }

@@ -29,3 +29,7 @@ test "a deadline may be as tight as the signals allow" {
 test "a search that's stopped claims nothing" {
   expect solve(Rule.new(5), puzzle_of("2-100"), _ => false) fails Stopped { .. }
 }
+
+test "spare states and a loose deadline don't get it lost" {
+  expect solve(Rule.new(6), puzzle_of("3,5,6,7", "3n"), _ => true) is :solved(_)
+}
