@@ -55,6 +55,11 @@ pub fn Scouts.furthest(self) -> Length {
   @scouts.map(scout => scout.search.furthest).max() else panic("there are scouts")
 }
 
+// They run out of leads only if there's no table.
+pub fn Scouts.is_idle(self) -> Bool {
+  @scouts.all(scout => scout.lead is none and scout.pool.leader(0) is none)
+}
+
 // Gives each scout about this many cell steps, and returns the table that one found.
 pub fn Scouts.run(edit self, cell_steps: Int) -> List<Pick>? {
   @scouts.parallel_each((_, edit scout) => scout.run(cell_steps))

@@ -4,6 +4,8 @@
 // Every cell carries its causes: the choices that were used anywhere in its past. When a row goes
 // wrong, the search jumps back to the latest choice behind one or two of its cells, and resumes
 // from the row where that choice was made.
+part sweep
+
 import ./choice_set { ChoiceSet }
 import ./order { Order, States, only }
 import ./packed { Entry, entry_count }
@@ -32,6 +34,7 @@ type Choice<w> {
   entry: Entry,
   named: States,  // the states that the given entries and the earlier choices mention
   untried: States,
+  rounds: u8 = 0,       // how many of a sweep's rounds it has lasted, up to `settled_rounds`
   blame: ChoiceSet<w>,  // the earlier choices behind the failures of the states tried so far
 }
 
@@ -50,6 +53,9 @@ pub type Search<w> {
   chosen_by: List<ChoiceSet<w>>,  // each entry's choice: empty if it's given, stale if it's open
   choices: List<Choice<w>>,
   tries_left: Int,
+  floor: Size = 0,  // in a sweep, other searches may share this many of its choices
+  // once it's exhausted, the choices below the floor that can't all stand
+  final_blame: ChoiceSet<w>,
   row: Row,
   first_length: Length,
   pub readonly furthest: Length,  // the longest chain that it has started
@@ -82,6 +88,7 @@ pub fn Search.new<w>(given: Rule, puzzle: Puzzle) -> Search<w> {
     codes,
     chosen_by: List.filled(entry_count, ChoiceSet.empty<w>()),
     choices: [],
+    final_blame: ChoiceSet.empty<w>(),
     tries_left: Int.max_value(),
     row: Row { at: 0, length: 1, tick: 0, earliest: 0, deadline: 0 },
     first_length: puzzle.lengths.shortest(),
@@ -332,25 +339,30 @@ inline fn Search.try_next_state(edit self) {
 
 // Undoes every choice after the latest one that's to blame, and changes that one. If it has no
 // state left to try, the blame passes to all that made its states fail. Returns false if no choice
-// is to blame.
+// that it may change is to blame.
 inline fn Search.jump_back(edit self, conflict: ChoiceSet<w>) -> Bool {
   var blame = conflict
   while blame.latest() is some(depth) {
-    for undone in @choices[depth + 1..] { @codes[undone.entry] = is_open }
-    @choices.truncate(depth + 1)
-
-    edit choice = @choices[depth]
-    choice.blame = choice.blame.union(blame.without(@chosen_by[choice.entry]))
-    if choice.untried != 0 {
-      @try_next_state()
-      @landmark.clear()
-      return true
-    }
-
-    blame = choice.blame
+    if depth < @floor and (depth + 1 < @floor or @choices[depth].untried == 0) { break }
+    if @jump_back_once(blame, depth) { return true }
+    blame = @choices[depth].blame
   }
 
+  @final_blame = blame
   false
+}
+
+// Returns false if the choice at this depth has no state left to try.
+inline fn Search.jump_back_once(edit self, blame: ChoiceSet<w>, depth: Size) -> Bool {
+  for undone in @choices[depth + 1..] { @codes[undone.entry] = is_open }
+  @choices.truncate(depth + 1)
+
+  edit choice = @choices[depth]
+  choice.blame = choice.blame.union(blame.without(@chosen_by[choice.entry]))
+  if choice.untried == 0 { return false }
+  @try_next_state()
+  @landmark.clear()
+  true
 }
 
 inline fn Search.advance(edit self) {

@@ -3,6 +3,7 @@ import ./chain
 import ./entries
 import ./helpers { mazoyer, puzzle_of }
 import ./model
+import ./solution
 
 const rest_first = Order.rising()
 
@@ -237,5 +238,71 @@ test "a restart forgets the last one's entries, and takes its own as given" (see
     while fresh.goes_on() { expect search.goes_on() }
     expect not search.goes_on()
     expect search.picks() == assumed + fresh.picks()
+  }
+}
+
+// Tiny rounds make the searches hand over their work, and their blame, as often as they can.
+fn expect_same_verdict(given: Rule, puzzle: Puzzle, cell_steps: Int) {
+  if puzzle.rushed_length() is not none { return }
+  var sweep = Sweep.new<4>(given, puzzle)
+  loop {
+    match sweep.run(cell_steps) {
+      :searching => {}
+      :exhausted => break
+      :found(picks) => {
+        var rule = copy given
+        for pick in picks { rule.choose(packed.view_of(pick.entry), pick.state) }
+        _ = solution.check(rule, puzzle)
+        return
+      }
+    }
+  }
+
+  expect searched(given, puzzle) is none
+}
+
+test "a sweep finds a table whenever one search alone does" {
+  for seed in 0..1500 {
+    var rng = random.new(seed)
+    given = random_rule(edit rng, 4, rng.between(20, 60))
+    lengths = ["2-3", "3-4", "4", "2-4", "5", "3,5"][rng.below(6)]
+    asked = puzzle_of(lengths, ["2n-2", "2n", "n+2"][rng.below(3)])
+    expect_same_verdict(given, Puzzle { ..asked, is_exact: rng.chance(0.5) }, 1 << rng.below(8))
+  }
+}
+
+test "the blame that a sweep's searches pass to each other is enough" {
+  for seed in 0..300 {
+    var rng = random.new(seed)
+    given = random_rule(edit rng, 4, rng.between(40, 70))
+    puzzle = puzzle_of(["2-3", "3-4", "4", "5"][rng.below(4)], "{rng.between(5, 9)}")
+    var sweep = Sweep.new<1>(given, puzzle)
+    for _ in 0..60 {
+      if sweep.run(40) is not :searching { break }
+
+      // Any state that no search has, or has yet to try, must fail by the blamed choices alone.
+      busy = sweep.workers.filter(worker => worker.is_busy).map(worker => worker.search)
+      for search in busy {
+        depth = search.floor - 1
+        choice = search.choices.get(depth) else continue
+        var pending: States = 0, blame = choice.blame, blamed = copy given
+        for other in busy {
+          if search.agreement(other) < depth { continue }
+          pending |= other.choices[depth].untried | only(other.picks()[depth].state)
+          blame = blame.union(other.choices[depth].blame)
+        }
+
+        for at, (view, state) in search.chosen() {
+          if blame.without(ChoiceSet.only<1>(at)) != blame { blamed.choose(view, state) }
+        }
+
+        for state in given.waiting_states() + [rules.flash] {
+          if pending & only(state) != 0 { continue }
+          var trial = copy blamed
+          trial.choose(packed.view_of(choice.entry), state)
+          expect searched(trial, puzzle) is none
+        }
+      }
+    }
   }
 }

@@ -3,12 +3,17 @@ import ./packed
 import ./puzzle { Length, Puzzle }
 import ./rules { Rule, View }
 import ./scouts { Scouts }
-import ./search { Pick, Search }
+import ./search { Pick, Sweep }
 import ./solution { Solution }
 
 // Rounds are counted in cell steps and not in time, so every machine finds the same table.
 const first_round_steps = 1 << 12
-const max_round_steps = 1 << 19
+const max_round_steps = 1 << 18
+
+// With few open entries the sweep usually answers first, and otherwise the scouts do. The other one
+// runs in one round of every few, until the favorite has had a fair chance, and then in all.
+const underdog_interval = 12
+const favored_rounds = 2000
 
 pub type Answer =
   | solved(Solution)
@@ -67,19 +72,23 @@ fn search_with<w, scout_w>(
   puzzle: Puzzle,
   keeps_going: fn(Length) -> Bool,
 ) -> List<Pick>? {
-  var sweep = Search.new<w>(given, puzzle), team = Scouts.new<scout_w>(given, puzzle)
-  var cell_steps = first_round_steps
+  var sweep = Sweep.new<w>(given, puzzle), team = Scouts.new<scout_w>(given, puzzle)
+  var cell_steps = first_round_steps, round = 0
   loop {
-    var remaining = cell_steps
-    while remaining > 0 {
-      progress = sweep.run(edit remaining)
-      if progress is :found { return sweep.picks() }
-      if progress is :exhausted { return none }
+    is_shared = round % underdog_interval == 0 or round >= favored_rounds
+    favors_sweep = w == 1 or team.is_idle()
+    if favors_sweep or is_shared {
+      match sweep.run(cell_steps) {
+        :searching => {}
+        :found(picks) => return picks
+        :exhausted => return none
+      }
     }
 
-    if team.run(cell_steps) is some(picks) { return picks }
-    furthest = max(sweep.furthest, team.furthest())
+    if (is_shared or not favors_sweep) and team.run(cell_steps) is some(picks) { return picks }
+    furthest = max(sweep.furthest(), team.furthest())
     if not keeps_going(furthest) { fail Stopped { furthest } }
     cell_steps = min(2 * cell_steps, max_round_steps)
+    round += 1
   }
 }
