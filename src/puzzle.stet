@@ -8,6 +8,10 @@ pub data Span { first: Length, last: Length } where first <= last
 // The spans are in rising order, with a gap between each two.
 pub type Lengths { pub readonly spans: List<Span> } where spans.size > 0
 
+pub fn Lengths.only(length: Length) -> Lengths {
+  Lengths { spans: [Span { first: length, last: length }] }
+}
+
 pub fn Lengths.shortest(self) -> Length { @spans[0].first }
 pub fn Lengths.longest(self) -> Length { @spans[@spans.size - 1].last }
 

@@ -252,7 +252,7 @@ fn expect_same_verdict(given: Rule, puzzle: Puzzle, cell_steps: Int) {
       :found(picks) => {
         var rule = copy given
         for pick in picks { rule.choose(packed.view_of(pick.entry), pick.state) }
-        _ = solution.check(rule, puzzle)
+        _ = solution.plain_check(rule, puzzle)
         return
       }
     }

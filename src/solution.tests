@@ -15,3 +15,10 @@ test "the shortest length that fails is named" {
     run: Run { tick: 20, ending: :late },
   }
 }
+
+test "a chain that's too slow for the survey is still judged" {
+  counter =
+    "|G| -> A, |A| -> B, |B| -> C, |C| -> D, |D| -> E, |E| -> H, |H| -> I, |I| -> J, |J| -> *"
+  expect check(entries.parse(counter, 11), puzzle_of("1", "9")).rule.states == 11
+  expect check(entries.parse(counter, 11), puzzle_of("1", "8")) fails Flaw { length: 1, .. }
+}

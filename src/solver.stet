@@ -40,7 +40,7 @@ pub fn solve(given: Rule, puzzle: Puzzle, keeps_going: fn(Length) -> Bool) -> An
     }
   }
 
-  :solved(solution.check(rule, puzzle) catch flaw {
+  :solved(solution.plain_check(rule, puzzle) catch flaw {
     panic("the search's table fails for n = {flaw.length}")
   })
 }
