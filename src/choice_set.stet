@@ -2,47 +2,34 @@
 
 pub type ChoiceSet<w> { words: [u64; w] }
 
-pub inline fn ChoiceSet.empty<w>() -> ChoiceSet<w> { ChoiceSet { words: [0; w] } }
+// With no loop for one word, the compiler keeps it in an ordinary register.
+pub inline fn ChoiceSet.of<w>(word_at: fn(Size) -> u64) -> ChoiceSet<w> {
+  var words = [u64(0); w]
+  if w == 1 {
+    words[0] = word_at(0)
+  } else {
+    for at in 0..w { words[at] = word_at(at) }
+  }
 
-pub inline fn ChoiceSet.full<w>() -> ChoiceSet<w> { ChoiceSet { words: [u64.max_value(); w] } }
+  ChoiceSet { words }
+}
+
+pub inline fn ChoiceSet.empty<w>() -> ChoiceSet<w> { ChoiceSet.of<w>(_ => 0) }
+
+pub inline fn ChoiceSet.full<w>() -> ChoiceSet<w> { ChoiceSet.of<w>(_ => u64.max_value()) }
 
 pub inline fn ChoiceSet.only<w>(depth: Size) -> ChoiceSet<w> {
   require depth < 64 * w
 
-  var words = [u64(0); w]
-  for at in 0..w {
-    words[at] = if at == depth / 64 { u64(1) << (depth % 64) } else { 0 }
-  }
-
-  ChoiceSet { words }
-}
-
-// Returns all the choices that are earlier than this depth.
-pub inline fn ChoiceSet.below<w>(depth: Size) -> ChoiceSet<w> {
-  var words = [u64(0); w]
-  for at in 0..w {
-    words[at] = if at < depth / 64 {
-      u64.max_value()
-    } else if at == depth / 64 {
-      (u64(1) << (depth % 64)) - 1
-    } else {
-      0
-    }
-  }
-
-  ChoiceSet { words }
+  ChoiceSet.of<w>(at => if w == 1 or at == depth / 64 { u64(1) << (depth % 64) } else { 0 })
 }
 
 pub inline fn ChoiceSet.union(self, other: ChoiceSet<w>) -> ChoiceSet<w> {
-  var words = @words
-  for at in 0..w { words[at] |= other.words[at] }
-  ChoiceSet { words }
+  ChoiceSet.of<w>(at => @words[at] | other.words[at])
 }
 
 pub inline fn ChoiceSet.without(self, other: ChoiceSet<w>) -> ChoiceSet<w> {
-  var words = @words
-  for at in 0..w { words[at] &= ~other.words[at] }
-  ChoiceSet { words }
+  ChoiceSet.of<w>(at => @words[at] & ~other.words[at])
 }
 
 pub inline fn ChoiceSet.latest(self) -> Int? {
@@ -53,12 +40,12 @@ pub inline fn ChoiceSet.latest(self) -> Int? {
   none
 }
 
-// Of the choices that only one of the sets has, is the latest in the other one?
-pub inline fn ChoiceSet.is_older_than(self, other: ChoiceSet<w>) -> Bool {
+// Returns the set that lacks the latest of the choices that only one of them has.
+pub inline fn ChoiceSet.older(self, other: ChoiceSet<w>) -> ChoiceSet<w> {
   var is_older = false
   for at in 0..w {
     is_older = (@words[at] < other.words[at]) | ((@words[at] == other.words[at]) & is_older)
   }
 
-  is_older
+  ChoiceSet.of<w>(at => if is_older { @words[at] } else { other.words[at] })
 }

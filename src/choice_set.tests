@@ -12,9 +12,6 @@ test "a set agrees with a list of depths" (a: List<u8>, b: List<u8>) {
   expect (set_of(a).latest() else -1) == latest_of(a)
   expect set_of(a).union(set_of(b)) == set_of(b + a)
   expect set_of(a).without(set_of(b)) == set_of(only_a)
-  expect set_of(a).is_older_than(set_of(b)) == (latest_of(only_a) < latest_of(only_b))
-}
-
-test "below has every earlier depth" (depth: u8) {
-  expect ChoiceSet.below<4>(depth) == set_of(List.filled_by(depth, at => u8(at)))
+  older = if latest_of(only_a) < latest_of(only_b) { a } else { b }
+  expect set_of(a).older(set_of(b)) == set_of(older)
 }

@@ -1,11 +1,9 @@
 import random
 import ./entries
 import ./helpers { mazoyer, puzzle_of }
-import ./search { Search }
 
 fn dooms(text: Str, puzzle: Puzzle) -> Bool {
-  codes = Search.new<1>(entries.parse(text, 6), puzzle).codes
-  is_doomed(codes, puzzle, puzzle.lengths.shortest())
+  is_doomed(Table.new(entries.parse(text, 6)), puzzle, puzzle.lengths.shortest())
 }
 
 test "an early flash is seen past an open entry" {

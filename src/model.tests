@@ -1,7 +1,7 @@
 // A plain search for the tests to compare with. It runs every chain again after each choice, and
 // backtracks one choice at a time.
 import ./order { Order }
-import ./packed
+import ./codes
 import ./puzzle { Puzzle }
 import ./rules { Rule, Symbol, View, blank, flash, rest, touched, wall }
 
@@ -62,7 +62,7 @@ fn states_to_try(rule: Rule, view: View, states_order: Order) -> List<Symbol> {
   var untried = named & ~order.only(wall), states = List<Symbol>()
   if not spare.is_empty() { untried |= order.only(spare.remove(0)) }
   while untried != 0 {
-    state = states_order.next(packed.entry_of(view), untried)
+    state = states_order.next(codes.entry_of(view, rule.states), untried)
     untried &= ~order.only(state)
     states.push(state)
   }

@@ -1,6 +1,6 @@
 // The order in which a search tries the states for an entry.
-import ./packed { Entry, entry_count }
-import ./rules { Symbol }
+import ./codes { Entry }
+import ./rules { StateCount, Symbol }
 
 // A bit for each Symbol.
 pub type States = u32
@@ -12,36 +12,39 @@ pub inline fn only(symbol: Symbol) -> States { u32(1) << symbol }
 const hint_odds = 154
 const own_odds = 180
 
-pub type Order { salt: u64?, hints: [Symbol; entry_count] }
+// Each entry's states are tried in rising order from its first, and then from rest.
+pub type Order { states: StateCount, firsts: List<u8>, salt: u32 = 0 }
 
-pub fn Order.rising() -> Order { Order { salt: none, hints: [rules.blank; entry_count] } }
-
-// Changes to the order that this salt stands for, with no hints.
-pub fn Order.shuffle(edit self, salt: u64) {
-  @salt = salt
-  @hints.fill(rules.blank)
+pub fn Order.rising(states: StateCount) -> Order {
+  Order { states, firsts: List.filled(states * states * (states - 1), rules.rest) }
 }
 
-pub inline fn Order.hint(edit self, entry: Entry, state: Symbol) { @hints[entry] = state }
+// Changes to the order that this salt stands for, with no hints.
+pub simd fn Order.shuffle(edit self, salt: u32) {
+  @salt = salt
+  (states, per_state) = (u32(@states), @states * @states)
+  for own in 0..@states - 1 {
+    for at, edit first in @firsts[own * per_state..][..per_state] {
+      dice = roll(salt, u32.wrap(own * per_state + at))
+      first = if dice & 255 < own_odds { u8(own) } else { u8.wrap(((dice >> 16) * states) >> 16) }
+    }
+  }
+}
+
+pub inline fn Order.hint(edit self, entry: Entry, state: Symbol) {
+  @firsts[entry] = if (roll(@salt, entry) >> 8) & 255 < hint_odds { state } else { @firsts[entry] }
+}
 
 // Returns the first of these states.
 pub inline fn Order.next(self, entry: Entry, untried: States) -> Symbol {
-  salt = @salt else return Symbol(untried.trailing_zeros())
-  dice = scramble(salt +% u64(entry))
-  hinted = if dice & 255 < hint_odds { only(@hints[entry]) & untried } else { 0 }
-  own = if (dice >> 8) & 255 < own_odds { only(packed.view_of(entry).own) & untried } else { 0 }
-  favorite = if hinted != 0 { hinted } else { own }
-  if favorite != 0 { return Symbol(favorite.trailing_zeros()) }
+  first = @firsts[entry] & 31
+  Symbol((first + untried.rotate_right(first).trailing_zeros()) & 31)
+}
 
-  // Each of the others draws a lot, which has the state in its low byte.
-  var states = untried, lowest = u64.max_value()
-  while states != 0 {
-    state = u64(states.trailing_zeros())
-    lowest = min(lowest, (scramble(dice +% state) <<% 8) | state)
-    states &= states - 1
-  }
-
-  Symbol(lowest & 255)
+inline fn roll(salt: u32, number: u32) -> u32 {
+  spread = (salt +% number) *% 0x9e37_79b1
+  mixed = (spread ^ (spread >> 15)) *% 0x85eb_ca6b
+  mixed ^ (mixed >> 13)
 }
 
 pub inline fn scramble(bits: u64) -> u64 {

@@ -7,7 +7,7 @@
 import random
 import ./leads { Lead, Pool }
 import ./lookahead
-import ./packed
+import ./codes
 import ./puzzle { Length, Puzzle }
 import ./rules { Rule }
 import ./search { Pick, Search }
@@ -60,9 +60,9 @@ pub fn Scouts.is_idle(self) -> Bool {
   @scouts.all(scout => scout.lead is none and scout.pool.leader(0) is none)
 }
 
-// Gives each scout about this many cell steps, and returns the table that one found.
-pub fn Scouts.run(edit self, cell_steps: Int) -> List<Pick>? {
-  @scouts.parallel_each((_, edit scout) => scout.run(cell_steps))
+// Gives each scout about this many steps, and returns the table that one found.
+pub fn Scouts.run(edit self, steps: Int) -> List<Pick>? {
+  @scouts.parallel_each((_, edit scout) => scout.run(steps))
   if @scouts.first_where(scout => scout.has_found_table) is some(finder) {
     return finder.search.picks()
   }
@@ -77,8 +77,8 @@ pub fn Scouts.run(edit self, cell_steps: Int) -> List<Pick>? {
   none
 }
 
-fn Scout.run(edit self, cell_steps: Int) {
-  var remaining = cell_steps
+fn Scout.run(edit self, steps: Int) {
+  var remaining = steps
   while remaining > 0 and not @has_found_table {
     if @lead is none { @start_trip(@pool.take_after(@last_length) else return) }
     match @search.run(edit remaining) {
@@ -92,7 +92,7 @@ fn Scout.run(edit self, cell_steps: Int) {
 }
 
 fn Scout.start_trip(edit self, take lead: Lead) {
-  @search.order.shuffle(@rng.next())
+  @search.order.shuffle(u32.wrap(@rng.next()))
   if @pool.leader(@rng.below(hinting_levels)) is some(leader) {
     for pick in leader.picks { @search.order.hint(pick.entry, pick.state) }
   }
@@ -117,7 +117,7 @@ fn Scout.note_lead(edit self, length: Length) {
   if rival is some(at) and @finds[at].cost <= cost { return }
   fingerprint = leads.fingerprint_of(picks)
   lead = Lead { length, picks, fingerprint, cost }
-  if not @pool.has_room_for(lead) or lookahead.is_doomed(@search.codes, @puzzle, length) { return }
+  if not @pool.has_room_for(lead) or lookahead.is_doomed(@search.table, @puzzle, length) { return }
   if rival is some(at) { @finds[at] = lead } else { @finds.push(lead) }
 }
 
@@ -131,12 +131,15 @@ fn Scout.end_trip(edit self, is_exhausted: Bool) {
 }
 
 fn Scout.cost_of(edit self, picks: [Pick], trips: Int) -> F64 {
-  F64(picks.size + inner_flash_cost * picks.count(is_inner_flash))
+  F64(
+    picks.size + inner_flash_cost * picks.count(pick => is_inner_flash(pick, @search.table.states))
+  )
     + cost_per_doubling_of_trips * F64(u64(trips).bit_width())
     + max_random_cost * @rng.float()
 }
 
-fn is_inner_flash(pick: Pick) -> Bool {
-  view = packed.view_of(pick.entry)
-  (pick.state == rules.flash) & (view.left != rules.wall) & (view.right != rules.wall)
+fn is_inner_flash(pick: Pick, states: rules.StateCount) -> Bool {
+  if pick.state != rules.flash { return false }
+  view = codes.view_of(pick.entry, states)
+  (view.left != rules.wall) & (view.right != rules.wall)
 }

@@ -6,32 +6,29 @@
 // from the row where that choice was made.
 part sweep
 
+import cpu/simd512
 import ./choice_set { ChoiceSet }
+import ./codes { Entry, Table, lanes }
 import ./order { Order, States, only }
-import ./packed { Entry, entry_count }
+import ./packed { Cells, Word }
 import ./puzzle { Length, Puzzle }
-import ./rules { Rule, Symbol }
+import ./rules { Rule, Symbol, blank }
 
-// An entry's code is one of these flags. A waiting state is in the low four bits.
-pub const waits: u8 = 0x10
-pub const flashes: u8 = 0x20
-pub const is_open: u8 = 0x40
+// A step is the time that one word of a row takes. Each choice or failure takes about this many.
+const steps_per_turn = 4
 
-// Rows that no choice needs are dropped once they take up this many cells.
-const max_stale_cells = 256
+// Few chains repeat a row before they've run for this many ticks a cell.
+const unwatched_ticks_per_cell = 4
 
-// Beyond its cells, a row takes about as long as this many cell steps.
-const steps_per_row = 16
-
-// A row's words and its causes both start at index `at` of their lists.
+// A row's words start at index `at` of the search's list.
 type Row { at: Size, length: Length, tick: Int, earliest: Int, deadline: Int }
 
-// The causes include an empty set for the wall at each end.
-inline fn Row.end(self) -> Size { @at + @length + 2 }
+inline fn Row.end(self) -> Size { @at + packed.word_count(@length) }
 
 type Choice<w> {
-  row: Row,  // the row whose step first needed the entry
+  row: Row,  // the row that first needed the entry, whose cells are still open
   entry: Entry,
+  state: Symbol,
   named: States,  // the states that the given entries and the earlier choices mention
   untried: States,
   rounds: u8 = 0,       // how many of a sweep's rounds it has lasted, up to `settled_rounds`
@@ -39,7 +36,7 @@ type Choice<w> {
 }
 
 // An entry, and the state that was chosen for it.
-pub data Pick { entry: u16 where it < entry_count, state: Symbol }
+pub data Pick { entry: Entry, state: Symbol }
 
 // It can make up to 64 * w choices.
 pub type Search<w> {
@@ -49,8 +46,7 @@ pub type Search<w> {
   given_states: States,
   assumed: List<Pick>,  // these count as given, until the next `restart`
   assumed_states: States,
-  pub readonly codes: [u8; entry_count],
-  chosen_by: List<ChoiceSet<w>>,  // each entry's choice: empty if it's given, stale if it's open
+  pub readonly table: Table,
   choices: List<Choice<w>>,
   tries_left: Int,
   floor: Size = 0,  // in a sweep, other searches may share this many of its choices
@@ -59,10 +55,8 @@ pub type Search<w> {
   row: Row,
   first_length: Length,
   pub readonly furthest: Length,  // the longest chain that it has started
-  words: List<u64>,
-  causes: List<ChoiceSet<w>>,
-  next_codes: List<u8>,  // what each cell of the row became in the latest step
-  landmark: List<u64>,   // an earlier row of this run, or nothing
+  words: List<Word<w>>,           // each choice's row, and then the current one
+  landmark: List<codes.Bytes>,    // an earlier row of this run, or nothing
 }
 
 pub type Progress =
@@ -75,18 +69,14 @@ pub type Progress =
 pub fn Search.new<w>(given: Rule, puzzle: Puzzle) -> Search<w> {
   require puzzle.deadline.tick(puzzle.lengths.shortest()) >= 1
 
-  var codes = [is_open; entry_count]
-  for view in given.views() { codes[packed.entry_of(view)] = code_of(given.next(view)) }
-
   var search = Search<w> {
     puzzle,
-    order: Order.rising(),
+    order: Order.rising(given.states),
     waiting_states: (u32(1) << (given.states - 1)) - 1,
     given_states: states_named_by(given),
     assumed: [],
     assumed_states: 0,
-    codes,
-    chosen_by: List.filled(entry_count, ChoiceSet.empty<w>()),
+    table: Table.new(given),
     choices: [],
     final_blame: ChoiceSet.empty<w>(),
     tries_left: Int.max_value(),
@@ -94,8 +84,6 @@ pub fn Search.new<w>(given: Rule, puzzle: Puzzle) -> Search<w> {
     first_length: puzzle.lengths.shortest(),
     furthest: 1,
     words: [],
-    causes: [],
-    next_codes: [],
     landmark: [],
   }
 
@@ -106,15 +94,14 @@ pub fn Search.new<w>(given: Rule, puzzle: Puzzle) -> Search<w> {
 // Begins again at this length, with some open entries filled in. It will try about this many
 // states.
 pub fn Search.restart(edit self, assumed: [Pick], length: Length, tries: Int) {
-  for choice in @choices { @codes[choice.entry] = is_open }
-  for pick in @assumed { @codes[pick.entry] = is_open }
   @choices.clear()
+  @table.reopen_from(0)
+  for pick in @assumed { @table.give(pick.entry, blank) }
   @assumed.clear()
   @assumed.extend(assumed)
   @assumed_states = 0
   for pick in assumed {
-    @codes[pick.entry] = code_of(pick.state)
-    @chosen_by[pick.entry] = ChoiceSet.empty<w>()
+    @table.give(pick.entry, pick.state)
     @assumed_states |= only(pick.state)
   }
 
@@ -127,25 +114,11 @@ fn states_named_by(given: Rule) -> States {
   var named = only(rules.rest) | only(rules.touched) | only(rules.flash)
   for view in given.views() {
     next = given.next(view)
-    if next == rules.blank { continue }
+    if next == blank { continue }
     named |= only(view.left) | only(view.own) | only(view.right) | only(next)
   }
 
   named & ~only(rules.wall)
-}
-
-inline fn symbol_of(code: u8) -> Symbol {
-  if code == flashes { rules.flash } else { code & 15 }
-}
-
-inline fn code_of(symbol: Symbol) -> u8 {
-  if symbol == rules.blank {
-    is_open
-  } else if symbol == rules.flash {
-    flashes
-  } else {
-    waits | symbol
-  }
 }
 
 // Returns the entries that have been assumed or chosen, in that order.
@@ -154,38 +127,83 @@ pub fn Search.picks(self) -> List<Pick> {
   picks.reserve(@assumed.size + @choices.size)
   picks.extend(@assumed)
   for choice in @choices {
-    picks.push(Pick { entry: u16(choice.entry), state: symbol_of(@codes[choice.entry]) })
+    picks.push(Pick { entry: choice.entry, state: choice.state })
   }
 
   picks
 }
 
-// Searches on until it has something to report, or has used up these cell steps.
-pub simd fn Search.run(edit self, edit cell_steps: Int) -> Progress {
-  while cell_steps > 0 {
-    cell_steps -= @row.length + steps_per_row
-    seen = @step()
-    var dead_end = @conflict(seen)
-    if dead_end is none {
-      if seen & is_open != 0 {
-        if @choices.size == 64 * w or @tries_left <= 0 { return :gave_up }
-        previous_length = if @choices.last() is some(last) {
-          last.row.length
-        } else {
-          @first_length
-        }
+// Searches on until it has something to report, or has used up these steps.
+pub fn Search.run(edit self, edit steps: Int) -> Progress {
+  var progress = Progress.searching
+  while steps > 0 and progress is :searching {
+    progress = if @has_short_row() {
+      @run_short_rows(edit steps)
+    } else {
+      @run_any_rows(edit steps)
+    }
+  }
 
-        @choose(seen)
-        if previous_length < @row.length { return :entered(@row.length) }
-      } else if seen & waits != 0 {
-        @advance()
-        if @is_going_in_circles() { dead_end = @all_causes() }
-      } else {
-        @start_chain(@puzzle.lengths.after(@row.length) else return :found)
+  progress
+}
+
+// Nearly all the work is on rows of one word and small tables, so they have a loop of their own.
+inline fn Search.has_short_row(self) -> Bool {
+  w <= 4 and @row.length <= lanes and @table.is_small()
+}
+
+simd fn Search.run_short_rows(edit self, edit steps: Int) -> Progress {
+  simd512.enable()
+  while steps > 0 and @row.length <= lanes {
+    // The earlier choices' rows are short too, so each has one word.
+    depth = @choices.size
+    if @choices.last() is some(choice) {
+      @table.small.choose(u8.wrap(choice.entry), choice.state, u8.wrap(depth))
+    }
+
+    max_ticks = @row.next_stop() - @row.tick
+    (cells, ticks) = packed.run_word<w>(edit @words, @row.at, depth, @table.small, max_ticks)
+    @row.at = depth
+    @row.tick += ticks
+    steps -= steps_per_turn + ticks
+    progress = @turn(1, cells)
+    if progress is not :searching { return progress }
+  }
+
+  :searching
+}
+
+simd fn Search.run_any_rows(edit self, edit steps: Int) -> Progress {
+  simd512.enable()
+  while steps > 0 and not @has_short_row() {
+    if @choices.last() is some(choice) {
+      @table.choose(@choices.size - 1, choice.entry, choice.state)
+    }
+
+    size = packed.word_count(@row.length)
+    if @row.at != @kept_end() { @words.copy_items(@row.at, @kept_end(), size) }
+    @row.at = @kept_end()
+    edit row = @words[@row.at..][..size]
+    last_tick = @row.next_stop()
+    while not packed.read<w>(edit row, @table) and @row.tick < last_tick and steps > 0 {
+      packed.advance<w>(edit row, @table)
+      @row.tick += 1
+      steps -= size
+    }
+
+    var cells = Cells { waiting: 0, flashing: 0, open: 0 }
+    for word in row {
+      more = word.cells()
+      cells = Cells {
+        waiting: cells.waiting | more.waiting,
+        flashing: cells.flashing | more.flashing,
+        open: cells.open | more.open,
       }
     }
 
-    if dead_end is some(blame) and not @jump_back(blame) { return :exhausted }
+    steps -= steps_per_turn * size
+    progress = @turn(size, cells)
+    if progress is not :searching { return progress }
   }
 
   :searching
@@ -196,105 +214,88 @@ inline fn Search.kept_end(self) -> Size {
   if @choices.last() is some(choice) { choice.row.end() } else { 0 }
 }
 
-fn Search.start_chain(edit self, length: Length) {
+inline fn Search.start_chain(edit self, length: Length) {
   @row = Row {
     at: @kept_end(),
     length,
-    tick: 0,
+    tick: 1,
     earliest: @puzzle.earliest(length),
     deadline: @puzzle.deadline.tick(length),
   }
 
   @landmark.clear()
   @furthest = max(@furthest, length)
-  @next_codes.grow_to(length, is_open)
   @make_room()
-  packed.write_first_row(edit @words[@row.at..], length)
-  @causes[@row.at..@row.end()].fill(ChoiceSet.empty<w>())
+  packed.start<w>(edit @words[@row.at..@row.end()], @table, length)
 }
 
-// Makes room for the current row, and for the one that a step writes after it.
+// Makes room for the current row, and for a copy after it.
 inline fn Search.make_room(edit self) {
-  size = @row.end() + @row.length + 2
-  if size > @words.size {
-    @words.grow_to(size, 0)
-    @causes.grow_to(size, ChoiceSet.empty<w>())
+  size = @row.end() + packed.word_count(@row.length)
+  if size > @words.size { @words.grow_to(size, Word.empty<w>()) }
+}
+
+// Returns the tick that this row may be stepped to before it's looked at.
+inline fn Row.next_stop(self) -> Int {
+  min(@deadline, max(@tick + 1, unwatched_ticks_per_cell * @length))
+}
+
+// Makes a choice, jumps back or starts the next chain, as the current row of this many words needs.
+inline fn Search.turn(edit self, size: Size, cells: Cells) -> Progress {
+  row = @words[@row.at..][..size]
+  Cells { waiting, flashing, open } = cells
+  is_early = @row.tick < @row.earliest
+  is_due = @row.tick >= @row.deadline
+  var blame = ChoiceSet.empty<w>()
+  if (flashing != 0) & is_early {
+    blame = oldest_causes<w>(row, cells, those => those.flashing)
+  } else if (waiting != 0) & is_due {
+    blame = oldest_causes<w>(row, cells, those => those.waiting)
+  } else if (waiting != 0) & (flashing != 0) {
+    blame = oldest_causes<w>(row, cells, those => those.waiting)
+      .union(oldest_causes<w>(row, cells, those => those.flashing))
+  } else if open != 0 {
+    if @choices.size == 64 * w or @tries_left <= 0 { return :gave_up }
+    previous_length = if @choices.last() is some(last) { last.row.length } else { @first_length }
+    @choose(size, cells)
+    return if previous_length < @row.length { :entered(@row.length) } else { :searching }
+  } else if flashing != 0 {
+    @start_chain(@puzzle.lengths.after(@row.length) else return :found)
+    return :searching
+  } else if @is_going_in_circles() {
+    blame = @all_causes()
+  } else {
+    return :searching
   }
+
+  if @jump_back(blame) { :searching } else { :exhausted }
 }
 
-// Writes the next row just after the current one, and returns all of its codes or'd together.
-inline fn Search.step(edit self) -> u8 {
-  Row { at, length, .. } = @row
-  end = @row.end()
-  step_row<w>(
-    @codes,
-    @chosen_by[..entry_count],
-    @words[..end][at..],
-    @causes[..end][at..],
-    edit @words[end..],
-    edit @causes[end..][..length + 2],
-    edit @next_codes[..length],
-  )
-}
-
-inline fn step_row<w>(
-  codes: [u8; entry_count],
-  chosen_by: [ChoiceSet<w>],
-  words: [u64],
-  causes: [ChoiceSet<w>],
-  edit next_words: [u64],
-  edit next_causes: [ChoiceSet<w>],
-  edit next_codes: [u8],
-) -> u8 {
-  length = Length(next_codes.size)
-  var seen: u8 = 0
-  packed.step(words, edit next_words, length, (cell, entry) => {
-    inherited = causes[cell].union(causes[cell + 1]).union(causes[cell + 2])
-    next_causes[cell + 1] = inherited.union(chosen_by[entry])
-    code = codes[entry]
-    next_codes[cell] = code
-    seen |= code
-    code
-  })
-
-  next_causes[0] = ChoiceSet.empty<w>()
-  next_causes[length + 1] = ChoiceSet.empty<w>()
-  seen
-}
-
-// If the next row has already gone wrong, returns choices that can't all stand.
-inline fn Search.conflict(self, seen: u8) -> ChoiceSet<w>? {
-  if (seen & flashes != 0) & (@row.tick + 1 < @row.earliest) { return @oldest_causes(flashes) }
-  if seen & waits == 0 { return none }
-  if @row.tick + 1 >= @row.deadline { return @oldest_causes(waits) }
-  if seen & flashes != 0 { return @oldest_causes(waits).union(@oldest_causes(flashes)) }
-  none
-}
-
-// Of the next row's cells that have this flag, returns the causes that allow the longest jump.
-inline fn Search.oldest_causes(self, flag: u8) -> ChoiceSet<w> {
-  causes = @causes[@row.end() + 1..][..@row.length]
+// Of these cells, returns the causes that allow the longest jump. It only looks at each word's
+// first and last, since a cell between them nearly always has more.
+inline fn oldest_causes<w>(row: [Word<w>], all: Cells, pick: fn(Cells) -> u16) -> ChoiceSet<w> {
+  if row.size == 1 { return oldest_in<w>(row[0], pick(all)) }
   var oldest = ChoiceSet.full<w>()
-  for cell, code in @next_codes[..@row.length] {
-    if (code & flag != 0) & causes[cell].is_older_than(oldest) { oldest = causes[cell] }
+  for word in row {
+    cells = pick(word.cells())
+    if cells != 0 { oldest = oldest.older(oldest_in<w>(word, cells)) }
   }
 
   oldest
 }
 
-// A plain loop beats `find` here, whose wide loads have to wait for the step's narrow stores.
-inline fn Search.open_cell(self) -> Size {
-  var cell: Size = 0
-  while @next_codes[cell] != is_open { cell += 1 }
-  cell
+inline fn oldest_in<w>(word: Word<w>, cells: u16) -> ChoiceSet<w> {
+  word.causes_of(cells.trailing_zeros()).older(word.causes_of(cells.bit_width() - 1))
 }
 
-// Makes a choice for a cell whose entry is open.
-inline fn Search.choose(edit self, seen: u8) {
-  cell = @open_cell()
-  entry = packed.entry_at(@words[@row.at..], cell)
+// Makes a choice for the first cell whose entry is open.
+inline fn Search.choose(edit self, size: Size, cells: Cells) {
+  row = @words[@row.at..][..size]
+  var at: Size = 0
+  while at + 1 < size and row[at].cells().open == 0 { at += 1 }
+  cell = (if size == 1 { cells.open } else { row[at].cells().open }).trailing_zeros()
   named = if @choices.last() is some(previous) {
-    previous.named | only(symbol_of(@codes[previous.entry]))
+    previous.named | only(previous.state)
   } else {
     @given_states | @assumed_states
   }
@@ -305,36 +306,37 @@ inline fn Search.choose(edit self, seen: u8) {
 
   // The row often settles whether this cell flashes. The states that it rules out aren't tried, but
   // they're blamed on the same choices as if they had been.
-  parents = @causes[@row.at + cell..]
-  var blame = parents[0].union(parents[1]).union(parents[2])
-  tick = @row.tick + 1
-  if tick < @row.earliest {
+  var blame = row[at].causes_of(cell)
+  if @row.tick < @row.earliest {
     untried &= ~only(rules.flash)
-  } else if tick >= @row.deadline {
+  } else if @row.tick >= @row.deadline {
     untried = only(rules.flash)
-  } else if seen & waits != 0 {
+  } else if cells.waiting != 0 {
     untried &= ~only(rules.flash)
-    blame = blame.union(@oldest_causes(waits))
-  } else if seen & flashes != 0 {
+    blame = blame.union(oldest_causes<w>(row, cells, those => those.waiting))
+  } else if cells.flashing != 0 {
     untried = only(rules.flash)
-    blame = blame.union(@oldest_causes(flashes))
+    blame = blame.union(oldest_causes<w>(row, cells, those => those.flashing))
   } else {
     blame = ChoiceSet.empty<w>()
   }
 
-  @chosen_by[entry] = ChoiceSet.only<w>(@choices.size)
-  @choices.push(Choice { row: @row, entry, named, untried, blame })
-  @try_next_state()
+  entry = row[at].entry(cell)
+  state = @order.next(entry, untried)
+  @choices.push(Choice { row: @row, entry, state, named, untried: untried & ~only(state), blame })
+  @tries_left -= 1
+  @landmark.clear()
+  @make_room()
 }
 
-// Gives the latest choice a state that it hasn't had, and goes back to its row.
+// Gives the latest choice a state that it hasn't had.
 inline fn Search.try_next_state(edit self) {
   edit choice = @choices[@choices.size - 1]
-  state = @order.next(choice.entry, choice.untried)
+  choice.state = @order.next(choice.entry, choice.untried)
+  choice.untried &= ~only(choice.state)
   @tries_left -= 1
-  choice.untried &= ~only(state)
-  @codes[choice.entry] = code_of(state)
   @row = choice.row
+  @landmark.clear()
 }
 
 // Undoes every choice after the latest one that's to blame, and changes that one. If it has no
@@ -354,45 +356,31 @@ inline fn Search.jump_back(edit self, conflict: ChoiceSet<w>) -> Bool {
 
 // Returns false if the choice at this depth has no state left to try.
 inline fn Search.jump_back_once(edit self, blame: ChoiceSet<w>, depth: Size) -> Bool {
-  for undone in @choices[depth + 1..] { @codes[undone.entry] = is_open }
   @choices.truncate(depth + 1)
-
   edit choice = @choices[depth]
-  choice.blame = choice.blame.union(blame.without(@chosen_by[choice.entry]))
+  choice.blame = choice.blame.union(blame.without(ChoiceSet.only<w>(depth)))
   if choice.untried == 0 { return false }
   @try_next_state()
-  @landmark.clear()
   true
-}
-
-inline fn Search.advance(edit self) {
-  @row = Row { ..@row, at: @row.end(), tick: @row.tick + 1 }
-  kept_end = @kept_end()
-  if @row.at - kept_end > max_stale_cells {
-    @words.copy_items(@row.at, kept_end, packed.word_count(@row.length))
-    @causes.copy_items(@row.at, kept_end, @row.length + 2)
-    @row.at = kept_end
-  }
-
-  @make_room()
 }
 
 // A chain that repeats a row will never flash, so there's no need to wait for a distant deadline.
 // The landmark moves up at each power of two, which finds a cycle of any period (Brent's method).
-inline fn Search.is_going_in_circles(edit self) -> Bool {
-  if @row.tick < 2 * @row.length { return false }  // Few chains repeat this soon.
-  words = @words[@row.at..][..packed.word_count(@row.length)]
-  if words == @landmark { return true }
-  if @row.tick.is_power_of_two() {
-    @landmark.clear()
-    @landmark.extend(words)
+fn Search.is_going_in_circles(edit self) -> Bool {
+  row = @words[@row.at..@row.end()]
+  if not @landmark.is_empty() and (every at in 0..row.size { row[at].codes == @landmark[at] }) {
+    return true
   }
 
+  if @row.tick.is_power_of_two() { @landmark = row.map(word => word.codes) }
   false
 }
 
 fn Search.all_causes(self) -> ChoiceSet<w> {
   var all = ChoiceSet.empty<w>()
-  for causes in @causes[@row.at..@row.end()] { all = all.union(causes) }
+  for word in @words[@row.at..@row.end()] {
+    for cell in 0..lanes { all = all.union(word.causes_of(cell)) }
+  }
+
   all
 }

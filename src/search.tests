@@ -1,35 +1,35 @@
 import random
 import ./chain
 import ./entries
-import ./helpers { mazoyer, puzzle_of }
+import ./helpers { mazoyer, puzzle_of, random_rule }
 import ./model
 import ./solution
 
-const rest_first = Order.rising()
+type Ordering = rest_first | shuffled(u32)
 
-fn shuffled(salt: u64) -> Order {
-  var order = Order.rising()
-  order.shuffle(salt)
+fn Ordering.order(self, states: rules.StateCount) -> Order {
+  var order = Order.rising(states)
+  if self is :shuffled(salt) { order.shuffle(salt) }
   order
 }
 
 fn Search.chosen(self) -> List<(rules.View, Symbol)> {
-  @picks().map(pick => (packed.view_of(pick.entry), pick.state))
+  @picks().map(pick => (codes.view_of(pick.entry, @table.states), pick.state))
 }
 
 // Steps one row, and returns whether the search goes on.
 fn Search.goes_on(edit self) -> Bool {
-  var cell_steps = 1
-  @run(edit cell_steps) is :searching | :entered(_)
+  var steps = 1
+  @run(edit steps) is :searching | :entered(_)
 }
 
-fn searched(given: Rule, puzzle: Puzzle, order: Order = rest_first) -> Rule? {
+fn searched(given: Rule, puzzle: Puzzle, ordering: Ordering = :rest_first) -> Rule? {
   if puzzle.rushed_length() is not none { return none }
   var search = Search.new<4>(given, puzzle), rule = copy given
-  search.order = order
+  search.order = ordering.order(given.states)
   loop {
-    var cell_steps = 200
-    match search.run(edit cell_steps) {
+    var steps = 200
+    match search.run(edit steps) {
       :searching | :entered(_) => {}
       :gave_up => panic("it has no limit")
       :exhausted => return none
@@ -46,10 +46,10 @@ fn searched(given: Rule, puzzle: Puzzle, order: Order = rest_first) -> Rule? {
 }
 
 // A jump that went too far would skip the plain search's table, so the two have to be the same one.
-fn expect_same_table(given: Rule, asked: Puzzle, order: Order = rest_first) {
+fn expect_same_table(given: Rule, asked: Puzzle, ordering: Ordering = :rest_first) {
   puzzle = Puzzle { ..asked, is_exact: each(false, true) }
-  found = searched(given, puzzle, order)
-  expected = model.first_table(given, puzzle, order)
+  found = searched(given, puzzle, ordering)
+  expected = model.first_table(given, puzzle, ordering.order(given.states))
   expect found.map(rule => entries.format(rule)) == expected.map(rule => entries.format(rule))
 }
 
@@ -61,23 +61,12 @@ test "with three states, it finds the plain search's table" {
   )
 }
 
-// Fills in about this percentage of the entries. Few of them flash, or most runs would be short.
-fn random_rule(edit rng: random.Rng, states: Int, percent: Int) -> Rule {
-  var rule = Rule.new(states)
-  for view in rule.views() {
-    if view.is_quiet() or rng.below(100) >= percent { continue }
-    rule.choose(view, if rng.below(6) == 0 { rules.flash } else { Symbol(rng.below(states - 1)) })
-  }
-
-  rule
-}
-
 test "with some entries given, it finds the plain search's table" (seed: u64, is_shuffled: Bool) {
-  order = if is_shuffled { shuffled(seed) } else { rest_first }
+  ordering: Ordering = if is_shuffled { :shuffled(u32.wrap(seed)) } else { :rest_first }
   var rng = random.new(seed)
   given = random_rule(edit rng, each(4, 5), 33)
   lengths = ["2-3", "3", "1-3", "2,4"][rng.below(4)]
-  expect_same_table(given, puzzle_of(lengths, ["2n-2", "n+1", "n+2"][rng.below(3)]), order)
+  expect_same_table(given, puzzle_of(lengths, ["2n-2", "n+1", "n+2"][rng.below(3)]), ordering)
 }
 
 // Its unused entries are filled in too, or a wrong guess would open up a search of them all.
@@ -96,12 +85,12 @@ test "it fills the holes in Mazoyer's table as the plain search does" (
   seed: u64,
   is_shuffled: Bool,
 ) {
-  order = if is_shuffled { shuffled(seed) } else { rest_first }
+  ordering: Ordering = if is_shuffled { :shuffled(u32.wrap(seed)) } else { :rest_first }
   var rng = random.new(seed)
   given = mazoyer_without(rng.sample(Rule.new(6).views(), 16).map(view => view.letters()))
   puzzle = puzzle_of("2-7")
-  expect searched(given, puzzle, order) is not none
-  expect_same_table(given, puzzle, order)
+  expect searched(given, puzzle, ordering) is not none
+  expect_same_table(given, puzzle, ordering)
 }
 
 test "a chain of several words resumes from the right row" {
@@ -139,9 +128,9 @@ test "a long run keeps its rows as it drops the stale ones" {
 
 // Too little blame seldom changes the answer, since another table is usually left to find. So this
 // checks the blame itself: with only the blamed choices, no state that was given up on can work.
-fn expect_blame_is_enough(given: Rule, puzzle: Puzzle, order: Order, steps: Int) {
+fn expect_blame_is_enough(given: Rule, puzzle: Puzzle, ordering: Ordering, steps: Int) {
   var search = Search.new<1>(given, puzzle)
-  search.order = order
+  search.order = ordering.order(given.states)
   for _ in 0..steps {
     if not search.goes_on() { return }
     choice = search.choices.last() else continue
@@ -158,13 +147,14 @@ fn expect_blame_is_enough(given: Rule, puzzle: Puzzle, order: Order, steps: Int)
       if state == current or choice.untried & only(state) != 0 { continue }
       var trial = copy blamed
       trial.choose(view, state)
-      expect model.first_table(trial, puzzle, order) is none
+      expect model.first_table(trial, puzzle, search.order) is none
     }
   }
 }
 
 test "the blamed choices alone rule out each state that's given up on" {
-  order = each(rest_first, shuffled(1), shuffled(2), shuffled(3), shuffled(4), shuffled(5))
+  ordering =
+    each(Ordering.rest_first, :shuffled(1), :shuffled(2), :shuffled(3), :shuffled(4), :shuffled(5))
   (states, lengths, deadline) = each(
     (3, "2-3", "9"),
     (3, "3-4", "12"),
@@ -176,16 +166,21 @@ test "the blamed choices alone rule out each state that's given up on" {
   )
 
   puzzle = Puzzle { ..puzzle_of(lengths, deadline), is_exact: each(false, true) }
-  expect_blame_is_enough(Rule.new(states), puzzle, order, 200)
+  expect_blame_is_enough(Rule.new(states), puzzle, ordering, 200)
 }
 
 test "the blame is enough with entries given, too" {
   for seed in 0..1500 {
     var rng = random.new(seed)
     given = random_rule(edit rng, 4, rng.between(40, 80))
-    order = if rng.below(6) == 0 { rest_first } else { shuffled(rng.next()) }
+    ordering: Ordering = if rng.below(6) == 0 {
+      :rest_first
+    } else {
+      :shuffled(u32.wrap(rng.next()))
+    }
+
     lengths = ["2-3", "3", "3-4", "4", "5", "6"][rng.below(6)]
-    expect_blame_is_enough(given, puzzle_of(lengths, "{rng.between(5, 24)}"), order, 100)
+    expect_blame_is_enough(given, puzzle_of(lengths, "{rng.between(5, 24)}"), ordering, 100)
   }
 }
 
@@ -197,6 +192,13 @@ fn views_in(row: [Symbol]) -> List<rules.View> {
   })
 }
 
+// A row that it has just started or jumped back to hasn't read its entries yet.
+fn Search.with_row_read(take self) -> Search<w> {
+  if @choices.last() is some(last) { @table.choose(@choices.size - 1, last.entry, last.state) }
+  _ = packed.read<w>(edit @words[@row.at..@row.end()], @table)
+  self
+}
+
 test "a cycle is judged by the current chain's past, and blamed on all of it" {
   var search = Search.new<1>(Rule.new(4), puzzle_of(each("2-5", "3-6"), each("9", "40")))
   for _ in 0..1500 {
@@ -206,23 +208,19 @@ test "a cycle is judged by the current chain's past, and blamed on all of it" {
     for (view, state) in chosen { rule.choose(view, state) }
 
     length = search.row.length
-    var row = chain.first_row(length)
-    var past: List<List<rules.View>> = [views_in(row)]
-    var used = ChoiceSet.empty<1>()
+    var row = chain.first_row(length), past = List<List<Symbol>>(), used = ChoiceSet.empty<1>()
     for _ in 0..search.row.tick {
       for depth, (view, _) in chosen {
         if views_in(row).has(view) { used = used.union(ChoiceSet.only<1>(depth)) }
       }
 
       row = chain.next_row(rule, row)
-      past.push(views_in(row))
+      past.push(copy row[1..length + 1])
     }
 
-    expect search.all_causes() == used
+    expect search.with_row_read().all_causes() == used
     if not search.landmark.is_empty() {
-      expect past.has(
-        List.filled_by(length, cell => packed.view_of(packed.entry_at(search.landmark, cell)))
-      )
+      expect past.has(List.filled_by(length, cell => Symbol(search.landmark[0][cell])))
     }
   }
 }
@@ -232,7 +230,7 @@ test "a restart forgets the last one's entries, and takes its own as given" (see
   for _ in 0..3 {
     given = random_rule(edit rng, 4, 33)
     views = given.views().filter(view => given.next(view) != rules.blank and not view.is_quiet())
-    assumed = views.map(view => Pick { entry: u16(packed.entry_of(view)), state: given.next(view) })
+    assumed = views.map(view => Pick { entry: codes.entry_of(view, 4), state: given.next(view) })
     search.restart(assumed, 2, Int.max_value())
     var fresh = Search.new<1>(given, puzzle_of("2-3"))
     while fresh.goes_on() { expect search.goes_on() }
@@ -242,16 +240,19 @@ test "a restart forgets the last one's entries, and takes its own as given" (see
 }
 
 // Tiny rounds make the searches hand over their work, and their blame, as often as they can.
-fn expect_same_verdict(given: Rule, puzzle: Puzzle, cell_steps: Int) {
+fn expect_same_verdict(given: Rule, puzzle: Puzzle, steps: Int) {
   if puzzle.rushed_length() is not none { return }
   var sweep = Sweep.new<4>(given, puzzle)
   loop {
-    match sweep.run(cell_steps) {
+    match sweep.run(steps) {
       :searching => {}
       :exhausted => break
       :found(picks) => {
         var rule = copy given
-        for pick in picks { rule.choose(packed.view_of(pick.entry), pick.state) }
+        for pick in picks {
+          rule.choose(codes.view_of(pick.entry, given.states), pick.state)
+        }
+
         _ = solution.plain_check(rule, puzzle)
         return
       }
@@ -299,7 +300,7 @@ test "the blame that a sweep's searches pass to each other is enough" {
         for state in given.waiting_states() + [rules.flash] {
           if pending & only(state) != 0 { continue }
           var trial = copy blamed
-          trial.choose(packed.view_of(choice.entry), state)
+          trial.choose(codes.view_of(choice.entry, given.states), state)
           expect searched(trial, puzzle) is none
         }
       }

@@ -1,14 +1,14 @@
 // Runs the search, and accepts what it finds only after the plain check.
-import ./packed
+import ./codes
 import ./puzzle { Length, Puzzle }
 import ./rules { Rule, View }
 import ./scouts { Scouts }
 import ./search { Pick, Sweep }
 import ./solution { Solution }
 
-// Rounds are counted in cell steps and not in time, so every machine finds the same table.
-const first_round_steps = 1 << 12
-const max_round_steps = 1 << 18
+// Rounds are counted in steps and not in time, so every machine finds the same table.
+const first_round_steps = 1 << 9
+const max_round_steps = 1 << 15
 
 // With few open entries the sweep usually answers first, and otherwise the scouts do. The other one
 // runs in one round of every few, until the favorite has had a fair chance, and then in all.
@@ -35,7 +35,7 @@ pub fn solve(given: Rule, puzzle: Puzzle, keeps_going: fn(Length) -> Bool) -> An
   for pick in picks {
     invariant keeps(rule, given)
 
-    rule.choose(packed.view_of(pick.entry), pick.state) catch refusal {
+    rule.choose(codes.view_of(pick.entry, given.states), pick.state) catch refusal {
       panic("the search broke a rule: {refusal.message}")
     }
   }
@@ -59,7 +59,7 @@ fn search_for(given: Rule, puzzle: Puzzle, keeps_going: fn(Length) -> Bool) -> L
   match open_count.ceil_div(64) {
     0..=1 => search_with<1, 1>(given, puzzle, keeps_going)
     2 => search_with<2, 1>(given, puzzle, keeps_going)
-    3..=4 => search_with<4, 2>(given, puzzle, keeps_going)
+    3..=4 => search_with<4, 1>(given, puzzle, keeps_going)
     5..=8 => search_with<8, 4>(given, puzzle, keeps_going)
     9..=16 => search_with<16, 4>(given, puzzle, keeps_going)
     else => search_with<64, 16>(given, puzzle, keeps_going)
@@ -73,22 +73,22 @@ fn search_with<w, scout_w>(
   keeps_going: fn(Length) -> Bool,
 ) -> List<Pick>? {
   var sweep = Sweep.new<w>(given, puzzle), team = Scouts.new<scout_w>(given, puzzle)
-  var cell_steps = first_round_steps, round = 0
+  var steps = first_round_steps, round = 0
   loop {
     is_shared = round % underdog_interval == 0 or round >= favored_rounds
     favors_sweep = w == 1 or team.is_idle()
     if favors_sweep or is_shared {
-      match sweep.run(cell_steps) {
+      match sweep.run(steps) {
         :searching => {}
         :found(picks) => return picks
         :exhausted => return none
       }
     }
 
-    if (is_shared or not favors_sweep) and team.run(cell_steps) is some(picks) { return picks }
+    if (is_shared or not favors_sweep) and team.run(steps) is some(picks) { return picks }
     furthest = max(sweep.furthest(), team.furthest())
     if not keeps_going(furthest) { fail Stopped { furthest } }
-    cell_steps = min(2 * cell_steps, max_round_steps)
+    steps = min(2 * steps, max_round_steps)
     round += 1
   }
 }

@@ -28,13 +28,13 @@ pub fn Sweep.furthest(self) -> Length {
   @workers.map(worker => worker.search.furthest).max() else panic("there are workers")
 }
 
-// Gives each search about this many cell steps. Call it again only if it's still searching.
-pub fn Sweep.run(edit self, cell_steps: Int) -> Verdict {
+// Gives each search about this many steps. Call it again only if it's still searching.
+pub fn Sweep.run(edit self, steps: Int) -> Verdict {
   for at in 0..worker_count {
     if not @workers[at].is_busy { @find_work_for(at) }
   }
 
-  @workers.parallel_each((_, edit worker) => worker.run(cell_steps))
+  @workers.parallel_each((_, edit worker) => worker.run(steps))
   if @workers.first_where(worker => worker.progress is :found) is some(finder) {
     return :found(finder.search.picks())
   }
@@ -48,8 +48,8 @@ pub fn Sweep.run(edit self, cell_steps: Int) -> Verdict {
   :searching
 }
 
-fn Worker.run(edit self, cell_steps: Int) {
-  var remaining = cell_steps
+fn Worker.run(edit self, steps: Int) {
+  var remaining = steps
   while @is_busy and remaining > 0 {
     @progress = @search.run(edit remaining)
     match @progress {
@@ -81,24 +81,17 @@ fn Sweep.find_work_for(edit self, idle: Size) {
 }
 
 fn Search.take_over(edit self, edit other: Search<w>, depth: Size) {
-  for undone in @choices { @codes[undone.entry] = is_open }
   @choices.clear()
   @choices.extend(other.choices[..depth + 1])
-  for choice in @choices {
-    @codes[choice.entry] = other.codes[choice.entry]
-    @chosen_by[choice.entry] = other.chosen_by[choice.entry]
-  }
+  for at, choice in @choices { @table.choose(at, choice.entry, choice.state) }
 
   other.choices[depth].untried = 0
   for edit choice in @choices[..depth] { choice.untried = 0 }
   (@floor, other.floor) = (depth + 1, max(other.floor, depth + 1))
   @try_next_state()
-  @landmark.clear()
-  @next_codes.grow_to(@row.length, is_open)
   @make_room()
   end = @row.end()
   @words[..end].copy_from(other.words[..end])
-  @causes[..end].copy_from(other.causes[..end])
 }
 
 // Carries on an exhausted search's jump through the choices that it shared. Returns false if no
@@ -149,6 +142,7 @@ fn Sweep.retire(edit self, retired: Size, heir: Size, depth: Size) {
 // Returns how many of their first choices are the same.
 fn Search.agreement(self, other: Search<w>) -> Size {
   shared_size = min(@choices.size, other.choices.size)
-  @choices[..shared_size].find_where(choice => @codes[choice.entry] != other.codes[choice.entry])
-    else shared_size
+  var size: Size = 0
+  while size < shared_size and @choices[size].state == other.choices[size].state { size += 1 }
+  size
 }

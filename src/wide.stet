@@ -1,10 +1,10 @@
 // Steps long rows 64 cells at a time, with a byte for each cell of a vector.
 import masks
-import ./packed { entry_count }
 import ./puzzle { Length }
 import ./rules { Rule, flash, rest, touched, wall }
 
 pub const block_size = 64
+const entry_count = 1 << 12
 
 // Up to this many states, a table fits in three vectors.
 const max_vector_states = 6
@@ -22,7 +22,7 @@ pub fn Table.new(rule: Rule) -> Table {
   fits_vectors = rule.states <= max_vector_states
   var vectors = [[u8(0); block_size]; 3], by_entry = [u8(wall); entry_count]
   for view in rule.views() {
-    by_entry[packed.entry_of(view)] = rule.next(view)
+    by_entry[Int(view.left) | (Int(view.own) << 4) | (Int(view.right) << 8)] = rule.next(view)
     if fits_vectors {
       place = own_weights[view.own] + left_weights[view.left] + right_weight(view.right)
       vectors[place / block_size][place % block_size] = rule.next(view)

@@ -1,0 +1,211 @@
+// The search's form of a table, which looks up 16 cells at once.
+import hint
+import ./rules { Rule, StateCount, Symbol, View, wall }
+
+// An entry is a view's number, with a digit for each symbol. The base is the number of states.
+pub const max_entries = 1 << 12
+pub type Entry = u16 where it < max_entries
+
+pub fn entry_of(view: View, states: StateCount) -> Entry {
+  Entry(
+    digit_of(view.left, states)
+      + states * (digit_of(view.right, states) + states * digit_of(view.own, states))
+  )
+}
+
+pub fn view_of(entry: Entry, states: StateCount) -> View {
+  View {
+    left: symbol_of(Int(entry) % states, states),
+    own: symbol_of(Int(entry) / states / states, states),
+    right: symbol_of(Int(entry) / states % states, states),
+  }
+}
+
+inline fn digit_of(symbol: Symbol, states: StateCount) -> Int { min(Int(symbol), states - 1) }
+
+inline fn symbol_of(digit: Int, states: StateCount) -> Symbol {
+  if digit == states - 1 { wall } else { Symbol(digit) }
+}
+
+// A cell's code is its symbol, but with the top bit set if it has flashed or its entry is open.
+pub const flashes: u8 = 0x80 | rules.flash
+pub const is_open: u8 = 0x80 | rules.blank
+
+inline fn code_of(symbol: Symbol) -> u8 { symbol | ((symbol & 0x10) << 3) }
+
+pub const lanes = 16
+pub type Bytes = [u8; lanes]
+
+// An entry's mark is one more than the depth of the choice that filled it, or 0 if none did.
+pub type Mark = u16
+
+// A page is as many entries as one shuffle can read.
+const page_size = 64
+type Page = [u8; page_size]
+
+const max_small_states = 6
+
+// A table of up to six states, which fits in three pages.
+pub type Small {
+  page_count: Int,
+  // An entry is the sum of its symbols' weights.
+  left_weights: Bytes,
+  right_weights: Bytes,
+  own_weights: Bytes,
+  codes: [Page; 3],
+  marks: [Page; 3],
+}
+
+fn Small.new(states: StateCount) -> Small {
+  var small = Small {
+    page_count: (states * states * (states - 1) + states).ceil_div(page_size),
+    left_weights: [0; lanes],
+    right_weights: [0; lanes],
+    own_weights: [0; lanes],
+    codes: [[wall; page_size]; 3],
+    marks: [[0; page_size]; 3],
+  }
+
+  if states > max_small_states { return small }
+  for symbol in 0..=wall {
+    digit = digit_of(symbol, states)
+    small.left_weights[symbol] = u8(digit)
+    small.right_weights[symbol] = u8(states * digit)
+    small.own_weights[symbol] = u8(states * states * digit)
+  }
+
+  // A wall always has a wall on its right, so its entries can follow straight after the others.
+  small.own_weights[wall] -= small.right_weights[wall]
+  small
+}
+
+pub inline fn Small.entries(self, left: Bytes, own: Bytes, right: Bytes) -> Bytes {
+  var entries = [u8(0); lanes]
+  for k in 0..lanes {
+    entries[k] =
+      @own_weights[own[k] & 15] +% @left_weights[left[k] & 15] +% @right_weights[right[k] & 15]
+  }
+
+  entries
+}
+
+pub inline fn Small.codes_of(self, entries: Bytes) -> Bytes { @read(@codes, entries) }
+pub inline fn Small.marks_of(self, entries: Bytes) -> Bytes { @read(@marks, entries) }
+
+inline fn Small.read(self, pages: [Page; 3], entries: Bytes) -> Bytes {
+  var found = [u8(0); lanes]
+  for k in 0..lanes { found[k] = pages[0][entries[k] & 63] }
+  for page in 1..3 {
+    if page < @page_count {
+      for k in 0..lanes {
+        byte = pages[page][entries[k] & 63]
+        found[k] = if entries[k] & u8(page_size * page) == 0 { found[k] } else { byte }
+      }
+    }
+  }
+
+  found
+}
+
+// Fills in an entry, and reopens all that have this mark or a later one. It rewrites whole pages,
+// since a shuffle would have to wait for a store of one byte.
+pub inline fn Small.choose(edit self, entry: u8, state: Symbol, mark: u8) {
+  code = code_of(state)
+  for page in 0..3 {
+    if page < @page_count {
+      for k in 0..page_size {
+        is_chosen = u8(page_size * page + k) == entry
+        stays = @marks[page][k] < mark
+        @codes[page][k] = if is_chosen { code } else if stays { @codes[page][k] } else { is_open }
+        @marks[page][k] = if is_chosen { mark } else if stays { @marks[page][k] } else { 0 }
+      }
+    }
+  }
+}
+
+type Slot { code: u8, mark: Mark }
+
+// It uses `small` if it can, and otherwise `slots` and `chosen`.
+pub type Table {
+  pub readonly states: StateCount,
+  pub small: Small,
+  slots: List<Slot>,
+  chosen: List<Entry>,
+}
+
+pub fn Table.new(given: Rule) -> Table {
+  states = given.states
+  var table = Table { states, small: Small.new(states), slots: [], chosen: [] }
+  if not table.is_small() {
+    table.slots.grow_to(states.pow(3), Slot { code: wall, mark: 0 })
+  }
+
+  for view in given.views() { table.give(entry_of(view, states), given.next(view)) }
+  table
+}
+
+pub inline fn Table.is_small(self) -> Bool { @states <= max_small_states }
+
+// Sets an entry that no choice has filled.
+pub inline fn Table.give(edit self, entry: Entry, symbol: Symbol) {
+  if @is_small() {
+    @small.codes[entry / page_size][entry % page_size] = code_of(symbol)
+  } else {
+    @slots[entry].code = code_of(symbol)
+  }
+}
+
+pub inline fn Table.code(self, entry: Entry) -> u8 {
+  if @is_small() { @small.codes[entry / page_size][entry % page_size] } else { @slots[entry].code }
+}
+
+// Makes the choice at this depth, in place of any that were at or beyond it.
+pub inline fn Table.choose(edit self, depth: Size, entry: Entry, state: Symbol) {
+  if @is_small() { return @small.choose(u8(entry), state, u8(depth + 1)) }
+  @reopen_from(depth)
+  @chosen.push(entry)
+  @slots[entry] = Slot { code: code_of(state), mark: Mark(depth + 1) }
+}
+
+pub inline fn Table.reopen_from(edit self, depth: Size) {
+  if @is_small() { return @small.choose(255, rules.blank, u8(depth + 1)) }
+  for entry in @chosen[depth..] { @slots[entry] = Slot { code: is_open, mark: 0 } }
+  @chosen.truncate(depth)
+}
+
+pub inline fn Table.entries(self, left: Bytes, own: Bytes, right: Bytes) -> [u16; lanes] {
+  var entries = [u16(0); lanes]
+  if @is_small() {
+    narrow = @small.entries(left, own, right)
+    for k in 0..lanes { entries[k] = narrow[k] }
+    return entries
+  }
+
+  (base, top) = (u16(@states), u8(@states - 1))
+  for k in 0..lanes {
+    entries[k] =
+      u16(min(left[k], top)) +% base *% (u16(min(right[k], top)) +% base *% u16(min(own[k], top)))
+  }
+
+  entries
+}
+
+// Returns the entries' codes and marks.
+pub inline fn Table.read(self, entries: [u16; lanes]) -> (Bytes, [Mark; lanes]) {
+  if not @is_small() { return read_slots(@slots, entries) }
+  var narrow = [u8(0); lanes], marks = [Mark(0); lanes]
+  for k in 0..lanes { narrow[k] = u8.wrap(entries[k]) }
+  narrow_marks = @small.marks_of(narrow)
+  for k in 0..lanes { marks[k] = narrow_marks[k] }
+  (@small.codes_of(narrow), marks)
+}
+
+fn read_slots(slots: [Slot], entries: [u16; lanes]) -> (Bytes, [Mark; lanes]) {
+  hint.no_inline()
+  var codes = [u8(0); lanes], marks = [Mark(0); lanes]
+  for k in 0..lanes {
+    (codes[k], marks[k]) = (slots[entries[k]].code, slots[entries[k]].mark)
+  }
+
+  (codes, marks)
+}
