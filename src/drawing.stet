@@ -1,10 +1,13 @@
 // Draws rule tables and space-time pictures, side by side as far as they fit.
-import ./chain
 import ./puzzle { Length, Puzzle, Span }
 import ./rules { Rule, Symbol, View, letter }
+import ./wide { Chain, Table }
 
 const page_width = 80
 const gap = "    "
+
+// Pictures are written in pieces of about this many bytes.
+const piece_size = 60_000
 
 // Prints a grid for each state that a cell can be in.
 pub fn print_table(rule: Rule, print: fn(Str)) {
@@ -46,49 +49,90 @@ type Picture { length: Length, last_tick: Int }
 fn Picture.title(self) -> Text { "n={@length}" }
 fn Picture.width(self) -> Int { max(2 * @length - 1, @title().size) }
 
-// Prints each of these lengths' chains, from the touch until its run ends.
-pub fn print_pictures(rule: Rule, puzzle: Puzzle, spans: [Span], print: fn(Str)) {
-  var band = List<Picture>()
+// Draws each of these lengths' chains, from the touch until its run ends.
+pub fn write_pictures(rule: Rule, puzzle: Puzzle, spans: [Span], write: fn([u8])) {
+  table = Table.new(rule)
+  var band = List<Picture>(), out = List<u8>()
   for span in spans {
     for length in span.first..=span.last {
-      run = chain.run(rule, length, puzzle.deadline.tick(length))
-      band.push(Picture { length, last_tick: run.tick })
+      last_tick = wide.last_tick(table, length, puzzle.deadline.tick(length))
+      band.push(Picture { length, last_tick })
       if band.size > 1 and band_width(band) > page_width {
-        print_band(rule, band[..band.size - 1], print)
+        write_band(table, band[..band.size - 1], edit out, write)
         band.remove_range(0, band.size - 1)
       }
     }
   }
 
-  if not band.is_empty() { print_band(rule, band, print) }
+  if not band.is_empty() { write_band(table, band, edit out, write) }
+  write(out)
 }
 
 fn last_tick_of(band: [Picture]) -> Int {
   band.map(picture => picture.last_tick).max() else panic("a band has a picture")
 }
 
-fn margin_width(band: [Picture]) -> Int { max("tick".size, "{last_tick_of(band)}".size) }
+fn margin_width(band: [Picture]) -> Int { max("tick".size, digit_count(last_tick_of(band))) }
 
 fn band_width(band: [Picture]) -> Int {
   margin_width(band) + band.sum(picture => gap.size + picture.width())
 }
 
 // A long chain's picture is huge, so this holds only one row of each.
-fn print_band(rule: Rule, band: [Picture], print: fn(Str)) {
+fn write_band(table: Table, band: [Picture], edit out: List<u8>, write: fn([u8])) {
   margin = margin_width(band)
   titles = band.map(picture => picture.title().pad_end(picture.width()))
-  print("")
-  print("{"tick".pad_start(margin)}{gap}{titles.join(gap)}".trim_end())
+  out.extend("\n{"tick".pad_start(margin)}{gap}{titles.join(gap).trim_end()}\n")
 
-  var rows = band.map(picture => chain.first_row(picture.length))
+  widths = band.map(picture => picture.width())
+  var chains = band.map(picture => Chain.new(picture.length))
   for tick in 0..=last_tick_of(band) {
-    var line = "{tick}".pad_start(margin)
-    for at, picture in band {
-      cells = if tick <= picture.last_tick { spaced(rows[at][1..picture.length + 1]) } else { "" }
-      line.add("{gap}{cells.pad_end(picture.width())}")
-      rows[at] = chain.next_row(rule, rows[at])
+    out.grow_by(margin - digit_count(tick), ' ')
+    out.extend_number(tick, 10)
+    var edge = out.size  // where the picture before this one ends
+    for at, edit chain in chains {
+      if tick <= band[at].last_tick {
+        if tick > 0 { _ = chain.step(table, 0, tick) }
+        out.grow_to(edge + gap.size - 1, ' ')
+        add_letters(edit out, chain.blocks(), chain.length)
+      }
+
+      edge += gap.size + widths[at]
     }
 
-    print(line.trim_end())
+    out.push('\n')
+    if out.size >= piece_size {
+      write(out)
+      out.clear()
+    }
   }
+}
+
+fn digit_count(number: Int) -> Int {
+  if number < 10 { 1 } else { 1 + digit_count(number / 10) }
+}
+
+const padded_letters: [u8; 32] = ascii_of(rules.letters)
+
+fn ascii_of(text: Str) -> [u8; 32] {
+  var bytes = [u8(' '); 32]
+  for at, byte in text.bytes { bytes[at] = byte }
+  bytes
+}
+
+// Adds a space and a letter for each of the first `count` cells.
+simd fn add_letters(edit out: List<u8>, cells: [u8], count: Size) {
+  end = out.size + 2 * count
+  for at in 0..count by 32 {
+    some_cells = cells[at..][..32]
+    var letters = [u8(0); 32], pairs = [u8(0); 64]
+    for k in 0..32 { letters[k] = padded_letters[some_cells[k] & 31] }
+    for k in 0..64 {
+      pairs[k] = if k % 2 == 0 { ' ' } else { letters[k / 2] }
+    }
+
+    out.extend(pairs)
+  }
+
+  out.truncate(end)
 }

@@ -1,11 +1,15 @@
+import random
+import ./chain
 import ./entries
-import ./helpers { mazoyer, puzzle_of }
+import ./helpers { mazoyer, puzzle_of, random_rule }
 import ./rules { StateCount }
 
 fn pictures(rule: Rule, puzzle: Puzzle) -> List<Text> {
-  var lines = List<Text>()
-  print_pictures(rule, puzzle, puzzle.lengths.spans, line => lines.push(line))
-  lines
+  var bytes = List<u8>()
+  write_pictures(rule, puzzle, puzzle.lengths.spans, piece => bytes.extend(piece))
+  text = bytes.into_text() else panic("pictures are text")
+  expect text.ends_with("\n")
+  text.lines().map(line => copy line)
 }
 
 fn grids(rule: Rule) -> List<Text> {
@@ -70,4 +74,62 @@ test "pictures wrap at the page's edge, and none is lost" {
   expect lines.all(line => line.size <= 80)
   expect lines.sum(line => line.count("n=")) == 19
   expect lines.sum(line => line.count("*")) == 20 * 21 / 2 - 1
+}
+
+// Draws the rows of the proved check, a cell at a time.
+fn print_plain_pictures(rule: Rule, puzzle: Puzzle, spans: [Span], print: fn(Str)) {
+  var band = List<Picture>()
+  for span in spans {
+    for length in span.first..=span.last {
+      run = chain.run(rule, length, puzzle.deadline.tick(length))
+      band.push(Picture { length, last_tick: run.tick })
+      if band.size > 1 and band_width(band) > page_width {
+        print_plain_band(rule, band[..band.size - 1], print)
+        band.remove_range(0, band.size - 1)
+      }
+    }
+  }
+
+  if not band.is_empty() { print_plain_band(rule, band, print) }
+}
+
+fn print_plain_band(rule: Rule, band: [Picture], print: fn(Str)) {
+  margin = max("tick".size, "{last_tick_of(band)}".size)
+  titles = band.map(picture => picture.title().pad_end(picture.width()))
+  print("")
+  print("{"tick".pad_start(margin)}{gap}{titles.join(gap)}".trim_end())
+
+  var rows = band.map(picture => chain.first_row(picture.length))
+  for tick in 0..=last_tick_of(band) {
+    var line = "{tick}".pad_start(margin)
+    for at, picture in band {
+      cells = if tick <= picture.last_tick { spaced(rows[at][1..picture.length + 1]) } else { "" }
+      line.add("{gap}{cells.pad_end(picture.width())}")
+      rows[at] = chain.next_row(rule, rows[at])
+    }
+
+    print(line.trim_end())
+  }
+}
+
+fn expect_plain_pictures(rule: Rule, puzzle: Puzzle) {
+  var lines = List<Text>()
+  print_plain_pictures(rule, puzzle, puzzle.lengths.spans, line => lines.push(line))
+  expect pictures(rule, puzzle) == lines
+}
+
+test "Mazoyer's pictures match the plain ones" {
+  puzzle = puzzle_of("1-12,31-33,64,65,129", each("2n-2", "n", "0", "-3"))
+  expect_plain_pictures(entries.parse(mazoyer, each(6, 7)), puzzle)
+}
+
+test "any table's pictures match the plain ones" (seed: u64) {
+  var rng = random.new(seed)
+  rule = random_rule(edit rng, rng.between(3, 16), rng.between(90, 100))
+  expect_plain_pictures(rule, puzzle_of("1-9,{rng.between(10, 70)}", "2n"))
+}
+
+test "the margin widens for a tick of five digits" {
+  stuck = entries.parse("|G| -> G, |G. -> G, G.| -> .", 3)
+  expect_plain_pictures(stuck, puzzle_of("1-2", each("9999", "5000n")))
 }

@@ -1,7 +1,7 @@
 // The symbols that cells are drawn with, and the table that says what each cell does next.
 
 // A symbol is a position in this text. The first 15 are the states that a waiting cell can be in.
-const letters = ".GABCDEHIJKLMNO|*?"
+pub const letters = ".GABCDEHIJKLMNO|*?"
 const symbol_count = 18
 
 pub type Symbol = u8 where it < symbol_count

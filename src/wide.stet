@@ -51,6 +51,20 @@ fn resting_row(length: Length) -> List<u8> {
 // Cells are numbered from 0 here.
 pub inline fn Chain.cells(self) -> edit [u8] { @row[1..@length + 1] }
 
+// Returns the cells, and the walls that fill out their last block.
+pub inline fn Chain.blocks(self) -> [u8] { @row[1..@row.size - 1] }
+
+// Returns the tick at which a cell first flashes or needs a blank entry, or else the deadline.
+pub fn last_tick(table: Table, length: Length, deadline: Int) -> Int {
+  var chain = Chain.new(length), tick = 0
+  while tick < deadline {
+    tick += 1
+    if chain.step(table, 0, tick) { break }
+  }
+
+  tick
+}
+
 // Steps to this tick, and returns whether a cell has flashed or needed a blank entry. Cells before
 // `first`, which starts a block, are left stale.
 pub inline fn Chain.step(edit self, table: Table, first: Size, tick: Int) -> Bool {
