@@ -79,9 +79,9 @@ fn Small.new(states: StateCount) -> Small {
   small
 }
 
-pub inline fn Small.entries(self, left: Bytes, own: Bytes, right: Bytes) -> Bytes {
-  var entries = [u8(0); lanes]
-  for k in 0..lanes {
+pub inline fn Small.entries<n>(self, left: [u8; n], own: [u8; n], right: [u8; n]) -> [u8; n] {
+  var entries = [u8(0); n]
+  for k in 0..n {
     entries[k] =
       @own_weights[own[k] & 15] +% @left_weights[left[k] & 15] +% @right_weights[right[k] & 15]
   }
@@ -89,15 +89,15 @@ pub inline fn Small.entries(self, left: Bytes, own: Bytes, right: Bytes) -> Byte
   entries
 }
 
-pub inline fn Small.codes_of(self, entries: Bytes) -> Bytes { @read(@codes, entries) }
-pub inline fn Small.marks_of(self, entries: Bytes) -> Bytes { @read(@marks, entries) }
+pub inline fn Small.codes_of<n>(self, entries: [u8; n]) -> [u8; n] { @read(@codes, entries) }
+pub inline fn Small.marks_of<n>(self, entries: [u8; n]) -> [u8; n] { @read(@marks, entries) }
 
-inline fn Small.read(self, pages: [Page; 3], entries: Bytes) -> Bytes {
-  var found = [u8(0); lanes]
-  for k in 0..lanes { found[k] = pages[0][entries[k] & 63] }
+inline fn Small.read<n>(self, pages: [Page; 3], entries: [u8; n]) -> [u8; n] {
+  var found = [u8(0); n]
+  for k in 0..n { found[k] = pages[0][entries[k] & 63] }
   for page in 1..3 {
     if page < @page_count {
-      for k in 0..lanes {
+      for k in 0..n {
         byte = pages[page][entries[k] & 63]
         found[k] = if entries[k] & u8(page_size * page) == 0 { found[k] } else { byte }
       }

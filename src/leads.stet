@@ -1,5 +1,4 @@
 // The partial tables that are most worth extending.
-import ./order
 import ./puzzle { Length }
 import ./search { Pick }
 
@@ -8,19 +7,17 @@ const max_leads = 12
 
 pub data Lead {
   length: Length,  // the picks work for every shorter chain, and this one needs more
-  picks: List<Pick>,
-  fingerprint: u64,
-  cost: F64,  // the lower, the sooner it's followed
+  picks: List<Pick> = [],
+  fingerprint: u64 = 0,  // the sum of its picks' fingerprints
+  picks_cost: Int = 0,
+  cost: Int = 0,  // the lower, the sooner it's followed
   trips: Int = 0,
 }
 
-pub fn fingerprint_of(picks: [Pick]) -> u64 {
-  var sum: u64 = 0
-  for pick in picks {
-    sum = sum +% order.scramble(256 * u64(pick.entry) + pick.state)
-  }
-
-  sum
+pub inline fn fingerprint_of(pick: Pick) -> u64 {
+  spread = (256 * u64(pick.entry) + pick.state) *% 0x9e37_79b9_7f4a_7c15
+  mixed = (spread ^ (spread >> 32)) *% 0xbf58_476d_1ce4_e5b9
+  mixed ^ (mixed >> 32)
 }
 
 // The cheapest lead is last.

@@ -1,6 +1,4 @@
-fn lead_of(length: Length, cost: Int) -> Lead {
-  Lead { length, picks: [], fingerprint: u64(cost), cost: F64(cost) }
-}
+fn lead_of(length: Length, cost: Int) -> Lead { Lead { length, fingerprint: u64(cost), cost } }
 
 fn drain(edit pool: Pool) -> List<Lead> {
   var taken = List<Lead>()
@@ -11,7 +9,7 @@ fn drain(edit pool: Pool) -> List<Lead> {
 test "lengths take turns, cheapest first, and a repeated lead is dropped" {
   var pool = Pool.new()
   for (length, cost) in [(5, 9), (2, 4), (2, 3), (5, 9), (2, 7)] { pool.add(lead_of(length, cost)) }
-  expect pool.leader(0)?.cost == 9.0 and pool.leader(4)?.cost == 3.0
+  expect pool.leader(0)?.cost == 9 and pool.leader(4)?.cost == 3
   expect drain(edit pool) == [lead_of(2, 3), lead_of(5, 9), lead_of(2, 4), lead_of(2, 7)]
 }
 

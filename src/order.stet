@@ -9,8 +9,8 @@ pub inline fn only(symbol: Symbol) -> States { u32(1) << symbol }
 
 // How often, out of 256, a shuffled order starts with an entry's hint, and otherwise with the
 // cell's own state. Cells that keep their states draw simple patterns, which use up few entries.
-const hint_odds = 154
-const own_odds = 180
+const hint_odds = 170
+const own_odds = 120
 
 // Each entry's states are tried in rising order from its first, and then from rest.
 pub type Order { states: StateCount, firsts: List<u8>, salt: u32 = 0 }
@@ -45,10 +45,4 @@ inline fn roll(salt: u32, number: u32) -> u32 {
   spread = (salt +% number) *% 0x9e37_79b1
   mixed = (spread ^ (spread >> 15)) *% 0x85eb_ca6b
   mixed ^ (mixed >> 13)
-}
-
-pub inline fn scramble(bits: u64) -> u64 {
-  spread = bits *% 0x9e37_79b9_7f4a_7c15
-  mixed = (spread ^ (spread >> 32)) *% 0xbf58_476d_1ce4_e5b9
-  mixed ^ (mixed >> 32)
 }

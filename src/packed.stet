@@ -103,7 +103,9 @@ pub inline fn read<w>(edit row: [Word<w>], table: Table) -> Bool {
     word.codes = codes
     is_stopped |= has_stopped(codes)
     for part in 0..w {
-      for k in 0..lanes { word.causes[part][k] |= bit_for(marks[k], part) }
+      var causes = word.causes[part]
+      for k in 0..lanes { causes[k] |= bit_for(marks[k], part) }
+      word.causes[part] = causes
     }
   }
 

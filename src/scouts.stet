@@ -9,22 +9,24 @@ import ./leads { Lead, Pool }
 import ./lookahead
 import ./codes
 import ./puzzle { Length, Puzzle }
-import ./rules { Rule }
+import ./rules { Rule, View, wall }
 import ./search { Pick, Search }
 
 // It's fixed, so that the answer doesn't depend on the machine.
 const scout_count = 4
 
-const tries_per_trip = 100
+const tries_per_trip = 40
 
 // A trip takes hints from the best lead of one of this many longest lengths.
-const hinting_levels = 5
+const hinting_levels = 6
 
-// A lead costs 1 for each entry. The flash is best kept to one view, or it soon comes up by
-// mistake.
-const inner_flash_cost = 2
-const cost_per_doubling_of_trips = 1.5
-const max_random_cost = 1.5
+// What a lead costs. The far end's entries are cheap, since a long chain seldom needs them. The
+// flash is best kept to one view, or it soon comes up by mistake.
+const entry_cost = 100
+const far_end_entry_cost = 60
+const inner_flash_cost = 400
+const cost_per_doubling_of_trips = 80
+const max_random_cost = 100
 
 pub type Scouts<w> { scouts: List<Scout<w>> }
 
@@ -33,19 +35,32 @@ type Scout<w> {
   search: Search<w>,
   rng: random.Rng,
   pool: Pool,
-  lead: Lead? = none,  // where its current trip started
+  prices: List<Price>,  // for each entry
+  lead: Lead? = none,   // where its current trip started
   last_length: Int = 0,
   finds: List<Lead> = [],  // this trip's cheapest lead for each length
   has_found_table: Bool = false,
 }
 
+type Price { to_wait: u16, to_flash: u16 }
+
+fn price_of(view: View) -> Price {
+  to_wait = if view.right == wall { far_end_entry_cost } else { entry_cost }
+  to_flash = if view.left == wall or view.right == wall { to_wait } else { inner_flash_cost }
+  Price { to_wait: u16(to_wait), to_flash: u16(to_flash) }
+}
+
 pub fn Scouts.new<w>(given: Rule, puzzle: Puzzle) -> Scouts<w> {
   search = Search.new<w>(given, puzzle)
+  prices = List.filled_by(given.views().size, entry => {
+    price_of(codes.view_of(codes.Entry(entry), given.states))
+  })
+
   Scouts {
     scouts: List.filled_by(scout_count, number => {
       var pool = Pool.new()
-      pool.add(Lead { length: puzzle.lengths.shortest(), picks: [], fingerprint: 0, cost: 0.0 })
-      Scout { puzzle, search, rng: random.new(number), pool }
+      pool.add(Lead { length: puzzle.lengths.shortest() })
+      Scout { puzzle, search, rng: random.new(number), pool, prices }
     }),
   }
 }
@@ -105,19 +120,27 @@ fn Scout.start_trip(edit self, take lead: Lead) {
 }
 
 fn Scout.note_lead(edit self, length: Length) {
-  var picks = @search.picks()
-  _ = picks.pop()  // This one belongs to the new chain.
-  if edit @lead is some(start) and start.picks.size == picks.size {
+  chosen_count = @search.chosen_count() - 1  // The last belongs to the new chain.
+  edit start = @lead else panic("it's on a trip")
+  if chosen_count == 0 {
     start.length = length
     return
   }
 
-  cost = @cost_of(picks, 0)
+  var lead = Lead { length, fingerprint: start.fingerprint, picks_cost: start.picks_cost }
+  for depth in 0..chosen_count {
+    pick = @search.pick_at(depth)
+    price = @prices[pick.entry]
+    lead.picks_cost += if pick.state == rules.flash { price.to_flash } else { price.to_wait }
+    lead.fingerprint = lead.fingerprint +% leads.fingerprint_of(pick)
+  }
+
+  lead.cost = @cost_of(lead)
   rival = @finds.find_where(find => find.length == length)
-  if rival is some(at) and @finds[at].cost <= cost { return }
-  fingerprint = leads.fingerprint_of(picks)
-  lead = Lead { length, picks, fingerprint, cost }
+  if rival is some(at) and @finds[at].cost <= lead.cost { return }
   if not @pool.has_room_for(lead) or lookahead.is_doomed(@search.table, @puzzle, length) { return }
+  lead.picks = @search.picks()
+  _ = lead.picks.pop()
   if rival is some(at) { @finds[at] = lead } else { @finds.push(lead) }
 }
 
@@ -126,20 +149,12 @@ fn Scout.end_trip(edit self, is_exhausted: Bool) {
   var lead = @lead.take() else panic("it's on a trip")
   if is_exhausted { return }
   lead.trips += 1
-  lead.cost = @cost_of(lead.picks, lead.trips)
+  lead.cost = @cost_of(lead)
   @pool.add(lead)
 }
 
-fn Scout.cost_of(edit self, picks: [Pick], trips: Int) -> F64 {
-  F64(
-    picks.size + inner_flash_cost * picks.count(pick => is_inner_flash(pick, @search.table.states))
-  )
-    + cost_per_doubling_of_trips * F64(u64(trips).bit_width())
-    + max_random_cost * @rng.float()
-}
-
-fn is_inner_flash(pick: Pick, states: rules.StateCount) -> Bool {
-  if pick.state != rules.flash { return false }
-  view = codes.view_of(pick.entry, states)
-  (view.left != rules.wall) & (view.right != rules.wall)
+fn Scout.cost_of(edit self, lead: Lead) -> Int {
+  lead.picks_cost
+    + cost_per_doubling_of_trips * u64(lead.trips).bit_width()
+    + @rng.below(max_random_cost)
 }

@@ -46,7 +46,7 @@ pub type Search<w> {
   given_states: States,
   assumed: List<Pick>,  // these count as given, until the next `restart`
   assumed_states: States,
-  pub readonly table: Table,
+  pub readonly table: Table,  // it takes in the latest choice only when the search runs on
   choices: List<Choice<w>>,
   tries_left: Int,
   floor: Size = 0,  // in a sweep, other searches may share this many of its choices
@@ -121,15 +121,18 @@ fn states_named_by(given: Rule) -> States {
   named & ~only(rules.wall)
 }
 
+pub inline fn Search.chosen_count(self) -> Size { @choices.size }
+
+pub inline fn Search.pick_at(self, depth: Size) -> Pick {
+  Pick { entry: @choices[depth].entry, state: @choices[depth].state }
+}
+
 // Returns the entries that have been assumed or chosen, in that order.
 pub fn Search.picks(self) -> List<Pick> {
   var picks = List<Pick>()
   picks.reserve(@assumed.size + @choices.size)
   picks.extend(@assumed)
-  for choice in @choices {
-    picks.push(Pick { entry: choice.entry, state: choice.state })
-  }
-
+  for depth in 0..@choices.size { picks.push(@pick_at(depth)) }
   picks
 }
 

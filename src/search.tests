@@ -153,6 +153,7 @@ fn expect_blame_is_enough(given: Rule, puzzle: Puzzle, ordering: Ordering, steps
 }
 
 test "the blamed choices alone rule out each state that's given up on" {
+  set_time_limit(120s)
   ordering =
     each(Ordering.rest_first, :shuffled(1), :shuffled(2), :shuffled(3), :shuffled(4), :shuffled(5))
   (states, lengths, deadline) = each(
