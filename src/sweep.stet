@@ -10,7 +10,7 @@ part of search
 const worker_count = 4
 
 // A choice that has lasted this many rounds probably has enough work left to be worth handing over.
-const settled_rounds = 24
+const settled_rounds = 6
 
 pub type Sweep<w> { workers: List<Worker<w>> }
 
@@ -62,14 +62,14 @@ fn Worker.run(edit self, steps: Int) {
   for edit choice in @search.choices { choice.rounds = min(choice.rounds + 1, settled_rounds) }
 }
 
-// It takes the latest settled choice, and otherwise the earliest of all. That keeps the searches
-// near the front of the order, where the tables with the most resting cells are.
+// It takes the latest of the choices that have lasted longest. That keeps the searches near the
+// front of the order, where the tables with the most resting cells are.
 fn Sweep.find_work_for(edit self, idle: Size) {
-  var donor: Size? = none, depth: Size = 0, best_rank = Int.min_value()
+  var donor: Size? = none, depth: Size = 0, best_rank = (u8(0), -1)
   for at, worker in @workers {
     if not worker.is_busy { continue }
     for place, choice in worker.search.choices {
-      rank = if choice.rounds == settled_rounds { place } else { -1 - place }
+      rank = (choice.rounds, place)
       if choice.untried != 0 and rank > best_rank { (donor, depth, best_rank) = (at, place, rank) }
     }
   }
