@@ -157,7 +157,7 @@ pub inline fn run_word<w>(
       for k in 0..lanes { causes[part][k] |= bit_for(marks[k], part) }
     }
 
-    if has_stopped(codes) or ticks >= max_ticks {
+    if has_stopped(codes) | (ticks >= max_ticks) {
       edit word = words[to]
       for part in 0..w {
         for k in 0..lanes { word.causes[part][k] = causes[part][k] }

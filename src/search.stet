@@ -157,23 +157,25 @@ inline fn Search.has_short_row(self) -> Bool {
 
 simd fn Search.run_short_rows(edit self, edit steps: Int) -> Progress {
   simd512.enable()
+  var small = @table.small, progress = Progress.searching
   while steps > 0 and @row.length <= lanes {
     // The earlier choices' rows are short too, so each has one word.
     depth = @choices.size
     if @choices.last() is some(choice) {
-      @table.small.choose(u8.wrap(choice.entry), choice.state, u8.wrap(depth))
+      small.choose(u8.wrap(choice.entry), choice.state, u8.wrap(depth))
     }
 
     max_ticks = @row.next_stop() - @row.tick
-    (cells, ticks) = packed.run_word<w>(edit @words, @row.at, depth, @table.small, max_ticks)
+    (cells, ticks) = packed.run_word<w>(edit @words, @row.at, depth, small, max_ticks)
     @row.at = depth
     @row.tick += ticks
     steps -= steps_per_turn + ticks
     progress = @turn(1, cells)
-    if progress is not :searching { return progress }
+    if progress is not :searching { break }
   }
 
-  :searching
+  @table.small = small
+  progress
 }
 
 simd fn Search.run_any_rows(edit self, edit steps: Int) -> Progress {
@@ -243,17 +245,22 @@ inline fn Row.next_stop(self) -> Int {
   min(@deadline, max(@tick + 1, unwatched_ticks_per_cell * @length))
 }
 
+// Returns the cells that flash too soon, or that still wait at the deadline.
+inline fn Row.mistimed(self, cells: Cells) -> u16 {
+  (if @tick < @earliest { cells.flashing } else { 0 })
+    | (if @tick >= @deadline { cells.waiting } else { 0 })
+}
+
 // Makes a choice, jumps back or starts the next chain, as the current row of this many words needs.
 inline fn Search.turn(edit self, size: Size, cells: Cells) -> Progress {
   row = @words[@row.at..][..size]
   Cells { waiting, flashing, open } = cells
-  is_early = @row.tick < @row.earliest
-  is_due = @row.tick >= @row.deadline
+
+  // One branch covers both of the common failures, since neither can be predicted.
+  is_wrong = @row.mistimed(cells) != 0
   var blame = ChoiceSet.empty<w>()
-  if (flashing != 0) & is_early {
-    blame = oldest_causes<w>(row, cells, those => those.flashing)
-  } else if (waiting != 0) & is_due {
-    blame = oldest_causes<w>(row, cells, those => those.waiting)
+  if is_wrong {
+    blame = oldest_causes<w>(row, cells, those => @row.mistimed(those))
   } else if (waiting != 0) & (flashing != 0) {
     blame = oldest_causes<w>(row, cells, those => those.waiting)
       .union(oldest_causes<w>(row, cells, those => those.flashing))
