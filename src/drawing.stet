@@ -79,7 +79,7 @@ fn band_width(band: [Picture]) -> Int {
 }
 
 // A long chain's picture is huge, so this holds only one row of each.
-fn write_band(table: Table, band: [Picture], edit out: List<u8>, write: fn([u8])) {
+simd fn write_band(table: Table, band: [Picture], edit out: List<u8>, write: fn([u8])) {
   margin = margin_width(band)
   titles = band.map(picture => picture.title().pad_end(picture.width()))
   out.extend("\n{"tick".pad_start(margin)}{gap}{titles.join(gap).trim_end()}\n")
@@ -121,7 +121,7 @@ fn ascii_of(text: Str) -> [u8; 32] {
 }
 
 // Adds a space and a letter for each of the first `count` cells.
-simd fn add_letters(edit out: List<u8>, cells: [u8], count: Size) {
+inline fn add_letters(edit out: List<u8>, cells: [u8], count: Size) {
   end = out.size + 2 * count
   for at in 0..count by 32 {
     some_cells = cells[at..][..32]

@@ -28,7 +28,7 @@ type Runner {
 
 type Outcome = running | works | doubtful
 
-fn run_batch(table: Table, puzzle: Puzzle, lengths: [Length]) -> List<Length> {
+simd fn run_batch(table: Table, puzzle: Puzzle, lengths: [Length]) -> List<Length> {
   last = lengths.size - 1
   var runners = lengths.map(length => Runner {
     chain: Chain.new(length),
@@ -46,7 +46,7 @@ fn run_batch(table: Table, puzzle: Puzzle, lengths: [Length]) -> List<Length> {
 }
 
 // Returns whether any is still running.
-fn step_all(
+inline fn step_all(
   edit shorter: [Runner],
   edit longest: Runner,
   table: Table,
