@@ -7,10 +7,8 @@ pub type States = u32
 
 pub inline fn only(symbol: Symbol) -> States { u32(1) << symbol }
 
-// How often, out of 256, a shuffled order starts with an entry's hint, and otherwise with the
-// cell's own state. Cells that keep their states draw simple patterns, which use up few entries.
+// How often, out of 256, a shuffled order starts with an entry's hint.
 const hint_odds = 170
-const own_odds = 120
 
 // Each entry's states are tried in rising order from its first, and then from rest.
 pub type Order { states: StateCount, firsts: List<u8>, salt: u32 = 0 }
@@ -19,8 +17,9 @@ pub fn Order.rising(states: StateCount) -> Order {
   Order { states, firsts: List.filled(states * states * (states - 1), rules.rest) }
 }
 
-// Changes to the order that this salt stands for, with no hints.
-pub simd fn Order.shuffle(edit self, salt: u32) {
+// Changes to the order that this salt stands for, with no hints. It starts with the cell's own
+// state `own_odds` times out of 256, and otherwise with any.
+pub simd fn Order.shuffle(edit self, salt: u32, own_odds: u8) {
   @salt = salt
   (states, per_state) = (u32(@states), @states * @states)
   for own in 0..@states - 1 {

@@ -15,8 +15,6 @@ import ./search { Pick, Search }
 // It's fixed, so that the answer doesn't depend on the machine.
 const scout_count = 4
 
-const tries_per_trip = 40
-
 // A trip takes hints from the best lead of one of this many longest lengths.
 const hinting_levels = 6
 
@@ -106,15 +104,29 @@ fn Scout.run(edit self, steps: Int) {
   }
 }
 
+// `own_odds` is how often, out of 256, a trip first tries keeping a cell's state. That draws simple
+// patterns, which use up few entries.
+type Plan { tries: Int, own_odds: u8 }
+
+// With no picks to build on, a trip has a whole chain to get through, which may be long.
+fn plan_for(lead: Lead) -> Plan {
+  if lead.picks.is_empty() {
+    Plan { tries: 30 * lead.length, own_odds: 160 }
+  } else {
+    Plan { tries: 40, own_odds: 120 }
+  }
+}
+
 fn Scout.start_trip(edit self, take lead: Lead) {
-  @search.order.shuffle(u32.wrap(@rng.next()))
+  plan = plan_for(lead)
+  @search.order.shuffle(u32.wrap(@rng.next()), plan.own_odds)
   if @pool.leader(@rng.below(hinting_levels)) is some(leader) {
     for pick in leader.picks { @search.order.hint(pick.entry, pick.state) }
   }
 
   // Every fourth trip is twice as long, and so on, in case short ones never get through a chain.
   stretch = 1 << ((lead.trips + 1).trailing_zeros() / 2)
-  @search.restart(lead.picks, lead.length, stretch * tries_per_trip)
+  @search.restart(lead.picks, lead.length, stretch * plan.tries)
   @last_length = lead.length
   @lead = lead
 }

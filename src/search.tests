@@ -9,7 +9,7 @@ type Ordering = rest_first | shuffled(u32)
 
 fn Ordering.order(self, states: rules.StateCount) -> Order {
   var order = Order.rising(states)
-  if self is :shuffled(salt) { order.shuffle(salt) }
+  if self is :shuffled(salt) { order.shuffle(salt, 120) }
   order
 }
 

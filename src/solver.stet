@@ -59,7 +59,8 @@ fn search_for(given: Rule, puzzle: Puzzle, keeps_going: fn(Length) -> Bool) -> L
   match open_count.ceil_div(64) {
     0..=1 => search_with<1, 1>(given, puzzle, keeps_going)
     2 => search_with<2, 1>(given, puzzle, keeps_going)
-    3..=4 => search_with<4, 1>(given, puzzle, keeps_going)
+    3 => search_with<3, 2>(given, puzzle, keeps_going)
+    4 => search_with<4, 2>(given, puzzle, keeps_going)
     5..=8 => search_with<8, 4>(given, puzzle, keeps_going)
     9..=16 => search_with<16, 4>(given, puzzle, keeps_going)
     else => search_with<64, 16>(given, puzzle, keeps_going)
