@@ -230,7 +230,7 @@ inline fn Search.start_chain(edit self, length: Length) {
 
   @landmark.clear()
   @furthest = max(@furthest, length)
-  @make_room()
+  @words.grow_to(@row.end(), Word.empty<w>())
   packed.start<w>(edit @words[@row.at..@row.end()], @table, length)
 }
 

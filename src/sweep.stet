@@ -19,8 +19,13 @@ type Worker<w> { search: Search<w>, is_busy: Bool, progress: Progress = :searchi
 pub type Verdict = searching | found(List<Pick>) | exhausted
 
 pub fn Sweep.new<w>(given: Rule, puzzle: Puzzle) -> Sweep<w> {
-  search = Search.new<w>(given, puzzle)
-  Sweep { workers: List.filled_by(worker_count, at => Worker { search, is_busy: at == 0 }) }
+  Sweep {
+    workers: List.filled_by(worker_count, at => {
+      var search = Search.new<w>(given, puzzle)
+      if at > 0 { search.words = [] }  // It gets its rows along with its work.
+      Worker { search, is_busy: at == 0 }
+    }),
+  }
 }
 
 // The longest chain that it has started.
