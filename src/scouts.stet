@@ -111,7 +111,7 @@ type Plan { tries: Int, own_odds: u8 }
 // With no picks to build on, a trip has a whole chain to get through, which may be long.
 fn plan_for(lead: Lead) -> Plan {
   if lead.picks.is_empty() {
-    Plan { tries: 30 * lead.length, own_odds: 160 }
+    Plan { tries: 40 * max(lead.length - 5, 1), own_odds: 160 }
   } else {
     Plan { tries: 40, own_odds: 120 }
   }
