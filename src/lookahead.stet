@@ -8,6 +8,9 @@ import ./rules { View, rest, touched, wall }
 // Longer chains than the first few seldom show anything more.
 const chain_count = 5
 
+// A look can't be interrupted, so it leaves out any chain that would hold up a time limit.
+const max_length = 256
+
 const block_size = 64
 
 // The chains lie end to end in one row, with a wall between each two.
@@ -20,7 +23,7 @@ type Seen { has_waiting: Bool, has_flashing: Bool }
 pub simd fn is_doomed(table: Table, puzzle: Puzzle, from: Length) -> Bool {
   simd512.enable()
   chains = lay_out(puzzle, from)
-  last = chains[chains.size - 1]
+  last = chains.last() else return false
   var row = List.filled(last.end.round_up(block_size) + 2, u8(wall))
   for chain in chains {
     row[chain.start..chain.end].fill(rest)
@@ -48,7 +51,7 @@ pub simd fn is_doomed(table: Table, puzzle: Puzzle, from: Length) -> Bool {
 fn lay_out(puzzle: Puzzle, from: Length) -> List<Chain> {
   var chains = List<Chain>(), length = from, start = 1
   chains.reserve(chain_count)
-  for _ in 0..chain_count {
+  while chains.size < chain_count and length <= max_length {
     (earliest, deadline) = (puzzle.earliest(length), puzzle.deadline.tick(length))
     chains.push(Chain { start, end: start + length, earliest, deadline })
     start += length + 1

@@ -20,3 +20,5 @@ test "no part of a table that works is doomed" (seed: u64) {
   kept = rng.sample(mazoyer.lines(), 30).join("\n")
   expect not dooms(kept, puzzle_of(each("2-5", "6-20")))
 }
+
+test "a long chain isn't run" { expect not dooms(mazoyer, puzzle_of("1000000", "n")) }

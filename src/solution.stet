@@ -42,18 +42,19 @@ pub fn plain_check(rule: Rule, puzzle: Puzzle) -> Solution {
   Solution { rule, puzzle }
 }
 
-// Lengths are surveyed in waves that grow to this many cells, so an early flaw is found at once.
-const first_wave_cells = 64
+// Lengths are surveyed in waves of a similar size, so a short chain's flaw is found at once.
+const max_wave_ratio = 4
 const max_wave_cells = 1 << 20
 
+// Leaves to the plain check only the lengths that a survey didn't see work.
 pub fn check(rule: Rule, puzzle: Puzzle) -> Solution {
   tested claim same as plain_check
 
   table = wide.Table.new(rule)
-  var next: Length? = puzzle.lengths.shortest(), wave_cells = first_wave_cells
-  while next is not none {
+  var next: Length? = puzzle.lengths.shortest()
+  while next is some(first) {
     var wave = List<Length>(), cells = 0
-    while cells < wave_cells and next is some(length) {
+    while cells < max_wave_cells and next is some(length) and length <= max_wave_ratio * first {
       wave.push(length)
       cells += length
       next = puzzle.lengths.after(length)
@@ -62,8 +63,6 @@ pub fn check(rule: Rule, puzzle: Puzzle) -> Solution {
     for length in survey.doubtful(table, puzzle, wave) {
       _ = plain_check(rule, Puzzle { ..puzzle, lengths: Lengths.only(length) })
     }
-
-    wave_cells = min(16 * wave_cells, max_wave_cells)
   }
 
   Solution { rule, puzzle }

@@ -22,3 +22,7 @@ test "a chain that's too slow for the survey is still judged" {
   expect check(entries.parse(counter, 11), puzzle_of("1", "9")).rule.states == 11
   expect check(entries.parse(counter, 11), puzzle_of("1", "8")) fails Flaw { length: 1, .. }
 }
+
+test "a long chain doesn't hold up a short one's rejection" {
+  expect check(entries.parse(mazoyer, 6), puzzle_of("1,1000000")) fails Flaw { length: 1, .. }
+}

@@ -22,3 +22,7 @@ grep -q '^Impossible' out
 
 # Nobody knows whether five states are enough, so this has to run out of time.
 expect_exit 3 --states 5 --lengths 2-100 --time-limit 200ms
+
+# A huge chain holds up neither the time limit nor a short chain's rejection.
+expect_exit 3 --states 5 --lengths 2,1000000 --time-limit 200ms
+expect_exit 1 --states 4 --lengths 9,1000000000 --entries found --check
