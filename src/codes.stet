@@ -3,7 +3,7 @@ import hint
 import ./rules { Rule, StateCount, Symbol, View, wall }
 
 // An entry is a view's number, with a digit for each symbol. The base is the number of states.
-pub const max_entries = 1 << 12
+const max_entries = 1 << 12
 pub type Entry = u16 where it < max_entries
 
 pub fn entry_of(view: View, states: StateCount) -> Entry {
@@ -79,6 +79,7 @@ fn Small.new(states: StateCount) -> Small {
   small
 }
 
+// No sum of weights is past the last page, so none wraps.
 pub inline fn Small.entries<n>(self, left: [u8; n], own: [u8; n], right: [u8; n]) -> [u8; n] {
   var entries = [u8(0); n]
   for k in 0..n {
@@ -168,7 +169,8 @@ pub inline fn Table.choose(edit self, depth: Size, entry: Entry, state: Symbol) 
 }
 
 pub inline fn Table.reopen_from(edit self, depth: Size) {
-  if @is_small() { return @small.choose(255, rules.blank, u8(depth + 1)) }
+  no_entry = u8.max_value()
+  if @is_small() { return @small.choose(no_entry, rules.blank, u8(depth + 1)) }
   for entry in @chosen[depth..] { @slots[entry] = Slot { code: is_open, mark: 0 } }
   @chosen.truncate(depth)
 }

@@ -25,7 +25,7 @@ pub simd fn Order.shuffle(edit self, salt: u32, own_odds: u8) {
   for own in 0..@states - 1 {
     for at, edit first in @firsts[own * per_state..][..per_state] {
       dice = roll(salt, u32.wrap(own * per_state + at))
-      first = if dice & 255 < own_odds { u8(own) } else { u8.wrap(((dice >> 16) * states) >> 16) }
+      first = if dice & 255 < own_odds { u8(own) } else { u8(((dice >> 16) * states) >> 16) }
     }
   }
 }

@@ -5,9 +5,9 @@
 // with holes, where a wrong guess needs ever more entries to cover it. They can't rule anything
 // out.
 import random
+import ./codes
 import ./leads { Lead, Pool }
 import ./lookahead
-import ./codes
 import ./puzzle { Length, Puzzle }
 import ./rules { Rule, View, wall }
 import ./search { Pick, Search }
@@ -68,7 +68,7 @@ pub fn Scouts.furthest(self) -> Length {
   @scouts.map(scout => scout.search.furthest).max() else panic("there are scouts")
 }
 
-// They run out of leads only if there's no table.
+// They soon run out of leads if there's no table.
 pub fn Scouts.is_idle(self) -> Bool {
   @scouts.all(scout => scout.lead is none and scout.pool.leader(0) is none)
 }

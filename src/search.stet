@@ -155,15 +155,14 @@ inline fn Search.has_short_row(self) -> Bool {
   w <= 4 and @row.length <= lanes and @table.is_small()
 }
 
+// The table is copied to a local, so that it stays in registers.
 simd fn Search.run_short_rows(edit self, edit steps: Int) -> Progress {
   simd512.enable()
   var small = @table.small, progress = Progress.searching
   while steps > 0 and @row.length <= lanes {
     // The earlier choices' rows are short too, so each has one word.
     depth = @choices.size
-    if @choices.last() is some(choice) {
-      small.choose(u8.wrap(choice.entry), choice.state, u8.wrap(depth))
-    }
+    if @choices.last() is some(choice) { small.choose(u8(choice.entry), choice.state, u8(depth)) }
 
     max_ticks = @row.next_stop() - @row.tick
     (cells, ticks) = packed.run_word<w>(edit @words, @row.at, depth, small, max_ticks)
@@ -257,9 +256,8 @@ inline fn Search.turn(edit self, size: Size, cells: Cells) -> Progress {
   Cells { waiting, flashing, open } = cells
 
   // One branch covers both of the common failures, since neither can be predicted.
-  is_wrong = @row.mistimed(cells) != 0
   var blame = ChoiceSet.empty<w>()
-  if is_wrong {
+  if @row.mistimed(cells) != 0 {
     blame = oldest_causes<w>(row, cells, those => @row.mistimed(those))
   } else if (waiting != 0) & (flashing != 0) {
     blame = oldest_causes<w>(row, cells, those => those.waiting)

@@ -69,6 +69,13 @@ test "with some entries given, it finds the plain search's table" (seed: u64, is
   expect_same_table(given, puzzle_of(lengths, ["2n-2", "n+1", "n+2"][rng.below(3)]), ordering)
 }
 
+test "with too many states for shuffles, it finds the plain search's table" (seed: u64) {
+  var rng = random.new(seed)
+  given = random_rule(edit rng, rng.between(7, 8), 80)
+  lengths = ["2-3", "3", "2,4"][rng.below(3)]
+  expect_same_table(given, puzzle_of(lengths, "n+1"), :shuffled(u32.wrap(seed)))
+}
+
 // Its unused entries are filled in too, or a wrong guess would open up a search of them all.
 fn mazoyer_without(holes: [Text]) -> Rule {
   whole = entries.parse(mazoyer, 6)
@@ -96,6 +103,13 @@ test "it fills the holes in Mazoyer's table as the plain search does" (
 test "a chain of several words resumes from the right row" {
   given = mazoyer_without(["AAA", "BBB", "CCC"])
   puzzle = puzzle_of(each("2-12,15", "29,30", "45"))
+  expect searched(given, puzzle) is not none
+  expect_same_table(given, puzzle)
+}
+
+test "a search jumps between short rows and long ones" {
+  given = mazoyer_without(["AAA", "CB|", "B.C", "CC."])
+  puzzle = puzzle_of(each("4,16,17", "3,18,33"))
   expect searched(given, puzzle) is not none
   expect_same_table(given, puzzle)
 }
@@ -153,7 +167,6 @@ fn expect_blame_is_enough(given: Rule, puzzle: Puzzle, ordering: Ordering, steps
 }
 
 test "the blamed choices alone rule out each state that's given up on" {
-  set_time_limit(120s)
   ordering =
     each(Ordering.rest_first, :shuffled(1), :shuffled(2), :shuffled(3), :shuffled(4), :shuffled(5))
   (states, lengths, deadline) = each(
@@ -171,6 +184,7 @@ test "the blamed choices alone rule out each state that's given up on" {
 }
 
 test "the blame is enough with entries given, too" {
+  set_time_limit(120s)
   for seed in 0..1500 {
     var rng = random.new(seed)
     given = random_rule(edit rng, 4, rng.between(40, 80))
