@@ -1,5 +1,4 @@
 // The search's form of a table, which looks up 16 cells at once.
-import hint
 import ./rules { Rule, StateCount, Symbol, View, wall }
 
 // An entry is a view's number, with a digit for each symbol. The base is the number of states.
@@ -203,7 +202,6 @@ pub inline fn Table.read(self, entries: [u16; lanes]) -> (Bytes, [Mark; lanes]) 
 }
 
 fn read_slots(slots: [Slot], entries: [u16; lanes]) -> (Bytes, [Mark; lanes]) {
-  hint.no_inline()
   var codes = [u8(0); lanes], marks = [Mark(0); lanes]
   for k in 0..lanes {
     (codes[k], marks[k]) = (slots[entries[k]].code, slots[entries[k]].mark)
