@@ -8,6 +8,8 @@
 - **Does an end cell with one resting neighbor have "resting neighbors"?** It's taken to, at both
   ends, so `|..`, `..|` and `|.|` stay at rest as `...` does.
 - **How many states is "tiny"?** At most 16, which is what four bits a cell can hold.
+- **May the "words" that rows are packed into be vectors?** They're taken to. The search packs 16
+  cells into 128 bits, and steps them all at once.
 
 ## Rules that must always hold
 1. With an accepted table, every cell flashes on the same tick, by the deadline, and none flashes
@@ -20,6 +22,7 @@
 
 ## Other rules
 - The same request gives the same table on every machine, unless a time limit stops it first.
+  Where many tables work, another version of the program may print another one.
 - A table may use fewer states than `--states` allows.
 - An entry is refused, with its line, if it wakes a resting cell, contradicts an earlier entry, uses
   a state beyond `--states`, or has a flashing cell before its arrow. Repeating one is fine.

@@ -20,6 +20,16 @@ expect_exit 1 --states 4 --lengths 2-9 --exact --entries found --check
 expect_exit 1 --states 4 --lengths 2-9 --exact
 grep -q '^Impossible' out
 
+# An earlier flash is allowed without --exact, which gains one length.
+expect_exit 0 --states 4 --lengths 2-9
+expect_exit 1 --states 4 --lengths 2-10
+
+# The table doesn't depend on how many cores look for it.
+for request in '-s 5 -n 2-14' '-s 6 -n 2-17' '-s 4 -n 2-10 -d 3n' '-s 6 -n 3,5,6,7 -d 3n'; do
+  expect_exit 0 $request
+  STET_CORES=1 "$PROGRAM" $request | cmp - out
+done
+
 # Nobody knows whether five states are enough, so this has to run out of time.
 expect_exit 3 --states 5 --lengths 2-100 --time-limit 200ms
 
