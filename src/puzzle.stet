@@ -5,18 +5,51 @@ pub type Length = Int where 1 <= it < 1 << 31
 
 pub data Span { first: Length, last: Length } where first <= last
 
-// The spans are in rising order, with a gap between each two.
 pub type Lengths { pub readonly spans: List<Span> } where spans.size > 0
+  claim are_apart(@spans)
+
+// The spans are in rising order, with a gap between each two.
+spec fn are_apart(spans: [Span]) -> Bool {
+  every j in 0..spans.size {
+    every i in 0..j { spans[i].last + 1 < spans[j].first }
+  }
+}
+
+spec fn cover(spans: [Span], length: Int) -> Bool {
+  any span in spans { span.first <= length <= span.last }
+}
+
+pub spec fn Lengths.has(self, length: Int) -> Bool { cover(@spans, length) }
 
 pub fn Lengths.only(length: Length) -> Lengths {
+  claim every other: Int { result.has(other) == (other == length) }
+
   Lengths { spans: [Span { first: length, last: length }] }
 }
 
-pub fn Lengths.shortest(self) -> Length { @spans[0].first }
-pub fn Lengths.longest(self) -> Length { @spans[@spans.size - 1].last }
+pub fn Lengths.shortest(self) -> Length {
+  claim @has(result) and every other: Int {
+    if @has(other) { result <= other }
+  }
+
+  @spans[0].first
+}
+
+pub fn Lengths.longest(self) -> Length {
+  claim @has(result) and every other: Int {
+    if @has(other) { other <= result }
+  }
+
+  @spans[@spans.size - 1].last
+}
 
 // Returns the next length up from this one.
 pub fn Lengths.after(self, length: Length) -> Length? {
+  claim if result is some(next) { next > length and @has(next) }
+  claim every other: Int {
+    if other > length and @has(other) { result is some(next) and next <= other }
+  }
+
   span = try @spans.first_where(span => span.last > length)
   max(span.first, length + 1)
 }
@@ -37,23 +70,73 @@ pub Lengths is FromText {
   misfit = "must be lengths such as 2-8,12"
 
   fn read(text: Str) -> Lengths? {
-    var given = List<Span>()
-    for item in text.split(',') { given.push(try parse_span(item)) }
+    claim (result is not none) == every item in text.parts(',') { is_span(item) }
 
-    var spans = List<Span>()
-    for span in given.sorted_by(span => span.first) {
-      if spans.last() is some(previous) and span.first <= previous.last + 1 {
-        spans[spans.size - 1] = Span { first: previous.first, last: max(previous.last, span.last) }
-      } else {
-        spans.push(span)
+    // The lengths are those that were typed, and no others.
+    claim if result is some(lengths) {
+      every length: Int {
+        lengths.has(length) == any item in text.parts(',') { names(item, length) }
       }
     }
 
-    Lengths { spans }
+    var given = List<Span>()
+    for at, item in text.split(',').list() {
+      invariant given.size == at
+      invariant every i in 0..at { spells_span(text.parts(',')[i], given[i]) }
+
+      given.push(try parse_span(item))
+    }
+
+    Lengths { spans: merged(given.sorted_by(span => span.first)) }
   }
 }
 
+// An item of the list is a number, or two with a dash between them.
+spec fn ends_of(item: [u8]) -> (Int, Int)? {
+  (from, to) = item.cut('-')
+  (try from.parse_digits(10), try (to else from).parse_digits(10))
+}
+
+spec fn is_span(item: [u8]) -> Bool {
+  ends_of(item) is some((first, last)) and 1 <= first <= last < 1 << 31
+}
+
+spec fn names(item: [u8], length: Int) -> Bool {
+  ends_of(item) is some((first, last)) and first <= length <= last
+}
+
+spec fn spells_span(item: [u8], span: Span) -> Bool {
+  ends_of(item) is some((first, last)) and first == span.first and last == span.last
+}
+
+// Joins the spans that touch or overlap.
+fn merged(sorted: [Span]) -> List<Span> {
+  proved require every j in 0..sorted.size {
+    every i in 0..j { sorted[i].first <= sorted[j].first }
+  }
+
+  claim are_apart(result)
+  claim every length: Int { cover(result, length) == cover(sorted, length) }
+
+  var spans = List<Span>()
+  for at, span in sorted {
+    invariant are_apart(spans)
+    invariant if spans.last() is some(top) { at > 0 and top.first <= sorted[at - 1].first }
+    invariant every length: Int { cover(spans, length) == cover(sorted[..at], length) }
+
+    if spans.last() is some(previous) and span.first <= previous.last + 1 {
+      spans[spans.size - 1] = Span { first: previous.first, last: max(previous.last, span.last) }
+    } else {
+      spans.push(span)
+    }
+  }
+
+  spans
+}
+
 fn parse_span(text: Str) -> Span? {
+  claim if result is some(span) { spells_span(text, span) } else { not is_span(text) }
+
   (from, to) = text.cut('-')
   first = try Length.of(try from.parse_digits(10))
   last = try Length.of(try (to else from).parse_digits(10))
@@ -80,6 +163,11 @@ pub Deadline is FromText {
   misfit = "must be a tick such as 2n-2, 3n or 20"
 
   fn read(text: Str) -> Deadline? {
+    claim if result is some(deadline) { spells_deadline(text, deadline.per_cell, deadline.extra) }
+    claim every other: Deadline {
+      if spells_deadline(text, other.per_cell, other.extra) { result == other }
+    }
+
     (factor, some(offset)) = text.cut('n')
       else return Deadline { per_cell: 0, extra: try i32.of(try text.to_int()) }
     if not (offset.is_empty() or offset[0] is '+' | '-') { return none }
@@ -88,6 +176,17 @@ pub Deadline is FromText {
       extra: if offset.is_empty() { 0 } else { try i32.of(try offset.to_int()) },
     }
   }
+}
+
+// A deadline is a number, or an n with an optional factor before it and signed number after it.
+spec fn spells_deadline(text: [u8], per_cell: Int, extra: Int) -> Bool {
+  (factor, some(offset)) = text.cut('n') else return per_cell == 0 and parsed_int(text) == extra
+  (if factor.size == 0 { per_cell == 1 } else { factor.parse_digits(10) == per_cell })
+    and if offset.size == 0 {
+      extra == 0
+    } else {
+      offset[0] is '+' | '-' and parsed_int(offset) == extra
+    }
 }
 
 // If it's exact, a chain has to flash on its deadline, and not sooner.
