@@ -17,7 +17,11 @@ pub type StateCount = Int where 3 <= it <= 16
 
 pub fn letter(symbol: Symbol) -> Char { Char(letters[symbol]) }
 
-pub fn symbol_for(byte: u8) -> Symbol? { letters.bytes.find(byte).map(at => Symbol(at)) }
+pub fn symbol_for(byte: u8) -> Symbol? {
+  claim every symbol: Symbol { (result == symbol) == (letters[symbol] == byte) }
+
+  letters.bytes.find(byte).map(at => Symbol(at))
+}
 
 // What a cell sees: its own state and its two neighbors'.
 pub data View { left: Symbol, own: Symbol, right: Symbol }
@@ -28,6 +32,15 @@ pub fn View.is_quiet(self) -> Bool {
   @own == rest and (@left == rest or @left == wall) and (@right == rest or @right == wall)
 }
 
+// A table with this many states has room for the view.
+pub spec fn View.fits(self, states: Int) -> Bool {
+  @own < states - 1 and is_neighbor(@left, states) and is_neighbor(@right, states)
+}
+
+pub spec fn is_neighbor(symbol: Int, states: Int) -> Bool { symbol < states - 1 or symbol == wall }
+
+pub spec fn is_state(symbol: Int, states: Int) -> Bool { symbol < states - 1 or symbol == flash }
+
 type Entries = [[[Symbol; symbol_count]; symbol_count]; symbol_count]
 
 // A table of entries, some of which may be blank.
@@ -35,9 +48,19 @@ pub type Rule { pub readonly states: StateCount, entries: Entries }
   // A resting cell with resting neighbors stays at rest, at either end too.
   claim @entries[rest][rest][rest] == rest and @entries[wall][rest][wall] == rest
   claim @entries[wall][rest][rest] == rest and @entries[rest][rest][wall] == rest
+  // No entry uses more states than the table has.
+  claim every view: View {
+    next = @entries[view.left][view.own][view.right]
+    next == blank or (view.fits(@states) and is_state(next, @states))
+  }
 
 // Returns a table that's blank, apart from the entries that keep resting cells at rest.
 pub fn Rule.new(states: StateCount) -> Rule {
+  claim result.states == states
+  claim every view: View {
+    result.next(view) == if view.is_quiet() { rest } else { blank }
+  }
+
   var entries: Entries = [[[blank; symbol_count]; symbol_count]; symbol_count]
   entries[rest][rest][rest] = rest
   entries[wall][rest][rest] = rest
@@ -47,6 +70,13 @@ pub fn Rule.new(states: StateCount) -> Rule {
 }
 
 pub fn Rule.next(self, view: View) -> Symbol { @entries[view.left][view.own][view.right] }
+
+// It has the other's states, and every entry that the other has filled in.
+pub spec fn Rule.keeps(self, given: Rule) -> Bool {
+  @states == given.states and every view: View {
+    if given.next(view) != blank { @next(view) == given.next(view) }
+  }
+}
 
 // Returns the states that a cell can be in before it flashes.
 pub fn Rule.waiting_states(self) -> List<Symbol> { List.filled_by(@states - 1, at => Symbol(at)) }
@@ -76,6 +106,10 @@ pub table Refusal | message: LogLine {
 // Fills in a blank entry. This is the only way to change a table.
 pub fn Rule.choose(edit self, view: View, next: Symbol) {
   claim @states == old @states
+  claim succeeds
+    == (view.fits(@states)
+      and is_state(next, @states)
+      and ((old self).next(view) == blank or (old self).next(view) == next))
   claim if succeeds { @next(view) == next }
   claim every other: View {
     if other != view or (old self).next(other) != blank { @next(other) == (old self).next(other) }

@@ -1,7 +1,7 @@
 // Runs the search, and accepts what it finds only after the plain check.
 import ./codes
 import ./puzzle { Length, Puzzle }
-import ./rules { Rule, View }
+import ./rules { Rule }
 import ./scouts { Scouts }
 import ./search { Pick, Sweep }
 import ./solution { Solution }
@@ -26,14 +26,14 @@ pub data Stopped { furthest: Length }
 // Between rounds, it calls `keeps_going` with the longest chain that it has started.
 pub fn solve(given: Rule, puzzle: Puzzle, keeps_going: fn(Length) -> Bool) -> Answer {
   claim if succeeds and result is :solved(found) {
-    found.puzzle == puzzle and keeps(found.rule, given)
+    found.puzzle == puzzle and found.rule.keeps(given)
   }
 
   if puzzle.rushed_length() is some(length) { return :rushed(length) }
   picks = search_for(given, puzzle, keeps_going) else return :impossible
   var rule = copy given
   for pick in picks {
-    invariant keeps(rule, given)
+    invariant rule.keeps(given)
 
     rule.choose(codes.view_of(pick.entry, given.states), pick.state) catch refusal {
       panic("the search broke a rule: {refusal.message}")
@@ -43,13 +43,6 @@ pub fn solve(given: Rule, puzzle: Puzzle, keeps_going: fn(Length) -> Bool) -> An
   :solved(solution.plain_check(rule, puzzle) catch flaw {
     panic("the search's table fails for n = {flaw.length}")
   })
-}
-
-// The table has the states that were asked for, and every entry that was given.
-spec fn keeps(rule: Rule, given: Rule) -> Bool {
-  rule.states == given.states and every view: View {
-    if given.next(view) != rules.blank { rule.next(view) == given.next(view) }
-  }
 }
 
 // Every cell carries a bit for each open entry, so the narrowest set that holds them is fastest.
