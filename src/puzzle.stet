@@ -207,6 +207,10 @@ pub fn Puzzle.earliest(self, length: Length) -> Int {
 
 // Returns the shortest length whose deadline comes before it could flash.
 pub fn Puzzle.rushed_length(self) -> Length? {
+  claim if result is some(length) {
+    @lengths.has(length) and @deadline.tick(length) < @earliest(length)
+  }
+
   for span in @lengths.spans {
     for length in span.first..=span.last {
       if @deadline.tick(length) < @earliest(length) { return length }

@@ -69,7 +69,11 @@ pub fn Rule.new(states: StateCount) -> Rule {
   Rule { states, entries }
 }
 
-pub fn Rule.next(self, view: View) -> Symbol { @entries[view.left][view.own][view.right] }
+pub fn Rule.next(self, view: View) -> Symbol {
+  claim result == blank or (view.fits(@states) and is_state(result, @states))
+
+  @entries[view.left][view.own][view.right]
+}
 
 // It has the other's states, and every entry that the other has filled in.
 pub spec fn Rule.keeps(self, given: Rule) -> Bool {

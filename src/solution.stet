@@ -14,7 +14,7 @@ pub spec fn solves(rule: Rule, puzzle: Puzzle) -> Bool {
   }
 }
 
-spec fn works_at(rule: Rule, puzzle: Puzzle, length: Int) -> Bool {
+pub spec fn works_at(rule: Rule, puzzle: Puzzle, length: Int) -> Bool {
   deadline = puzzle.deadline.per_cell * length + puzzle.deadline.extra
   any tick in 1..=deadline {
     chain.flashes_together(rule, length, tick) and (tick == deadline or not puzzle.is_exact)

@@ -4,7 +4,8 @@ import ./puzzle { Length, Puzzle }
 import ./rules { Rule }
 import ./scouts { Scouts }
 import ./search { Pick, Sweep }
-import ./solution { Solution }
+import ./signals
+import ./solution { Solution, solves }
 
 // Rounds are counted in steps and not in time, so every machine finds the same table.
 const first_round_steps = 1 << 9
@@ -29,7 +30,19 @@ pub fn solve(given: Rule, puzzle: Puzzle, keeps_going: fn(Length) -> Bool) -> An
     found.puzzle == puzzle and found.rule.keeps(given)
   }
 
-  if puzzle.rushed_length() is some(length) { return :rushed(length) }
+  // A deadline is called too soon only if no table meets it, with any number of states.
+  claim if succeeds and result is :rushed(_) {
+    every rule: Rule { not solves(rule, puzzle) }
+  }
+
+  if puzzle.rushed_length() is some(length) {
+    prove every rule: Rule { not solves(rule, puzzle) } by {
+      signals.rushed_is_impossible(rule, puzzle, length)
+    }
+
+    return :rushed(length)
+  }
+
   picks = search_for(given, puzzle, keeps_going) else return :impossible
   var rule = copy given
   for pick in picks {

@@ -1,0 +1,89 @@
+// What follows, for every table, from news moving only one cell a tick.
+import ./chain { flashes_together, is_waiting_at, state_at }
+import ./puzzle { Length, Puzzle }
+import ./rules { Rule, blank, flash, rest, wall }
+import ./solution { solves }
+
+// A cell that the touch hasn't reached is still at rest.
+pub proof fn rests_ahead(rule: Rule, length: Int, tick: Int, cell: Int) {
+  require 0 <= tick, tick + 1 < cell <= length
+  decreases tick
+  claim state_at(rule, length, tick, cell) == rest
+
+  if tick > 0 {
+    rests_ahead(rule, length, tick - 1, cell - 1)
+    rests_ahead(rule, length, tick - 1, cell)
+    if cell < length { rests_ahead(rule, length, tick - 1, cell + 1) }
+  }
+}
+
+// A cell can't tell its chain from a longer one until word comes back from the far end.
+pub proof fn same_until_echo(rule: Rule, short: Int, long: Int, tick: Int, cell: Int) {
+  require cell <= short <= long, 0 <= tick <= max(2 * short - 2 - cell, 0)
+  decreases tick
+  claim state_at(rule, short, tick, cell) == state_at(rule, long, tick, cell)
+
+  if tick > 0 and cell == short {
+    rests_ahead(rule, short, tick, cell)
+    rests_ahead(rule, long, tick, cell)
+  } else if tick > 0 {
+    same_until_echo(rule, short, long, tick - 1, cell - 1)
+    same_until_echo(rule, short, long, tick - 1, cell)
+    same_until_echo(rule, short, long, tick - 1, cell + 1)
+  }
+}
+
+// A chain that flashes together waits before that tick, and is blank ever after.
+pub proof fn flashes_once(rule: Rule, length: Int, flash_tick: Int, tick: Int, cell: Int) {
+  require flashes_together(rule, length, flash_tick), 0 <= flash_tick
+  require 0 <= tick, 1 <= cell <= length
+  decreases tick
+  claim (state_at(rule, length, tick, cell) < wall) == (tick < flash_tick)
+  claim (state_at(rule, length, tick, cell) == flash) == (tick == flash_tick)
+  claim (state_at(rule, length, tick, cell) == blank) == (tick > flash_tick)
+
+  if tick > flash_tick { flashes_once(rule, length, flash_tick, tick - 1, cell) }
+}
+
+// No table that solves the puzzle flashes before `Puzzle.earliest`.
+pub proof fn none_is_earlier(rule: Rule, puzzle: Puzzle, length: Length, tick: Int) {
+  require solves(rule, puzzle), puzzle.lengths.has(length)
+  require 0 <= tick, flashes_together(rule, length, tick)
+  claim puzzle.earliest(length) <= tick <= puzzle.deadline.tick(length)
+
+  longest = puzzle.lengths.longest()
+  prove solution.works_at(rule, puzzle, length) and solution.works_at(rule, puzzle, longest)
+  prove every other in 1..=puzzle.deadline.tick(length) {
+    if flashes_together(rule, length, other) { other == tick }
+  } by {
+    flashes_once(rule, length, other, tick, 1)
+  }
+
+  // Otherwise the longest chain's first cell would flash while its last still rests.
+  if tick < 2 * length - 2 and tick < longest - 1 {
+    same_until_echo(rule, length, longest, tick, 1)
+    rests_ahead(rule, longest, tick, longest)
+    prove every other in 1..=puzzle.deadline.tick(longest) {
+      not flashes_together(rule, longest, other)
+    } by {
+      if flashes_together(rule, longest, other) {
+        flashes_once(rule, longest, other, tick, 1)
+        flashes_once(rule, longest, other, tick, longest)
+      }
+    }
+  }
+}
+
+pub proof fn rushed_is_impossible(rule: Rule, puzzle: Puzzle, length: Length) {
+  require puzzle.lengths.has(length), puzzle.deadline.tick(length) < puzzle.earliest(length)
+  claim not solves(rule, puzzle)
+
+  if solves(rule, puzzle) {
+    prove solution.works_at(rule, puzzle, length)
+    prove every tick in 1..=puzzle.deadline.tick(length) {
+      not flashes_together(rule, length, tick)
+    } by {
+      if flashes_together(rule, length, tick) { none_is_earlier(rule, puzzle, length, tick) }
+    }
+  }
+}
