@@ -5,6 +5,9 @@ import ./rules { Rule, Symbol, View, blank, flash, rest, touched, wall }
 
 // The puzzle's definition. Cells are numbered from 1, and cell 1 is touched at tick 0.
 pub spec fn state_at(rule: Rule, length: Int, tick: Int, cell: Int) -> Symbol {
+  claim result < rule.states - 1 or result >= wall
+  claim (result == wall) == (cell < 1 or cell > length)
+
   if cell < 1 or cell > length { return wall }
   if tick <= 0 {
     return if cell == 1 { touched } else { rest }
@@ -25,6 +28,14 @@ pub spec fn flashes_together(rule: Rule, length: Int, tick: Int) -> Bool {
 
 pub spec fn is_waiting_at(rule: Rule, length: Int, tick: Int) -> Bool {
   every cell in 1..=length { state_at(rule, length, tick, cell) < wall }
+}
+
+// The run goes on to this tick, and no further: a cell has flashed or needed a blank entry, or the
+// deadline has come.
+pub spec fn ends_at(rule: Rule, length: Int, deadline: Int, tick: Int) -> Bool {
+  0 <= tick <= max(deadline, 0)
+    and (every earlier in 0..tick { is_waiting_at(rule, length, earlier) })
+    and (tick >= deadline or not is_waiting_at(rule, length, tick))
 }
 
 // A row has a wall at each end, so cell 1 is at index 1.
@@ -66,6 +77,7 @@ pub data Run { tick: Int, ending: Ending }
 
 // Steps a chain until a cell flashes or needs a blank entry, or else until the deadline.
 pub fn run(rule: Rule, length: Length, deadline: Int) -> Run {
+  claim ends_at(rule, length, deadline, result.tick)
   claim if result.ending is :together {
     1 <= result.tick <= deadline and flashes_together(rule, length, result.tick)
   }
@@ -78,7 +90,7 @@ pub fn run(rule: Rule, length: Length, deadline: Int) -> Run {
   var row = first_row(length), tick = 0
   while tick < deadline {
     // The row is the one that the puzzle's definition gives.
-    invariant 0 <= tick and is_row_at(row, rule, length, tick)
+    invariant 0 <= tick <= max(deadline, 0) and is_row_at(row, rule, length, tick)
 
     // No cell has flashed so far.
     invariant every earlier in 0..=tick { is_waiting_at(rule, length, earlier) }

@@ -1,4 +1,5 @@
 // Draws rule tables and space-time pictures, side by side as far as they fit.
+import ./chain { is_waiting_at }
 import ./puzzle { Length, Puzzle, Span }
 import ./rules { Rule, Symbol, View, letter }
 import ./wide { Chain, Table }
@@ -49,12 +50,20 @@ type Picture { length: Length, last_tick: Int }
 fn Picture.title(self) -> Text { "n={@length}" }
 fn Picture.width(self) -> Int { max(2 * @length - 1, @title().size) }
 
+spec fn Picture.stops_in_time(self, rule: Rule) -> Bool {
+  every tick in 0..@last_tick { is_waiting_at(rule, @length, tick) }
+}
+
 // Draws each of these lengths' chains, from the touch until its run ends.
 pub fn write_pictures(rule: Rule, puzzle: Puzzle, spans: [Span], write: fn([u8])) {
   table = Table.new(rule)
   var band = List<Picture>(), out = List<u8>()
   for span in spans {
-    for length in span.first..=span.last {
+    invariant every picture in band { picture.stops_in_time(rule) }
+
+    for length in span.first..span.last + 1 {
+      invariant every picture in band { picture.stops_in_time(rule) }
+
       last_tick = wide.last_tick(table, length, puzzle.deadline.tick(length))
       band.push(Picture { length, last_tick })
       if band.size > 1 and band_width(band) > page_width {
@@ -78,19 +87,31 @@ fn band_width(band: [Picture]) -> Int {
   margin_width(band) + band.sum(picture => gap.size + picture.width())
 }
 
+spec fn Picture.is_at(self, chain: Chain, rule: Rule, tick: Int) -> Bool {
+  chain.length == @length and (tick > @last_tick or chain.shows(rule, max(tick, 0), 1))
+}
+
 // A long chain's picture is huge, so this holds only one row of each.
 simd fn write_band(table: Table, band: [Picture], edit out: List<u8>, write: fn([u8])) {
+  proved require every picture in band { picture.stops_in_time(table.rule) }
+
   margin = margin_width(band)
   titles = band.map(picture => picture.title().pad_end(picture.width()))
   out.extend("\n{"tick".pad_start(margin)}{gap}{titles.join(gap).trim_end()}\n")
 
   widths = band.map(picture => picture.width())
   var chains = band.map(picture => Chain.new(picture.length))
-  for tick in 0..=last_tick_of(band) {
+  for tick in 0..last_tick_of(band) + 1 {
+    invariant every at, picture in band { picture.is_at(chains[at], table.rule, tick - 1) }
+
     out.grow_by(margin - digit_count(tick), ' ')
     out.extend_number(tick, 10)
     var edge = out.size  // where the picture before this one ends
     for at, edit chain in chains {
+      invariant every i, picture in band {
+        picture.is_at(chains[i], table.rule, if i < at { tick } else { tick - 1 })
+      }
+
       if tick <= band[at].last_tick {
         if tick > 0 { _ = chain.step(table, 0, tick) }
         out.grow_to(edge + gap.size - 1, ' ')

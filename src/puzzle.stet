@@ -21,12 +21,6 @@ spec fn cover(spans: [Span], length: Int) -> Bool {
 
 pub spec fn Lengths.has(self, length: Int) -> Bool { cover(@spans, length) }
 
-pub fn Lengths.only(length: Length) -> Lengths {
-  claim every other: Int { result.has(other) == (other == length) }
-
-  Lengths { spans: [Span { first: length, last: length }] }
-}
-
 pub fn Lengths.shortest(self) -> Length {
   claim @has(result) and every other: Int {
     if @has(other) { result <= other }

@@ -86,14 +86,40 @@ pub spec fn Rule.keeps(self, given: Rule) -> Bool {
 pub fn Rule.waiting_states(self) -> List<Symbol> { List.filled_by(@states - 1, at => Symbol(at)) }
 
 // Returns all that a cell can see on one side.
-pub fn Rule.neighbors(self) -> List<Symbol> { @waiting_states() + [wall] }
+pub fn Rule.neighbors(self) -> List<Symbol> {
+  claim every symbol: Symbol { result.has(symbol) == is_neighbor(symbol, @states) }
+
+  @waiting_states() + [wall]
+}
 
 // Returns every view that the table has room for.
 pub fn Rule.views(self) -> List<View> {
+  claim every view: View { result.has(view) == view.fits(@states) }
+
   var views = List<View>()
-  for own in @waiting_states() {
-    for left in @neighbors() {
-      for right in @neighbors() { views.push(View { left, own, right }) }
+  (owns, neighbors) = (@waiting_states(), @neighbors())
+  for i, own in owns {
+    invariant every view: View { views.has(view) == (view.fits(@states) and view.own < i) }
+
+    for j, left in neighbors {
+      invariant every view: View {
+        views.has(view)
+          == (view.fits(@states)
+            and (view.own < i or (view.own == own and neighbors[..j].has(view.left))))
+      }
+
+      for k, right in neighbors {
+        invariant every view: View {
+          views.has(view)
+            == (view.fits(@states)
+              and (view.own < i
+                or (view.own == own
+                  and (neighbors[..j].has(view.left)
+                    or (view.left == left and neighbors[..k].has(view.right))))))
+        }
+
+        views.push(View { left, own, right })
+      }
     }
   }
 

@@ -1,12 +1,12 @@
 // A table is accepted only here, by running it at every length.
 import ./chain { Run }
-import ./puzzle { Length, Lengths, Puzzle }
+import ./puzzle { Length, Puzzle }
 import ./rules { Rule }
 import ./survey
 import ./wide
 
 pub type Solution { pub readonly rule: Rule, pub readonly puzzle: Puzzle }
-  tested claim solves(@rule, @puzzle)
+  claim solves(@rule, @puzzle)
 
 pub spec fn solves(rule: Rule, puzzle: Puzzle) -> Bool {
   every span in puzzle.lengths.spans {
@@ -30,16 +30,21 @@ pub fn plain_check(rule: Rule, puzzle: Puzzle) -> Solution {
   claim if succeeds { result.rule == rule and result.puzzle == puzzle }
 
   for span in puzzle.lengths.spans {
-    for length in span.first..span.last + 1 {
-      deadline = puzzle.deadline.tick(length)
-      run = chain.run(rule, length, deadline)
-      if run.ending is not :together or (puzzle.is_exact and run.tick < deadline) {
-        fail Flaw { length, run }
-      }
-    }
+    for length in span.first..span.last + 1 { check_length(rule, puzzle, length) }
   }
 
   Solution { rule, puzzle }
+}
+
+fn check_length(rule: Rule, puzzle: Puzzle, length: Length) {
+  claim succeeds == works_at(rule, puzzle, length)
+  claim if fails flaw { flaw.length == length }
+
+  deadline = puzzle.deadline.tick(length)
+  run = chain.run(rule, length, deadline)
+  if run.ending is not :together or (puzzle.is_exact and run.tick < deadline) {
+    fail Flaw { length, run }
+  }
 }
 
 // Lengths are surveyed in waves of a similar size, so a short chain's flaw is found at once.
@@ -48,22 +53,50 @@ const max_wave_cells = 1 << 20
 
 // Leaves to the plain check only the lengths that a survey didn't see work.
 pub fn check(rule: Rule, puzzle: Puzzle) -> Solution {
+  claim succeeds == solves(rule, puzzle)
+  claim if succeeds { result.rule == rule and result.puzzle == puzzle }
+  claim if fails flaw {
+    puzzle.lengths.has(flaw.length) and not works_at(rule, puzzle, flaw.length)
+  }
+
+  // It names the shortest chain that fails, as the plain check does.
   tested claim same as plain_check
 
   table = wide.Table.new(rule)
   var next: Length? = puzzle.lengths.shortest()
   while next is some(first) {
+    invariant if next is some(length) { puzzle.lengths.has(length) }
+    invariant every length: Length {
+      if puzzle.lengths.has(length) and is_before(length, next) { works_at(rule, puzzle, length) }
+    }
+
     var wave = List<Length>(), cells = 0
     while cells < max_wave_cells and next is some(length) and length <= max_wave_ratio * first {
+      invariant if next is some(other) { puzzle.lengths.has(other) }
+      invariant every other in wave { puzzle.lengths.has(other) }
+      invariant every other: Length {
+        if puzzle.lengths.has(other) and is_before(other, next) {
+          wave.has(other) or works_at(rule, puzzle, other)
+        }
+      }
+
       wave.push(length)
       cells += length
       next = puzzle.lengths.after(length)
     }
 
-    for length in survey.doubtful(table, puzzle, wave) {
-      _ = plain_check(rule, Puzzle { ..puzzle, lengths: Lengths.only(length) })
+    doubts = survey.doubtful(table, puzzle, wave)
+    for at, length in doubts {
+      invariant every other in doubts[..at] { works_at(rule, puzzle, other) }
+
+      prove puzzle.lengths.has(length)
+      check_length(rule, puzzle, length)
     }
   }
 
   Solution { rule, puzzle }
+}
+
+spec fn is_before(length: Int, next: Length?) -> Bool {
+  if next is some(first) { length < first } else { true }
 }

@@ -1,7 +1,9 @@
 // Steps long rows 64 cells at a time, with a byte for each cell of a vector.
 import masks
+import ./chain { ends_at, is_waiting_at, state_at }
 import ./puzzle { Length }
-import ./rules { Rule, flash, rest, touched, wall }
+import ./rules { Rule, View, flash, rest, touched, wall }
+import ./signals
 
 pub const block_size = 64
 const entry_count = 1 << 12
@@ -23,26 +25,102 @@ fn weights(unit: u8, for_wall: u8) -> [u8; block_size] {
   table
 }
 
-pub type Table { fits_vectors: Bool, vectors: [[u8; block_size]; 3], by_entry: [u8; entry_count] }
+pub type Table {
+  pub readonly rule: ProofOnly<Rule>,
+  fits_vectors: Bool,
+  vectors: [Block; 3],
+  by_entry: [u8; entry_count],
+}
+  claim every view: View {
+    if view.fits(@rule.states) {
+      @by_entry[entry_of(view.left, view.own, view.right)] == @rule.next(view)
+        and if @fits_vectors {
+          vector_at(@vectors, place_of(view.left, view.own, view.right)) == @rule.next(view)
+        }
+    }
+  }
+  claim if @fits_vectors { @rule.states <= max_vector_states and keeps_walls(@vectors) }
+
+spec fn entry_of(left: u8, own: u8, right: u8) -> Int {
+  left % 16 + 16 * (own % 16) + 256 * (right % 16)
+}
+
+spec fn place_of(left: u8, own: u8, right: u8) -> u8 {
+  left_weight(left) +% own_weights[own & 63] +% right_weights[right & 63]
+}
+
+spec fn vector_at(vectors: [Block; 3], place: u8) -> u8 {
+  vectors[if place < 64 { 0 } else if place < 128 { 1 } else { 2 }][place & 63]
+}
+
+spec fn keeps_walls(vectors: [Block; 3]) -> Bool {
+  every k in 52..block_size { vectors[2][k] == wall }
+}
+
+proof fn place_is_sum(left: u8, own: u8, right: u8) {
+  require own < 5 or own == wall, right < 5 or right == wall
+  claim place_of(left, own, right)
+    == min(left, 5) + 6 * min(right, 5) + if own == wall { 150 } else { 36 * own }
+}
 
 pub fn Table.new(rule: Rule) -> Table {
+  claim result.rule == rule
+
   fits_vectors = rule.states <= max_vector_states
   var vectors = [[u8(wall); block_size]; 3], by_entry = [u8(wall); entry_count]
-  for view in rule.views() {
+  views = rule.views()
+  prove every view: View {
+    if fits_vectors and view.fits(rule.states) {
+      place_of(view.left, view.own, view.right)
+        == min(view.left, 5) + 6 * min(view.right, 5) + 36 * view.own
+    }
+  } by {
+    place_is_sum(view.left, view.own, view.right)
+  }
+
+  for at, view in views {
+    invariant keeps_walls(vectors)
+    invariant every done in views[..at] {
+      by_entry[entry_of(done.left, done.own, done.right)] == rule.next(done)
+    }
+
+    invariant every done in views[..at] {
+      if fits_vectors {
+        vector_at(vectors, place_of(done.left, done.own, done.right)) == rule.next(done)
+      }
+    }
+
+    prove view.fits(rule.states)
+    prove (Int(view.left) | (Int(view.own) << 4) | (Int(view.right) << 8))
+      == entry_of(view.left, view.own, view.right)
     by_entry[Int(view.left) | (Int(view.own) << 4) | (Int(view.right) << 8)] = rule.next(view)
     if fits_vectors {
       place = own_weights[view.own] + right_weights[view.right] + left_weight(view.left)
+      prove place == place_of(view.left, view.own, view.right)
       vectors[place / block_size][place % block_size] = rule.next(view)
     }
   }
 
-  Table { fits_vectors, vectors, by_entry }
+  Table { rule: proof_only(rule), fits_vectors, vectors, by_entry }
 }
 
 // A row is a wall, whole blocks of cells that are filled out with walls, and one more wall.
 pub type Chain { pub readonly length: Length, row: List<u8> }
+  claim @row.size % block_size == 2 and @length <= @row.size - 2 < @length + block_size
+  claim @row[0] == wall and every cell in @length + 1..@row.size { @row[cell] == wall }
+
+// Cells are numbered from 1 here.
+pub spec fn Chain.state(self, cell: Int) -> u8 { @row.get(cell) else wall }
+
+// From this cell on, the row is the one that the puzzle's definition gives.
+pub spec fn Chain.shows(self, rule: Rule, tick: Int, first: Int) -> Bool {
+  every cell in max(first, 1)..=@length { @state(cell) == state_at(rule, @length, tick, cell) }
+}
 
 pub fn Chain.new(length: Length) -> Chain {
+  claim result.length == length
+  claim every rule: Rule { result.shows(rule, 0, 1) }
+
   var row = List.filled(length.round_up(block_size) + 2, u8(wall))
   row[1..length + 1].fill(rest)
   row[1] = touched
@@ -57,8 +135,15 @@ pub inline fn Chain.blocks(self) -> [u8] { @row[1..@row.size - 1] }
 
 // Returns the tick at which a cell first flashes or needs a blank entry, or else the deadline.
 pub simd fn last_tick(table: Table, length: Length, deadline: Int) -> Int {
+  claim ends_at(table.rule, length, deadline, result)
+
   var chain = Chain.new(length), tick = 0
   while tick < deadline {
+    invariant 0 <= tick <= max(deadline, 0)
+      and chain.length == length
+      and chain.shows(table.rule, tick, 1)
+    invariant every earlier in 0..=tick { is_waiting_at(table.rule, length, earlier) }
+
     tick += 1
     if chain.step(table, 0, tick) { break }
   }
@@ -69,29 +154,114 @@ pub simd fn last_tick(table: Table, length: Length, deadline: Int) -> Int {
 // Steps to this tick, and returns whether a cell has flashed or needed a blank entry. Cells before
 // `first`, which starts a block, are left stale.
 pub inline fn Chain.step(edit self, table: Table, first: Size, tick: Int) -> Bool {
+  proved require tick >= 1, first % block_size == 0, first < min(tick + 1, @length)
+  proved require @shows(table.rule, tick - 1, first)
+  proved require every cell in max(first, 1)..=@length {
+    state_at(table.rule, @length, tick - 1, cell) < wall
+  }
+
+  claim @length == old @length and @shows(table.rule, tick, first + 1)
+  claim result
+    == any cell in first + 1..=@length { state_at(table.rule, @length, tick, cell) > wall }
+
   // The cells that the touch hasn't reached stay at rest.
   count = min(tick + 1, @length)
+  spec (rule, length, before) = (table.rule, @length, @row)
+  prove every cell in count + 1..=length {
+    state_at(rule, length, tick - 1, cell) == rest and state_at(rule, length, tick, cell) == rest
+  } by {
+    signals.rests_ahead(rule, length, tick - 1, cell)
+    signals.rests_ahead(rule, length, tick, cell)
+  }
+
+  prove every cell in first..before.size { before[cell] == state_at(rule, length, tick - 1, cell) }
+  prove every cell in first + 1..before.size - 1 {
+    table.looks_up(
+      before[cell - 1],
+      before[cell],
+      before[cell + 1],
+      state_at(rule, length, tick, cell),
+    )
+  } by {
+    looks_up_next(table, length, tick, cell)
+  }
+
   if table.fits_vectors {
-    step_blocks(table.vectors, edit @row[first..count.round_up(block_size) + 2])
+    end = count.round_up(block_size) + 2
+    has_stopped = step_blocks(table.vectors, edit @row[first..end])
+    prove every cell in first + 1..end - 1 { @row[cell] == state_at(rule, length, tick, cell) }
+    has_stopped
   } else {
-    step_cells(table.by_entry, edit @row[first..count + 2])
+    has_stopped = step_cells(table.by_entry, edit @row[first..count + 2])
+    prove every cell in first + 1..count + 1 { @row[cell] == state_at(rule, length, tick, cell) }
+    has_stopped
+  }
+}
+
+spec fn Table.looks_up(self, left: u8, own: u8, right: u8, next: u8) -> Bool {
+  (own == wall or @by_entry[entry_of(left, own, right)] == next)
+    and if @fits_vectors { vector_at(@vectors, place_of(left, own, right)) == next }
+}
+
+proof fn looks_up_next(table: Table, length: Int, tick: Int, cell: Int) {
+  require tick >= 1, cell >= 1
+  require every near in cell - 1..=cell + 1 { state_at(table.rule, length, tick - 1, near) <= wall }
+  claim table.looks_up(
+    state_at(table.rule, length, tick - 1, cell - 1),
+    state_at(table.rule, length, tick - 1, cell),
+    state_at(table.rule, length, tick - 1, cell + 1),
+    state_at(table.rule, length, tick, cell),
+  )
+
+  view = View {
+    left: state_at(table.rule, length, tick - 1, cell - 1),
+    own: state_at(table.rule, length, tick - 1, cell),
+    right: state_at(table.rule, length, tick - 1, cell + 1),
+  }
+
+  if cell > length {
+    place_is_sum(view.left, wall, wall)
+  } else {
+    prove view.fits(table.rule.states)
   }
 }
 
 type Block = [u8; block_size]
 
 inline fn step_blocks(vectors: [Block; 3], edit row: [u8]) -> Bool {
+  proved require row.size % block_size == 2
+  claim row[0] == old row[0] and row[row.size - 1] == old row[row.size - 1]
+  claim every cell in 1..row.size - 1 { row[cell] == vector_at(vectors, place_at(old row, cell)) }
+  claim result == any cell in 1..row.size - 1 { row[cell] >= flash }
+
   var at: Size = 0, seen = [u8(0); block_size], places = places_in(row)
   loop {
+    invariant at % block_size == 0 and at + block_size + 2 <= row.size and row[0] == old row[0]
+    invariant every cell in 1..at + 1 { row[cell] == vector_at(vectors, place_at(old row, cell)) }
+    invariant every cell in at + 1..row.size { row[cell] == (old row)[cell] }
+    invariant every k in 0..block_size { places[k] == place_at(old row, at + 1 + k) }
+    invariant (any k in 0..block_size { seen[k] >= flash })
+      == any cell in 1..at + 1 { row[cell] >= flash }
+
     var states = [u8(0); block_size]
     for k in 0..block_size { states[k] = vectors[2][places[k] & 63] }
     for part in reverse 0..2 {
+      invariant every k in 0..block_size {
+        states[k]
+          == if places[k] < block_size * (part + 1) {
+            vectors[part][places[k] & 63]
+          } else {
+            vector_at(vectors, places[k])
+          }
+      }
+
       for k in 0..block_size {
         state = vectors[part][places[k] & 63]
         states[k] = if places[k] < u8(block_size * (part + 1)) { state } else { states[k] }
       }
     }
 
+    prove every k in 0..block_size { states[k] == vector_at(vectors, places[k]) }
     for k in 0..block_size { seen[k] |= states[k] }
     if at + 2 * block_size + 2 > row.size {
       for k in 0..block_size { row[at + 1 + k] = states[k] }
@@ -105,8 +275,15 @@ inline fn step_blocks(vectors: [Block; 3], edit row: [u8]) -> Bool {
   }
 }
 
+spec fn place_at(row: [u8], cell: Int) -> u8 {
+  require 0 < cell < row.size - 1
+
+  place_of(row[cell - 1], row[cell], row[cell + 1])
+}
+
 inline fn places_in(row: [u8]) -> Block {
   require row.size >= block_size + 2
+  claim every k in 0..block_size { result[k] == place_at(row, k + 1) }
 
   var places = [u8(0); block_size]
   for k in 0..block_size {
@@ -118,9 +295,26 @@ inline fn places_in(row: [u8]) -> Block {
 }
 
 fn step_cells(by_entry: [u8; entry_count], edit row: [u8]) -> Bool {
+  proved require row.size >= 2, every symbol in row { symbol <= wall }
+  claim row[0] == old row[0] and row[row.size - 1] == old row[row.size - 1]
+  claim every cell in 1..row.size - 1 {
+    row[cell] == by_entry[entry_of((old row)[cell - 1], (old row)[cell], (old row)[cell + 1])]
+  }
+
+  claim result == any cell in 1..row.size - 1 { row[cell] >= flash }
+
   var window = (u32(row[0]) << 4) | (u32(row[1]) << 8), seen: u8 = 0
   for cell in 1..row.size - 1 {
+    invariant row[0] == old row[0] and window >> 4 == (old row)[cell - 1] + 16 * (old row)[cell]
+    invariant every done in 1..cell {
+      row[done] == by_entry[entry_of((old row)[done - 1], (old row)[done], (old row)[done + 1])]
+    }
+
+    invariant every later in cell..row.size { row[later] == (old row)[later] }
+    invariant (seen >= flash) == any done in 1..cell { row[done] >= flash }
+
     window = (window >> 4) | (u32(row[cell + 1]) << 8)
+    prove window == entry_of((old row)[cell - 1], (old row)[cell], (old row)[cell + 1])
     row[cell] = by_entry[window]
     seen |= row[cell]
   }
