@@ -5,8 +5,8 @@ import ./helpers { mazoyer, puzzle_of, random_rule }
 import ./rules { StateCount }
 
 fn pictures(rule: Rule, puzzle: Puzzle) -> List<Text> {
-  var bytes = List<u8>()
-  write_pictures(rule, puzzle, puzzle.lengths.spans, piece => bytes.extend(piece))
+  print_pictures(rule, puzzle, puzzle.lengths.spans)
+  bytes = Stdout.write.calls.flat_map(call => copy call.args.data)
   text = bytes.into_text() else panic("pictures are text")
   expect text.ends_with("\n")
   text.lines().map(line => copy line)

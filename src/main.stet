@@ -140,7 +140,7 @@ fn print_solution(checked: Solution, pictures: Pictures) {
     :off => []
   }
 
-  drawing.write_pictures(rule, puzzle, spans, piece => Stdout.write(piece))
+  drawing.print_pictures(rule, puzzle, spans)
 }
 
 fn print_flaw(flaw: Flaw, rule: Rule, puzzle: Puzzle, pictures: Pictures) {
@@ -155,6 +155,6 @@ fn print_flaw(flaw: Flaw, rule: Rule, puzzle: Puzzle, pictures: Pictures) {
   Console.print("Rejected: for n = {length}, {reason}.")
   if pictures is not :off {
     spans = [Span { first: length, last: length }]
-    drawing.write_pictures(rule, puzzle, spans, piece => Stdout.write(piece))
+    drawing.print_pictures(rule, puzzle, spans)
   }
 }
