@@ -12,7 +12,7 @@ import ./codes { Entry, Table, lanes }
 import ./order { Order, States, only }
 import ./packed { Cells, Word }
 import ./puzzle { Length, Puzzle }
-import ./rules { Rule, Symbol, blank }
+import ./rules { Rule, Symbol, View, blank }
 
 // A step is the time that one word of a row takes. Each choice or failure takes about this many.
 const steps_per_turn = 4
@@ -31,8 +31,15 @@ type Choice<w> {
   state: Symbol,
   named: States,  // the states that the given entries and the earlier choices mention
   untried: States,
-  rounds: u8 = 0,       // how many of a sweep's rounds it has lasted, up to `settled_rounds`
-  blame: ChoiceSet<w>,  // the earlier choices behind the failures of the states tried so far
+  ruled_out: States,  // the states that are known to fail, given the choices in `blame`
+  rounds: u8 = 0,     // how many of a sweep's rounds it has lasted, up to `settled_rounds`
+  blame: ChoiceSet<w>,
+}
+
+// Gives up on its current state, for a conflict in which it's the latest choice.
+inline fn Choice.rule_out_state(edit self, conflict: ChoiceSet<w>, depth: Size) {
+  @blame = @blame.union(conflict.without(ChoiceSet.only<w>(depth)))
+  @ruled_out |= only(@state)
 }
 
 // An entry, and the state that was chosen for it.
@@ -115,11 +122,13 @@ fn states_named_by(given: Rule) -> States {
   for view in given.views() {
     next = given.next(view)
     if next == blank { continue }
-    named |= only(view.left) | only(view.own) | only(view.right) | only(next)
+    named |= symbols_in(view) | only(next)
   }
 
   named & ~only(rules.wall)
 }
+
+inline fn symbols_in(view: View) -> States { only(view.left) | only(view.own) | only(view.right) }
 
 pub inline fn Search.chosen_count(self) -> Size { @choices.size }
 
@@ -310,28 +319,29 @@ inline fn Search.choose(edit self, size: Size, cells: Cells) {
 
   // States that nothing mentions yet differ only in their letters, so one stands for them all.
   unnamed = @waiting_states & ~named
-  var untried = named | (unnamed & (0 -% unnamed))
+  offered = named | (unnamed & (0 -% unnamed))
 
   // The row often settles whether this cell flashes. The states that it rules out aren't tried, but
   // they're blamed on the same choices as if they had been.
-  var blame = row[at].causes_of(cell)
+  var blame = row[at].causes_of(cell), ruled_out: States = 0
   if @row.tick < @row.earliest {
-    untried &= ~only(rules.flash)
+    ruled_out = only(rules.flash)
   } else if @row.tick >= @row.deadline {
-    untried = only(rules.flash)
+    ruled_out = @waiting_states
   } else if cells.waiting != 0 {
-    untried &= ~only(rules.flash)
+    ruled_out = only(rules.flash)
     blame = blame.union(oldest_causes<w>(row, cells, those => those.waiting))
   } else if cells.flashing != 0 {
-    untried = only(rules.flash)
+    ruled_out = @waiting_states
     blame = blame.union(oldest_causes<w>(row, cells, those => those.flashing))
   } else {
     blame = ChoiceSet.empty<w>()
   }
 
   entry = row[at].entry(cell)
-  state = @order.next(entry, untried)
-  @choices.push(Choice { row: @row, entry, state, named, untried: untried & ~only(state), blame })
+  state = @order.next(entry, offered & ~ruled_out)
+  untried = offered & ~ruled_out & ~only(state)
+  @choices.push(Choice { row: @row, entry, state, named, untried, ruled_out, blame })
   @tries_left -= 1
   @landmark.clear()
   @make_room()
@@ -365,11 +375,31 @@ inline fn Search.jump_back(edit self, conflict: ChoiceSet<w>) -> Bool {
 // Returns false if the choice at this depth has no state left to try.
 inline fn Search.jump_back_once(edit self, blame: ChoiceSet<w>, depth: Size) -> Bool {
   @choices.truncate(depth + 1)
-  edit choice = @choices[depth]
-  choice.blame = choice.blame.union(blame.without(ChoiceSet.only<w>(depth)))
-  if choice.untried == 0 { return false }
+  @choices[depth].rule_out_state(blame, depth)
+  if @choices[depth].untried == 0 {
+    if not @has_ruled_out_all(depth) { panic("the search skipped a state") }
+    return false
+  }
+
   @try_next_state()
   true
+}
+
+// An "Impossible" rests on this test, and not on `untried`, which searches pass to each other.
+inline fn Search.has_ruled_out_all(self, depth: Size) -> Bool {
+  skipped = (@waiting_states | only(rules.flash)) & ~@choices[depth].ruled_out
+  skipped == 0 or @are_spare(skipped, depth)
+}
+
+// Returns whether nothing mentions these states, or one that this choice has ruled out.
+fn Search.are_spare(self, skipped: States, depth: Size) -> Bool {
+  var named = @given_states
+  for at, choice in @choices[..depth + 1] {
+    named |= symbols_in(codes.view_of(choice.entry, @table.states))
+    if at < depth { named |= only(choice.state) }
+  }
+
+  skipped & named == 0 and @choices[depth].ruled_out & @waiting_states & ~named != 0
 }
 
 // A chain that repeats a row will never flash, so there's no need to wait for a distant deadline.

@@ -255,26 +255,27 @@ test "a restart forgets the last one's entries, and takes its own as given" (see
 }
 
 // Tiny rounds make the searches hand over their work, and their blame, as often as they can.
-fn expect_same_verdict(given: Rule, puzzle: Puzzle, steps: Int) {
-  if puzzle.rushed_length() is not none { return }
+fn swept(given: Rule, puzzle: Puzzle, steps: Int) -> Rule? {
+  if puzzle.rushed_length() is not none { return none }
   var sweep = Sweep.new<4>(given, puzzle)
   loop {
     match sweep.run(steps) {
       :searching => {}
-      :exhausted => break
+      :exhausted => return none
       :found(picks) => {
         var rule = copy given
         for pick in picks {
           rule.choose(codes.view_of(pick.entry, given.states), pick.state)
         }
 
-        _ = solution.plain_check(rule, puzzle)
-        return
+        return solution.plain_check(rule, puzzle).rule
       }
     }
   }
+}
 
-  expect searched(given, puzzle) is none
+fn expect_same_verdict(given: Rule, puzzle: Puzzle, steps: Int) {
+  expect (swept(given, puzzle, steps) is none) == (searched(given, puzzle) is none)
 }
 
 test "a sweep finds a table whenever one search alone does" {
@@ -285,6 +286,48 @@ test "a sweep finds a table whenever one search alone does" {
     asked = puzzle_of(lengths, ["2n-2", "2n", "n+2"][rng.below(3)])
     expect_same_verdict(given, Puzzle { ..asked, is_exact: rng.chance(0.5) }, 1 << rng.below(8))
   }
+}
+
+// With more states, some are spare and aren't tried. Above six, the table has another form.
+test "a sweep agrees with one search alone when there are more states" (seed: u64) {
+  var rng = random.new(seed)
+  given = random_rule(edit rng, rng.between(5, 8), rng.between(55, 85))
+  lengths = ["2-3", "3-4", "4", "2-4", "3,5", "2,17"][rng.below(6)]
+  asked = puzzle_of(lengths, ["2n-2", "2n", "n+2"][rng.below(3)])
+  expect_same_verdict(given, Puzzle { ..asked, is_exact: rng.chance(0.5) }, 1 << rng.below(8))
+}
+
+test "a sweep mends Mazoyer's table, for chains of one word or several" (seed: u64) {
+  var rng = random.new(seed)
+  given = mazoyer_without(rng.sample(Rule.new(6).views(), 8).map(view => view.letters()))
+  puzzle = puzzle_of("2-6,{rng.between(7, 40)}")
+  expect swept(given, puzzle, 1 << rng.below(8)) is not none
+}
+
+test "a sweep rules out a puzzle without trying every spare state" {
+  // The first cell sees the same at either length, so it flashes while the third still rests.
+  given = entries.parse("G.| -> ., G.. -> .", each(5, 6, 8))
+  expect swept(given, puzzle_of("2"), 16) is not none
+  expect swept(given, puzzle_of("2-3"), each(1, 16, 256)) is none
+}
+
+test "a choice isn't spent until each state is ruled out, or is as spare as one that is" {
+  var search = Search.new<1>(entries.parse("AA| -> A", 6), puzzle_of("3"))
+  expect search.goes_on() and search.choices.size == 1
+  (letters, is_spent) = each(
+    (".GABC*", true),
+    (".GAB*", true),
+    (".GAC*", true),
+    (".GA*", false),
+    (".GB*", false),
+    (".GABC", false),
+  )
+  search.choices[0].ruled_out = 0
+  for byte in letters.bytes {
+    search.choices[0].ruled_out |= only(rules.symbol_for(byte) else panic("it's a letter"))
+  }
+
+  expect search.has_ruled_out_all(0) == is_spent
 }
 
 test "the blame that a sweep's searches pass to each other is enough" {

@@ -114,8 +114,7 @@ fn Sweep.hand_in_blame(edit self, finished: Size) -> Bool {
     edit search = @workers[finished].search
     blame = search.final_blame
     if heir is some(at) and search.choices[depth].untried == 0 {
-      edit choice = search.choices[depth]
-      choice.blame = choice.blame.union(blame.without(ChoiceSet.only<w>(depth)))
+      search.choices[depth].rule_out_state(blame, depth)
       @retire(finished, at, depth)
       return true
     }
@@ -138,7 +137,9 @@ fn Sweep.retire(edit self, retired: Size, heir: Size, depth: Size) {
     from.is_busy = false
     for at, left in from.search.choices[..depth + 1] {
       edit choice = to.search.choices[at]
+      if choice.entry != left.entry { panic("the same choices lead to the same entry") }
       choice.untried |= left.untried
+      choice.ruled_out |= left.ruled_out
       choice.blame = choice.blame.union(left.blame)
     }
   })
@@ -148,6 +149,6 @@ fn Sweep.retire(edit self, retired: Size, heir: Size, depth: Size) {
 fn Search.agreement(self, other: Search<w>) -> Size {
   shared_size = min(@choices.size, other.choices.size)
   var size: Size = 0
-  while size < shared_size and @choices[size].state == other.choices[size].state { size += 1 }
+  while size < shared_size and @pick_at(size) == other.pick_at(size) { size += 1 }
   size
 }
