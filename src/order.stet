@@ -5,7 +5,11 @@ import ./rules { StateCount, Symbol }
 // A bit for each Symbol.
 pub type States = u32
 
-pub inline fn only(symbol: Symbol) -> States { u32(1) << symbol }
+pub inline fn only(symbol: Symbol) -> States {
+  claim every other in 0..32 { has_bit32(result, other) == (other == symbol) }
+
+  u32(1) << symbol
+}
 
 // How often, out of 256, a shuffled order starts with an entry's hint.
 const hint_odds = 170

@@ -82,6 +82,67 @@ pub spec fn Rule.keeps(self, given: Rule) -> Bool {
   }
 }
 
+// The table that has these two states' letters swapped, and rest wherever this one is blank.
+pub spec fn Rule.renamed(self, a: Symbol, b: Symbol) -> Rule {
+  opaque
+
+  require a == b or (rest < a < @states - 1 and rest < b < @states - 1)
+  claim result.states == @states
+  claim every view: View { result.next(view) == @renamed_next(view, a, b) }
+
+  var table = @entries
+  for left in 0..symbol_count {
+    invariant every view: View {
+      if view.left < left {
+        table[view.left][view.own][view.right] == @renamed_next(view, a, b)
+      }
+    }
+
+    for own in 0..symbol_count {
+      invariant every view: View {
+        if view.left < left or (view.left == left and view.own < own) {
+          table[view.left][view.own][view.right] == @renamed_next(view, a, b)
+        }
+      }
+
+      for right in 0..symbol_count {
+        invariant every view: View {
+          if view.left < left
+              or (view.left == left
+                and (view.own < own or (view.own == own and view.right < right))) {
+            table[view.left][view.own][view.right] == @renamed_next(view, a, b)
+          }
+        }
+
+        table[left][own][right] =
+          @renamed_next(View { left: Symbol(left), own: Symbol(own), right: Symbol(right) }, a, b)
+      }
+    }
+  }
+
+  prove every view: View {
+    if view.is_quiet() { table[view.left][view.own][view.right] == rest }
+  }
+
+  prove View { left: rest, own: rest, right: rest }.is_quiet()
+  Rule { states: @states, entries: table }
+}
+
+pub spec fn Rule.renamed_next(self, view: View, a: Symbol, b: Symbol) -> Symbol {
+  if not view.fits(@states) { return blank }
+  next = @next(View {
+    left: swapped(view.left, a, b),
+    own: swapped(view.own, a, b),
+    right: swapped(view.right, a, b),
+  })
+
+  if next == blank { rest } else { swapped(next, a, b) }
+}
+
+pub spec fn swapped(symbol: Symbol, a: Symbol, b: Symbol) -> Symbol {
+  if symbol == a { b } else if symbol == b { a } else { symbol }
+}
+
 // Returns the states that a cell can be in before it flashes.
 pub fn Rule.waiting_states(self) -> List<Symbol> { List.filled_by(@states - 1, at => Symbol(at)) }
 

@@ -4,7 +4,7 @@
 // Every cell carries its causes: the choices that were used anywhere in its past. When a row goes
 // wrong, the search jumps back to the latest choice behind one or two of its cells, and resumes
 // from the row where that choice was made.
-part sweep
+part sweep, proofs/search
 
 import cpu/simd512
 import ./choice_set { ChoiceSet }
@@ -12,6 +12,7 @@ import ./codes { Entry, Table, lanes }
 import ./order { Order, States, only }
 import ./packed { Cells, Word }
 import ./puzzle { Length, Puzzle }
+import ./reasons { Case, are_named, names_given }
 import ./rules { Rule, Symbol, View, blank }
 
 // A step is the time that one word of a row takes. Each choice or failure takes about this many.
@@ -47,6 +48,7 @@ pub data Pick { entry: Entry, state: Symbol }
 
 // It can make up to 64 * w choices.
 pub type Search<w> {
+  given: ProofOnly<Rule>,
   puzzle: Puzzle,
   pub order: Order,
   waiting_states: States,
@@ -65,6 +67,11 @@ pub type Search<w> {
   words: List<Word<w>>,           // each choice's row, and then the current one
   landmark: List<codes.Bytes>,    // an earlier row of this run, or nothing
 }
+  claim @table.states == @given.states and names_given(@given_states, @given)
+  claim every state: Symbol {
+    has_bit32(@waiting_states, state) == (state < @given.states - 1)
+  }
+  claim @waiting_states < 1 << 15
 
 pub type Progress =
   | searching
@@ -77,6 +84,7 @@ pub fn Search.new<w>(given: Rule, puzzle: Puzzle) -> Search<w> {
   require puzzle.deadline.tick(puzzle.lengths.shortest()) >= 1
 
   var search = Search<w> {
+    given: proof_only(given),
     puzzle,
     order: Order.rising(given.states),
     waiting_states: (u32(1) << (given.states - 1)) - 1,
@@ -118,8 +126,20 @@ pub fn Search.restart(edit self, assumed: [Pick], length: Length, tries: Int) {
 }
 
 fn states_named_by(given: Rule) -> States {
+  claim names_given(result, given)
+
   var named = only(rules.rest) | only(rules.touched) | only(rules.flash)
-  for view in given.views() {
+  views = given.views()
+  for at, view in views {
+    invariant has_bit32(named, rules.rest)
+      and has_bit32(named, rules.touched)
+      and has_bit32(named, rules.flash)
+    invariant every done in views[..at] {
+      if given.next(done) != blank {
+        are_named(done, named) and has_bit32(named, given.next(done))
+      }
+    }
+
     next = given.next(view)
     if next == blank { continue }
     named |= symbols_in(view) | only(next)
@@ -128,7 +148,11 @@ fn states_named_by(given: Rule) -> States {
   named & ~only(rules.wall)
 }
 
-inline fn symbols_in(view: View) -> States { only(view.left) | only(view.own) | only(view.right) }
+inline fn symbols_in(view: View) -> States {
+  claim are_named(view, result)
+
+  only(view.left) | only(view.own) | only(view.right)
+}
 
 pub inline fn Search.chosen_count(self) -> Size { @choices.size }
 
@@ -167,8 +191,10 @@ inline fn Search.has_short_row(self) -> Bool {
 // The table is copied to a local, so that it stays in registers.
 simd fn Search.run_short_rows(edit self, edit steps: Int) -> Progress {
   simd512.enable()
-  var small = @table.small, progress = Progress.searching
+  var small = copy @table.small, progress = Progress.searching
   while steps > 0 and @row.length <= lanes {
+    invariant small.states == @table.states
+
     // The earlier choices' rows are short too, so each has one word.
     depth = @choices.size
     if @choices.last() is some(choice) { small.choose(u8(choice.entry), choice.state, u8(depth)) }
@@ -182,7 +208,7 @@ simd fn Search.run_short_rows(edit self, edit steps: Int) -> Progress {
     if progress is not :searching { break }
   }
 
-  @table.small = small
+  @table.set_small(small)
   progress
 }
 
@@ -387,19 +413,63 @@ inline fn Search.jump_back_once(edit self, blame: ChoiceSet<w>, depth: Size) -> 
 
 // An "Impossible" rests on this test, and not on `untried`, which searches pass to each other.
 inline fn Search.has_ruled_out_all(self, depth: Size) -> Bool {
+  claim if result and @are_justified() { @case(depth).is_conflict(@choices[depth].blame) }
+
   skipped = (@waiting_states | only(rules.flash)) & ~@choices[depth].ruled_out
+  spec choice = @choices[depth]
+  prove every state: Symbol {
+    if rules.is_state(state, @given.states) {
+      has_bit32(skipped, state) or has_bit32(choice.ruled_out, state)
+    }
+  }
+
+  proof if skipped == 0 and @are_justified() {
+    reasons.no_state_is_left(@case(depth), choice.blame, choice.entry, choice.ruled_out)
+  }
+
   skipped == 0 or @are_spare(skipped, depth)
 }
 
 // Returns whether nothing mentions these states, or one that this choice has ruled out.
 fn Search.are_spare(self, skipped: States, depth: Size) -> Bool {
+  proved require depth < @choices.size
+  proved require every state: Symbol {
+    if rules.is_state(state, @given.states) {
+      has_bit32(skipped, state) or has_bit32(@choices[depth].ruled_out, state)
+    }
+  }
+
+  claim if result and @are_justified() { @case(depth).is_conflict(@choices[depth].blame) }
+
   var named = @given_states
   for at, choice in @choices[..depth + 1] {
+    invariant names_given(named, @given)
+    invariant every i in 0..at {
+      if @choices[i].entry < codes.entry_count(@given.states) {
+        are_named(codes.view_at(@choices[i].entry, @given.states), named)
+      }
+    }
+
+    invariant every i in 0..min(at, depth) { has_bit32(named, @choices[i].state) }
+
     named |= symbols_in(codes.view_of(choice.entry, @table.states))
     if at < depth { named |= only(choice.state) }
   }
 
-  skipped & named == 0 and @choices[depth].ruled_out & @waiting_states & ~named != 0
+  spares = @choices[depth].ruled_out & @waiting_states & ~named
+  proof if skipped & named == 0 and spares != 0 and @are_justified() {
+    choice = @choices[depth]
+    reasons.spare_stands_for_all(
+      @case(depth),
+      choice.blame,
+      choice.entry,
+      choice.ruled_out,
+      named,
+      Symbol(spares.trailing_zeros()),
+    )
+  }
+
+  skipped & named == 0 and spares != 0
 }
 
 // A chain that repeats a row will never flash, so there's no need to wait for a distant deadline.

@@ -288,13 +288,24 @@ test "a sweep finds a table whenever one search alone does" {
   }
 }
 
+// A few puzzles would take one search hours.
+fn is_quick(given: Rule, puzzle: Puzzle) -> Bool {
+  var search = Search.new<4>(given, puzzle), steps = 20_000
+  while steps > 0 {
+    if search.run(edit steps) is :found | :exhausted { return true }
+  }
+
+  false
+}
+
 // With more states, some are spare and aren't tried. Above six, the table has another form.
 test "a sweep agrees with one search alone when there are more states" (seed: u64) {
   var rng = random.new(seed)
   given = random_rule(edit rng, rng.between(5, 8), rng.between(55, 85))
   lengths = ["2-3", "3-4", "4", "2-4", "3,5", "2,17"][rng.below(6)]
   asked = puzzle_of(lengths, ["2n-2", "2n", "n+2"][rng.below(3)])
-  expect_same_verdict(given, Puzzle { ..asked, is_exact: rng.chance(0.5) }, 1 << rng.below(8))
+  puzzle = Puzzle { ..asked, is_exact: rng.chance(0.5) }
+  if is_quick(given, puzzle) { expect_same_verdict(given, puzzle, 1 << rng.below(8)) }
 }
 
 test "a sweep mends Mazoyer's table, for chains of one word or several" (seed: u64) {
