@@ -12,6 +12,18 @@ pub spec fn ChoiceSet.includes(self, other: ChoiceSet<w>) -> Bool {
   }
 }
 
+// The set that has this lane of each plane.
+pub spec fn ChoiceSet.in_lane<w>(planes: [[u64; 16]; w], lane: Int) -> ChoiceSet<w> {
+  opaque
+
+  require 0 <= lane < 16
+  claim every at in 0..w { result.words[at] == planes[at][lane] }
+
+  var words = [u64(0); w]
+  for at in 0..w { words[at] = planes[at][lane] }
+  ChoiceSet { words }
+}
+
 // With no loop for one word, the compiler keeps it in an ordinary register.
 pub inline fn ChoiceSet.of<w>(word_at: fn(Size) -> u64) -> ChoiceSet<w> {
   var words = [u64(0); w]

@@ -45,6 +45,13 @@ pub spec fn Case.allows<w>(self, set: ChoiceSet<w>, rule: Rule) -> Bool {
   }
 }
 
+pub proof fn allows_fewer<w>(case: Case, set: ChoiceSet<w>, earlier: Case, part: ChoiceSet<w>) {
+  require case.extends(earlier), set.includes(part)
+  claim every rule: Rule {
+    if case.allows(set, rule) { earlier.allows(part, rule) }
+  }
+}
+
 // No answer agrees with all of these choices.
 pub spec fn Case.is_conflict<w>(self, set: ChoiceSet<w>) -> Bool {
   every rule: Rule { not @allows(set, rule) }
