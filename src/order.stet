@@ -15,7 +15,8 @@ pub inline fn only(symbol: Symbol) -> States {
 const hint_odds = 170
 
 // Each entry's states are tried in rising order from its first, and then from rest.
-pub type Order { states: StateCount, firsts: List<u8>, salt: u32 = 0 }
+pub type Order { pub readonly states: StateCount, firsts: List<u8>, salt: u32 = 0 }
+  claim @firsts.size == codes.entry_count(@states)
 
 pub fn Order.rising(states: StateCount) -> Order {
   Order { states, firsts: List.filled(states * states * (states - 1), rules.rest) }
@@ -40,6 +41,8 @@ pub inline fn Order.hint(edit self, entry: Entry, state: Symbol) {
 
 // Returns the first of these states.
 pub inline fn Order.next(self, entry: Entry, untried: States) -> Symbol {
+  claim entry < codes.entry_count(@states)
+
   first = @firsts[entry] & 31
   Symbol((first + untried.rotate_right(first).trailing_zeros()) & 31)
 }

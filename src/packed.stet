@@ -17,7 +17,7 @@ type Plane = [u64; lanes]
 
 pub type Word<w> {
   causes: [Plane; w],
-  entries: [u16; lanes],  // the entry that gives each cell its code
+  pub readonly entries: [u16; lanes],  // the entry that gives each cell its code
   pub readonly codes: Bytes,
 }
 
@@ -29,6 +29,13 @@ pub fn Word.empty<w>() -> Word<w> {
 
 // Each of these has a bit for each cell.
 pub data Cells { waiting: u16, flashing: u16, open: u16 }
+
+// Which cells to pick out of a row.
+pub data Kinds { waiting: Bool = false, flashing: Bool = false }
+
+pub inline fn Cells.select(self, kinds: Kinds) -> u16 {
+  (if kinds.flashing { @flashing } else { 0 }) | (if kinds.waiting { @waiting } else { 0 })
+}
 
 inline fn cells_of(codes: Bytes) -> Cells {
   claim result.describe(codes)
@@ -46,7 +53,11 @@ inline fn has_stopped(codes: Bytes) -> Bool {
   masks.bitmask_x16(k => codes[k] >= 0x80) != 0
 }
 
-pub inline fn Word.cells(self) -> Cells { cells_of(@codes) }
+pub inline fn Word.cells(self) -> Cells {
+  claim result.describe(@codes)
+
+  cells_of(@codes)
+}
 
 pub inline fn Word.entry(self, cell: masks.Lane16) -> Entry { @entries[cell] }
 
@@ -256,6 +267,61 @@ pub inline fn advance<w>(edit row: [Word<w>], table: Table) {
       before = last
     }
   }
+}
+
+// Reads the row, and steps it while every cell waits and steps remain. Returns how many ticks it
+// moved on.
+pub inline fn run_row<w>(
+  edit row: [Word<w>],
+  table: Table,
+  max_ticks: Int,
+  edit steps: Int,
+) -> Int {
+  claim result >= 0
+  claim every scene: Scene {
+    if are_aimed(old row, scene)
+        and table.is_current(scene.case)
+        and scene.case.picks.size <= 64 * w {
+      are_read(row, scene.later(result))
+    }
+  }
+
+  var ticks = 0
+  loop {
+    invariant ticks >= 0
+    invariant every scene: Scene {
+      if are_aimed(old row, scene)
+          and table.is_current(scene.case)
+          and scene.case.picks.size <= 64 * w {
+        are_aimed(row, scene.later(ticks))
+      }
+    }
+
+    if read<w>(edit row, table) or ticks >= max_ticks or steps <= 0 { return ticks }
+    advance<w>(edit row, table)
+    ticks += 1
+    steps -= row.size
+  }
+}
+
+// Returns the union of the words' cells.
+pub inline fn cells_in<w>(row: [Word<w>]) -> Cells {
+  claim result.sum_up(row)
+
+  var cells = Cells { waiting: 0, flashing: 0, open: 0 }
+  for at, word in row {
+    invariant cells.sum_up(row[..at])
+      and (at > 0 or cells == Cells { waiting: 0, flashing: 0, open: 0 })
+
+    more = word.cells()
+    cells = Cells {
+      waiting: cells.waiting | more.waiting,
+      flashing: cells.flashing | more.flashing,
+      open: cells.open | more.open,
+    }
+  }
+
+  cells
 }
 
 // Does all of that in registers, for a row of one word. It reads the word at `from`, steps it while

@@ -65,6 +65,30 @@ pub spec fn Case.rules_out<w>(self, set: ChoiceSet<w>, entry: Entry, states: Sta
   }
 }
 
+// A conflict rules out the state of its latest choice, given its other choices.
+pub proof fn conflict_rules_out<w>(
+  case: Case,
+  earlier: Case,
+  conflict: ChoiceSet<w>,
+  blame: ChoiceSet<w>,
+) {
+  spec depth = earlier.picks.size
+
+  require case.extends(earlier), depth < case.picks.size, case.is_conflict(conflict)
+  require every other in 0..64 * w {
+    if conflict.has(other) { other == depth or (other < depth and blame.has(other)) }
+  }
+
+  claim every rule: Rule {
+    next = rule.next(view_at(case.picks[depth].entry, rule.states))
+    if earlier.allows(blame, rule) { next == blank or next != case.picks[depth].state }
+  } by {
+    prove not case.allows(conflict, rule)
+    unfold case.allows(conflict, rule)
+    unfold earlier.allows(blame, rule)
+  }
+}
+
 pub spec fn are_named(view: View, named: States) -> Bool {
   every symbol in [view.left, view.own, view.right] { symbol == wall or has_bit32(named, symbol) }
 }

@@ -6,11 +6,14 @@
 // from the row where that choice was made.
 part sweep, proofs/search
 
+import masks
 import cpu/simd512
 import ./choice_set { ChoiceSet }
 import ./codes { Entry, Table, lanes }
 import ./order { Order, States, only }
-import ./packed { Cells, Word }
+import ./chain { state_at }
+import ./packed { Cells, Kinds, Scene, Word, has_none_open }
+import ./signals
 import ./puzzle { Length, Puzzle }
 import ./reasons { Case, are_named, names_given }
 import ./rules { Rule, Symbol, View, blank }
@@ -37,11 +40,8 @@ type Choice<w> {
   blame: ChoiceSet<w>,
 }
 
-// Gives up on its current state, for a conflict in which it's the latest choice.
-inline fn Choice.rule_out_state(edit self, conflict: ChoiceSet<w>, depth: Size) {
-  @blame = @blame.union(conflict.without(ChoiceSet.only<w>(depth)))
-  @ruled_out |= only(@state)
-}
+// An earlier row of this run, unless it has no codes.
+type Landmark<w> { codes: List<codes.Bytes> = [], tick: Int = 0, causes: ChoiceSet<w> }
 
 // An entry, and the state that was chosen for it.
 pub data Pick { entry: Entry, state: Symbol }
@@ -65,7 +65,7 @@ pub type Search<w> {
   first_length: Length,
   pub readonly furthest: Length,  // the longest chain that it has started
   words: List<Word<w>>,           // each choice's row, and then the current one
-  landmark: List<codes.Bytes>,    // an earlier row of this run, or nothing
+  landmark: Landmark<w>,
 }
   claim @table.states == @given.states and names_given(@given_states, @given)
   claim every state: Symbol {
@@ -82,6 +82,7 @@ pub type Progress =
 
 pub fn Search.new<w>(given: Rule, puzzle: Puzzle) -> Search<w> {
   require puzzle.deadline.tick(puzzle.lengths.shortest()) >= 1
+  claim result.is_for(given, puzzle) and result.choices.size == 0 and result.is_sound(:searching)
 
   var search = Search<w> {
     given: proof_only(given),
@@ -99,9 +100,10 @@ pub fn Search.new<w>(given: Rule, puzzle: Puzzle) -> Search<w> {
     first_length: puzzle.lengths.shortest(),
     furthest: 1,
     words: [],
-    landmark: [],
+    landmark: Landmark { causes: ChoiceSet.empty<w>() },
   }
 
+  prove search.has_sound_choices() and search.has_sound_table()
   search.start_chain(puzzle.lengths.shortest())
   search
 }
@@ -171,8 +173,14 @@ pub fn Search.picks(self) -> List<Pick> {
 
 // Searches on until it has something to report, or has used up these steps.
 pub fn Search.run(edit self, edit steps: Int) -> Progress {
+  claim @is_like(old self)
+  claim if (old self).is_sound(:searching) { @is_sound(result) }
+
   var progress = Progress.searching
   while steps > 0 and progress is :searching {
+    invariant @is_like(old self)
+    invariant if (old self).is_sound(:searching) { @is_sound(progress) }
+
     progress = if @has_short_row() {
       @run_short_rows(edit steps)
     } else {
@@ -190,31 +198,61 @@ inline fn Search.has_short_row(self) -> Bool {
 
 // The table is copied to a local, so that it stays in registers.
 simd fn Search.run_short_rows(edit self, edit steps: Int) -> Progress {
+  claim @is_like(old self)
+  claim if (old self).is_sound(:searching) and @table.states <= codes.max_small_states {
+    @is_sound(result)
+  }
+
+  spec is_sound = @is_sound(:searching) and @table.states <= codes.max_small_states
   simd512.enable()
   var small = copy @table.small, progress = Progress.searching
   while steps > 0 and @row.length <= lanes {
-    invariant small.states == @table.states
+    invariant small.states == @table.states and @is_like(old self) and progress is :searching
+    invariant if is_sound { @has_sound_choices() and @has_sound_row() and @suits(small) }
 
     // The earlier choices' rows are short too, so each has one word.
     depth = @choices.size
+    spec before = self
+    proof if is_sound { ends_are_known(self) }
     if @choices.last() is some(choice) { small.choose(u8(choice.entry), choice.state, u8(depth)) }
+    prove if is_sound {
+      small.is_current(@case(depth)) and packed.may_run(@words[@row.at], small, @scene())
+    }
 
     max_ticks = @row.next_stop() - @row.tick
     (cells, ticks) = packed.run_word<w>(edit @words, @row.at, depth, small, max_ticks)
     @row.at = depth
     @row.tick += ticks
     steps -= steps_per_turn + ticks
+    proof if is_sound { has_stepped(self, before) }
+    prove if is_sound { @is_at_turn(1, cells) }
+    spec stepped = self
     progress = @turn(1, cells)
+    proof if is_sound {
+      codes.is_right_earlier(@table, small, stepped.case(depth), @settled())
+    }
+
+    prove if is_sound { @has_turned(progress) and @suits(small) }
     if progress is not :searching { break }
   }
 
+  spec ended = self
   @table.set_small(small)
+  proof if is_sound { same_but_for_table(self, ended, progress) }
   progress
 }
 
 simd fn Search.run_any_rows(edit self, edit steps: Int) -> Progress {
+  claim @is_like(old self)
+  claim if (old self).is_sound(:searching) { @is_sound(result) }
+
+  spec is_sound = @is_sound(:searching)
   simd512.enable()
   while steps > 0 and not @has_short_row() {
+    invariant @is_like(old self) and if is_sound { @is_sound(:searching) }
+
+    spec before = self
+    proof if is_sound { ends_are_known(self) }
     if @choices.last() is some(choice) {
       @table.choose(@choices.size - 1, choice.entry, choice.state)
     }
@@ -222,26 +260,23 @@ simd fn Search.run_any_rows(edit self, edit steps: Int) -> Progress {
     size = packed.word_count(@row.length)
     if @row.at != @kept_end() { @words.copy_items(@row.at, @kept_end(), size) }
     @row.at = @kept_end()
+    prove if is_sound {
+      @words[@row.at..][..size] == before.current_row() and @table.is_current(before.scene().case)
+    }
+
     edit row = @words[@row.at..][..size]
-    last_tick = @row.next_stop()
-    while not packed.read<w>(edit row, @table) and @row.tick < last_tick and steps > 0 {
-      packed.advance<w>(edit row, @table)
-      @row.tick += 1
-      steps -= size
-    }
-
-    var cells = Cells { waiting: 0, flashing: 0, open: 0 }
-    for word in row {
-      more = word.cells()
-      cells = Cells {
-        waiting: cells.waiting | more.waiting,
-        flashing: cells.flashing | more.flashing,
-        open: cells.open | more.open,
-      }
-    }
-
+    @row.tick += packed.run_row<w>(edit row, @table, @row.next_stop() - @row.tick, edit steps)
+    cells = packed.cells_in<w>(row)
     steps -= steps_per_turn * size
+    proof if is_sound { has_stepped(self, before) }
+    prove if is_sound { @is_at_turn(size, cells) }
+    spec stepped = self
     progress = @turn(size, cells)
+    proof if is_sound {
+      codes.is_right_earlier(@table, @table.small, stepped.case(stepped.choices.size), @settled())
+    }
+
+    prove if is_sound { @is_sound(progress) }
     if progress is not :searching { return progress }
   }
 
@@ -254,6 +289,11 @@ inline fn Search.kept_end(self) -> Size {
 }
 
 inline fn Search.start_chain(edit self, length: Length) {
+  claim @is_like(old self) and @choices == old @choices and @table == old @table
+  claim if (old self).has_sound_choices() and @puzzle.lengths.has(length) and @may_start(length) {
+    @has_sound_choices() and @has_sound_row()
+  }
+
   @row = Row {
     at: @kept_end(),
     length,
@@ -262,14 +302,19 @@ inline fn Search.start_chain(edit self, length: Length) {
     deadline: @puzzle.deadline.tick(length),
   }
 
-  @landmark.clear()
+  @landmark.codes.clear()
   @furthest = max(@furthest, length)
   @words.grow_to(@row.end(), Word.empty<w>())
   packed.start<w>(edit @words[@row.at..@row.end()], @table, length)
+  proof if (old self).has_sound_choices() { keeps_choices(self, old self) }
+  prove packed.are_aimed(@current_row(), @scene())
 }
 
 // Makes room for the current row, and for a copy after it.
 inline fn Search.make_room(edit self) {
+  claim identical(self, Search { ..old self, words: @words })
+  claim @words.size >= old @words.size and @words[..old @words.size] == old @words
+
   size = @row.end() + packed.word_count(@row.length)
   if size > @words.size { @words.grow_to(size, Word.empty<w>()) }
 }
@@ -280,23 +325,34 @@ inline fn Row.next_stop(self) -> Int {
 }
 
 // Returns the cells that flash too soon, or that still wait at the deadline.
-inline fn Row.mistimed(self, cells: Cells) -> u16 {
-  (if @tick < @earliest { cells.flashing } else { 0 })
-    | (if @tick >= @deadline { cells.waiting } else { 0 })
+inline fn Row.mistimed(self) -> Kinds {
+  Kinds { flashing: @tick < @earliest, waiting: @tick >= @deadline }
 }
 
 // Makes a choice, jumps back or starts the next chain, as the current row of this many words needs.
 inline fn Search.turn(edit self, size: Size, cells: Cells) -> Progress {
+  claim @is_like(old self) and @table == old @table
+  claim if (old self).is_at_turn(size, cells) {
+    @has_turned(result)
+      and (old self).case(old @choices.size).extends(@settled())
+      and (@choices.size > 0 or old @choices.size == 0)
+  }
+
+  spec is_sound = @is_at_turn(size, cells)
+  spec scene = @scene()
+  proof if is_sound { ends_are_known(self) }
   row = @words[@row.at..][..size]
   Cells { waiting, flashing, open } = cells
 
   // One branch covers both of the common failures, since neither can be predicted.
   var blame = ChoiceSet.empty<w>()
-  if @row.mistimed(cells) != 0 {
-    blame = oldest_causes<w>(row, cells, those => @row.mistimed(those))
+  if cells.select(@row.mistimed()) != 0 {
+    blame = oldest_causes<w>(row, cells, @row.mistimed())
+    proof if is_sound { mistimed_is_conflict(row, scene, blame, @row.mistimed()) }
   } else if (waiting != 0) & (flashing != 0) {
-    blame = oldest_causes<w>(row, cells, those => those.waiting)
-      .union(oldest_causes<w>(row, cells, those => those.flashing))
+    blame = oldest_causes<w>(row, cells, Kinds { waiting: true })
+      .union(oldest_causes<w>(row, cells, Kinds { flashing: true }))
+    proof if is_sound { split_is_conflict(row, scene, blame) }
   } else if open != 0 {
     if @choices.size == 64 * w or @tries_left <= 0 { return :gave_up }
     previous_length = if @choices.last() is some(last) { last.row.length } else { @first_length }
@@ -306,9 +362,14 @@ inline fn Search.turn(edit self, size: Size, cells: Cells) -> Progress {
     @start_chain(@puzzle.lengths.after(@row.length) else return :found)
     return :searching
   } else if @is_going_in_circles() {
-    blame = @all_causes()
+    blame = @all_causes().union(@landmark.causes)
+    proof if is_sound { cycle_is_conflict(self, blame) }
   } else {
     return :searching
+  }
+
+  prove if is_sound {
+    @has_sound_choices() and @case(@choices.size).is_conflict(blame)
   }
 
   if @jump_back(blame) { :searching } else { :exhausted }
@@ -316,11 +377,19 @@ inline fn Search.turn(edit self, size: Size, cells: Cells) -> Progress {
 
 // Of these cells, returns the causes that allow the longest jump. It only looks at each word's
 // first and last, since a cell between them nearly always has more.
-inline fn oldest_causes<w>(row: [Word<w>], all: Cells, pick: fn(Cells) -> u16) -> ChoiceSet<w> {
-  if row.size == 1 { return oldest_in<w>(row[0], pick(all)) }
+inline fn oldest_causes<w>(row: [Word<w>], all: Cells, kinds: Kinds) -> ChoiceSet<w> {
+  claim if all.sum_up(row) and all.select(kinds) != 0 { points_at(result, row, kinds) }
+
+  if row.size == 1 { return oldest_in<w>(row[0], all.select(kinds)) }
   var oldest = ChoiceSet.full<w>()
-  for word in row {
-    cells = pick(word.cells())
+  for at, word in row {
+    invariant points_at(oldest, row, kinds)
+      or ((every depth in 0..64 * w { oldest.has(depth) }) and every i in 0..at {
+        every code in row[i].codes { not kinds.has_code(code) }
+      })
+
+    cells = word.cells().select(kinds)
+    prove every k in 0..lanes { has_bit(cells, k) == kinds.has_code(word.codes[k]) }
     if cells != 0 { oldest = oldest.older(oldest_in<w>(word, cells)) }
   }
 
@@ -328,11 +397,26 @@ inline fn oldest_causes<w>(row: [Word<w>], all: Cells, pick: fn(Cells) -> u16) -
 }
 
 inline fn oldest_in<w>(word: Word<w>, cells: u16) -> ChoiceSet<w> {
+  claim any k in 0..lanes { has_bit(cells, k) and result == word.lane(k) }
+
+  prove if cells != 0 {
+    has_bit(cells, cells.trailing_zeros()) and has_bit(cells, cells.bit_width() - 1)
+  } by bits
+
   word.causes_of(cells.trailing_zeros()).older(word.causes_of(cells.bit_width() - 1))
 }
 
 // Makes a choice for the first cell whose entry is open.
 inline fn Search.choose(edit self, size: Size, cells: Cells) {
+  claim @is_like(old self) and @table == old @table and @row == old @row
+  claim if (old self).is_at_turn(size, cells) and old @choices.size < 64 * w {
+    @has_sound_choices()
+      and @has_sound_row()
+      and @choices.size > 0
+      and @settled() == (old self).case(old @choices.size)
+  }
+
+  spec is_sound = @is_at_turn(size, cells) and @choices.size < 64 * w
   row = @words[@row.at..][..size]
   var at: Size = 0
   while at + 1 < size and row[at].cells().open == 0 { at += 1 }
@@ -347,68 +431,147 @@ inline fn Search.choose(edit self, size: Size, cells: Cells) {
   unnamed = @waiting_states & ~named
   offered = named | (unnamed & (0 -% unnamed))
 
-  // The row often settles whether this cell flashes. The states that it rules out aren't tried, but
-  // they're blamed on the same choices as if they had been.
-  var blame = row[at].causes_of(cell), ruled_out: States = 0
-  if @row.tick < @row.earliest {
-    ruled_out = only(rules.flash)
-  } else if @row.tick >= @row.deadline {
-    ruled_out = @waiting_states
-  } else if cells.waiting != 0 {
-    ruled_out = only(rules.flash)
-    blame = blame.union(oldest_causes<w>(row, cells, those => those.waiting))
-  } else if cells.flashing != 0 {
-    ruled_out = @waiting_states
-    blame = blame.union(oldest_causes<w>(row, cells, those => those.flashing))
-  } else {
-    blame = ChoiceSet.empty<w>()
-  }
-
+  (ruled_out, blame) = @settled_by_row(row, cells, at, cell)
   entry = row[at].entry(cell)
   state = @order.next(entry, offered & ~ruled_out)
   untried = offered & ~ruled_out & ~only(state)
   @choices.push(Choice { row: @row, entry, state, named, untried, ruled_out, blame })
   @tries_left -= 1
-  @landmark.clear()
+  @landmark.codes.clear()
   @make_room()
+  proof if is_sound { has_chosen(self, old self) }
+}
+
+// The row often settles whether a cell flashes. The states that it rules out aren't tried, but
+// they're blamed on the same choices as if they had been.
+inline fn Search.settled_by_row(
+  self,
+  row: [Word<w>],
+  cells: Cells,
+  at: Size,
+  cell: masks.Lane16,
+) -> (States, ChoiceSet<w>) {
+  claim if at < row.size
+      and @has_sound_row()
+      and packed.are_read(row, @scene())
+      and cells.sum_up(row)
+      and row[at].entries[cell] < codes.entry_count(@given.states) {
+    @scene().case.rules_out(result.1, Entry(row[at].entries[cell]), result.0)
+  } by {
+    row_rules_out(self, row, at, cell, result.0, result.1)
+  }
+
+  causes = row[at].causes_of(cell)
+  if @row.tick < @row.earliest {
+    (only(rules.flash), causes)
+  } else if @row.tick >= @row.deadline {
+    (@waiting_states, causes)
+  } else if cells.waiting != 0 {
+    (only(rules.flash), causes.union(oldest_causes<w>(row, cells, Kinds { waiting: true })))
+  } else if cells.flashing != 0 {
+    (@waiting_states, causes.union(oldest_causes<w>(row, cells, Kinds { flashing: true })))
+  } else {
+    (0, ChoiceSet.empty<w>())
+  }
 }
 
 // Gives the latest choice a state that it hasn't had.
 inline fn Search.try_next_state(edit self) {
+  claim @is_like(old self) and @table == old @table and @words == old @words
+  claim @choices.size == old @choices.size
+    and @choices.size > 0
+    and @settled() == (old self).settled()
+  claim @row == (old @choices)[@choices.size - 1].row
+  claim if (old self).has_sound_choices() { @has_sound_choices() and @has_sound_row() }
+
   edit choice = @choices[@choices.size - 1]
   choice.state = @order.next(choice.entry, choice.untried)
   choice.untried &= ~only(choice.state)
   @tries_left -= 1
   @row = choice.row
-  @landmark.clear()
+  @landmark.codes.clear()
+  proof same_cases(self, old self)
+  proof if (old self).has_sound_choices() {
+    keeps_choices(self, old self)
+    resumes(self)
+  }
 }
 
 // Undoes every choice after the latest one that's to blame, and changes that one. If it has no
 // state left to try, the blame passes to all that made its states fail. Returns false if no choice
 // that it may change is to blame.
 inline fn Search.jump_back(edit self, conflict: ChoiceSet<w>) -> Bool {
+  claim @is_like(old self) and @table == old @table and @is_back_from(old self)
+  claim if (old self).has_sound_choices()
+      and (old self).case(old @choices.size).is_conflict(conflict) {
+    @has_turned(if result { :searching } else { :exhausted })
+  }
+
+  spec is_sound = @has_sound_choices() and @case(@choices.size).is_conflict(conflict)
   var blame = conflict
   while blame.latest() is some(depth) {
+    invariant @is_like(old self) and @table == old @table and @is_back_from(old self)
+    invariant if is_sound {
+      @has_sound_choices() and @case(@choices.size).is_conflict(blame)
+    }
+
     if depth < @floor and (depth + 1 < @floor or @choices[depth].untried == 0) { break }
     if @jump_back_once(blame, depth) { return true }
     blame = @choices[depth].blame
   }
 
+  spec before = self
   @final_blame = blame
+  proof if is_sound { keeps_choices(self, before) }
   false
 }
 
 // Returns false if the choice at this depth has no state left to try.
 inline fn Search.jump_back_once(edit self, blame: ChoiceSet<w>, depth: Size) -> Bool {
+  claim @is_like(old self)
+    and @table == old @table
+    and @is_back_from(old self)
+    and @choices.size == depth + 1
+  claim if (old self).may_blame(blame, depth) {
+    @has_sound_choices()
+      and if result {
+        @has_sound_row()
+      } else {
+        @case(depth + 1).is_conflict(@choices[depth].blame)
+      }
+  }
+
+  spec is_sound = @may_blame(blame, depth)
+  @rule_out_state(blame, depth)
+  spec blamed = self
   @choices.truncate(depth + 1)
-  @choices[depth].rule_out_state(blame, depth)
+  proof same_cases(self, blamed)
+  proof if is_sound { keeps_choices(self, blamed) }
   if @choices[depth].untried == 0 {
     if not @has_ruled_out_all(depth) { panic("the search skipped a state") }
+    proof reasons.allows_fewer(
+      @case(depth + 1),
+      @choices[depth].blame,
+      @case(depth),
+      @choices[depth].blame,
+    )
     return false
   }
 
   @try_next_state()
   true
+}
+
+// Gives up on the state of a conflict's latest choice.
+inline fn Search.rule_out_state(edit self, conflict: ChoiceSet<w>, depth: Size) {
+  claim identical(self, Search { ..old self, choices: @choices }) and depth < @choices.size
+  claim @has_picks_of(old self)
+  claim if (old self).may_blame(conflict, depth) { @has_sound_choices() }
+
+  edit choice = @choices[depth]
+  choice.blame = choice.blame.union(conflict.without(ChoiceSet.only<w>(depth)))
+  choice.ruled_out |= only(choice.state)
+  proof if (old self).may_blame(conflict, depth) { has_ruled_out(self, old self, conflict, depth) }
 }
 
 // An "Impossible" rests on this test, and not on `untried`, which searches pass to each other.
@@ -475,19 +638,49 @@ fn Search.are_spare(self, skipped: States, depth: Size) -> Bool {
 // A chain that repeats a row will never flash, so there's no need to wait for a distant deadline.
 // The landmark moves up at each power of two, which finds a cycle of any period (Brent's method).
 fn Search.is_going_in_circles(edit self) -> Bool {
+  claim identical(self, Search { ..old self, landmark: @landmark })
+  claim if result { @landmark == old @landmark and @repeats_landmark() }
+  claim if (old self).has_sound_row()
+      and packed.are_read(@current_row(), @scene())
+      and has_none_open(@current_row()) {
+    @has_sound_row()
+  }
+
   row = @words[@row.at..@row.end()]
-  if not @landmark.is_empty() and (every at in 0..row.size { row[at].codes == @landmark[at] }) {
+  if not @landmark.codes.is_empty()
+      and @landmark.tick < @row.tick
+      and (every at in 0..row.size { row[at].codes == @landmark.codes[at] }) {
     return true
   }
 
-  if @row.tick.is_power_of_two() { @landmark = row.map(word => word.codes) }
+  if @row.tick.is_power_of_two() {
+    @landmark = Landmark {
+      codes: row.map(word => word.codes),
+      tick: @row.tick,
+      causes: @all_causes(),
+    }
+
+    proof if (old self).has_sound_row() and packed.are_read(@current_row(), @scene()) {
+      causes_decide_row(@current_row(), @scene(), @landmark.causes)
+    }
+  }
+
   false
 }
 
 fn Search.all_causes(self) -> ChoiceSet<w> {
+  claim has_all_causes(result, @current_row())
+
   var all = ChoiceSet.empty<w>()
-  for word in @words[@row.at..@row.end()] {
-    for cell in 0..lanes { all = all.union(word.causes_of(cell)) }
+  row = @words[@row.at..@row.end()]
+  for at, word in row {
+    invariant has_all_causes(all, row[..at])
+
+    for cell in 0..lanes {
+      invariant has_all_causes(all, row[..at]) and every k in 0..cell { all.includes(word.lane(k)) }
+
+      all = all.union(word.causes_of(cell))
+    }
   }
 
   all

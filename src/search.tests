@@ -234,8 +234,8 @@ test "a cycle is judged by the current chain's past, and blamed on all of it" {
     }
 
     expect search.with_row_read().all_causes() == used
-    if not search.landmark.is_empty() {
-      expect past.has(List.filled_by(length, cell => Symbol(search.landmark[0][cell])))
+    if not search.landmark.codes.is_empty() {
+      expect past.has(List.filled_by(length, cell => Symbol(search.landmark.codes[0][cell])))
     }
   }
 }

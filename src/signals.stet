@@ -87,3 +87,61 @@ pub proof fn rushed_is_impossible(rule: Rule, puzzle: Puzzle, length: Length) {
     }
   }
 }
+
+// In an answer, each cell is at the same stage as the first, and flashes neither early nor late.
+pub proof fn keeps_time(rule: Rule, puzzle: Puzzle, length: Length, tick: Int, cell: Int) {
+  require solves(rule, puzzle), puzzle.lengths.has(length), 0 <= tick, 1 <= cell <= length
+
+  spec (first, state) = (state_at(rule, length, tick, 1), state_at(rule, length, tick, cell))
+  claim (state < wall) == (first < wall) and (state == flash) == (first == flash)
+  claim if first < wall { tick < puzzle.deadline.tick(length) }
+  claim if first == flash { puzzle.earliest(length) <= tick }
+
+  flash_tick = flash_tick_of(rule, puzzle, length)
+  flashes_once(rule, length, flash_tick, tick, cell)
+  flashes_once(rule, length, flash_tick, tick, 1)
+  none_is_earlier(rule, puzzle, length, flash_tick)
+}
+
+spec fn flash_tick_of(rule: Rule, puzzle: Puzzle, length: Length) -> Int {
+  opaque
+
+  require solves(rule, puzzle), puzzle.lengths.has(length)
+  claim result >= 1 and flashes_together(rule, length, result)
+
+  prove solution.works_at(rule, puzzle, length)
+
+  for tick in 1..puzzle.deadline.tick(length) + 1 {
+    if flashes_together(rule, length, tick) { return tick }
+  }
+
+  0
+}
+
+// An answer never has the same row twice, until it has flashed.
+pub proof fn never_repeats(rule: Rule, puzzle: Puzzle, length: Length, earlier: Int, later: Int) {
+  require solves(rule, puzzle), puzzle.lengths.has(length), 0 <= earlier < later
+  require state_at(rule, length, earlier, 1) != blank
+  claim not are_same_rows(rule, length, earlier, later)
+
+  flash_tick = flash_tick_of(rule, puzzle, length)
+  flashes_once(rule, length, flash_tick, earlier, 1)
+  flashes_once(rule, length, flash_tick, later + flash_tick - earlier, 1)
+  if are_same_rows(rule, length, earlier, later) {
+    stay_the_same(rule, length, earlier, later, flash_tick - earlier)
+  }
+}
+
+pub spec fn are_same_rows(rule: Rule, length: Int, a: Int, b: Int) -> Bool {
+  every cell in 1..=length {
+    state_at(rule, length, a, cell) == state_at(rule, length, b, cell)
+  }
+}
+
+proof fn stay_the_same(rule: Rule, length: Int, a: Int, b: Int, ticks: Int) {
+  require 0 <= a, 0 <= b, 0 <= ticks, are_same_rows(rule, length, a, b)
+  decreases ticks
+  claim are_same_rows(rule, length, a + ticks, b + ticks)
+
+  if ticks > 0 { stay_the_same(rule, length, a, b, ticks - 1) }
+}

@@ -114,7 +114,7 @@ fn Sweep.hand_in_blame(edit self, finished: Size) -> Bool {
     edit search = @workers[finished].search
     blame = search.final_blame
     if heir is some(at) and search.choices[depth].untried == 0 {
-      search.choices[depth].rule_out_state(blame, depth)
+      search.rule_out_state(blame, depth)
       @retire(finished, at, depth)
       return true
     }

@@ -121,3 +121,9 @@ pub spec fn Table.is_current(self, case: Case) -> Bool {
   @is_right(case)
     and every entry in 0..entry_limit(@states) { @slot(entry).mark <= case.picks.size }
 }
+
+pub proof fn is_right_earlier(table: Table, small: Small, case: Case, earlier: Case) {
+  require case.extends(earlier)
+  claim if table.is_right(case) { table.is_right(earlier) }
+  claim if small.is_right(case) { small.is_right(earlier) }
+}

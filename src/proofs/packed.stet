@@ -77,6 +77,27 @@ pub spec fn Cells.describe(self, codes: Bytes) -> Bool {
   }
 }
 
+pub spec fn Cells.sum_up<w>(self, row: [Word<w>]) -> Bool {
+  (row.size != 1 or @describe(row[0].codes))
+    and (@waiting == 0 or any word in row {
+      any code in word.codes { code < wall }
+    })
+    and (@flashing == 0 or any word in row {
+      any code in word.codes { code == flashes }
+    })
+    and (@open != 0 or has_none_open(row))
+}
+
+pub spec fn has_none_open<w>(row: [Word<w>]) -> Bool {
+  every word in row {
+    every code in word.codes { code != is_open }
+  }
+}
+
+pub spec fn Kinds.has_code(self, code: u8) -> Bool {
+  (@waiting and code < wall) or (@flashing and code == flashes)
+}
+
 pub spec fn goes_on(codes: Bytes) -> Bool {
   every code in codes { code < 0x80 }
 }
