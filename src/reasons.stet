@@ -57,6 +57,16 @@ pub spec fn Case.is_conflict<w>(self, set: ChoiceSet<w>) -> Bool {
   every rule: Rule { not @allows(set, rule) }
 }
 
+pub proof fn nothing_to_blame<w>(case: Case, set: ChoiceSet<w>) {
+  require case.is_conflict(set), every depth in 0..64 * w { not set.has(depth) }
+  claim is_impossible(case.given, case.puzzle)
+
+  prove every rule: Rule { not is_answer(rule, case.given, case.puzzle) } by {
+    prove not case.allows(set, rule)
+    unfold case.allows(set, rule)
+  }
+}
+
 // No answer that agrees with these choices gives the entry one of these states.
 pub spec fn Case.rules_out<w>(self, set: ChoiceSet<w>, entry: Entry, states: States) -> Bool {
   every rule: Rule {

@@ -4,7 +4,7 @@
 // Every cell carries its causes: the choices that were used anywhere in its past. When a row goes
 // wrong, the search jumps back to the latest choice behind one or two of its cells, and resumes
 // from the row where that choice was made.
-part sweep, proofs/search
+part sweep, proofs/search, proofs/sweep
 
 import masks
 import cpu/simd512

@@ -1,6 +1,7 @@
 // Runs the search, and accepts what it finds only after the plain check.
 import ./codes
 import ./puzzle { Length, Puzzle }
+import ./reasons { is_impossible }
 import ./rules { Rule }
 import ./scouts { Scouts }
 import ./search { Pick, Sweep }
@@ -28,6 +29,11 @@ pub data Stopped { furthest: Length }
 pub fn solve(given: Rule, puzzle: Puzzle, keeps_going: fn(Length) -> Bool) -> Answer {
   claim if succeeds and result is :solved(found) {
     found.puzzle == puzzle and found.rule.keeps(given)
+  }
+
+  // It says that no table exists only if none does, with these states and entries.
+  claim if succeeds and result is :impossible {
+    every rule: Rule { not (rule.keeps(given) and solves(rule, puzzle)) }
   }
 
   // A deadline is called too soon only if no table meets it, with any number of states.
@@ -61,6 +67,8 @@ pub fn solve(given: Rule, puzzle: Puzzle, keeps_going: fn(Length) -> Bool) -> An
 // Every cell carries a bit for each open entry, so the narrowest set that holds them is fastest.
 // A scout makes only a few choices on each trip, so its sets are narrower.
 fn search_for(given: Rule, puzzle: Puzzle, keeps_going: fn(Length) -> Bool) -> List<Pick>? {
+  claim if succeeds and result is none { is_impossible(given, puzzle) }
+
   open_count = given.views().count(view => given.next(view) == rules.blank)
   match open_count.ceil_div(64) {
     0..=1 => search_with<1, 1>(given, puzzle, keeps_going)
@@ -79,9 +87,13 @@ fn search_with<w, scout_w>(
   puzzle: Puzzle,
   keeps_going: fn(Length) -> Bool,
 ) -> List<Pick>? {
+  claim if succeeds and result is none { is_impossible(given, puzzle) }
+
   var sweep = Sweep.new<w>(given, puzzle), team = Scouts.new<scout_w>(given, puzzle)
   var steps = first_round_steps, round = 0
   loop {
+    invariant sweep.is_searching() and sweep.given == given and sweep.puzzle == puzzle
+
     is_shared = round % underdog_interval == 0 or round >= favored_rounds
     favors_sweep = w == 1 or team.is_idle()
     if favors_sweep or is_shared {
