@@ -3,8 +3,9 @@ import io
 import ./drawing
 import ./entries
 import ./puzzle { Deadline, Lengths, Puzzle, Span }
+import ./reasons { is_impossible }
 import ./rules { Rule, StateCount }
-import ./solution { Flaw, Solution }
+import ./solution { Flaw, Solution, solves }
 import ./solver
 
 const accepted: u8 = 0
@@ -39,7 +40,22 @@ Options is cli.Cli {
 
 type Pictures = every | longest | off
 
+// These are the entries and the puzzle that the command line gave.
+spec fn is_asked(given: Rule, puzzle: Puzzle) -> Bool {
+  (any read_entries(_) returned rule { rule == given })
+    and any cli.read<Options>(_, _, _, _, _) returned options {
+      given.states == options.states
+        and puzzle.lengths == options.lengths
+        and puzzle.deadline == options.deadline
+        and puzzle.is_exact == options.exact
+    }
+}
+
 fn main() -> u8 {
+  claim before check(given, puzzle, _) { is_asked(given, puzzle) }
+  claim before search(given, puzzle, _) { is_asked(given, puzzle) }
+  claim never uses accept except [check, search]
+
   options = cli.read<Options>("lights") catch e { return cli.report(e) }
   given = read_entries(options) catch e {
     return match e {
@@ -54,6 +70,15 @@ fn main() -> u8 {
 }
 
 fn read_entries(options: Options) -> Rule {
+  claim if succeeds { result.states == options.states }
+  claim if succeeds and options.entries is not none {
+    any entries.parse(_, _) returned rule { rule == result }
+  }
+
+  claim before entries.parse(text, _) {
+    any io.Reader.read_all(_) returned bytes { text == bytes.utf8_lossy() }
+  }
+
   file = options.entries else return Rule.new(options.states)
   if file.path() is some(path) and options.out is some(out) and io.is_same_file(path, out.path()) {
     fail cli.invalid("lights", "--out would overwrite your entries")
@@ -64,6 +89,10 @@ fn read_entries(options: Options) -> Rule {
 }
 
 fn search(given: Rule, puzzle: Puzzle, options: Options) -> u8 {
+  claim before accept(checked, _) { checked.puzzle == puzzle and checked.rule.keeps(given) }
+  claim if result == accepted { accept called }
+  claim if result == rejected { is_impossible(given, puzzle) }
+
   start = Clock.monotonic()
   var next_note = note_interval
   answer = solver.solve(given, puzzle, furthest => {
@@ -99,6 +128,12 @@ fn search(given: Rule, puzzle: Puzzle, options: Options) -> u8 {
 }
 
 fn check(given: Rule, puzzle: Puzzle, options: Options) -> u8 {
+  claim before accept(checked, _) { checked.puzzle == puzzle and checked.rule == given }
+  claim (result == rejected) == not solves(given, puzzle)
+
+  // A rejection is drawn from the table that was given.
+  claim before drawing.print_pictures(rule, drawn, _) { rule == given and drawn == puzzle }
+
   checked = solution.check(given, puzzle) catch flaw {
     print_flaw(flaw, given, puzzle, options.pictures)
     return rejected
@@ -110,6 +145,17 @@ fn check(given: Rule, puzzle: Puzzle, options: Options) -> u8 {
 // A table may have taken hours to find. So it's saved before a closed pipe can end the program, and
 // it's printed even if it can't be saved.
 fn accept(checked: Solution, options: Options) -> u8 {
+  claim result == accepted or result == bad_input
+
+  // What's shown and saved is what was checked.
+  claim before entries.format(rule) { rule == checked.rule }
+  claim before drawing.print_table(rule, _) { rule == checked.rule }
+  claim before drawing.print_pictures(rule, puzzle, spans) {
+    rule == checked.rule and puzzle == checked.puzzle and every span in spans {
+      every length in span.first..=span.last { puzzle.lengths.has(length) }
+    }
+  }
+
   var exit_code = accepted
   if options.out is some(out) {
     save(checked, out.path()) catch e { exit_code = io.report(bad_input, "lights: {e}") }

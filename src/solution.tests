@@ -1,5 +1,6 @@
+import random
 import ./entries
-import ./helpers { mazoyer, puzzle_of }
+import ./helpers { mazoyer, puzzle_of, random_rule }
 
 const pair_only = "|G. -> G, G.| -> G, |GG -> *, GG| -> *"
 
@@ -25,4 +26,22 @@ test "a chain that's too slow for the survey is still judged" {
 
 test "a long chain doesn't hold up a short one's rejection" {
   expect check(entries.parse(mazoyer, 6), puzzle_of("1,1000000")) fails Flaw { length: 1, .. }
+}
+
+fn flaw_in(rule: Rule, puzzle: Puzzle, judge: fn(Rule, Puzzle) -> Solution fails Flaw) -> Flaw? {
+  _ = judge(rule, puzzle) catch flaw { return flaw }
+  none
+}
+
+test "it names the same flaw as the plain check" (seed: u64, is_exact: Bool) {
+  var rng = random.new(seed)
+  rule = if rng.chance(0.5) {
+    entries.parse(mazoyer, rng.between(6, 7))
+  } else {
+    random_rule(edit rng, rng.between(3, 16), rng.between(90, 100))
+  }
+
+  lengths = "{rng.between(1, 3)}-{rng.between(3, 16)},{rng.between(1, 40)}"
+  puzzle = Puzzle { ..puzzle_of(lengths, ["2n-2", "3n", "n+9", "24"][rng.below(4)]), is_exact }
+  expect flaw_in(rule, puzzle, check) == flaw_in(rule, puzzle, plain_check)
 }
