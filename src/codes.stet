@@ -14,8 +14,6 @@ pub spec fn entry_count(states: Int) -> Int { states * states * (states - 1) }
 pub fn entry_of(view: View, states: StateCount) -> Entry {
   claim if view.fits(states) {
     result < entry_count(states) and view_at(result, states) == view
-  } by {
-    cases states
   }
 
   Entry(
@@ -25,7 +23,7 @@ pub fn entry_of(view: View, states: StateCount) -> Entry {
 }
 
 pub fn view_of(entry: Entry, states: StateCount) -> View {
-  claim if entry < entry_count(states) { result == view_at(entry, states) } by { cases states }
+  claim if entry < entry_count(states) { result == view_at(entry, states) }
 
   View {
     left: symbol_of(Int(entry) % states, states),
@@ -104,12 +102,6 @@ fn Small.new(states: StateCount) -> Small {
 
   if states > max_small_states { return small }
   for symbol in 0..wall + 1 {
-    invariant every done in 0..symbol {
-      small.left_weights[done] == min(done, states - 1)
-        and small.right_weights[done] == states * min(done, states - 1)
-        and small.own_weights[done] == states * states * min(done, states - 1)
-    }
-
     digit = digit_of(symbol, states)
     small.left_weights[symbol] = u8(digit)
     small.right_weights[symbol] = u8(states * digit)
@@ -118,11 +110,6 @@ fn Small.new(states: StateCount) -> Small {
 
   // A wall always has a wall on its right, so its entries can follow straight after the others.
   small.own_weights[wall] -= small.right_weights[wall]
-  prove are_weights(small.left_weights, small.right_weights, small.own_weights, states) by {
-    cases states
-  }
-
-  prove entry_limit(states) <= page_size * small.page_count <= 3 * page_size by { cases states }
   small
 }
 
@@ -268,8 +255,6 @@ pub fn Table.new(given: Rule) -> Table {
   }
 
   for at, view in views {
-    invariant table.states == states and table.chosen.size == 0
-    invariant table.is_small() or table.slots.size == entry_limit(states)
     invariant every entry in 0..entry_limit(states) {
       slot = table.slot(entry)
       slot.mark == 0
@@ -282,7 +267,6 @@ pub fn Table.new(given: Rule) -> Table {
         }
     }
 
-    prove view.fits(states)
     spec given_entry = entry_of(view, states)
     prove every entry in 0..entry_count(states) {
       if view_at(Entry(entry), states) == view { entry == given_entry }

@@ -178,7 +178,6 @@ inline fn add_line(
   proof digits_grow(tick, height_of(band) - 1)
   out.grow_by(margin - digit_count(tick), ' ')
   out.extend_number(tick, 10)
-  prove out == old out + in_margin(band, signed_decimal(tick)) and out.size == old out.size + margin
   var edge = out.size  // where the picture before this one ends
   for at, edit chain in chains {
     invariant every i, picture in band {
@@ -230,7 +229,6 @@ inline fn add_letters(edit out: List<u8>, cells: [u8], count: Size) {
     out[old out.size + i] == if i % 2 == 0 { ' ' } else { rules.letters[cells[i / 2]] }
   }
 
-  prove every symbol in 0..=rules.blank { padded_letters[symbol] == rules.letters[symbol] }
   end = out.size + 2 * count
   var at: Size = 0
   while at < count {

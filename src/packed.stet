@@ -161,7 +161,6 @@ pub inline fn read<w>(edit row: [Word<w>], table: Table) -> Bool {
   var is_stopped = false
   for at, edit word in row {
     invariant every i in at..row.size { row[i] == (old row)[i] }
-    invariant is_stopped or every i in 0..at { goes_on(row[i].codes) }
     invariant every scene: Scene {
       if are_aimed(old row, scene)
           and table.is_current(scene.case)
@@ -288,7 +287,6 @@ pub inline fn run_row<w>(
 
   var ticks = 0
   loop {
-    invariant ticks >= 0
     invariant every scene: Scene {
       if are_aimed(old row, scene)
           and table.is_current(scene.case)

@@ -114,9 +114,7 @@ fn merged(sorted: [Span]) -> List<Span> {
 
   var spans = List<Span>()
   for at, span in sorted {
-    invariant are_apart(spans)
     invariant if spans.last() is some(top) { at > 0 and top.first <= sorted[at - 1].first }
-    invariant every length: Int { cover(spans, length) == cover(sorted[..at], length) }
 
     if spans.last() is some(previous) and span.first <= previous.last + 1 {
       spans[spans.size - 1] = Span { first: previous.first, last: max(previous.last, span.last) }

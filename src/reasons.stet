@@ -60,11 +60,6 @@ pub spec fn Case.is_conflict<w>(self, set: ChoiceSet<w>) -> Bool {
 pub proof fn nothing_to_blame<w>(case: Case, set: ChoiceSet<w>) {
   require case.is_conflict(set), every depth in 0..64 * w { not set.has(depth) }
   claim is_impossible(case.given, case.puzzle)
-
-  prove every rule: Rule { not is_answer(rule, case.given, case.puzzle) } by {
-    prove not case.allows(set, rule)
-    unfold case.allows(set, rule)
-  }
 }
 
 // No answer that agrees with these choices gives the entry one of these states.
@@ -92,10 +87,6 @@ pub proof fn conflict_rules_out<w>(
   claim every rule: Rule {
     next = rule.next(view_at(case.picks[depth].entry, rule.states))
     if earlier.allows(blame, rule) { next == blank or next != case.picks[depth].state }
-  } by {
-    prove not case.allows(conflict, rule)
-    unfold case.allows(conflict, rule)
-    unfold earlier.allows(blame, rule)
   }
 }
 
@@ -145,8 +136,9 @@ pub proof fn spare_stands_for_all<w>(
   prove every rule: Rule { not case.allows(set, rule) } by {
     next = rule.next(view)
     other = if next == blank { spare } else { next }
-    prove not has_bit32(named, other) and rest < other < rule.states - 1
     renaming_is_allowed(case, set, rule, named, spare, other)
+
+    // The renamed answer gives the entry a state that's ruled out.
     prove has_bit32(ruled_out, rule.renamed(spare, other).next(view))
   }
 }
@@ -163,7 +155,6 @@ pub proof fn no_state_is_left<w>(case: Case, set: ChoiceSet<w>, entry: Entry, ru
   prove every rule: Rule { not case.allows(set, rule) } by {
     renaming_solves(rule, case.puzzle, rest, rest)
     prove case.allows(set, rule.renamed(rest, rest))
-    prove has_bit32(ruled_out, rule.renamed(rest, rest).next(view_at(entry, case.given.states)))
   }
 }
 
@@ -186,8 +177,6 @@ proof fn renaming_is_allowed<w>(
       rule.renamed(a, b).next(view) == rule.next(view)
     }
   }
-
-  prove rule.renamed(a, b).keeps(case.given)
 }
 
 spec fn may_swap(rule: Rule, a: Symbol, b: Symbol) -> Bool {

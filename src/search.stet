@@ -103,7 +103,6 @@ pub fn Search.new<w>(given: Rule, puzzle: Puzzle) -> Search<w> {
     landmark: Landmark { causes: ChoiceSet.empty<w>() },
   }
 
-  prove search.has_sound_choices() and search.has_sound_table()
   search.start_chain(puzzle.lengths.shortest())
   search
 }
@@ -178,9 +177,6 @@ pub fn Search.run(edit self, edit steps: Int) -> Progress {
 
   var progress = Progress.searching
   while steps > 0 and progress is :searching {
-    invariant @is_like(old self)
-    invariant if (old self).is_sound(:searching) { @is_sound(progress) }
-
     progress = if @has_short_row() {
       @run_short_rows(edit steps)
     } else {
@@ -307,7 +303,6 @@ inline fn Search.start_chain(edit self, length: Length) {
   @words.grow_to(@row.end(), Word.empty<w>())
   packed.start<w>(edit @words[@row.at..@row.end()], @table, length)
   proof if (old self).has_sound_choices() { keeps_choices(self, old self) }
-  prove packed.are_aimed(@current_row(), @scene())
 }
 
 // Makes room for the current row, and for a copy after it.
@@ -389,7 +384,6 @@ inline fn oldest_causes<w>(row: [Word<w>], all: Cells, kinds: Kinds) -> ChoiceSe
       })
 
     cells = word.cells().select(kinds)
-    prove every k in 0..lanes { has_bit(cells, k) == kinds.has_code(word.codes[k]) }
     if cells != 0 { oldest = oldest.older(oldest_in<w>(word, cells)) }
   }
 
@@ -398,10 +392,6 @@ inline fn oldest_causes<w>(row: [Word<w>], all: Cells, kinds: Kinds) -> ChoiceSe
 
 inline fn oldest_in<w>(word: Word<w>, cells: u16) -> ChoiceSet<w> {
   claim any k in 0..lanes { has_bit(cells, k) and result == word.lane(k) }
-
-  prove if cells != 0 {
-    has_bit(cells, cells.trailing_zeros()) and has_bit(cells, cells.bit_width() - 1)
-  } by bits
 
   word.causes_of(cells.trailing_zeros()).older(word.causes_of(cells.bit_width() - 1))
 }
@@ -490,11 +480,7 @@ inline fn Search.try_next_state(edit self) {
   @tries_left -= 1
   @row = choice.row
   @landmark.codes.clear()
-  proof same_cases(self, old self)
-  proof if (old self).has_sound_choices() {
-    keeps_choices(self, old self)
-    resumes(self)
-  }
+  proof if (old self).has_sound_choices() { resumes(self) }
 }
 
 // Undoes every choice after the latest one that's to blame, and changes that one. If it has no
@@ -510,7 +496,6 @@ inline fn Search.jump_back(edit self, conflict: ChoiceSet<w>) -> Bool {
   spec is_sound = @has_sound_choices() and @case(@choices.size).is_conflict(conflict)
   var blame = conflict
   while blame.latest() is some(depth) {
-    invariant @is_like(old self) and @table == old @table and @is_back_from(old self)
     invariant if is_sound {
       @has_sound_choices() and @case(@choices.size).is_conflict(blame)
     }
@@ -520,9 +505,7 @@ inline fn Search.jump_back(edit self, conflict: ChoiceSet<w>) -> Bool {
     blame = @choices[depth].blame
   }
 
-  spec before = self
   @final_blame = blame
-  proof if is_sound { keeps_choices(self, before) }
   false
 }
 
@@ -541,12 +524,10 @@ inline fn Search.jump_back_once(edit self, blame: ChoiceSet<w>, depth: Size) -> 
       }
   }
 
-  spec is_sound = @may_blame(blame, depth)
   @rule_out_state(blame, depth)
   spec blamed = self
   @choices.truncate(depth + 1)
   proof same_cases(self, blamed)
-  proof if is_sound { keeps_choices(self, blamed) }
   if @choices[depth].untried == 0 {
     if not @has_ruled_out_all(depth) { panic("the search skipped a state") }
     proof reasons.allows_fewer(
@@ -580,11 +561,6 @@ inline fn Search.has_ruled_out_all(self, depth: Size) -> Bool {
 
   skipped = (@waiting_states | only(rules.flash)) & ~@choices[depth].ruled_out
   spec choice = @choices[depth]
-  prove every state: Symbol {
-    if rules.is_state(state, @given.states) {
-      has_bit32(skipped, state) or has_bit32(choice.ruled_out, state)
-    }
-  }
 
   proof if skipped == 0 and @are_justified() {
     reasons.no_state_is_left(@case(depth), choice.blame, choice.entry, choice.ruled_out)
@@ -674,8 +650,6 @@ fn Search.all_causes(self) -> ChoiceSet<w> {
   var all = ChoiceSet.empty<w>()
   row = @words[@row.at..@row.end()]
   for at, word in row {
-    invariant has_all_causes(all, row[..at])
-
     for cell in 0..lanes {
       invariant has_all_causes(all, row[..at]) and every k in 0..cell { all.includes(word.lane(k)) }
 

@@ -25,7 +25,6 @@ pub proof fn same_until_echo(rule: Rule, short: Int, long: Int, tick: Int, cell:
 
   if tick > 0 and cell == short {
     rests_ahead(rule, short, tick, cell)
-    rests_ahead(rule, long, tick, cell)
   } else if tick > 0 {
     same_until_echo(rule, short, long, tick - 1, cell - 1)
     same_until_echo(rule, short, long, tick - 1, cell)
@@ -52,12 +51,6 @@ pub proof fn none_is_earlier(rule: Rule, puzzle: Puzzle, length: Length, tick: I
   claim puzzle.earliest(length) <= tick <= puzzle.deadline.tick(length)
 
   longest = puzzle.lengths.longest()
-  prove solution.works_at(rule, puzzle, length) and solution.works_at(rule, puzzle, longest)
-  prove every other in 1..=puzzle.deadline.tick(length) {
-    if flashes_together(rule, length, other) { other == tick }
-  } by {
-    flashes_once(rule, length, other, tick, 1)
-  }
 
   // Otherwise the longest chain's first cell would flash while its last still rests.
   if tick < 2 * length - 2 and tick < longest - 1 {

@@ -66,13 +66,14 @@ pub fn check(rule: Rule, puzzle: Puzzle) -> Solution {
   var next: Length? = puzzle.lengths.shortest()
   while next is some(first) {
     invariant if next is some(length) { puzzle.lengths.has(length) }
+
+    // The table works at every length that the earlier waves had.
     invariant every length: Length {
       if puzzle.lengths.has(length) and is_before(length, next) { works_at(rule, puzzle, length) }
     }
 
     var wave = List<Length>(), cells = 0
     while cells < max_wave_cells and next is some(length) and length <= max_wave_ratio * first {
-      invariant if next is some(other) { puzzle.lengths.has(other) }
       invariant every other in wave { puzzle.lengths.has(other) }
       invariant every other: Length {
         if puzzle.lengths.has(other) and is_before(other, next) {
@@ -89,7 +90,6 @@ pub fn check(rule: Rule, puzzle: Puzzle) -> Solution {
     for at, length in doubts {
       invariant every other in doubts[..at] { works_at(rule, puzzle, other) }
 
-      prove puzzle.lengths.has(length)
       check_length(rule, puzzle, length)
     }
   }

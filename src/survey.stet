@@ -121,7 +121,6 @@ inline fn step_all(
   }
 
   for at, edit runner in shorter {
-    invariant every i in at..shorter.size { shorter[i] == (old shorter)[i] }
     invariant every i in 0..at {
       shorter[i].chain.length == (old shorter)[i].chain.length
         and shorter[i].is_ready(table.rule, puzzle, tick)
@@ -214,13 +213,10 @@ inline fn Runner.follow(
     shared_cells_match(table.rule, @chain.length, longest.length, tick)
   }
 
-  prove is_waiting_at(table.rule, @chain.length, tick - 1)
   has_stopped = @shared < @chain.length and @chain.step(table, @shared, tick)
   if has_stopped or has_longest_ended or tick >= @deadline {
     if @shared > 0 { @share_only(0, longest) }
     @judge(table.rule, puzzle, tick)
-  } else {
-    prove is_waiting_at(table.rule, @chain.length, tick)
   }
 }
 
@@ -232,16 +228,7 @@ inline fn Runner.share_only(edit self, shared: Size, longest: Chain) {
       == if shared <= cell <= old @shared { longest.state(cell) } else { (old @chain).state(cell) }
   }
 
-  for cell in max(shared - 1, 0)..@shared {
-    invariant @chain.length == old @chain.length
-    invariant every other in 1..=@chain.length {
-      @chain.state(other)
-        == if shared <= other <= cell { longest.state(other) } else { (old @chain).state(other) }
-    }
-
-    @chain.cells()[cell] = longest.cells()[cell]
-  }
-
+  for cell in max(shared - 1, 0)..@shared { @chain.cells()[cell] = longest.cells()[cell] }
   @shared = shared
 }
 
@@ -251,13 +238,8 @@ fn Runner.judge(edit self, rule: ProofOnly<Rule>, puzzle: Puzzle, tick: Int) {
   claim @is_right(rule, puzzle, tick)
 
   cells = @chain.cells()
-  prove every cell in 1..=@chain.length {
-    cells[cell - 1] == state_at(rule, @chain.length, tick, cell)
-  }
-
   is_on_time = if puzzle.is_exact { tick == @deadline } else { tick <= @deadline }
   if is_on_time and cells.all(state => state == flash) {
-    prove flashes_together(rule, @chain.length, tick)
     @outcome = :works
   } else if tick >= @deadline or cells.any(state => state > wall) {
     @outcome = :doubtful

@@ -28,9 +28,6 @@ pub fn Sweep.new<w>(given: Rule, puzzle: Puzzle) -> Sweep<w> {
   var workers = List<Worker<w>>()
   for at in 0..worker_count {
     invariant workers.size == at
-    invariant every worker in workers {
-      worker.is_sound(given, puzzle) and not worker.is_exhausted()
-    }
 
     var search = Search.new<w>(given, puzzle)
     if at > 0 { search.words = [] }  // It gets its rows along with its work.
@@ -53,19 +50,10 @@ pub fn Sweep.run(edit self, steps: Int) -> Verdict {
   claim if result is :exhausted { reasons.is_impossible(@given, @puzzle) }
 
   for at in 0..worker_count {
-    invariant @is_searching()
-
     if not @workers[at].is_busy { @find_work_for(at) }
   }
 
-  spec started = @workers
-  @workers.parallel_each((at, edit worker) => {
-    invariant every i in at..worker_count { identical(@workers[i], started[i]) }
-    invariant @is_sound()
-
-    worker.run(steps)
-  })
-
+  @workers.parallel_each((_, edit worker) => worker.run(steps))
   if @workers.first_where(worker => worker.progress is :found) is some(finder) {
     return :found(finder.search.picks())
   }
@@ -102,11 +90,7 @@ fn Worker.run(edit self, steps: Int) {
   }
 
   spec before = @search
-  for edit choice in @search.choices {
-    invariant @search.has_choices_of(before)
-
-    choice.rounds = min(choice.rounds + 1, settled_rounds)
-  }
+  for edit choice in @search.choices { choice.rounds = min(choice.rounds + 1, settled_rounds) }
 
   proof stays_sound(@search, before, @progress)
 }
@@ -123,8 +107,6 @@ fn Sweep.find_work_for(edit self, idle: Size) {
 
     if not worker.is_busy { continue }
     for place, choice in worker.search.choices {
-      invariant if donor is some(i) { i < worker_count and @workers[i].is_busy }
-
       rank = (choice.rounds, place)
       if choice.untried != 0 and rank > best_rank { (donor, depth, best_rank) = (at, place, rank) }
     }
@@ -148,7 +130,6 @@ fn Search.take_over(edit self, edit other: Search<w>, depth: Size) {
   spec is_sound = @is_like(other) and @can_start_over() and other.is_sound(:searching)
   @choices.clear()
   @choices.extend(other.choices[..depth + 1])
-  prove @case(0) == (old self).case(0)
   for at, choice in @choices {
     invariant @table.states == @given.states and if is_sound { @table.is_right(@case(at)) }
 
@@ -159,11 +140,7 @@ fn Search.take_over(edit self, edit other: Search<w>, depth: Size) {
   proof codes.is_right_earlier(@table, @table.small, @case(depth + 1), @case(depth))
   spec copied = self
   other.choices[depth].untried = 0
-  for edit choice in @choices[..depth] {
-    invariant @has_choices_of(copied)
-
-    choice.untried = 0
-  }
+  for edit choice in @choices[..depth] { choice.untried = 0 }
 
   (@floor, other.floor) = (depth + 1, max(other.floor, depth + 1))
   @row = @choices[depth].row
@@ -193,8 +170,6 @@ fn Sweep.hand_in_blame(edit self, finished: Size) -> Bool {
   claim @has_no_more_exhausted(old self)
 
   while @workers[finished].search.final_blame.latest() is some(depth) {
-    invariant @is_sound() and @workers[finished].is_exhausted() and @has_no_more_exhausted(old self)
-
     spec conflict = @workers[finished].search.final_blame
     var heir: Size? = none
     for at in 0..worker_count {
@@ -228,7 +203,6 @@ fn Sweep.hand_in_blame(edit self, finished: Size) -> Bool {
 
     search.floor = depth + 1
     proof stays_sound(search, before, :exhausted)
-    prove search.may_blame(blame, depth)
     has_state_left = search.jump_back_once(blame, depth)
     proof codes.is_right_earlier(
       search.table,
@@ -241,12 +215,10 @@ fn Sweep.hand_in_blame(edit self, finished: Size) -> Bool {
       return true
     }
 
-    spec spent = search
     search.final_blame = search.choices[depth].blame
-    proof keeps_choices(search, spent)
-    prove search.is_sound(:exhausted)
   }
 
+  // No answer agrees with its final blame, and every table agrees with an empty one.
   spec last = @workers[finished].search
   proof reasons.nothing_to_blame(last.case(last.choices.size), last.final_blame)
   false
@@ -280,8 +252,6 @@ fn Search.inherit(edit self, other: Search<w>, depth: Size) {
   claim depth < other.choices.size and @has_inherited_from(old self, other, depth + 1)
 
   for at, left in other.choices[..depth + 1] {
-    invariant @has_inherited_from(old self, other, at)
-
     edit choice = @choices[at]
     if choice.entry != left.entry { panic("the same choices lead to the same entry") }
     choice.untried |= left.untried

@@ -79,11 +79,6 @@ pub fn Table.new(rule: Rule) -> Table {
   }
 
   for at, view in views {
-    invariant keeps_walls(vectors)
-    invariant every done in views[..at] {
-      by_entry[entry_of(done.left, done.own, done.right)] == rule.next(done)
-    }
-
     invariant every done in views[..at] {
       if fits_vectors {
         vector_at(vectors, place_of(done.left, done.own, done.right)) == rule.next(done)
@@ -139,11 +134,6 @@ pub simd fn last_tick(table: Table, length: Length, deadline: Int) -> Int {
 
   var chain = Chain.new(length), tick = 0
   while tick < deadline {
-    invariant 0 <= tick <= max(deadline, 0)
-      and chain.length == length
-      and chain.shows(table.rule, tick, 1)
-    invariant every earlier in 0..=tick { is_waiting_at(table.rule, length, earlier) }
-
     tick += 1
     if chain.step(table, 0, tick) { break }
   }
@@ -171,10 +161,8 @@ pub inline fn Chain.step(edit self, table: Table, first: Size, tick: Int) -> Boo
     state_at(rule, length, tick - 1, cell) == rest and state_at(rule, length, tick, cell) == rest
   } by {
     signals.rests_ahead(rule, length, tick - 1, cell)
-    signals.rests_ahead(rule, length, tick, cell)
   }
 
-  prove every cell in first..before.size { before[cell] == state_at(rule, length, tick - 1, cell) }
   prove every cell in first + 1..before.size - 1 {
     table.looks_up(
       before[cell - 1],
@@ -182,48 +170,18 @@ pub inline fn Chain.step(edit self, table: Table, first: Size, tick: Int) -> Boo
       before[cell + 1],
       state_at(rule, length, tick, cell),
     )
-  } by {
-    looks_up_next(table, length, tick, cell)
   }
 
   if table.fits_vectors {
-    end = count.round_up(block_size) + 2
-    has_stopped = step_blocks(table.vectors, edit @row[first..end])
-    prove every cell in first + 1..end - 1 { @row[cell] == state_at(rule, length, tick, cell) }
-    has_stopped
+    step_blocks(table.vectors, edit @row[first..count.round_up(block_size) + 2])
   } else {
-    has_stopped = step_cells(table.by_entry, edit @row[first..count + 2])
-    prove every cell in first + 1..count + 1 { @row[cell] == state_at(rule, length, tick, cell) }
-    has_stopped
+    step_cells(table.by_entry, edit @row[first..count + 2])
   }
 }
 
 spec fn Table.looks_up(self, left: u8, own: u8, right: u8, next: u8) -> Bool {
   (own == wall or @by_entry[entry_of(left, own, right)] == next)
     and if @fits_vectors { vector_at(@vectors, place_of(left, own, right)) == next }
-}
-
-proof fn looks_up_next(table: Table, length: Int, tick: Int, cell: Int) {
-  require tick >= 1, cell >= 1
-  require every near in cell - 1..=cell + 1 { state_at(table.rule, length, tick - 1, near) <= wall }
-  claim table.looks_up(
-    state_at(table.rule, length, tick - 1, cell - 1),
-    state_at(table.rule, length, tick - 1, cell),
-    state_at(table.rule, length, tick - 1, cell + 1),
-    state_at(table.rule, length, tick, cell),
-  )
-
-  view = View {
-    left: state_at(table.rule, length, tick - 1, cell - 1),
-    own: state_at(table.rule, length, tick - 1, cell),
-    right: state_at(table.rule, length, tick - 1, cell + 1),
-  }
-
-  if cell > length {
-    place_is_sum(view.left, wall, wall)
-  } else {
-    prove view.fits(table.rule.states)
-  }
 }
 
 type Block = [u8; block_size]
@@ -306,15 +264,8 @@ fn step_cells(by_entry: [u8; entry_count], edit row: [u8]) -> Bool {
   var window = (u32(row[0]) << 4) | (u32(row[1]) << 8), seen: u8 = 0
   for cell in 1..row.size - 1 {
     invariant row[0] == old row[0] and window >> 4 == (old row)[cell - 1] + 16 * (old row)[cell]
-    invariant every done in 1..cell {
-      row[done] == by_entry[entry_of((old row)[done - 1], (old row)[done], (old row)[done + 1])]
-    }
-
-    invariant every later in cell..row.size { row[later] == (old row)[later] }
-    invariant (seen >= flash) == any done in 1..cell { row[done] >= flash }
 
     window = (window >> 4) | (u32(row[cell + 1]) << 8)
-    prove window == entry_of((old row)[cell - 1], (old row)[cell], (old row)[cell + 1])
     row[cell] = by_entry[window]
     seen |= row[cell]
   }

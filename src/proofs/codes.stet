@@ -27,7 +27,7 @@ pub spec fn is_entry_for(entry: Int, left: u8, own: u8, right: u8, states: State
 
 proof fn views_differ(a: Entry, b: Entry, states: StateCount) {
   require a < entry_count(states), b < entry_count(states)
-  claim if view_at(a, states) == view_at(b, states) { a == b } by { cases states }
+  claim if view_at(a, states) == view_at(b, states) { a == b }
 }
 
 proof fn digits_add_up(entry: u16, left: u8, own: u8, right: u8, states: StateCount) {
@@ -36,7 +36,7 @@ proof fn digits_add_up(entry: u16, left: u8, own: u8, right: u8, states: StateCo
     == u16(min(left, u8(states - 1))) +% u16(states) *% (
       u16(min(right, u8(states - 1))) +% u16(states) *% u16(min(own, u8(states - 1)))
     )
-  claim is_entry_for(entry, left, own, right, states) by { cases states }
+  claim is_entry_for(entry, left, own, right, states)
 }
 
 spec fn are_weights(left: Bytes, right: Bytes, own: Bytes, states: Int) -> Bool {

@@ -191,14 +191,6 @@ proof fn cell_is_read<w>(scene: Scene, cell: Int, entry: u16, slot: Slot, causes
   }
 
   claim scene.has(cell, slot.code, causes)
-
-  prove every rule: Rule {
-    if scene.case.allows(causes, rule) and slot.code != is_open {
-      slot.code == code_of(state_for(rule, entry))
-    }
-  } by {
-    unfold scene.case.allows(causes, rule)
-  }
 }
 
 // Stepping
@@ -245,12 +237,17 @@ spec fn cause_before<w>(row: [Word<w>], at: Int, part: Int) -> u64 {
   if row.get(at - 1) is some(word) { word.causes[part][lanes - 1] } else { 0 }
 }
 
+spec fn cause_after<w>(row: [Word<w>], at: Int, part: Int) -> u64 {
+  require 0 <= part < w
+
+  if row.get(at + 1) is some(word) { word.causes[part][0] } else { 0 }
+}
+
 spec fn has_spread<w>(plane: Plane, row: [Word<w>], at: Int, part: Int, is_done: Bool) -> Bool {
   require 0 <= at < row.size, 0 <= part < w
 
-  after = if row.get(at + 1) is some(word) { word.causes[part][0] } else { 0 }
   if is_done {
-    is_spread(plane, row[at].causes[part], cause_before(row, at, part), after)
+    is_spread(plane, row[at].causes[part], cause_before(row, at, part), cause_after(row, at, part))
   } else {
     plane == row[at].causes[part]
   }
@@ -302,17 +299,6 @@ proof fn cell_is_aimed<w>(
     scene.has(cell + 1, right, causes)
   require is_entry_for(entry, left, own, right, scene.case.given.states)
   claim scene.later(1).uses(cell, entry, causes)
-
-  prove every rule: Rule {
-    if scene.case.allows(causes, rule) {
-      left == state_at(rule, scene.length, scene.tick, cell - 1)
-        and own == state_at(rule, scene.length, scene.tick, cell)
-        and right == state_at(rule, scene.length, scene.tick, cell + 1)
-        and left <= wall
-        and own <= wall
-        and right <= wall
-    }
-  }
 }
 
 proof fn next_word_is_aimed<w>(
@@ -357,8 +343,6 @@ proof fn next_word_is_aimed<w>(
       )
     }
 
-    prove scene.has(cell - 1, left, next.lane(k))
-    prove scene.has(cell + 1, right, next.lane(k))
     cell_is_aimed(scene, cell, next.entries[k], left, word.codes[k], right, next.lane(k))
   }
 }
@@ -408,6 +392,16 @@ proof fn next_row_is_aimed<w>(next: [Word<w>], row: [Word<w>], scene: Scene) {
       )
     }
 
+    // Naming the causes that come in from either side keeps this proof quick.
+    prove every part in 0..w {
+      is_spread(
+        next[at].causes[part],
+        row[at].causes[part],
+        cause_before(row, at, part),
+        cause_after(row, at, part),
+      )
+    }
+
     spread_inherits(next[at], row[at])
     next_word_is_aimed(next[at], row[at], code_before(row, at), code_after(row, at), scene, at)
   }
@@ -441,21 +435,6 @@ proof fn first_row_is_aimed<w>(row: [Word<w>], scene: Scene) {
     every k in 0..lanes {
       scene.uses(lanes * at + k + 1, row[at].entries[k], row[at].lane(k))
     }
-  } by {
-    (cell, length) = (lanes * at + k + 1, scene.length)
-    prove every near in cell - 1..=cell + 1 {
-      scene.later(-1).has(near, first_code(length, near), row[at].lane(k))
-    }
-
-    cell_is_aimed(
-      scene.later(-1),
-      cell,
-      row[at].entries[k],
-      first_code(length, cell - 1),
-      first_code(length, cell),
-      first_code(length, cell + 1),
-      row[at].lane(k),
-    )
   }
 }
 
@@ -480,9 +459,4 @@ proof fn narrow_word_is_aimed<w>(narrow: Word<w>, word: Word<w>, scene: Scene) {
   require narrow.causes == word.causes,
     every k in 0..lanes { narrow.entries[k] == u8.wrap(word.entries[k]) }
   claim narrow.is_aimed(scene, 0)
-
-  prove codes.entry_limit(scene.case.given.states) < 256 by { cases scene.case.given.states }
-  prove every k in 0..lanes { scene.uses(k + 1, narrow.entries[k], narrow.lane(k)) } by {
-    prove scene.uses(k + 1, word.entries[k], word.lane(k))
-  }
 }

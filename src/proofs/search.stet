@@ -156,8 +156,6 @@ proof fn same_cases<w>(a: Search<w>, b: Search<w>) {
     } {
       a.case(count) == b.case(count)
     }
-  } by {
-    prove a.case(count).picks == b.case(count).picks
   }
 }
 
@@ -182,12 +180,8 @@ proof fn keeps_rows<w>(now: Search<w>, was: Search<w>) {
     and every depth in 0..now.choices.size { now.case(depth) == was.case(depth) }
 
   same_cases(now, was)
-  prove every depth in 0..now.choices.size { now.case(depth) == was.case(depth) }
   prove every choice in now.choices {
     choice.row.words_in(now.words) == choice.row.words_in(was.words)
-  } by {
-    prove choice.row.limit() <= was.words.size and choice.row.limit() <= now.kept_limit()
-    prove now.words[choice.row.limit() - 1] == was.words[choice.row.limit() - 1]
   }
 }
 
@@ -205,8 +199,6 @@ proof fn keeps_choices<w>(now: Search<w>, was: Search<w>) {
 proof fn same_but_for_table<w>(now: Search<w>, was: Search<w>, progress: Progress) {
   require was.has_turned(progress), identical(now, Search { ..was, table: now.table })
   claim now.has_turned(progress)
-
-  keeps_choices(now, was)
 }
 
 proof fn has_stepped<w>(now: Search<w>, was: Search<w>) {
@@ -275,15 +267,11 @@ proof fn has_chosen<w>(now: Search<w>, was: Search<w>) {
 
   claim now.has_sound_choices() and now.has_sound_row() and now.settled() == was.case(count)
 
-  ends_are_known(was)
   prove every depth in 0..=count { now.case(depth) == was.case(depth) } by { same_cases(now, was) }
   prove every choice in now.choices {
     choice.row.words_in(now.words) == choice.row.words_in(was.words)
-  } by {
-    prove choice.row.limit() <= was.words.size
   }
 
-  prove now.are_justified()
   prove now.keeps_rows()
   resumes(now)
 }
@@ -372,7 +360,6 @@ proof fn cell_shows<w>(scene: Scene, cell: Int, code: u8, set: ChoiceSet<w>, kin
       (kinds.waiting and first < rules.wall) or (kinds.flashing and first == rules.flash)
     }
   } by {
-    prove code == codes.code_of(state_at(rule, scene.length, scene.tick, cell))
     signals.keeps_time(rule, scene.case.puzzle, scene.length, scene.tick, cell)
   }
 }
@@ -490,8 +477,6 @@ proof fn cycle_is_conflict<w>(search: Search<w>, set: ChoiceSet<w>) {
     code != codes.is_open and scene.has(cell, code, set) and earlier.has(cell, code, set)
   } by {
     (at, k) = ((cell - 1) / lanes, (cell - 1) % lanes)
-    prove earlier.has(lanes * at + k + 1, landmark.codes[at][k], landmark.causes)
-    prove scene.has(lanes * at + k + 1, row[at].codes[k], set)
     packed.more_causes(earlier, scene.case, cell, 0, landmark.codes[at][k], landmark.causes, set)
   }
 

@@ -99,7 +99,6 @@ proof fn has_inherited<w>(
   } by {
     if at <= depth {
       case = was.case(at)
-      prove case == other.case(at)
       reasons.allows_fewer(case, choice.blame, case, was.choices[at].blame)
       reasons.allows_fewer(case, choice.blame, case, other.choices[at].blame)
     }
