@@ -40,20 +40,21 @@ Options is cli.Cli {
 
 type Pictures = every | longest | off
 
-// These are the entries and the puzzle that the command line gave.
-spec fn is_asked(given: Rule, puzzle: Puzzle) -> Bool {
+// These are the entries, the puzzle and the job that the command line gave.
+spec fn is_asked(given: Rule, puzzle: Puzzle, is_check: Bool) -> Bool {
   (any read_entries(_) returned rule { rule == given })
     and any cli.read<Options>(_, _, _, _, _) returned options {
       given.states == options.states
         and puzzle.lengths == options.lengths
         and puzzle.deadline == options.deadline
         and puzzle.is_exact == options.exact
+        and is_check == options.check
     }
 }
 
 fn main() -> u8 {
-  claim before check(given, puzzle, _) { is_asked(given, puzzle) }
-  claim before search(given, puzzle, _) { is_asked(given, puzzle) }
+  claim before check(given, puzzle, _) { is_asked(given, puzzle, is_check: true) }
+  claim before search(given, puzzle, _) { is_asked(given, puzzle, is_check: false) }
   claim never uses accept except [check, search]
 
   options = cli.read<Options>("lights") catch e { return cli.report(e) }
@@ -71,6 +72,7 @@ fn main() -> u8 {
 
 fn read_entries(options: Options) -> Rule {
   claim if succeeds { result.states == options.states }
+  claim if succeeds and options.entries is none { result == Rule.new(options.states) }
   claim if succeeds and options.entries is not none {
     any entries.parse(_, _) returned rule { rule == result }
   }
