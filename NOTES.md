@@ -28,7 +28,8 @@
   a state beyond `--states`, or has a flashing cell before its arrow. Repeating one is fine.
 - `--check` doesn't guess: a table that lacks an entry that a chain needs is rejected, and `?` marks
   that cell in the picture.
-- `--out` is refused if it names the `--entries` file. A table that can't be saved is still printed.
+- `--out` is refused if it names the `--entries` file, or with `-e -`, the file that standard input
+  is redirected from. A table that can't be saved is still printed.
 - Nothing flashes at tick 0, so a chain of one cell needs a later deadline than 2n-2.
 - A length, and each number in a deadline, has to fit in a signed 32-bit integer. There's no
   other limit, so memory grows with the longest chain, and millions of cells can take gigabytes.

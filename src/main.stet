@@ -82,12 +82,19 @@ fn read_entries(options: Options) -> Rule {
   }
 
   file = options.entries else return Rule.new(options.states)
-  if file.path() is some(path) and options.out is some(out) and io.is_same_file(path, out.path()) {
+  if options.out is some(out) and is_read_from(file, out.path()) {
     fail cli.invalid("lights", "--out would overwrite your entries")
   }
 
   var reader = io.reader_or_stdin(file.path())
   entries.parse(reader.read_all().utf8_lossy(), options.states)
+}
+
+// Standard input may be redirected from a file. What's behind a pipe can't be known.
+fn is_read_from(input: cli.FileOrDash, path: Path) -> Bool {
+  if input.path() is some(named) { return io.is_same_file(named, path) }
+  :ok(redirected) = Stdin.stat_file() else return false
+  io.stat(path) is some(stat) and stat.is_same_file(redirected)
 }
 
 fn search(given: Rule, puzzle: Puzzle, options: Options) -> u8 {
