@@ -7,6 +7,10 @@ test "spaces, comments and empty lines are ignored" {
   expect format(parse("", 4)) == quiet_entries
 }
 
+test "a comment ends at a lone carriage return" {
+  expect format(parse("# mine\r|G. -> A\r", 4)) == quiet_entries + "|G. -> A\n"
+}
+
 test "a line that isn't an entry is refused" {
   line = each("G. -> A", "|G. A", "|G. -> AA", "|g. -> A", "|G. -> é", "|G. -> A |AA -> *")
   expect parse("\n{line}", 4) fails BadLine {
