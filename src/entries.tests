@@ -1,3 +1,6 @@
+import random
+import ./helpers { random_rule }
+
 const quiet_entries = "... -> .\n..| -> .\n|.. -> .\n|.| -> .\n"
 
 test "spaces, comments and empty lines are ignored" {
@@ -38,4 +41,20 @@ test "a table reads back as it was written" (states: StateCount, wishes: List<(V
   }
 
   expect parse(format(rule), states) == rule
+}
+
+// Each line has an entry, a comment or both, and ends in its own way.
+test "every line counts, whichever way it ends" (seed: u64) {
+  var rng = random.new(seed), text = "", line_count = 0
+  rule = random_rule(edit rng, 4, 30)
+  for entry in format(rule).lines() {
+    layouts: List<List<Text>> = [[entry], ["{entry} # why, |G. -> ?"], ["#", entry]]
+    for line in layouts[rng.below(3)] {
+      text.add(line + ["\n", "\r\n", "\r"][rng.below(3)])
+      line_count += 1
+    }
+  }
+
+  expect parse(text, 4) == rule
+  expect refusal("{text}oops") == "{line_count + 1}: expected an entry such as |G. -> A"
 }
