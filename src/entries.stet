@@ -3,6 +3,9 @@ import ./rules { Rule, StateCount, Symbol, View, blank, letters }
 
 pub data BadLine { number: Int, message: LogLine }
 
+// A line ends with LF, CR LF or a lone CR.
+spec fn lines_in(text: Str) -> List<Str> { text.lines().flat_map(line => line.split('\r').list()) }
+
 // Commas or line breaks separate entries, and # starts a comment.
 spec fn items_in(line: [u8]) -> List<List<u8>> { line.cut('#').0.parts(',') }
 
@@ -40,22 +43,25 @@ spec fn is_typed(lines: [Str], view: View, next: Symbol) -> Bool {
 
 pub fn parse(text: Str, states: StateCount) -> Rule {
   // The table has every entry that was typed. Its only others keep resting cells at rest.
-  claim if succeeds { result.states == states and has_all_of(result, text.lines()) }
+  claim if succeeds {
+    result.states == states and has_all_of(result, lines_in(text))
+  }
+
   claim if succeeds {
     every view: View {
       result.next(view) == blank
         or view.is_quiet()
-        or is_typed(text.lines(), view, result.next(view))
+        or is_typed(lines_in(text), view, result.next(view))
     }
   }
 
   // The text is refused only if no table could have all that it says.
   claim every other: Rule {
-    if other.states == states and has_all_of(other, text.lines()) { succeeds }
+    if other.states == states and has_all_of(other, lines_in(text)) { succeeds }
   }
 
   var rule = Rule.new(states)
-  lines = text.lines()
+  lines = text.lines().flat_map(line => line.split('\r').list())
   for index, line in lines {
     invariant rule.states == states and has_all_of(rule, lines[..index])
     invariant every view: View {
