@@ -142,3 +142,16 @@ test "bad input exits with 2" with scenarios {
     }
   })
 }
+
+test "an option that's given twice is refused, and not cut down to its last value" with scenarios {
+  (arguments, name) = each(
+    ("-s 6 -n 2 -e pair -e mazoyer", "--entries"),
+    ("-s 3 -n 3-9 --lengths 2", "--lengths"),
+    ("-s 3 -n 2 -d 0 -d 9", "--deadline"),
+  )
+
+  with_tool(() => {
+    expect run_command(arguments)
+      == CommandResult { exit_code: 2, stderr: "lights: {name} was given twice (see --help)\n" }
+  })
+}
