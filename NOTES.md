@@ -24,6 +24,7 @@
 - The same request gives the same table on every machine, unless a time limit stops it first.
   Where many tables work, another version of the program may print another one.
 - A table may use fewer states than `--states` allows.
+- An option that is given twice is refused.
 - A line of entries, and any comment on it, ends with LF, CR LF or a lone CR.
 - An entry is refused, with its line, if it wakes a resting cell, contradicts an earlier entry, uses
   a state beyond `--states`, or has a flashing cell before its arrow. Repeating one is fine.

@@ -57,7 +57,7 @@ fn main() -> u8 {
   claim before search(given, puzzle, _) { is_asked(given, puzzle, is_check: false) }
   claim never uses accept except [check, search]
 
-  options = cli.read<Options>("lights") catch e { return cli.report(e) }
+  options = cli.read<Options>("lights", reject_repeats: true) catch e { return cli.report(e) }
   given = read_entries(options) catch e {
     return match e {
       entries.BadLine(bad) => io.report(bad_input, "lights: line {bad.number}: {bad.message}")
