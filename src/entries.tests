@@ -34,6 +34,11 @@ test "an entry that breaks a rule is refused, with its line" {
   expect refusal("|G. -> B") == "1: this uses a state that --states leaves no room for"
 }
 
+test "a refusal blames what was really typed" {
+  expect refusal("|G. -> ?") == "1: ? marks a missing entry, and isn't a state"
+  expect refusal("|G. -> A, |G. -> G") == "1: this entry already has a different state"
+}
+
 test "a table reads back as it was written" (states: StateCount, wishes: List<(View, Symbol)>) {
   var rule = Rule.new(states)
   for (view, next) in wishes {
