@@ -194,6 +194,18 @@ pub table Refusal | message: LogLine {
   already_chosen  | "an earlier line gives this entry a different state"
 }
 
+// What the refusal's message says is true of this entry.
+spec fn Refusal.is_true_of(self, rule: Rule, view: View, next: Symbol) -> Bool {
+  match self {
+    :misplaced => view.own == wall or next == wall or [view.left, view.own, view.right].has(flash)
+    :too_few_states => any symbol in [view.left, view.own, view.right, next] {
+      rule.states - 1 <= symbol < wall
+    }
+    :wakes_rest => view.is_quiet() and next != rest
+    :already_chosen => rule.next(view) != blank and rule.next(view) != next
+  }
+}
+
 // Fills in a blank entry. This is the only way to change a table.
 pub fn Rule.choose(edit self, view: View, next: Symbol) {
   claim @states == old @states
@@ -202,6 +214,7 @@ pub fn Rule.choose(edit self, view: View, next: Symbol) {
       and is_state(next, @states)
       and ((old self).next(view) == blank or (old self).next(view) == next))
   claim if succeeds { @next(view) == next }
+  claim if fails refusal { refusal.is_true_of(old self, view, next) }
   claim every other: View {
     if other != view or (old self).next(other) != blank { @next(other) == (old self).next(other) }
   }
