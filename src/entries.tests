@@ -29,7 +29,7 @@ fn refusal(text: Str) -> Text {
 
 test "an entry that breaks a rule is refused, with its line" {
   expect refusal("|G. -> A\n|G. -> A") == "accepted"
-  expect refusal("|G. -> A\n|G. -> G") == "2: an earlier line gives this entry a different state"
+  expect refusal("|G. -> A\n|G. -> G") == "2: this entry already has a different state"
   expect refusal("..| -> G") == "1: a resting cell with resting neighbors has to stay at rest"
   expect refusal("|G. -> B") == "1: this uses a state that --states leaves no room for"
 }

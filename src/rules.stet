@@ -188,15 +188,17 @@ pub fn Rule.views(self) -> List<View> {
 }
 
 pub table Refusal | message: LogLine {
+  not_a_state     | "? marks a missing entry, and isn't a state"
   misplaced       | "| can only be a neighbor, and * can only come after the arrow"
   too_few_states  | "this uses a state that --states leaves no room for"
   wakes_rest      | "a resting cell with resting neighbors has to stay at rest"
-  already_chosen  | "an earlier line gives this entry a different state"
+  already_chosen  | "this entry already has a different state"
 }
 
 // What the refusal's message says is true of this entry.
 spec fn Refusal.is_true_of(self, rule: Rule, view: View, next: Symbol) -> Bool {
   match self {
+    :not_a_state => [view.left, view.own, view.right, next].has(blank)
     :misplaced => view.own == wall or next == wall or [view.left, view.own, view.right].has(flash)
     :too_few_states => any symbol in [view.left, view.own, view.right, next] {
       rule.states - 1 <= symbol < wall
@@ -219,14 +221,13 @@ pub fn Rule.choose(edit self, view: View, next: Symbol) {
     if other != view or (old self).next(other) != blank { @next(other) == (old self).next(other) }
   }
 
-  if view.left > wall or view.own >= wall or view.right > wall or next == wall or next == blank {
+  symbols = [view.left, view.own, view.right, next]
+  if symbols.has(blank) { fail Refusal.not_a_state }
+  if view.left > wall or view.own >= wall or view.right > wall or next == wall {
     fail Refusal.misplaced
   }
 
-  if [view.left, view.own, view.right, next].any(symbol => @states - 1 <= symbol < wall) {
-    fail Refusal.too_few_states
-  }
-
+  if symbols.any(symbol => @states - 1 <= symbol < wall) { fail Refusal.too_few_states }
   if view.is_quiet() and next != rest { fail Refusal.wakes_rest }
   if @next(view) != blank and @next(view) != next { fail Refusal.already_chosen }
   @entries[view.left][view.own][view.right] = next
