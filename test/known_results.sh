@@ -36,3 +36,6 @@ expect_exit 3 --states 5 --lengths 2-100 --time-limit 200ms
 # A huge chain holds up neither the time limit nor a short chain's rejection.
 expect_exit 3 --states 5 --lengths 2,1000000 --time-limit 200ms
 expect_exit 1 --states 4 --lengths 9,1000000000 --entries found --check
+
+# Nor does a huge range of lengths. This takes milliseconds, and gets a second of CPU time.
+(ulimit -t 1 && expect_exit 3 --states 5 --lengths 2-2147483647 --time-limit 0s)
