@@ -1,4 +1,5 @@
 // What a student asks for: the chain lengths, and the tick by which each has to flash.
+import cost
 
 // The ranges of Length and Deadline keep every tick inside an Int.
 pub type Length = Int where 1 <= it < 1 << 31
@@ -202,6 +203,15 @@ pub fn Puzzle.rushed_length(self) -> Length? {
   claim if result is some(length) {
     @lengths.has(length) and @deadline.tick(length) < @earliest(length)
   }
+
+  claim every other: Length {
+    if @lengths.has(other) and @deadline.tick(other) < @earliest(other) {
+      result is some(length) and length <= other
+    }
+  }
+
+  // No time limit can stop it, so its work goes by what was typed, and not by how long a range is.
+  claim cost.steps() <= 10 * @lengths.spans.size
 
   for span in @lengths.spans {
     for length in span.first..=span.last {
