@@ -198,26 +198,25 @@ pub fn Puzzle.earliest(self, length: Length) -> Int {
   if @is_exact { max(by_signals, @deadline.tick(length)) } else { by_signals }
 }
 
+fn Puzzle.is_rushed(self, length: Length) -> Bool { @deadline.tick(length) < @earliest(length) }
+
 // Returns the shortest length whose deadline comes before it could flash.
 pub fn Puzzle.rushed_length(self) -> Length? {
-  claim if result is some(length) {
-    @lengths.has(length) and @deadline.tick(length) < @earliest(length)
-  }
-
+  claim if result is some(length) { @lengths.has(length) and @is_rushed(length) }
   claim every other: Length {
-    if @lengths.has(other) and @deadline.tick(other) < @earliest(other) {
-      result is some(length) and length <= other
-    }
+    if @lengths.has(other) and @is_rushed(other) { result is some(length) and length <= other }
   }
 
   // No time limit can stop it, so its work goes by what was typed, and not by how long a range is.
   claim cost.steps() <= 10 * @lengths.spans.size
 
-  for span in @lengths.spans {
-    for length in span.first..=span.last {
-      if @deadline.tick(length) < @earliest(length) { return length }
-    }
-  }
+  shortest = @lengths.shortest()
+  if @is_rushed(shortest) { return shortest }
 
-  none
+  // A longer chain's deadline is no sooner. So the only other one to try is the first whose
+  // deadline has fallen behind 2n - 2.
+  if @deadline.per_cell >= 2 { return none }
+  last_in_step = (Int(@deadline.extra) + 2) / (2 - @deadline.per_cell)
+  behind = try @lengths.after(try Length.of(last_in_step))
+  if @is_rushed(behind) { behind } else { none }
 }
