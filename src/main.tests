@@ -1,5 +1,5 @@
 import server/scenarios { CommandResult, read_file, run_command }
-import ./helpers { mazoyer }
+import ./helpers { mazoyer, puzzle_of }
 
 const pair_only = "|G. -> G, G.| -> G, |GG -> *, GG| -> *"
 
@@ -154,4 +154,30 @@ test "an option that's given twice is refused, and not cut down to its last valu
     expect run_command(arguments)
       == CommandResult { exit_code: 2, stderr: "lights: {name} was given twice (see --help)\n" }
   })
+}
+
+// Returns how many notes a search makes if its rounds end at these seconds, and it then stops.
+fn note_count(seconds: [Int]) -> Int {
+  start = Clock.monotonic()
+  for second in [0] + seconds {
+    Clock.monotonic.answer_next(start + Duration.from_seconds(second))
+  }
+
+  puzzle = puzzle_of("2-100")
+  options = Options {
+    states: 5,
+    lengths: puzzle.lengths,
+    exact: false,
+    entries: none,
+    check: false,
+    time_limit: Duration.from_seconds(seconds[seconds.size - 1]),
+    out: none,
+  }
+
+  expect search(Rule.new(5), puzzle, options) == undecided
+  Log.line.calls.size
+}
+
+test "a search that was suspended makes one note, and not all that it missed" {
+  expect note_count([3600, 3601, 3602]) == 1
 }
