@@ -181,3 +181,8 @@ fn note_count(seconds: [Int]) -> Int {
 test "a search that was suspended makes one note, and not all that it missed" {
   expect note_count([3600, 3601, 3602]) == 1
 }
+
+test "notes come ten seconds apart, however long the first round took" {
+  (first, later) = (each(10, 11, 19, 20, 45, 3600), each(0, 9, 10, 20))
+  expect note_count(List.filled_by(later + 1, second => first + second)) == 1 + later / 10
+}
