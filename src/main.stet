@@ -108,7 +108,7 @@ fn search(given: Rule, puzzle: Puzzle, options: Options) -> u8 {
     elapsed = Clock.monotonic() - start
     if elapsed >= next_note {
       Log.line("lights: still searching after {elapsed.seconds()}s, and has reached n = {furthest}")
-      next_note += note_interval
+      next_note = elapsed + note_interval
     }
 
     not (options.time_limit is some(limit) and elapsed >= limit)
