@@ -1,5 +1,5 @@
-// Runs one chain the plain way, a cell at a time. It shares no stepping code with the search, whose
-// answers it judges.
+// Runs one chain the plain way, a cell at a time. It shares no stepping code with the search or the
+// survey, and settles each length that the survey leaves in doubt.
 import ./puzzle { Length }
 import ./rules { Rule, Symbol, View, blank, flash, rest, touched, wall }
 

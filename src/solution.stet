@@ -24,7 +24,7 @@ pub spec fn works_at(rule: Rule, puzzle: Puzzle, length: Int) -> Bool {
 // The shortest chain that a table fails on.
 pub data Flaw { length: Length, run: Run }
 
-// Runs every chain a cell at a time. A search's table is judged by this one.
+// Runs every chain a cell at a time. The tests compare `check` with this.
 pub fn plain_check(rule: Rule, puzzle: Puzzle) -> Solution {
   claim succeeds == solves(rule, puzzle)
   claim if succeeds { result.rule == rule and result.puzzle == puzzle }

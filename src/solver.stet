@@ -1,4 +1,4 @@
-// Runs the search, and accepts what it finds only after the plain check.
+// Runs the search, and accepts what it finds only after checking it at every length.
 import ./codes
 import ./puzzle { Length, Puzzle }
 import ./reasons { is_impossible }
@@ -59,7 +59,7 @@ pub fn solve(given: Rule, puzzle: Puzzle, keeps_going: fn(Length) -> Bool) -> An
     }
   }
 
-  :solved(solution.plain_check(rule, puzzle) catch flaw {
+  :solved(solution.check(rule, puzzle) catch flaw {
     panic("the search's table fails for n = {flaw.length}")
   })
 }
