@@ -40,22 +40,34 @@ Options is cli.Cli {
 
 type Pictures = every | longest | off
 
-// These are the entries, the puzzle and the job that the command line gave.
-spec fn is_asked(given: Rule, puzzle: Puzzle, is_check: Bool) -> Bool {
-  (any read_entries(_) returned rule { rule == given })
-    and any cli.read<Options>(_, _, _, _, _) returned options {
-      given.states == options.states
-        and puzzle.lengths == options.lengths
-        and puzzle.deadline == options.deadline
-        and puzzle.is_exact == options.exact
-        and is_check == options.check
-    }
+spec fn are_typed(options: Options) -> Bool {
+  any cli.read<Options>(_, _, _, _, _) returned typed { identical(typed, options) }
+}
+
+// These are the entries, the puzzle and the options that the command line gave.
+spec fn is_asked(given: Rule, puzzle: Puzzle, options: Options) -> Bool {
+  are_typed(options)
+    and (any read_entries(_) returned rule { rule == given })
+    and given.states == options.states
+    and puzzle.lengths == options.lengths
+    and puzzle.deadline == options.deadline
+    and puzzle.is_exact == options.exact
 }
 
 fn main() -> u8 {
-  claim before check(given, puzzle, _) { is_asked(given, puzzle, is_check: true) }
-  claim before search(given, puzzle, _) { is_asked(given, puzzle, is_check: false) }
+  claim before read_entries(options) { are_typed(options) }
+  claim before check(given, puzzle, options) { is_asked(given, puzzle, options) and options.check }
+  claim before search(given, puzzle, options) {
+    is_asked(given, puzzle, options) and not options.check
+  }
+
   claim never uses accept except [check, search]
+
+  // The exit code is the job's verdict, and entries that were read always get one.
+  claim every check(_, _, _) returned code { result == code }
+  claim every search(_, _, _) returned code { result == code }
+  claim not read_entries returned _ or check called or search called
+  claim if read_entries failed _ { result == bad_input }
 
   options = cli.read<Options>("lights", reject_repeats: true) catch e { return cli.report(e) }
   given = read_entries(options) catch e {
