@@ -113,6 +113,9 @@ fn search(given: Rule, puzzle: Puzzle, options: Options) -> u8 {
   claim before accept(checked, _) { checked.puzzle == puzzle and checked.rule.keeps(given) }
   claim if result == accepted { accept called }
   claim if result == rejected { is_impossible(given, puzzle) }
+  claim if result == undecided { options.time_limit is not none }
+  claim result == rejected or result == undecided or accept returned result
+  claim before accept(_, passed) { identical(passed, options) }
 
   start = Clock.monotonic()
   var next_note = note_interval
@@ -151,6 +154,8 @@ fn search(given: Rule, puzzle: Puzzle, options: Options) -> u8 {
 fn check(given: Rule, puzzle: Puzzle, options: Options) -> u8 {
   claim before accept(checked, _) { checked.puzzle == puzzle and checked.rule == given }
   claim (result == rejected) == not solves(given, puzzle)
+  claim result == rejected or accept returned result
+  claim before accept(_, passed) { identical(passed, options) }
 
   // A rejection is drawn from the table that was given.
   claim before drawing.print_pictures(rule, drawn, _) { rule == given and drawn == puzzle }
@@ -166,7 +171,8 @@ fn check(given: Rule, puzzle: Puzzle, options: Options) -> u8 {
 // A table may have taken hours to find. So it's saved before a closed pipe can end the program, and
 // it's printed even if it can't be saved.
 fn accept(checked: Solution, options: Options) -> u8 {
-  claim result == accepted or result == bad_input
+  claim result == if options.out is none or save returned _ { accepted } else { bad_input }
+  claim drawing.print_table called and drawing.print_pictures called
 
   // What's shown and saved is what was checked.
   claim before entries.format(rule) { rule == checked.rule }
@@ -175,6 +181,10 @@ fn accept(checked: Solution, options: Options) -> u8 {
     rule == checked.rule and puzzle == checked.puzzle and every span in spans {
       every length in span.first..=span.last { puzzle.lengths.has(length) }
     }
+  }
+
+  claim before drawing.print_pictures(_, puzzle, spans) {
+    if options.pictures is :every { spans == puzzle.lengths.spans }
   }
 
   var exit_code = accepted
@@ -187,6 +197,8 @@ fn accept(checked: Solution, options: Options) -> u8 {
 }
 
 fn save(checked: Solution, path: Path) {
+  claim if succeeds { io.save_or_print returned _ }
+
   Solution { rule, puzzle } = checked
   io.save_or_print(path, add => {
     add("# Checked with {rule.states} states, {puzzle.timing()}, for n = {puzzle.lengths}.\n")
@@ -211,6 +223,10 @@ fn print_solution(checked: Solution, pictures: Pictures) {
 }
 
 fn print_flaw(flaw: Flaw, rule: Rule, puzzle: Puzzle, pictures: Pictures) {
+  claim before drawing.print_pictures(_, _, spans) {
+    spans == [Span { first: flaw.length, last: flaw.length }]
+  }
+
   Flaw { length, run } = flaw
   reason = match run.ending {
     :early(cell) => "cell {cell} flashes at tick {run.tick}, before some others"
