@@ -1,4 +1,4 @@
-import server/scenarios { CommandResult, read_file, run_command }
+import server/scenarios { CommandResult, check_all_or_nothing, read_file, run_command }
 import ./helpers { mazoyer, puzzle_of }
 
 const pair_only = "|G. -> G, G.| -> G, |GG -> *, GG| -> *"
@@ -124,6 +124,13 @@ test "a table that can't be saved is still printed" with scenarios {
   with_tool(() => {
     unsaved = run_command("-s 3 -n 2 -o nowhere/found")
     expect unsaved.exit_code == 2 and unsaved.stdout.starts_with("Accepted")
+  })
+}
+
+test "a kill or a failing disk leaves the old saved table or the new one" with scenarios {
+  with_tool(() => {
+    expect run_command("-s 3 -n 2 -e pair --check -o found").exit_code == 0
+    check_all_or_nothing("-s 4 -n 2 -e pair --check -o found")
   })
 }
 
