@@ -10,6 +10,15 @@
 - **How many states is "tiny"?** At most 16, which is what four bits a cell can hold.
 - **May the "words" that rows are packed into be vectors?** They're taken to. The search packs 16
   cells into 128 bits, and steps them all at once.
+- **Should a chain that's too long for memory be refused?** It isn't, since the spec gives no limit.
+  A search for 1,000,000 cells takes 400 MB with 5 states, and 2 GB with 16. One for 100,000,000
+  passed 7 GB while it was still setting up, long after its time limit. A cap would end that.
+- **Should `--check` stop at a row that repeats, or obey `--time-limit`?** It does neither, and draws
+  a stuck chain right up to the deadline. With `-d 2000000000`, two cells take 14 s, and then their
+  picture has two billion rows. The search does stop at a repeat.
+- **Should `--out` refuse to replace any file that it didn't write?** It spares only the file that it
+  can tell the entries came from. So `cat mine | lights -e - -o mine` replaces mine, as does
+  `<> mine`. The entries are kept, but their comments are lost.
 
 ## Rules that must always hold
 1. With an accepted table, every cell flashes on the same tick, by the deadline, and none flashes
