@@ -111,10 +111,10 @@ fn is_read_from(input: cli.FileOrDash, path: Path) -> Bool {
 
 fn search(given: Rule, puzzle: Puzzle, options: Options) -> u8 {
   claim before accept(checked, _) { checked.puzzle == puzzle and checked.rule.keeps(given) }
-  claim if result == accepted { accept called }
   claim if result == rejected { is_impossible(given, puzzle) }
   claim if result == undecided { options.time_limit is not none }
-  claim result == rejected or result == undecided or accept returned result
+  claim result == rejected or result == undecided or accept called
+  claim every accept(_, _) returned code { result == code }
   claim before accept(_, passed) { identical(passed, options) }
 
   start = Clock.monotonic()
