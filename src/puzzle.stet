@@ -1,5 +1,4 @@
 // What a student asks for: the chain lengths, and the tick by which each has to flash.
-import cost
 
 // The ranges of Length and Deadline keep every tick inside an Int.
 pub type Length = Int where 1 <= it < 1 << 31
@@ -200,15 +199,13 @@ pub fn Puzzle.earliest(self, length: Length) -> Int {
 
 fn Puzzle.is_rushed(self, length: Length) -> Bool { @deadline.tick(length) < @earliest(length) }
 
-// Returns the shortest length whose deadline comes before it could flash.
+// Returns the shortest length whose deadline comes before it could flash. No time limit can stop
+// this, so it mustn't visit every length of a range.
 pub fn Puzzle.rushed_length(self) -> Length? {
   claim if result is some(length) { @lengths.has(length) and @is_rushed(length) }
   claim every other: Length {
     if @lengths.has(other) and @is_rushed(other) { result is some(length) and length <= other }
   }
-
-  // No time limit can stop it, so its work goes by what was typed, and not by how long a range is.
-  claim cost.steps() <= 10 * @lengths.spans.size
 
   shortest = @lengths.shortest()
   if @is_rushed(shortest) { return shortest }

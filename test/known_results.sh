@@ -37,5 +37,13 @@ expect_exit 3 --states 5 --lengths 2-100 --time-limit 200ms
 expect_exit 3 --states 5 --lengths 2,1000000 --time-limit 200ms
 expect_exit 1 --states 4 --lengths 9,1000000000 --entries found --check
 
-# Nor does a huge range of lengths. This takes milliseconds, and gets a second of CPU time.
-(ulimit -t 1 && expect_exit 3 --states 5 --lengths 2-2147483647 --time-limit 0s)
+# Nor does a huge range of lengths. Each takes milliseconds, and gets a second of CPU time.
+(
+  ulimit -t 1
+  for deadline in 2n-2 3n 2147483647; do
+    expect_exit 3 --states 5 --lengths 2-2147483647 --deadline $deadline --time-limit 0s
+  done
+
+  expect_exit 1 --states 5 --lengths 2-2147483647 --deadline 2147483645 --time-limit 0s
+  grep -q '^Impossible: for n = 1073741824,' out
+)
