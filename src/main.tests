@@ -150,6 +150,43 @@ test "bad input exits with 2" with scenarios {
   })
 }
 
+fn over_cap(reason: Str) -> CommandResult {
+  CommandResult { exit_code: 2, stderr: "lights: {reason} (see --help)\n" }
+}
+
+const too_long_to_search = "a search takes chains of at most 10000 cells"
+const too_long_to_check = "--check takes chains of at most 100000 cells"
+
+test "a length over the cap is bad input, whatever its verdict would have been" with scenarios {
+  with_tool(() => {
+    expect run_command("-s 5 -n 2-8,10001 -t 0s") == over_cap(too_long_to_search)
+    expect run_command("-s 5 -n 2-10001 -d 1") == over_cap(too_long_to_search)
+    expect run_command("-s 4 -n 2,100001 -d 1 -e pair --check -o found")
+      == over_cap(too_long_to_check)
+    expect read_file("found") is none
+  })
+}
+
+test "a length that's too large to store is told the cap too" with scenarios {
+  lengths = each("2147483648", "2-99999999999", "99999999999999999999999,2")
+  with_tool(() => {
+    expect run_command("-s 5 -n {lengths}") == over_cap(too_long_to_search)
+    expect run_command("-s 5 -n {lengths} --check") == over_cap(too_long_to_check)
+  })
+}
+
+test "a length at the cap gets its verdict" with scenarios {
+  with_tool(() => {
+    expect run_command("-s 3 -n 2-10000") == CommandResult {
+      exit_code: 1,
+      stdout: "Impossible: with 3 states, no table makes all cells\nflash together by tick 2n-2 for n = 2-10000.\n",
+    }
+
+    expect run_command("-s 3 -n 2,100000 -e pair --check --pictures off")
+      == rejection("for n = 100000, the entry G.. is missing at tick 1.")
+  })
+}
+
 test "an option that's given twice is refused, and not cut down to its last value" with scenarios {
   (arguments, name) = each(
     ("-s 6 -n 2 -e pair -e mazoyer", "--entries"),
