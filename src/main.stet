@@ -54,6 +54,14 @@ spec fn is_asked(given: Rule, puzzle: Puzzle, options: Options) -> Bool {
     and puzzle.is_exact == options.exact
 }
 
+// Memory grows with the longest chain, so no job is ever given one that's over its cap.
+claim before solver.solve(_, puzzle, _) { has_none_over(puzzle.lengths, 10_000) }
+claim before solution.check(_, puzzle) { has_none_over(puzzle.lengths, 100_000) }
+
+spec fn has_none_over(lengths: Lengths, cap: Int) -> Bool {
+  every span in lengths.spans { span.last <= cap }
+}
+
 fn main() -> u8 {
   claim before read_entries(options) { are_typed(options) }
   claim before check(given, puzzle, options) { is_asked(given, puzzle, options) and options.check }
