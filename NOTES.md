@@ -1,9 +1,6 @@
 # Notes
 
 ## Open questions
-- **Should a chain that's too long for memory be refused?** It isn't, since the spec gives no limit.
-  A search for 1,000,000 cells takes 400 MB with 5 states, and 2 GB with 16. One for 100,000,000
-  passed 7 GB while it was still setting up, long after its time limit. A cap would end that.
 - **Should `--check` stop at a row that repeats, or obey `--time-limit`?** It does neither, and draws
   a stuck chain right up to the deadline. With `-d 2000000000`, two cells take 14 s, and then their
   picture has two billion rows. The search does stop at a repeat.
@@ -34,7 +31,7 @@
 - `--out` is refused if it names the `--entries` file, or with `-e -`, the file that standard input
   is redirected from. A table that can't be saved is still printed.
 - Nothing flashes at tick 0, so a chain of one cell needs a later deadline than 2n-2.
-- A length, and each number in a deadline, has to fit in a signed 32-bit integer. There's no
-  other limit, so memory grows with the longest chain, and millions of cells can take gigabytes.
+- Each number in a deadline has to fit in a signed 32-bit integer.
+- A length that's over the cap is refused before any entries are read.
 - The time limit covers the search, and not `--check`, the final check or the pictures.
 - A long search reports the longest chain it has reached every 10 seconds, on standard error.

@@ -15,10 +15,14 @@ const undecided: u8 = 3
 
 const note_interval = 10s
 
+// The longest chain that each job takes.
+const search_cap = 10_000
+const check_cap = 100_000
+
 // Searches for a rule that makes a chain of cells flash together after one end is touched.
 data Options {
   states: StateCount,  // how many states a cell has, counting rest, touched and flash
-  lengths: Lengths,  // the chain lengths, such as 2-8,12
+  lengths: Text,  // the chain lengths, such as 2-8,12
   deadline: Deadline = puzzle.minimal_time,  // the last tick for a chain of n cells to flash
   exact: Bool,  // flash on the deadline, and not sooner
   entries: cli.FileOrDash?,  // your own entries, such as |G. -> A
@@ -49,7 +53,7 @@ spec fn is_asked(given: Rule, puzzle: Puzzle, options: Options) -> Bool {
   are_typed(options)
     and (any read_entries(_) returned rule { rule == given })
     and given.states == options.states
-    and puzzle.lengths == options.lengths
+    and (any read_lengths(_) returned lengths { lengths == puzzle.lengths })
     and puzzle.deadline == options.deadline
     and puzzle.is_exact == options.exact
 }
@@ -63,7 +67,8 @@ spec fn has_none_over(lengths: Lengths, cap: Int) -> Bool {
 }
 
 fn main() -> u8 {
-  claim before read_entries(options) { are_typed(options) }
+  claim before read_lengths(options) { are_typed(options) }
+  claim before read_entries(options) { are_typed(options) and read_lengths returned _ }
   claim before check(given, puzzle, options) { is_asked(given, puzzle, options) and options.check }
   claim before search(given, puzzle, options) {
     is_asked(given, puzzle, options) and not options.check
@@ -75,9 +80,11 @@ fn main() -> u8 {
   claim every check(_, _, _) returned code { result == code }
   claim every search(_, _, _) returned code { result == code }
   claim not read_entries returned _ or check called or search called
-  claim if read_entries failed _ { result == bad_input }
+  claim not read_lengths returned _ or read_entries called
+  claim if read_lengths failed _ or read_entries failed _ { result == bad_input }
 
   options = cli.read<Options>("lights", reject_repeats: true) catch e { return cli.report(e) }
+  lengths = read_lengths(options) catch e { return cli.report(e) }
   given = read_entries(options) catch e {
     return match e {
       entries.BadLine(bad) => io.report(bad_input, "lights: line {bad.number}: {bad.message}")
@@ -86,8 +93,31 @@ fn main() -> u8 {
     }
   }
 
-  asked = Puzzle { lengths: options.lengths, deadline: options.deadline, is_exact: options.exact }
+  asked = Puzzle { lengths, deadline: options.deadline, is_exact: options.exact }
   if options.check { check(given, asked, options) } else { search(given, asked, options) }
+}
+
+fn read_lengths(options: Options) -> Lengths {
+  claim succeeds
+    == (Lengths.read(options.lengths) is some(typed)
+      and has_none_over(typed, if options.check { 100_000 } else { 10_000 }))
+  claim if succeeds { Lengths.read(options.lengths) == result }
+
+  (job, cap): (LogLine, Int) = if options.check {
+    ("--check", check_cap)
+  } else {
+    ("a search", search_cap)
+  }
+
+  if Lengths.read(options.lengths) is some(lengths) and lengths.longest() <= cap { return lengths }
+
+  // This looks at the text, since a number may be too large even to read as a length.
+  numbers = options.lengths.split_in(ascii_set(",-"))
+  if numbers.any(digits => digits.parse_size_clamped() is some(number) and number > cap) {
+    fail cli.invalid("lights", "{job} takes chains of at most {cap} cells")
+  }
+
+  fail cli.invalid("lights", "--lengths must be lengths such as 2-8,12")
 }
 
 fn read_entries(options: Options) -> Rule {

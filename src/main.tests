@@ -150,7 +150,7 @@ test "bad input exits with 2" with scenarios {
   })
 }
 
-fn over_cap(reason: Str) -> CommandResult {
+fn refusal(reason: Str) -> CommandResult {
   CommandResult { exit_code: 2, stderr: "lights: {reason} (see --help)\n" }
 }
 
@@ -159,10 +159,10 @@ const too_long_to_check = "--check takes chains of at most 100000 cells"
 
 test "a length over the cap is bad input, whatever its verdict would have been" with scenarios {
   with_tool(() => {
-    expect run_command("-s 5 -n 2-8,10001 -t 0s") == over_cap(too_long_to_search)
-    expect run_command("-s 5 -n 2-10001 -d 1") == over_cap(too_long_to_search)
+    expect run_command("-s 5 -n 2-8,10001 -t 0s") == refusal(too_long_to_search)
+    expect run_command("-s 5 -n 2-10001 -d 1") == refusal(too_long_to_search)
     expect run_command("-s 4 -n 2,100001 -d 1 -e pair --check -o found")
-      == over_cap(too_long_to_check)
+      == refusal(too_long_to_check)
     expect read_file("found") is none
   })
 }
@@ -170,8 +170,14 @@ test "a length over the cap is bad input, whatever its verdict would have been" 
 test "a length that's too large to store is told the cap too" with scenarios {
   lengths = each("2147483648", "2-99999999999", "99999999999999999999999,2")
   with_tool(() => {
-    expect run_command("-s 5 -n {lengths}") == over_cap(too_long_to_search)
-    expect run_command("-s 5 -n {lengths} --check") == over_cap(too_long_to_check)
+    expect run_command("-s 5 -n {lengths}") == refusal(too_long_to_search)
+    expect run_command("-s 5 -n {lengths} --check") == refusal(too_long_to_check)
+  })
+}
+
+test "a list that's malformed isn't blamed on the cap" with scenarios {
+  with_tool(() => {
+    expect run_command("-s 5 -n 9-2") == refusal("--lengths must be lengths such as 2-8,12")
   })
 }
 
@@ -210,7 +216,7 @@ fn note_count(seconds: [Int]) -> Int {
   puzzle = puzzle_of("2-100")
   options = Options {
     states: 5,
-    lengths: puzzle.lengths,
+    lengths: "{puzzle.lengths}",
     exact: false,
     entries: none,
     check: false,

@@ -61,8 +61,6 @@ pub Lengths is Shown {
 }
 
 pub Lengths is FromText {
-  misfit = "must be lengths such as 2-8,12"
-
   fn read(text: Str) -> Lengths? {
     claim (result is not none) == every item in text.parts(',') { is_span(item) }
 

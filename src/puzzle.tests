@@ -41,3 +41,10 @@ test "a deadline reads back as it's shown" (deadline: Deadline) {
 test "a bad deadline is refused" {
   expect Deadline.read(each("", "2n2", "2n-", "-2n", "nn", "2m", "2.5n", "2147483648n")) is none
 }
+
+test "a rushed length is found in the widest range that can be read" {
+  lengths = Lengths.read("2-2147483647") else panic("they're valid")
+  expect Puzzle { lengths, deadline: minimal_time }.rushed_length() is none
+  expect Puzzle { lengths, deadline: Deadline { per_cell: 0, extra: 2147483645 } }.rushed_length()
+    == 1073741824
+}
