@@ -58,6 +58,40 @@ test "a rejected table is shown where it goes wrong" with scenarios {
   })
 }
 
+const stuck_pair = "|G. -> G, G.| -> ."
+const swinging_pair = "|G. -> A, G.| -> ., |A. -> ., A.| -> A, |.A -> A, .A| -> ."
+
+fn repeat_at(length: Int, tick: Int, first: Int, rows: [Str]) -> CommandResult {
+  reason = "the row at tick {tick} repeats tick {first}, so no cell will ever flash"
+  rejection("for n = {length}, {reason}.\n\ntick    n={length}\n   {rows.join("\n   ")}")
+}
+
+test "a stuck chain is drawn as far as its first repeated row" with scenarios {
+  timing = each("-d 3", "-d 3 --exact", "-d 50")
+  with_tool(() => {
+    expect run_command("-s 4 -n 2,100000 {timing} -e - --check", input: stuck_pair)
+      == repeat_at(2, 1, 0, ["0    G .", "1    G ."])
+    expect run_command("-s 4 -n 2 {timing} -e - --check", input: swinging_pair)
+      == repeat_at(2, 3, 1, ["0    G .", "1    A .", "2    . A", "3    A ."])
+  })
+}
+
+test "a chain whose deadline comes before its first repeat is just late" with scenarios {
+  with_tool(() => {
+    expect run_command("-s 4 -n 2 -d 2 -e - --check", input: swinging_pair) == rejection(
+      "for n = 2, no cell has flashed by tick 2.\n\ntick    n=2\n   0    G .\n   1    A .\n   2    . A"
+    )
+  })
+}
+
+test "the shortest chain that's stuck is named" with scenarios {
+  fading = "|G. -> A, G.| -> A, |AA -> *, AA| -> *\nG.. -> ., |A. -> ., A.. -> ."
+  with_tool(() => {
+    expect run_command("-s 4 -n 2-9 -d 100n -e - --check", input: fading)
+      == repeat_at(3, 3, 2, ["0    G . .", "1    A . .", "2    . . .", "3    . . ."])
+  })
+}
+
 test "a search completes the entries, or says that nothing can" with scenarios {
   with_tool(() => {
     found = run_command("-s 4 -n 2-4 -e pair")
