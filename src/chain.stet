@@ -30,6 +30,19 @@ pub spec fn is_waiting_at(rule: Rule, length: Int, tick: Int) -> Bool {
   every cell in 1..=length { state_at(rule, length, tick, cell) < wall }
 }
 
+pub spec fn are_same_rows(rule: Rule, length: Int, a: Int, b: Int) -> Bool {
+  every cell in 1..=length {
+    state_at(rule, length, a, cell) == state_at(rule, length, b, cell)
+  }
+}
+
+// No row before this tick repeats an earlier one.
+pub spec fn is_fresh_before(rule: Rule, length: Int, tick: Int) -> Bool {
+  every later in 0..tick {
+    every earlier in 0..later { not are_same_rows(rule, length, earlier, later) }
+  }
+}
+
 // The run goes on to this tick, and no further: a cell has flashed or needed a blank entry, or the
 // deadline has come.
 pub spec fn ends_at(rule: Rule, length: Int, deadline: Int, tick: Int) -> Bool {

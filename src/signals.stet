@@ -1,5 +1,5 @@
 // What follows, for every table, from news moving only one cell a tick.
-import ./chain { flashes_together, is_waiting_at, state_at }
+import ./chain { are_same_rows, flashes_together, is_waiting_at, state_at }
 import ./puzzle { Length, Puzzle }
 import ./rules { Rule, blank, flash, rest, wall }
 import ./solution { solves }
@@ -122,12 +122,6 @@ pub proof fn never_repeats(rule: Rule, puzzle: Puzzle, length: Length, earlier: 
   flashes_once(rule, length, flash_tick, later + flash_tick - earlier, 1)
   if are_same_rows(rule, length, earlier, later) {
     stay_the_same(rule, length, earlier, later, flash_tick - earlier)
-  }
-}
-
-pub spec fn are_same_rows(rule: Rule, length: Int, a: Int, b: Int) -> Bool {
-  every cell in 1..=length {
-    state_at(rule, length, a, cell) == state_at(rule, length, b, cell)
   }
 }
 

@@ -59,6 +59,13 @@ pub fn check(rule: Rule, puzzle: Puzzle) -> Solution {
     puzzle.lengths.has(flaw.length) and not works_at(rule, puzzle, flaw.length)
   }
 
+  // A rejected run never goes on past a repeated row, and isn't called late if it ends on one.
+  claim if fails flaw {
+    chain.is_fresh_before(rule, flaw.length, flaw.run.tick)
+      and (flaw.run.ending is not :late
+        or chain.is_fresh_before(rule, flaw.length, flaw.run.tick + 1))
+  }
+
   // It names the shortest chain that fails, as the plain check does.
   tested claim same as plain_check
 
