@@ -1,9 +1,7 @@
 # Notes
 
 ## Open questions
-- **Should `--check` stop at a row that repeats, or obey `--time-limit`?** It does neither, and draws
-  a stuck chain right up to the deadline. With `-d 2000000000`, two cells take 14 s, and then their
-  picture has two billion rows. The search does stop at a repeat.
+None.
 
 ## Rules that must always hold
 1. With an accepted table, every cell flashes on the same tick, by the deadline, and none flashes
@@ -13,6 +11,7 @@
 4. Success is claimed only for lengths that were checked.
 5. I'm told that no table exists only if none does.
 6. The table and the pictures that I see are the ones that were checked.
+7. I'm told that a row repeats only if it does, at the two ticks that are named.
 
 ## Other rules
 - "None early" means before the other cells, so a chain may flash together ahead of its deadline.

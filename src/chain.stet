@@ -1,5 +1,5 @@
-// Runs one chain the plain way, a cell at a time. It shares no stepping code with the search or the
-// survey, and settles each length that the survey leaves in doubt.
+// Says what one chain does, and runs it the plain way, a cell at a time. That shares no stepping
+// code with the search or the check, which the tests compare with it.
 import ./puzzle { Length }
 import ./rules { Rule, Symbol, View, blank, flash, rest, touched, wall }
 
@@ -28,6 +28,10 @@ pub spec fn flashes_together(rule: Rule, length: Int, tick: Int) -> Bool {
 
 pub spec fn is_waiting_at(rule: Rule, length: Int, tick: Int) -> Bool {
   every cell in 1..=length { state_at(rule, length, tick, cell) < wall }
+}
+
+pub spec fn has_waited(rule: Rule, length: Int, tick: Int) -> Bool {
+  every earlier in 0..=tick { is_waiting_at(rule, length, earlier) }
 }
 
 pub spec fn are_same_rows(rule: Rule, length: Int, a: Int, b: Int) -> Bool {
@@ -84,35 +88,50 @@ pub type Ending =
   | together       // every cell flashed
   | early(Int)     // this cell flashed, and another didn't
   | missing(View)  // a cell needed this entry, which is blank
-  | late           // no cell had flashed by the deadline
+  | repeats(Int)   // the row was the one that first appeared at this tick
+  | late           // no cell had flashed by the deadline, and no row had repeated
 
 pub data Run { tick: Int, ending: Ending }
 
-// Steps a chain until a cell flashes or needs a blank entry, or else until the deadline.
+// The chain ends at this tick, in this way, and no sooner.
+pub spec fn Run.is_of(self, rule: Rule, length: Int, deadline: Int) -> Bool {
+  0 <= @tick <= max(deadline, 0)
+    and (every earlier in 0..@tick { is_waiting_at(rule, length, earlier) })
+    and is_fresh_before(rule, length, @tick)
+    and match @ending {
+      :together => 1 <= @tick and flashes_together(rule, length, @tick)
+      :early(_) | :missing(_) =>
+        not is_waiting_at(rule, length, @tick) and not flashes_together(rule, length, @tick)
+      :repeats(first) => 0 <= first < @tick and are_same_rows(rule, length, first, @tick)
+      :late => @tick >= deadline
+        and is_waiting_at(rule, length, @tick)
+        and is_fresh_before(rule, length, @tick + 1)
+    }
+}
+
+// Steps a chain until a cell flashes or needs a blank entry, a row repeats or the deadline comes.
+// It keeps every row.
 pub fn run(rule: Rule, length: Length, deadline: Int) -> Run {
-  claim ends_at(rule, length, deadline, result.tick)
-  claim if result.ending is :together {
-    1 <= result.tick <= deadline and flashes_together(rule, length, result.tick)
-  }
+  claim result.is_of(rule, length, deadline)
 
-  // A chain that keeps the rules is never turned down.
-  claim every tick in 1..=deadline {
-    if flashes_together(rule, length, tick) { result.ending is :together and result.tick == tick }
-  }
-
-  var row = first_row(length), tick = 0
+  var rows: List<List<Symbol>> = [first_row(length)], tick = 0
   while tick < deadline {
-    // The row is the one that the puzzle's definition gives.
-    invariant 0 <= tick <= max(deadline, 0) and is_row_at(row, rule, length, tick)
+    // The rows are the ones that the puzzle's definition gives.
+    invariant 0 <= tick <= max(deadline, 0) and rows.size == tick + 1
+    invariant every at, row in rows { is_row_at(row, rule, length, at) }
 
-    // No cell has flashed so far.
+    // No cell has flashed so far, and no row has repeated.
     invariant every earlier in 0..=tick { is_waiting_at(rule, length, earlier) }
+    invariant is_fresh_before(rule, length, tick + 1)
 
+    row = rows[tick]
     next = next_row(rule, row)
     tick += 1
     prove is_row_at(next, rule, length, tick)
+    prove every at, earlier in rows { (earlier == next) == are_same_rows(rule, length, at, tick) }
     if ending_of(row, next) is some(ending) { return Run { tick, ending } }
-    row = next
+    if rows.find(next) is some(first) { return Run { tick, ending: :repeats(first) } }
+    rows.push(next)
   }
 
   Run { tick, ending: :late }

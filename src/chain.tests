@@ -26,3 +26,9 @@ test "one cell sees two walls, and can't flash as it's touched" {
   expect run(rule, 1, 1) == Run { tick: 1, ending: :together }
   expect run(rule, 1, each(0, -3)) == Run { tick: 0, ending: :late }
 }
+
+test "a row that repeats by the deadline ends the run" {
+  rule = entries.parse("|G| -> A, |A| -> B, |B| -> A", 5)
+  expect run(rule, 1, each(3, 4, 100)) == Run { tick: 3, ending: :repeats(1) }
+  expect run(rule, 1, 2) == Run { tick: 2, ending: :late }
+}

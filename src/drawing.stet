@@ -98,6 +98,16 @@ pub fn print_pictures(rule: Rule, puzzle: Puzzle, spans: [Span]) {
   prove page.is_of(rule, puzzle, lengths_in(spans)) and printed() == page.text(rule)
 }
 
+// Prints one chain, from the touch until this tick.
+pub fn print_run(rule: Rule, length: Length, last_tick: Int) {
+  proved require last_tick >= 0, every tick in 0..last_tick { is_waiting_at(rule, length, tick) }
+  claim printed() == band_text(rule, [Picture { length, last_tick }])
+
+  var out = List<u8>()
+  print_band(Table.new(rule), [Picture { length, last_tick }], edit out)
+  Stdout.write(out)
+}
+
 fn last_tick_of(band: [Picture]) -> Int {
   claim result == height_of(band) - 1
 

@@ -81,8 +81,13 @@ fn print_plain_pictures(rule: Rule, puzzle: Puzzle, spans: [Span], print: fn(Str
   var band = List<Picture>()
   for span in spans {
     for length in span.first..=span.last {
-      run = chain.run(rule, length, puzzle.deadline.tick(length))
-      band.push(Picture { length, last_tick: run.tick })
+      deadline = puzzle.deadline.tick(length)
+      run = chain.run(rule, length, deadline)
+      band.push(Picture {
+        length,
+        last_tick: if run.ending is :repeats(_) { deadline } else { run.tick },
+      })
+
       if band.size > 1 and band_width(band) > page_width {
         print_plain_band(rule, band[..band.size - 1], print)
         band.remove_range(0, band.size - 1)

@@ -195,8 +195,8 @@ fn check(given: Rule, puzzle: Puzzle, options: Options) -> u8 {
   claim result == rejected or accept returned result
   claim before accept(_, passed) { identical(passed, options) }
 
-  // A rejection is drawn from the table that was given.
-  claim before drawing.print_pictures(rule, drawn, _) { rule == given and drawn == puzzle }
+  // A rejection is explained and drawn from the table that was given.
+  claim before print_flaw(_, rule, judged, _) { rule == given and judged == puzzle }
 
   checked = solution.check(given, puzzle) catch flaw {
     print_flaw(flaw, given, puzzle, options.pictures)
@@ -261,21 +261,27 @@ fn print_solution(checked: Solution, pictures: Pictures) {
 }
 
 fn print_flaw(flaw: Flaw, rule: Rule, puzzle: Puzzle, pictures: Pictures) {
-  claim before drawing.print_pictures(_, _, spans) {
-    spans == [Span { first: flaw.length, last: flaw.length }]
+  proved require flaw.run.is_of(rule, flaw.length, puzzle.deadline.tick(flaw.length))
+  claim before drawing.print_run(drawn, length, last_tick) {
+    drawn == rule and length == flaw.length and last_tick == flaw.run.tick
+  }
+
+  // A repeat is reported at the ticks that were found.
+  claim if flaw.run.ending is :repeats(first) {
+    Console.print(
+      "Rejected: for n = {flaw.length}, the row at tick {flaw.run.tick} repeats tick {first}, so no cell will ever flash."
+    ) called
   }
 
   Flaw { length, run } = flaw
   reason = match run.ending {
     :early(cell) => "cell {cell} flashes at tick {run.tick}, before some others"
     :missing(view) => "the entry {view.letters()} is missing at tick {run.tick}"
+    :repeats(first) => "the row at tick {run.tick} repeats tick {first}, so no cell will ever flash"
     :late => "no cell has flashed by tick {puzzle.deadline.tick(length)}"
     :together => "all cells flash at tick {run.tick}, ahead of the deadline"
   }
 
   Console.print("Rejected: for n = {length}, {reason}.")
-  if pictures is not :off {
-    spans = [Span { first: length, last: length }]
-    drawing.print_pictures(rule, puzzle, spans)
-  }
+  if pictures is not :off { drawing.print_run(rule, length, run.tick) }
 }

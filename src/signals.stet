@@ -1,5 +1,5 @@
 // What follows, for every table, from news moving only one cell a tick.
-import ./chain { are_same_rows, flashes_together, is_waiting_at, state_at }
+import ./chain { Run, are_same_rows, flashes_together, is_waiting_at, state_at }
 import ./puzzle { Length, Puzzle }
 import ./rules { Rule, blank, flash, rest, wall }
 import ./solution { solves }
@@ -125,10 +125,49 @@ pub proof fn never_repeats(rule: Rule, puzzle: Puzzle, length: Length, earlier: 
   }
 }
 
-proof fn stay_the_same(rule: Rule, length: Int, a: Int, b: Int, ticks: Int) {
+pub proof fn stay_the_same(rule: Rule, length: Int, a: Int, b: Int, ticks: Int) {
   require 0 <= a, 0 <= b, 0 <= ticks, are_same_rows(rule, length, a, b)
   decreases ticks
   claim are_same_rows(rule, length, a + ticks, b + ticks)
 
   if ticks > 0 { stay_the_same(rule, length, a, b, ticks - 1) }
+}
+
+// A chain whose row has repeated never flashes.
+pub proof fn waits_forever(rule: Rule, length: Int, a: Int, b: Int, tick: Int) {
+  require 0 <= a < b, 0 <= tick, are_same_rows(rule, length, a, b)
+  require every earlier in 0..b { is_waiting_at(rule, length, earlier) }
+  decreases tick
+  claim is_waiting_at(rule, length, tick)
+
+  if tick >= b {
+    waits_forever(rule, length, a, b, tick - (b - a))
+    stay_the_same(rule, length, a, b, tick - b)
+  }
+}
+
+// A chain has only one loop, so a period of one of its rows is a period of any that comes back.
+pub proof fn shares_period(rule: Rule, length: Int, a: Int, b: Int, other: Int, period: Int) {
+  require 0 <= a < b, are_same_rows(rule, length, a, b)
+  require 0 <= other, 0 <= period, are_same_rows(rule, length, other, other + period)
+  decreases max(other - a, 0)
+  claim are_same_rows(rule, length, a, a + period)
+
+  if a >= other {
+    stay_the_same(rule, length, other, other + period, a - other)
+  } else {
+    stay_the_same(rule, length, a, b, b - a)
+    shares_period(rule, length, b, b + (b - a), other, period)
+    stay_the_same(rule, length, a, b, period)
+  }
+}
+
+// A chain that keeps the rules is never turned down.
+pub proof fn run_finds_flash(rule: Rule, length: Length, deadline: Int, run: Run) {
+  require run.is_of(rule, length, deadline)
+  claim every tick in 1..=deadline {
+    if flashes_together(rule, length, tick) { run.ending is :together and run.tick == tick }
+  } by {
+    if run.ending is :repeats(first) { waits_forever(rule, length, first, run.tick, tick) }
+  }
 }

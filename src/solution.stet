@@ -1,7 +1,9 @@
 // A table is accepted only here, by running it at every length.
 import ./chain { Run }
+import ./endings
 import ./puzzle { Length, Puzzle }
 import ./rules { Rule }
+import ./signals
 import ./survey
 import ./wide
 
@@ -30,18 +32,21 @@ pub fn plain_check(rule: Rule, puzzle: Puzzle) -> Solution {
   claim if succeeds { result.rule == rule and result.puzzle == puzzle }
 
   for span in puzzle.lengths.spans {
-    for length in span.first..span.last + 1 { check_length(rule, puzzle, length) }
+    for length in span.first..span.last + 1 {
+      check_run(rule, puzzle, length, chain.run(rule, length, puzzle.deadline.tick(length)))
+    }
   }
 
   Solution { rule, puzzle }
 }
 
-fn check_length(rule: Rule, puzzle: Puzzle, length: Length) {
+fn check_run(rule: Rule, puzzle: Puzzle, length: Length, run: Run) {
+  proved require run.is_of(rule, length, puzzle.deadline.tick(length))
   claim succeeds == works_at(rule, puzzle, length)
-  claim if fails flaw { flaw.length == length }
+  claim if fails flaw { flaw == Flaw { length, run } }
 
   deadline = puzzle.deadline.tick(length)
-  run = chain.run(rule, length, deadline)
+  proof signals.run_finds_flash(rule, length, deadline, run)
   if run.ending is not :together or (puzzle.is_exact and run.tick < deadline) {
     fail Flaw { length, run }
   }
@@ -51,7 +56,7 @@ fn check_length(rule: Rule, puzzle: Puzzle, length: Length) {
 const max_wave_ratio = 4
 const max_wave_cells = 1 << 20
 
-// Leaves to the plain check only the lengths that a survey didn't see work.
+// Runs a length by itself only if a survey didn't see it work.
 pub fn check(rule: Rule, puzzle: Puzzle) -> Solution {
   claim succeeds == solves(rule, puzzle)
   claim if succeeds { result.rule == rule and result.puzzle == puzzle }
@@ -59,11 +64,9 @@ pub fn check(rule: Rule, puzzle: Puzzle) -> Solution {
     puzzle.lengths.has(flaw.length) and not works_at(rule, puzzle, flaw.length)
   }
 
-  // A rejected run never goes on past a repeated row, and isn't called late if it ends on one.
+  // A rejected run ends as it says. So it never goes on past a repeated row, or names a false one.
   claim if fails flaw {
-    chain.is_fresh_before(rule, flaw.length, flaw.run.tick)
-      and (flaw.run.ending is not :late
-        or chain.is_fresh_before(rule, flaw.length, flaw.run.tick + 1))
+    flaw.run.is_of(rule, flaw.length, puzzle.deadline.tick(flaw.length))
   }
 
   // It names the shortest chain that fails, as the plain check does.
@@ -97,7 +100,7 @@ pub fn check(rule: Rule, puzzle: Puzzle) -> Solution {
     for at, length in doubts {
       invariant every other in doubts[..at] { works_at(rule, puzzle, other) }
 
-      check_length(rule, puzzle, length)
+      check_run(rule, puzzle, length, endings.find(table, length, puzzle.deadline.tick(length)))
     }
   }
 

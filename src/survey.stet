@@ -1,9 +1,9 @@
-// Runs a table at many lengths quickly, to find the few that need the plain check.
+// Runs a table at many lengths quickly, to find the few that need a run of their own.
 //
 // A cell can't tell how long its chain is until word comes back from the far end. So chains run in
 // batches, and each steps only the cells that may differ from those of the batch's longest.
 import parallel
-import ./chain { flashes_together, is_waiting_at, state_at }
+import ./chain { flashes_together, has_waited, is_waiting_at, state_at }
 import ./puzzle { Length, Puzzle }
 import ./rules { Rule, flash, wall }
 import ./signals
@@ -45,10 +45,6 @@ spec fn Runner.is_right(self, rule: Rule, puzzle: Puzzle, tick: Int) -> Bool {
     :doubtful => true
     :running => @chain.shows(rule, tick, @shared + 1) and has_waited(rule, @chain.length, tick)
   }
-}
-
-spec fn has_waited(rule: Rule, length: Int, tick: Int) -> Bool {
-  every earlier in 0..=tick { is_waiting_at(rule, length, earlier) }
 }
 
 // It shares only cells that word of its far end hasn't reached, with a chain that's still running.

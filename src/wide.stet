@@ -2,7 +2,7 @@
 import masks
 import ./chain { ends_at, is_waiting_at, state_at }
 import ./puzzle { Length }
-import ./rules { Rule, View, flash, rest, touched, wall }
+import ./rules { Rule, Symbol, View, flash, rest, touched, wall }
 import ./signals
 
 pub const block_size = 64
@@ -127,6 +127,19 @@ pub inline fn Chain.cells(self) -> edit [u8] { @row[1..@length + 1] }
 
 // Returns the cells, and the walls that fill out their last block.
 pub inline fn Chain.blocks(self) -> [u8] { @row[1..@row.size - 1] }
+
+pub inline fn Chain.has_row_of(self, other: Chain) -> Bool {
+  claim if @length == other.length {
+    result == every cell in 1..=@length { @state(cell) == other.state(cell) }
+  }
+
+  @row == other.row
+}
+
+// Cells are numbered from 1 here.
+pub fn Chain.view_of(self, cell: Int) -> View {
+  View { left: Symbol(@row[cell - 1]), own: Symbol(@row[cell]), right: Symbol(@row[cell + 1]) }
+}
 
 // Returns the tick at which a cell first flashes or needs a blank entry, or else the deadline.
 pub simd fn last_tick(table: Table, length: Length, deadline: Int) -> Int {
