@@ -15,6 +15,9 @@ const batch_size = 12
 // A chain that takes longer is left in doubt, so that it can't hold up a shorter one's failure.
 const max_ticks_per_cell = 8
 
+// A batch looks for a repeated row this often, which costs next to nothing.
+const ticks_per_look = 64
+
 // Returns those of these lengths that it didn't see work. Both lists are in rising order.
 pub fn doubtful(table: Table, puzzle: Puzzle, lengths: [Length]) -> List<Length> {
   claim sorts_out(table.rule, puzzle, lengths, result)
@@ -80,6 +83,7 @@ simd fn run_batch(table: Table, puzzle: Puzzle, lengths: [Length]) -> List<Lengt
     shared: if length < lengths[last] { length } else { 0 },
   })
 
+  var landmark: Chain? = none
   for tick in 1..max_ticks_per_cell * lengths[last] + 1 {
     invariant every at, runner in runners {
       runner.chain.length == lengths[at]
@@ -88,9 +92,22 @@ simd fn run_batch(table: Table, puzzle: Puzzle, lengths: [Length]) -> List<Lengt
     }
 
     if not step_all(edit runners[..last], edit runners[last], table, tick, puzzle) { break }
+    if tick % ticks_per_look == 0 and is_stuck(runners, tick / ticks_per_look, edit landmark) {
+      break
+    }
   }
 
   runners.filter_map(runner => if runner.outcome is :works { none } else { runner.chain.length })
+}
+
+// Watches the shortest running chain that has all its own cells. The landmark moves up whenever the
+// number of looks has doubled, so a loop of any length is noticed.
+fn is_stuck(runners: [Runner], look: Int, edit landmark: Chain?) -> Bool {
+  watched = runners.first_where(runner => runner.outcome is :running and runner.shared == 0)
+    else return false
+  if landmark == watched.chain { return true }
+  if look.is_power_of_two() { landmark = watched.chain }
+  false
 }
 
 // Returns whether any is still running.

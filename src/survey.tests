@@ -54,3 +54,18 @@ test "short chains get the plain verdicts when a longer one ends first" {
     expect_plain_verdicts(rule, puzzle_of("1-6", ["2n-2", "3n", "4"][seed % 3]), [1, 2, 3, 4, 5, 6])
   }
 }
+
+test "a loop is noticed in the shortest chain that's running, and not before it has gone round" {
+  period = each(1, 2, 3, 7)
+  var runners = [1, 2, 3].map(length => Runner { chain: Chain.new(length), deadline: 9, shared: 0 })
+  runners[0].outcome = :works
+  var landmark: Chain? = none, look = 0
+  loop {
+    look += 1
+    runners[1].chain.cells()[0] = u8(look % period)
+    if is_stuck(runners, look, edit landmark) { break }
+    expect look < 3 * period
+  }
+
+  expect look > period
+}
