@@ -132,6 +132,24 @@ test "running out of time is neither success nor proof that there's no table" wi
   })
 }
 
+const cut_short = "Undecided: time ran out before the check was finished.\n"
+
+test "a check that runs out of time claims nothing, and saves nothing" with scenarios {
+  request = each("-s 6 -n 2-40 -e mazoyer", "-s 3 -n 2-3 -e pair")
+  with_tool(() => {
+    expect run_command("{request} --check -t 0s -o found")
+      == CommandResult { exit_code: 3, stdout: cut_short }
+    expect read_file("found") is none
+  })
+}
+
+test "a verdict that's reached in time is as it would be with no limit" with scenarios {
+  request = each("-s 6 -n 2-40 -e mazoyer", "-s 3 -n 2-3 -e pair")
+  with_tool(() => {
+    expect run_command("{request} --check -t 1s") == run_command("{request} --check")
+  })
+}
+
 test "a saved table passes the check, and prints the same" with scenarios {
   with_tool(() => {
     found = run_command("-s 4 -n 2-5 -e pair -o found")
