@@ -12,6 +12,8 @@ None.
 5. I'm told that no table exists only if none does.
 6. The table and the pictures that I see are the ones that were checked.
 7. I'm told that a row repeats only if it does, at the two ticks that are named.
+8. When `--check` gives a verdict, it accepts my table exactly when the table works, and a check that
+   was cut short claims nothing.
 
 ## Other rules
 - "None early" means before the other cells, so a chain may flash together ahead of its deadline.
@@ -32,5 +34,6 @@ None.
 - Nothing flashes at tick 0, so a chain of one cell needs a later deadline than 2n-2.
 - Each number in a deadline has to fit in a signed 32-bit integer.
 - A length that's over the cap is refused before any entries are read.
-- The time limit covers the search, and not `--check`, the final check or the pictures.
+- The time limit starts once the entries are read. It covers the search or `--check`, and not a
+  search's final check or the pictures.
 - A long search reports the longest chain it has reached every 10 seconds, on standard error.

@@ -6,28 +6,29 @@ import ./chain { Ending, Run, are_same_rows, has_waited, is_fresh_before, is_wai
 import ./puzzle { Length }
 import ./rules { Rule, Symbol, View, blank, flash, wall }
 import ./signals
+import ./time_limit { OutOfTime, TimeLimit }
 import ./wide { Chain, Table }
 
-pub simd fn find(table: Table, length: Length, deadline: Int) -> Run {
-  claim result.is_of(table.rule, length, deadline)
+pub simd fn find(table: Table, length: Length, deadline: Int, limit: TimeLimit) -> Run {
+  claim if succeeds { result.is_of(table.rule, length, deadline) } else { limit.has_run_out() }
 
   var walk = Walk.new(length)
   while walk.tick < deadline {
     invariant walk.is_waiting(table.rule, length) and walk.tick <= max(deadline, 0)
 
     start = walk.tick
-    match walk.lap(table, min(start + 1, deadline - start)) {
-      :stopped => return stopped_run(table, walk)
-      :returned => return first_repeat(table, length, proof_only(start), walk.tick - start)
+    match walk.lap(table, min(start + 1, deadline - start), limit) {
+      :stopped => return stopped_run(table, walk, limit)
+      :returned => return first_repeat(table, length, proof_only(start), walk.tick - start, limit)
       :ran_on => {}
     }
   }
 
   // A row may have repeated unseen. If so, this one comes back within as many ticks again.
   last = walk.tick
-  lap = walk.lap(table, last)
+  lap = walk.lap(table, last, limit)
   if lap is :returned {
-    repeat = first_repeat(table, length, proof_only(last), walk.tick - last)
+    repeat = first_repeat(table, length, proof_only(last), walk.tick - last, limit)
     if repeat.tick <= deadline { return repeat }
   } else {
     prove every b in 0..=last {
@@ -60,11 +61,18 @@ spec fn Walk.is_waiting(self, rule: Rule, length: Int) -> Bool {
 }
 
 // Returns whether a cell has flashed or needed a blank entry.
-inline fn Walk.step(edit self, table: Table) -> Bool {
+inline fn Walk.step(edit self, table: Table, limit: TimeLimit) -> Bool {
   proved require @is_waiting(table.rule, @chain.length)
-  claim @tick == old @tick + 1 and @is_right(table.rule, old @chain.length)
-  claim result == not is_waiting_at(table.rule, @chain.length, @tick)
+  claim if fails { limit.has_run_out() }
+  claim if succeeds {
+    @tick == old @tick + 1 and @is_right(table.rule, old @chain.length)
+  }
 
+  claim if succeeds {
+    result == not is_waiting_at(table.rule, @chain.length, @tick)
+  }
+
+  if limit.stops(@tick + 1) { fail OutOfTime {} }
   @tick += 1
   @chain.step(table, 0, @tick)
 }
@@ -79,19 +87,25 @@ inline fn Walk.has_row_of(self, other: Walk, rule: ProofOnly<Rule>) -> Bool {
 type Lap = stopped | returned | ran_on
 
 // Steps until a cell flashes or needs a blank entry, this row comes back or these ticks are up.
-inline fn Walk.lap(edit self, table: Table, ticks: Int) -> Lap {
+inline fn Walk.lap(edit self, table: Table, ticks: Int, limit: TimeLimit) -> Lap {
   proved require @is_waiting(table.rule, @chain.length), ticks >= 0
-  claim @is_right(table.rule, old @chain.length) and old @tick <= @tick <= old @tick + ticks
-  claim (result is :stopped) == not is_waiting_at(table.rule, @chain.length, @tick)
-  claim if result is :returned {
+  claim if fails { limit.has_run_out() }
+  claim if succeeds {
+    @is_right(table.rule, old @chain.length)
+      and old @tick <= @tick <= old @tick + ticks
+      and (result is :stopped) == not is_waiting_at(table.rule, @chain.length, @tick)
+      and (result is not :ran_on or @tick == old @tick + ticks)
+  }
+
+  claim if succeeds and result is :returned {
     is_period(table.rule, @chain.length, old @tick, @tick - old @tick)
-  } else {
+  }
+
+  claim if succeeds and result is not :returned {
     every tick in old @tick + 1..=@tick {
       not are_same_rows(table.rule, @chain.length, old @tick, tick)
     }
   }
-
-  claim if result is :ran_on { @tick == old @tick + ticks }
 
   start = copy self
   while @tick - start.tick < ticks {
@@ -101,7 +115,7 @@ inline fn Walk.lap(edit self, table: Table, ticks: Int) -> Lap {
       not are_same_rows(table.rule, start.chain.length, start.tick, tick)
     }
 
-    if @step(table) { return :stopped }
+    if @step(table, limit) { return :stopped }
     if @has_row_of(start, table.rule) { return :returned }
   }
 
@@ -117,35 +131,47 @@ spec fn is_period(rule: Rule, length: Int, tick: Int, period: Int) -> Bool {
 }
 
 // Runs the chain again from the touch.
-simd fn walk_to(table: Table, length: Length, tick: Int) -> Walk {
+simd fn walk_to(table: Table, length: Length, tick: Int, limit: TimeLimit) -> Walk {
   proved require tick >= 0, has_waited(table.rule, length, tick)
-  claim result.is_waiting(table.rule, length) and result.tick == tick
+  claim if fails { limit.has_run_out() }
+  claim if succeeds {
+    result.is_waiting(table.rule, length) and result.tick == tick
+  }
 
   var walk = Walk.new(length)
   while walk.tick < tick {
     invariant walk.is_waiting(table.rule, length) and walk.tick <= tick
 
-    _ = walk.step(table)
+    _ = walk.step(table, limit)
   }
 
   walk
 }
 
 // Two walks that are a period apart first agree where the loop begins.
-simd fn first_repeat(table: Table, length: Length, in_loop: ProofOnly<Int>, period: Int) -> Run {
+simd fn first_repeat(
+  table: Table,
+  length: Length,
+  in_loop: ProofOnly<Int>,
+  period: Int,
+  limit: TimeLimit,
+) -> Run {
   proved require is_period(table.rule, length, in_loop, period),
     has_waited(table.rule, length, in_loop + period)
-  claim result.ending is :repeats(_) and result.is_of(table.rule, length, in_loop + period)
+  claim if fails { limit.has_run_out() }
+  claim if succeeds {
+    result.ending is :repeats(_) and result.is_of(table.rule, length, in_loop + period)
+  }
 
   spec rule = table.rule
-  var behind = Walk.new(length), ahead = walk_to(table, length, period)
+  var behind = Walk.new(length), ahead = walk_to(table, length, period, limit)
   while not ahead.has_row_of(behind, table.rule) {
     invariant behind.is_waiting(rule, length) and ahead.is_waiting(rule, length)
     invariant behind.tick <= in_loop and ahead.tick == behind.tick + period
     invariant every tick in 0..behind.tick { not are_same_rows(rule, length, tick, tick + period) }
 
-    _ = behind.step(table)
-    _ = ahead.step(table)
+    _ = behind.step(table, limit)
+    _ = ahead.step(table, limit)
   }
 
   proof is_first_repeat(rule, length, in_loop, period, behind.tick)
@@ -167,10 +193,13 @@ proof fn is_first_repeat(rule: Rule, length: Int, in_loop: Int, period: Int, fir
   }
 }
 
-fn stopped_run(table: Table, walk: Walk) -> Run {
+fn stopped_run(table: Table, walk: Walk, limit: TimeLimit) -> Run {
   proved require walk.is_right(table.rule, walk.chain.length),
     not is_waiting_at(table.rule, walk.chain.length, walk.tick)
-  claim result.is_of(table.rule, walk.chain.length, walk.tick) and result.ending is not :late
+  claim if fails { limit.has_run_out() }
+  claim if succeeds {
+    result.is_of(table.rule, walk.chain.length, walk.tick) and result.ending is not :late
+  }
 
   spec (rule, length) = (table.rule, walk.chain.length)
   prove every b in 0..walk.tick {
@@ -183,7 +212,7 @@ fn stopped_run(table: Table, walk: Walk) -> Run {
   ending: Ending = if cells.all(state => state == flash) {
     :together
   } else if cells.find(blank) is some(at) {
-    :missing(walk_to(table, walk.chain.length, walk.tick - 1).chain.view_of(at + 1))
+    :missing(walk_to(table, walk.chain.length, walk.tick - 1, limit).chain.view_of(at + 1))
   } else {
     :early(1 + (cells.find(flash) else panic("a table never turns a cell into a wall")))
   }

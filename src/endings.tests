@@ -1,6 +1,9 @@
 import random
 import ./entries
 import ./helpers { mazoyer, random_rule }
+import ./time_limit { unlimited }
+
+const spreading = "|G. -> G, G.. -> G, G.| -> G, |GG -> G, GG. -> G, GGG -> G, GG| -> G"
 
 test "a loop of any length is found where it begins, if the deadline allows" {
   for tick in 1..=14 {
@@ -14,11 +17,11 @@ test "a loop of any length is found where it begins, if the deadline allows" {
 
       table = Table.new(rule)
       for deadline in 0..tick {
-        expect find(table, 1, deadline) == Run { tick: deadline, ending: :late }
+        expect find(table, 1, deadline, unlimited) == Run { tick: deadline, ending: :late }
       }
 
       for deadline in tick..40 {
-        expect find(table, 1, deadline) == Run { tick, ending: :repeats(first) }
+        expect find(table, 1, deadline, unlimited) == Run { tick, ending: :repeats(first) }
       }
     }
   }
@@ -26,15 +29,15 @@ test "a loop of any length is found where it begins, if the deadline allows" {
 
 test "a flash just after the deadline is late" {
   table = Table.new(entries.parse(mazoyer, each(6, 7)))
-  expect find(table, 70, 137) == Run { tick: 137, ending: :late }
-  expect find(table, 70, 138) == Run { tick: 138, ending: :together }
+  expect find(table, 70, 137, unlimited) == Run { tick: 137, ending: :late }
+  expect find(table, 70, 138, unlimited) == Run { tick: 138, ending: :together }
 }
 
 test "any table ends as it does in the plain run" (seed: u64) {
   var rng = random.new(seed)
   rule = random_rule(edit rng, rng.between(3, 16), rng.between(90, 100))
   (length, deadline) = (rng.between(1, 6), rng.between(-2, 30))
-  expect find(Table.new(rule), length, deadline) == chain.run(rule, length, deadline)
+  expect find(Table.new(rule), length, deadline, unlimited) == chain.run(rule, length, deadline)
 }
 
 test "a table that never flashes ends as it does in the plain run" (seed: u64) {
@@ -47,6 +50,28 @@ test "a table that never flashes ends as it does in the plain run" (seed: u64) {
   length = if rng.chance(0.8) { rng.between(1, 6) } else { rng.between(62, 67) }
   last = chain.run(rule, length, 150).tick
   for deadline in [last - 1, last, 150] {
-    expect find(table, length, deadline) == chain.run(rule, length, deadline)
+    expect find(table, length, deadline, unlimited) == chain.run(rule, length, deadline)
+  }
+}
+
+test "time may run out at any reading of the clock, and no ending is given then" {
+  (entries_text, deadline) = each(
+    (mazoyer, 1000),
+    (mazoyer.replace("GGG -> *,", ""), 1000),
+    (spreading, 1000),
+    (spreading, 80),
+  )
+
+  rule = entries.parse(entries_text, 6)
+  (table, now) = (Table.new(rule), Clock.monotonic())
+  limit = TimeLimit { end: now + 1s }
+  expect find(table, 70, deadline, limit) == chain.run(rule, 70, deadline)
+
+  readings = Clock.monotonic.calls.size - 1
+  expect readings > 1
+  for in_time in 0..readings {
+    for _ in 0..in_time { Clock.monotonic.answer_next(now) }
+    Clock.monotonic.answer_next(now + 1s)
+    expect find(table, 70, deadline, limit) fails OutOfTime {}
   }
 }

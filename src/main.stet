@@ -7,6 +7,7 @@ import ./reasons { is_impossible }
 import ./rules { Rule, StateCount }
 import ./solution { Flaw, Solution, solves }
 import ./solver
+import ./time_limit { OutOfTime, TimeLimit }
 
 const accepted: u8 = 0
 const rejected: u8 = 1
@@ -27,7 +28,7 @@ data Options {
   exact: Bool,  // flash on the deadline, and not sooner
   entries: cli.FileOrDash?,  // your own entries, such as |G. -> A
   check: Bool,  // run your entries as they are, with no search
-  time_limit: Duration?,  // give up the search after this long, such as 30s
+  time_limit: Duration?,  // give up the search or the check after this long, such as 30s
   out: cli.File?,  // save an accepted table, as entries
   pictures: Pictures = :every,  // which lengths to draw
 }
@@ -60,7 +61,7 @@ spec fn is_asked(given: Rule, puzzle: Puzzle, options: Options) -> Bool {
 
 // Memory grows with the longest chain, so no job is ever given one that's over its cap.
 claim before solver.solve(_, puzzle, _) { has_none_over(puzzle.lengths, 10_000) }
-claim before solution.check(_, puzzle) { has_none_over(puzzle.lengths, 100_000) }
+claim before solution.check_within(_, puzzle, _) { has_none_over(puzzle.lengths, 100_000) }
 
 spec fn has_none_over(lengths: Lengths, cap: Int) -> Bool {
   every span in lengths.spans { span.last <= cap }
@@ -191,16 +192,38 @@ fn search(given: Rule, puzzle: Puzzle, options: Options) -> u8 {
 
 fn check(given: Rule, puzzle: Puzzle, options: Options) -> u8 {
   claim before accept(checked, _) { checked.puzzle == puzzle and checked.rule == given }
-  claim (result == rejected) == not solves(given, puzzle)
-  claim result == rejected or accept returned result
+  claim if result != undecided { (result == rejected) == not solves(given, puzzle) }
+  claim result == rejected or result == undecided or accept returned result
   claim before accept(_, passed) { identical(passed, options) }
 
   // A rejection is explained and drawn from the table that was given.
   claim before print_flaw(_, rule, judged, _) { rule == given and judged == puzzle }
 
-  checked = solution.check(given, puzzle) catch flaw {
-    print_flaw(flaw, given, puzzle, options.pictures)
-    return rejected
+  // It's cut short only if the time that was asked for has gone by, and then it claims nothing.
+  claim if result == undecided {
+    options.time_limit is some(allowed)
+      and any Clock.monotonic() returned start { TimeLimit { end: start + allowed }.has_run_out() }
+  }
+
+  claim if result == undecided {
+    accept never called
+      and print_flaw never called
+      and io.printed() == "Undecided: time ran out before the check was finished.\n".bytes
+  }
+
+  start = Clock.monotonic()
+  limit = TimeLimit { end: options.time_limit.map(allowed => start + allowed) }
+  checked = solution.check_within(given, puzzle, limit) catch e {
+    return match e {
+      Flaw(flaw) => {
+        print_flaw(flaw, given, puzzle, options.pictures)
+        rejected
+      }
+      OutOfTime(_) => {
+        Console.print("Undecided: time ran out before the check was finished.")
+        undecided
+      }
+    }
   }
 
   accept(checked, options)

@@ -5,6 +5,7 @@ import ./puzzle { Length, Puzzle }
 import ./rules { Rule }
 import ./signals
 import ./survey
+import ./time_limit { OutOfTime, TimeLimit }
 import ./wide
 
 pub type Solution { pub readonly rule: Rule, pub readonly puzzle: Puzzle }
@@ -56,21 +57,29 @@ fn check_run(rule: Rule, puzzle: Puzzle, length: Length, run: Run) {
 const max_wave_ratio = 4
 const max_wave_cells = 1 << 20
 
-// Runs a length by itself only if a survey didn't see it work.
+// Takes as long as it needs.
 pub fn check(rule: Rule, puzzle: Puzzle) -> Solution {
   claim succeeds == solves(rule, puzzle)
   claim if succeeds { result.rule == rule and result.puzzle == puzzle }
-  claim if fails flaw {
+
+  // It names the shortest chain that fails, as the plain check does.
+  tested claim same as plain_check
+
+  check_within(rule, puzzle, time_limit.unlimited) catch OutOfTime(_) { panic("it has no limit") }
+}
+
+// Runs a length by itself only if a survey didn't see it work.
+pub fn check_within(rule: Rule, puzzle: Puzzle, limit: TimeLimit) -> Solution {
+  claim if succeeds { result.rule == rule and result.puzzle == puzzle }
+  claim if fails OutOfTime(_) { limit.has_run_out() }
+  claim if fails Flaw(flaw) {
     puzzle.lengths.has(flaw.length) and not works_at(rule, puzzle, flaw.length)
   }
 
   // A rejected run ends as it says. So it never goes on past a repeated row, or names a false one.
-  claim if fails flaw {
+  claim if fails Flaw(flaw) {
     flaw.run.is_of(rule, flaw.length, puzzle.deadline.tick(flaw.length))
   }
-
-  // It names the shortest chain that fails, as the plain check does.
-  tested claim same as plain_check
 
   table = wide.Table.new(rule)
   var next: Length? = puzzle.lengths.shortest()
@@ -96,11 +105,12 @@ pub fn check(rule: Rule, puzzle: Puzzle) -> Solution {
       next = puzzle.lengths.after(length)
     }
 
-    doubts = survey.doubtful(table, puzzle, wave)
+    doubts = survey.doubtful(table, puzzle, wave, limit)
     for at, length in doubts {
       invariant every other in doubts[..at] { works_at(rule, puzzle, other) }
 
-      check_run(rule, puzzle, length, endings.find(table, length, puzzle.deadline.tick(length)))
+      run = endings.find(table, length, puzzle.deadline.tick(length), limit)
+      check_run(rule, puzzle, length, run)
     }
   }
 

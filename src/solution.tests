@@ -1,4 +1,5 @@
 import random
+import tasks
 import ./entries
 import ./helpers { mazoyer, puzzle_of, random_rule }
 
@@ -44,4 +45,18 @@ test "it names the same flaw as the plain check" (seed: u64, is_exact: Bool) {
   lengths = "{rng.between(1, 3)}-{rng.between(3, 16)},{rng.between(1, 40)}"
   puzzle = Puzzle { ..puzzle_of(lengths, ["2n-2", "3n", "n+9", "24"][rng.below(4)]), is_exact }
   expect flaw_in(rule, puzzle, check) == flaw_in(rule, puzzle, plain_check)
+}
+
+test "time may run out while several batches are surveyed, and no verdict is given then" {
+  (rule, puzzle) = (entries.parse(mazoyer, 6), puzzle_of("2-36"))
+  now = Clock.monotonic()
+  limit = TimeLimit { end: now + 1s }
+  expect check_within(rule, puzzle, limit).puzzle == puzzle
+
+  readings = Clock.monotonic.calls.size - 1
+  expect readings > 3
+  in_time = each(0..readings)
+  _ = tasks.sleep(1s)
+  for _ in 0..in_time { Clock.monotonic.answer_next(now) }
+  expect check_within(rule, puzzle, limit) fails OutOfTime {}
 }

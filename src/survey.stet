@@ -2,12 +2,13 @@
 //
 // A cell can't tell how long its chain is until word comes back from the far end. So chains run in
 // batches, and each steps only the cells that may differ from those of the batch's longest.
-import parallel
+import cores
 import ./chain { flashes_together, has_waited, is_waiting_at, state_at }
 import ./puzzle { Length, Puzzle }
 import ./rules { Rule, flash, wall }
 import ./signals
 import ./solution { works_at }
+import ./time_limit { TimeLimit }
 import ./wide { Chain, Table, block_size }
 
 const batch_size = 12
@@ -18,12 +19,13 @@ const max_ticks_per_cell = 8
 // A batch looks for a repeated row this often, which costs next to nothing.
 const ticks_per_look = 64
 
-// Returns those of these lengths that it didn't see work. Both lists are in rising order.
-pub fn doubtful(table: Table, puzzle: Puzzle, lengths: [Length]) -> List<Length> {
+// Returns those of these lengths that it didn't see work, as when time runs out. Both lists are in
+// rising order.
+pub fn doubtful(table: Table, puzzle: Puzzle, lengths: [Length], limit: TimeLimit) -> List<Length> {
   claim sorts_out(table.rule, puzzle, lengths, result)
 
-  parallel
-    .map(lengths.chunks(batch_size).list(), batch => run_batch(table, puzzle, batch))
+  cores
+    .map(lengths.chunks(batch_size).list(), batch => run_batch(table, puzzle, batch, limit))
     .flatten()
 }
 
@@ -73,7 +75,12 @@ proof fn shared_cells_match(rule: Rule, length: Int, longest: Int, tick: Int) {
   }
 }
 
-simd fn run_batch(table: Table, puzzle: Puzzle, lengths: [Length]) -> List<Length> {
+simd fn run_batch(
+  table: Table,
+  puzzle: Puzzle,
+  lengths: [Length],
+  limit: TimeLimit,
+) -> List<Length> {
   claim sorts_out(table.rule, puzzle, lengths, result)
 
   last = lengths.size - 1
@@ -91,6 +98,7 @@ simd fn run_batch(table: Table, puzzle: Puzzle, lengths: [Length]) -> List<Lengt
         and runner.may_share(runners[last], tick - 1)
     }
 
+    if limit.stops(tick) { break }
     if not step_all(edit runners[..last], edit runners[last], table, tick, puzzle) { break }
     if tick % ticks_per_look == 0 and is_stuck(runners, tick / ticks_per_look, edit landmark) {
       break
