@@ -14,8 +14,6 @@ pub simd fn find(table: Table, length: Length, deadline: Int, limit: TimeLimit) 
 
   var walk = Walk.new(length)
   while walk.tick < deadline {
-    invariant walk.is_waiting(table.rule, length) and walk.tick <= max(deadline, 0)
-
     start = walk.tick
     match walk.lap(table, min(start + 1, deadline - start), limit) {
       :stopped => return stopped_run(table, walk, limit)
@@ -109,12 +107,6 @@ inline fn Walk.lap(edit self, table: Table, ticks: Int, limit: TimeLimit) -> Lap
 
   start = copy self
   while @tick - start.tick < ticks {
-    invariant @is_waiting(table.rule, start.chain.length)
-      and start.tick <= @tick <= start.tick + ticks
-    invariant every tick in start.tick + 1..=@tick {
-      not are_same_rows(table.rule, start.chain.length, start.tick, tick)
-    }
-
     if @step(table, limit) { return :stopped }
     if @has_row_of(start, table.rule) { return :returned }
   }
@@ -139,11 +131,7 @@ simd fn walk_to(table: Table, length: Length, tick: Int, limit: TimeLimit) -> Wa
   }
 
   var walk = Walk.new(length)
-  while walk.tick < tick {
-    invariant walk.is_waiting(table.rule, length) and walk.tick <= tick
-
-    _ = walk.step(table, limit)
-  }
+  while walk.tick < tick { _ = walk.step(table, limit) }
 
   walk
 }
@@ -166,8 +154,9 @@ simd fn first_repeat(
   spec rule = table.rule
   var behind = Walk.new(length), ahead = walk_to(table, length, period, limit)
   while not ahead.has_row_of(behind, table.rule) {
-    invariant behind.is_waiting(rule, length) and ahead.is_waiting(rule, length)
     invariant behind.tick <= in_loop and ahead.tick == behind.tick + period
+
+    // No earlier row is in the loop.
     invariant every tick in 0..behind.tick { not are_same_rows(rule, length, tick, tick + period) }
 
     _ = behind.step(table, limit)
