@@ -7,13 +7,16 @@ None.
 1. With an accepted table, every cell flashes on the same tick, by the deadline, and none flashes
    sooner, at every length that I asked for.
 2. A resting cell with resting neighbors stays at rest.
-3. The entries that I gave are never changed.
+3. The entries that I gave are never changed. A repair is only advice.
 4. Success is claimed only for lengths that were checked.
 5. I'm told that no table exists only if none does.
 6. The table and the pictures that I see are the ones that were checked.
 7. I'm told that a row repeats only if it does, at the two ticks that are named.
 8. When `--check` gives a verdict, it accepts my table exactly when the table works, and a check that
    was cut short claims nothing.
+9. If I make exactly the changes that a repair lists, a table with my entries works at every length
+   that I asked for. None of those changes is to a firm entry.
+10. I'm told that fewer changes, or up to K, aren't enough only if that's true.
 
 ## Other rules
 - "None early" means before the other cells, so a chain may flash together ahead of its deadline.
@@ -34,6 +37,14 @@ None.
 - Nothing flashes at tick 0, so a chain of one cell needs a later deadline than 2n-2.
 - Each number in a deadline has to fit in a signed 32-bit integer.
 - A length that's over the cap is refused before any entries are read.
-- The time limit starts once the entries are read. It covers the search or `--check`, and not a
-  search's final check or the pictures.
-- A long search reports the longest chain it has reached every 10 seconds, on standard error.
+- The time limit starts once the entries are read. It covers `--check`, or the search and the repair
+  together, and not the final check of a table that either finds, or the pictures.
+- A long search reports the longest chain it has reached every 10 seconds, on standard error. A
+  repair reports nothing until it ends.
+- A `!` with no entry before it, or a second one, is refused with its line.
+- `--out` writes `!` after an entry that keeps cells at rest only if I marked it.
+- The same request gives the same repair on every machine, unless a time limit stops it first.
+- A repair is given only once every smaller one is ruled out. If time runs out before then, it's
+  "Undecided".
+- An entry that's typed twice on one line is listed once for that line, at its first place.
+- If the search blames the deadline, no repair is looked for, since no entries could meet it.
