@@ -28,7 +28,7 @@ test "a loop of any length is found where it begins, if the deadline allows" {
 }
 
 test "a flash just after the deadline is late" {
-  table = Table.new(entries.parse(mazoyer, each(6, 7)))
+  table = Table.new(entries.parse(mazoyer, each(6, 7)).rule)
   expect find(table, 70, 137, unlimited) == Run { tick: 137, ending: :late }
   expect find(table, 70, 138, unlimited) == Run { tick: 138, ending: :together }
 }
@@ -62,7 +62,7 @@ test "time may run out at any reading of the clock, and no ending is given then"
     (spreading, 80),
   )
 
-  rule = entries.parse(entries_text, 6)
+  rule = entries.parse(entries_text, 6).rule
   (table, now) = (Table.new(rule), Clock.monotonic())
   limit = TimeLimit { end: now + 1s }
   expect find(table, 70, deadline, limit) == chain.run(rule, 70, deadline)

@@ -3,6 +3,9 @@ import ./rules { Rule, StateCount, Symbol, View, blank, letters }
 
 pub data BadLine { number: Int, message: LogLine }
 
+// What a student typed: a table, and the entries in it that have a ! after them.
+pub data Entries { rule: Rule, marked: Set<View> = Set() }
+
 // A line ends with LF, CR LF or a lone CR.
 spec fn lines_in(text: Str) -> List<Str> { text.lines().flat_map(line => line.split('\r').list()) }
 
@@ -10,8 +13,13 @@ spec fn lines_in(text: Str) -> List<Str> { text.lines().flat_map(line => line.sp
 spec fn items_in(line: [u8]) -> List<List<u8>> { line.cut('#').0.parts(',') }
 
 // Spaces don't matter.
+spec fn squeezed(item: [u8]) -> [u8] { item.filter(byte => not byte.is_space()) }
+
+spec fn has_mark(item: [u8]) -> Bool { squeezed(item) is [_, _, _, _, _, _, '!'] }
+
 spec fn spells(item: [u8], view: View, next: Symbol) -> Bool {
-  item.filter(byte => not byte.is_space()) is [left, own, right, '-', '>', last]
+  squeezed(item) is [left, own, right, '-', '>', last, ..]
+    and (squeezed(item).size == 6 or has_mark(item))
     and left == letters[view.left]
     and own == letters[view.own]
     and right == letters[view.right]
@@ -41,17 +49,17 @@ spec fn is_typed(lines: [Str], view: View, next: Symbol) -> Bool {
   }
 }
 
-pub fn parse(text: Str, states: StateCount) -> Rule {
+pub fn parse(text: Str, states: StateCount) -> Entries {
   // The table has every entry that was typed. Its only others keep resting cells at rest.
   claim if succeeds {
-    result.states == states and has_all_of(result, lines_in(text))
+    result.rule.states == states and has_all_of(result.rule, lines_in(text))
   }
 
   claim if succeeds {
     every view: View {
-      result.next(view) == blank
+      result.rule.next(view) == blank
         or view.is_quiet()
-        or is_typed(lines_in(text), view, result.next(view))
+        or is_typed(lines_in(text), view, result.rule.next(view))
     }
   }
 
@@ -60,7 +68,7 @@ pub fn parse(text: Str, states: StateCount) -> Rule {
     if other.states == states and has_all_of(other, lines_in(text)) { succeeds }
   }
 
-  var rule = Rule.new(states)
+  var rule = Rule.new(states), marked = Set<View>()
   lines = text.lines().flat_map(line => line.split('\r').list())
   for index, line in lines {
     invariant rule.states == states and has_all_of(rule, lines[..index])
@@ -86,40 +94,47 @@ pub fn parse(text: Str, states: StateCount) -> Rule {
       }
 
       if entry.is_blank() { continue }
-      (view, next) = parse_entry(entry)
+      (view, next, is_marked) = parse_entry(entry)
         else fail BadLine { number, message: "expected an entry such as |G. -> A" }
       rule.choose(view, next) catch refusal { fail BadLine { number, message: refusal.message } }
+      if is_marked { marked.add(view) }
     }
   }
 
-  rule
+  Entries { rule, marked }
 }
 
-fn parse_entry(entry: Str) -> (View, Symbol)? {
-  claim if result is some((view, next)) { spells(entry, view, next) }
+fn parse_entry(entry: Str) -> (View, Symbol, Bool)? {
+  claim if result is some((view, next, is_marked)) {
+    spells(entry, view, next) and is_marked == has_mark(entry)
+  }
+
   claim every view: View {
     every next: Symbol {
-      if spells(entry, view, next) { result == (view, next) }
+      if spells(entry, view, next) { result == (view, next, has_mark(entry)) }
     }
   }
 
+  typed = entry.bytes.filter(byte => not byte.is_space())
+  is_marked = typed.last() == '!'
   [left, own, right, '-', '>', next] =
-    entry.bytes.filter(byte => not byte.is_space()) else return none
+    typed[..if is_marked { typed.size - 1 } else { typed.size }] else return none
   view = View {
     left: try rules.symbol_for(left),
     own: try rules.symbol_for(own),
     right: try rules.symbol_for(right),
   }
 
-  (view, try rules.symbol_for(next))
+  (view, try rules.symbol_for(next), is_marked)
 }
 
 // Returns a line for each entry that isn't blank.
-pub fn format(rule: Rule) -> Text {
+pub fn format(rule: Rule, marked: Set<View> = Set()) -> Text {
   var text = ""
   for view in rule.views() {
     next = rule.next(view)
-    if next != blank { text.add("{view.letters()} -> {rules.letter(next)}\n") }
+    mark = if marked.has(view) { "!" } else { "" }
+    if next != blank { text.add("{view.letters()} -> {rules.letter(next)}{mark}\n") }
   }
 
   text

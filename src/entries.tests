@@ -5,13 +5,13 @@ const quiet_entries = "... -> .\n..| -> .\n|.. -> .\n|.| -> .\n"
 
 test "spaces, comments and empty lines are ignored" {
   text = "\u{feff}# mine\r\n\n | G . -> A  # the first, and best\nG.|->A, |AA -> *,\n"
-  expect format(parse(text, 4))
+  expect format(parse(text, 4).rule)
     == "... -> .\n..| -> .\nG.| -> A\n|.. -> .\n|.| -> .\n|G. -> A\n|AA -> *\n"
-  expect format(parse("", 4)) == quiet_entries
+  expect format(parse("", 4).rule) == quiet_entries
 }
 
 test "a comment ends at a lone carriage return" {
-  expect format(parse("# mine\r|G. -> A\r", 4)) == quiet_entries + "|G. -> A\n"
+  expect format(parse("# mine\r|G. -> A\r", 4).rule) == quiet_entries + "|G. -> A\n"
 }
 
 test "a line that isn't an entry is refused" {
@@ -20,6 +20,18 @@ test "a line that isn't an entry is refused" {
     number: 2,
     message: "expected an entry such as |G. -> A",
   }
+}
+
+test "an entry is marked if any copy of it is, whatever the spaces" {
+  text =
+    each("|G. -> A!", "|G.->A  ! # sure", "|G. -> A !, |G. -> A", "|G. -> A\n|G. -> A!\n|G. -> A!")
+  Entries { rule, marked } = parse("G.| -> A # not sure!\n..| -> .!\n{text}", 4)
+  expect format(rule, marked) == "... -> .\n..| -> .!\nG.| -> A\n|.. -> .\n|.| -> .\n|G. -> A!\n"
+}
+
+test "a mark is refused anywhere but once after an entry" {
+  line = each("!", "|G. -> A!!", "|G. -> A, !", "!|G. -> A", "|G.! -> A", "|G. -> !", "|G. -> A!A")
+  expect refusal(line) == "1: expected an entry such as |G. -> A"
 }
 
 fn refusal(text: Str) -> Text {
@@ -45,7 +57,7 @@ test "a table reads back as it was written" (states: StateCount, wishes: List<(V
     rule.choose(view, next) catch _ {}
   }
 
-  expect parse(format(rule), states) == rule
+  expect parse(format(rule), states).rule == rule
 }
 
 // Each line has an entry, a comment or both, and ends in its own way.
@@ -60,6 +72,6 @@ test "every line counts, whichever way it ends" (seed: u64) {
     }
   }
 
-  expect parse(text, 4) == rule
+  expect parse(text, 4).rule == rule
   expect refusal("{text}oops") == "{line_count + 1}: expected an entry such as |G. -> A"
 }

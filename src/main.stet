@@ -1,10 +1,10 @@
 import cli
 import io
 import ./drawing
-import ./entries
+import ./entries { Entries }
 import ./puzzle { Deadline, Lengths, Puzzle, Span }
 import ./reasons { is_impossible }
-import ./rules { Rule, StateCount }
+import ./rules { Rule, StateCount, View }
 import ./solution { Flaw, Solution, solves }
 import ./solver
 import ./time_limit { OutOfTime, TimeLimit }
@@ -50,10 +50,10 @@ spec fn are_typed(options: Options) -> Bool {
 }
 
 // These are the entries, the puzzle and the options that the command line gave.
-spec fn is_asked(given: Rule, puzzle: Puzzle, options: Options) -> Bool {
+spec fn is_asked(given: Entries, puzzle: Puzzle, options: Options) -> Bool {
   are_typed(options)
-    and (any read_entries(_) returned rule { rule == given })
-    and given.states == options.states
+    and (any read_entries(_) returned typed { identical(typed, given) })
+    and given.rule.states == options.states
     and (any read_lengths(_) returned lengths { lengths == puzzle.lengths })
     and puzzle.deadline == options.deadline
     and puzzle.is_exact == options.exact
@@ -121,18 +121,21 @@ fn read_lengths(options: Options) -> Lengths {
   fail cli.invalid("lights", "--lengths must be lengths such as 2-8,12")
 }
 
-fn read_entries(options: Options) -> Rule {
-  claim if succeeds { result.states == options.states }
-  claim if succeeds and options.entries is none { result == Rule.new(options.states) }
+fn read_entries(options: Options) -> Entries {
+  claim if succeeds { result.rule.states == options.states }
+  claim if succeeds and options.entries is none {
+    result == Entries { rule: Rule.new(options.states) }
+  }
+
   claim if succeeds and options.entries is not none {
-    any entries.parse(_, _) returned rule { rule == result }
+    any entries.parse(_, _) returned typed { identical(typed, result) }
   }
 
   claim before entries.parse(text, _) {
     any io.Reader.read_all(_) returned bytes { text == bytes.utf8_lossy() }
   }
 
-  file = options.entries else return Rule.new(options.states)
+  file = options.entries else return Entries { rule: Rule.new(options.states) }
   if options.out is some(out) and is_read_from(file, out.path()) {
     fail cli.invalid("lights", "--out would overwrite your entries")
   }
@@ -148,17 +151,17 @@ fn is_read_from(input: cli.FileOrDash, path: Path) -> Bool {
   io.stat(path) is some(stat) and stat.is_same_file(redirected)
 }
 
-fn search(given: Rule, puzzle: Puzzle, options: Options) -> u8 {
-  claim before accept(checked, _) { checked.puzzle == puzzle and checked.rule.keeps(given) }
-  claim if result == rejected { is_impossible(given, puzzle) }
+fn search(given: Entries, puzzle: Puzzle, options: Options) -> u8 {
+  claim before accept(checked, _, _) { checked.puzzle == puzzle and checked.rule.keeps(given.rule) }
+  claim if result == rejected { is_impossible(given.rule, puzzle) }
   claim if result == undecided { options.time_limit is not none }
   claim result == rejected or result == undecided or accept called
-  claim every accept(_, _) returned code { result == code }
-  claim before accept(_, passed) { identical(passed, options) }
+  claim every accept(_, _, _) returned code { result == code }
+  claim before accept(_, marked, passed) { marked == given.marked and identical(passed, options) }
 
   start = Clock.monotonic()
   var next_note = note_interval
-  answer = solver.solve(given, puzzle, furthest => {
+  answer = solver.solve(given.rule, puzzle, furthest => {
     elapsed = Clock.monotonic() - start
     if elapsed >= next_note {
       Log.line("lights: still searching after {elapsed.seconds()}s, and has reached n = {furthest}")
@@ -173,7 +176,7 @@ fn search(given: Rule, puzzle: Puzzle, options: Options) -> u8 {
   }
 
   match answer {
-    :solved(found) => accept(found, options)
+    :solved(found) => accept(found, given.marked, options)
     :rushed(length) => {
       Console.print(
         "Impossible: for n = {length}, the deadline is tick {puzzle.deadline.tick(length)}, but with these"
@@ -183,21 +186,21 @@ fn search(given: Rule, puzzle: Puzzle, options: Options) -> u8 {
     }
     :impossible => {
       table = if options.entries is none { "table" } else { "table that keeps your entries" }
-      Console.print("Impossible: with {given.states} states, no {table} makes all cells")
+      Console.print("Impossible: with {given.rule.states} states, no {table} makes all cells")
       Console.print("flash together {puzzle.timing()} for n = {puzzle.lengths}.")
       rejected
     }
   }
 }
 
-fn check(given: Rule, puzzle: Puzzle, options: Options) -> u8 {
-  claim before accept(checked, _) { checked.puzzle == puzzle and checked.rule == given }
-  claim if result != undecided { (result == rejected) == not solves(given, puzzle) }
+fn check(given: Entries, puzzle: Puzzle, options: Options) -> u8 {
+  claim before accept(checked, _, _) { checked.puzzle == puzzle and checked.rule == given.rule }
+  claim if result != undecided { (result == rejected) == not solves(given.rule, puzzle) }
   claim result == rejected or result == undecided or accept returned result
-  claim before accept(_, passed) { identical(passed, options) }
+  claim before accept(_, marked, passed) { marked == given.marked and identical(passed, options) }
 
   // A rejection is explained and drawn from the table that was given.
-  claim before print_flaw(_, rule, judged, _) { rule == given and judged == puzzle }
+  claim before print_flaw(_, rule, judged, _) { rule == given.rule and judged == puzzle }
 
   // It's cut short only if the time that was asked for has gone by, and then it claims nothing.
   claim if result == undecided {
@@ -213,10 +216,10 @@ fn check(given: Rule, puzzle: Puzzle, options: Options) -> u8 {
 
   start = Clock.monotonic()
   limit = TimeLimit { end: options.time_limit.map(allowed => start + allowed) }
-  checked = solution.check_within(given, puzzle, limit) catch e {
+  checked = solution.check_within(given.rule, puzzle, limit) catch e {
     return match e {
       Flaw(flaw) => {
-        print_flaw(flaw, given, puzzle, options.pictures)
+        print_flaw(flaw, given.rule, puzzle, options.pictures)
         rejected
       }
       OutOfTime(_) => {
@@ -226,17 +229,17 @@ fn check(given: Rule, puzzle: Puzzle, options: Options) -> u8 {
     }
   }
 
-  accept(checked, options)
+  accept(checked, given.marked, options)
 }
 
 // A table may have taken hours to find. So it's saved before a closed pipe can end the program, and
 // it's printed even if it can't be saved.
-fn accept(checked: Solution, options: Options) -> u8 {
+fn accept(checked: Solution, marked: Set<View>, options: Options) -> u8 {
   claim result == if options.out is none or save returned _ { accepted } else { bad_input }
   claim drawing.print_table called and drawing.print_pictures called
 
   // What's shown and saved is what was checked.
-  claim before entries.format(rule) { rule == checked.rule }
+  claim before entries.format(rule, marks) { rule == checked.rule and marks == marked }
   claim before drawing.print_table(rule, _) { rule == checked.rule }
   claim before drawing.print_pictures(rule, puzzle, spans) {
     rule == checked.rule and puzzle == checked.puzzle and every span in spans {
@@ -250,20 +253,20 @@ fn accept(checked: Solution, options: Options) -> u8 {
 
   var exit_code = accepted
   if options.out is some(out) {
-    save(checked, out.path()) catch e { exit_code = io.report(bad_input, "lights: {e}") }
+    save(checked, marked, out.path()) catch e { exit_code = io.report(bad_input, "lights: {e}") }
   }
 
   print_solution(checked, options.pictures)
   exit_code
 }
 
-fn save(checked: Solution, path: Path) {
+fn save(checked: Solution, marked: Set<View>, path: Path) {
   claim if succeeds { io.save_or_print returned _ }
 
   Solution { rule, puzzle } = checked
   io.save_or_print(path, add => {
     add("# Checked with {rule.states} states, {puzzle.timing()}, for n = {puzzle.lengths}.\n")
-    add(entries.format(rule))
+    add(entries.format(rule, marked))
   })
 }
 

@@ -160,6 +160,21 @@ test "a saved table passes the check, and prints the same" with scenarios {
   })
 }
 
+test "a marked entry acts as a plain one, and only those are saved with a mark" with scenarios {
+  mode = each("--check", "")
+  with_tool(() => {
+    typed = "|G. -> A!, G.| -> A\n|AA -> *, AA| -> *!\n"
+    found = run_command("-s 4 -n 2 -e - {mode} -o found", input: typed)
+    expect found.exit_code == 0
+    expect found == run_command("-s 4 -n 2 -e - {mode}", input: typed.replace("!", ""))
+
+    // The marks outlast a search that adds entries.
+    expect run_command("-s 4 -n 2-4 -e found -o longer").exit_code == 0
+    saved = read_file("longer") else panic("it was saved")
+    expect saved.lines().filter(line => line.has('!')) == ["|G. -> A!", "AA| -> *!"]
+  })
+}
+
 test "only an accepted table is saved, and never over the student's entries" with scenarios {
   with_tool(() => {
     expect run_command("-s 3 -n 2-6 -o found").exit_code == 1
@@ -276,7 +291,7 @@ fn note_count(seconds: [Int]) -> Int {
     out: none,
   }
 
-  expect search(Rule.new(5), puzzle, options) == undecided
+  expect search(Entries { rule: Rule.new(5) }, puzzle, options) == undecided
   Log.line.calls.size
 }
 

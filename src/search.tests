@@ -78,7 +78,7 @@ test "with too many states for shuffles, it finds the plain search's table" (see
 
 // Its unused entries are filled in too, or a wrong guess would open up a search of them all.
 fn mazoyer_without(holes: [Text]) -> Rule {
-  whole = entries.parse(mazoyer, 6)
+  whole = entries.parse(mazoyer, 6).rule
   var given = Rule.new(6)
   for view in whole.views() {
     if holes.has(view.letters()) { continue }
@@ -116,7 +116,7 @@ test "a search jumps between short rows and long ones" {
 
 test "a state that only the given entries' views mention isn't taken for a spare one" {
   // The first cell can flash at tick 2 only if the second has become B.
-  given = entries.parse("|G. -> G, |GG -> G, |GA -> G", 5)
+  given = entries.parse("|G. -> G, |GG -> G, |GA -> G", 5).rule
   puzzle = puzzle_of("2", "2")
   expect searched(given, puzzle) is not none
   expect_same_table(given, puzzle)
@@ -129,14 +129,14 @@ test "cutting a cycle short loses no table" {
 test "a distant deadline isn't waited for" {
   expect searched(Rule.new(4), puzzle_of("2-5", "2000000000")) is not none
   expect searched(
-    entries.parse("|G. -> ., G.| -> G, |.G -> G, .G| -> .", 4),
+    entries.parse("|G. -> ., G.| -> G, |.G -> G, .G| -> .", 4).rule,
     puzzle_of("2", "2000000000"),
   ) is none
 }
 
 test "a long run keeps its rows as it drops the stale ones" {
   // The touch crosses the chain, and only then is anything left to choose.
-  given = entries.parse("|G. -> G, G.. -> G, |GG -> G, GGG -> G, GG. -> G", 3)
+  given = entries.parse("|G. -> G, G.. -> G, |GG -> G, GGG -> G, GG. -> G", 3).rule
   expect_same_table(given, puzzle_of(each("30", "40"), "n+2"))
 }
 
@@ -317,13 +317,13 @@ test "a sweep mends Mazoyer's table, for chains of one word or several" (seed: u
 
 test "a sweep rules out a puzzle without trying every spare state" {
   // The first cell sees the same at either length, so it flashes while the third still rests.
-  given = entries.parse("G.| -> ., G.. -> .", each(5, 6, 8))
+  given = entries.parse("G.| -> ., G.. -> .", each(5, 6, 8)).rule
   expect swept(given, puzzle_of("2"), 16) is not none
   expect swept(given, puzzle_of("2-3"), each(1, 16, 256)) is none
 }
 
 test "a choice isn't spent until each state is ruled out, or is as spare as one that is" {
-  var search = Search.new<1>(entries.parse("AA| -> A", 6), puzzle_of("3"))
+  var search = Search.new<1>(entries.parse("AA| -> A", 6).rule, puzzle_of("3"))
   expect search.goes_on() and search.choices.size == 1
   (letters, is_spent) = each(
     (".GABC*", true),

@@ -6,13 +6,13 @@ import ./helpers { mazoyer, puzzle_of, random_rule }
 const pair_only = "|G. -> G, G.| -> G, |GG -> *, GG| -> *"
 
 test "a table that works at every length is accepted" {
-  expect check(entries.parse(mazoyer, 6), puzzle_of("2-12,33")).rule.states == 6
-  expect check(entries.parse(pair_only, 3), puzzle_of("2")).rule.states == 3
+  expect check(entries.parse(mazoyer, 6).rule, puzzle_of("2-12,33")).rule.states == 6
+  expect check(entries.parse(pair_only, 3).rule, puzzle_of("2")).rule.states == 3
 }
 
 test "the shortest length that fails is named" {
-  expect check(entries.parse(pair_only, 3), puzzle_of("2,5-7")) fails Flaw { length: 5, .. }
-  expect check(entries.parse(mazoyer, 6), puzzle_of("2-12", "20")) fails Flaw {
+  expect check(entries.parse(pair_only, 3).rule, puzzle_of("2,5-7")) fails Flaw { length: 5, .. }
+  expect check(entries.parse(mazoyer, 6).rule, puzzle_of("2-12", "20")) fails Flaw {
     length: 12,
     run: Run { tick: 20, ending: :late },
   }
@@ -21,12 +21,12 @@ test "the shortest length that fails is named" {
 test "a chain that's too slow for the survey is still judged" {
   counter =
     "|G| -> A, |A| -> B, |B| -> C, |C| -> D, |D| -> E, |E| -> H, |H| -> I, |I| -> J, |J| -> *"
-  expect check(entries.parse(counter, 11), puzzle_of("1", "9")).rule.states == 11
-  expect check(entries.parse(counter, 11), puzzle_of("1", "8")) fails Flaw { length: 1, .. }
+  expect check(entries.parse(counter, 11).rule, puzzle_of("1", "9")).rule.states == 11
+  expect check(entries.parse(counter, 11).rule, puzzle_of("1", "8")) fails Flaw { length: 1, .. }
 }
 
 test "a long chain doesn't hold up a short one's rejection" {
-  expect check(entries.parse(mazoyer, 6), puzzle_of("1,1000000")) fails Flaw { length: 1, .. }
+  expect check(entries.parse(mazoyer, 6).rule, puzzle_of("1,1000000")) fails Flaw { length: 1, .. }
 }
 
 fn flaw_in(rule: Rule, puzzle: Puzzle, judge: fn(Rule, Puzzle) -> Solution fails Flaw) -> Flaw? {
@@ -37,7 +37,7 @@ fn flaw_in(rule: Rule, puzzle: Puzzle, judge: fn(Rule, Puzzle) -> Solution fails
 test "it names the same flaw as the plain check" (seed: u64, is_exact: Bool) {
   var rng = random.new(seed)
   rule = if rng.chance(0.5) {
-    entries.parse(mazoyer, rng.between(6, 7))
+    entries.parse(mazoyer, rng.between(6, 7)).rule
   } else {
     random_rule(edit rng, rng.between(3, 16), rng.between(90, 100))
   }
@@ -48,7 +48,7 @@ test "it names the same flaw as the plain check" (seed: u64, is_exact: Bool) {
 }
 
 test "time may run out while several batches are surveyed, and no verdict is given then" {
-  (rule, puzzle) = (entries.parse(mazoyer, 6), puzzle_of("2-36"))
+  (rule, puzzle) = (entries.parse(mazoyer, 6).rule, puzzle_of("2-36"))
   now = Clock.monotonic()
   limit = TimeLimit { end: now + 1s }
   expect check_within(rule, puzzle, limit).puzzle == puzzle

@@ -2,7 +2,7 @@ import ./entries
 import ./helpers { mazoyer, puzzle_of }
 
 test "every number of states can solve short chains, and keeps what was given" {
-  given = entries.parse("|G. -> A, G.| -> G", each(4..=16))
+  given = entries.parse("|G. -> A, G.| -> G", each(4..=16)).rule
   :solved(found) = solve(given, puzzle_of("2-4"), _ => true) else panic("there's a table")
   expect entries.format(found.rule).contains("|G. -> A\n")
   expect entries.format(found.rule).contains("G.| -> G\n")
@@ -11,12 +11,12 @@ test "every number of states can solve short chains, and keeps what was given" {
 test "a table that has lost a few lines is mended" {
   lost = ["AC", "BC", "CC"]
   kept = mazoyer.lines().filter(line => not lost.any(start => line.starts_with(start)))
-  expect solve(entries.parse(kept.join("\n"), 6), puzzle_of("2-16"), _ => true) is :solved(_)
+  expect solve(entries.parse(kept.join("\n"), 6).rule, puzzle_of("2-16"), _ => true) is :solved(_)
 }
 
 test "a given entry can rule out every table" {
-  expect solve(entries.parse("|G. -> *", 5), puzzle_of("2"), _ => true) is :solved(_)
-  expect solve(entries.parse("|G. -> *", 5), puzzle_of("2-3"), _ => true) is :impossible
+  expect solve(entries.parse("|G. -> *", 5).rule, puzzle_of("2"), _ => true) is :solved(_)
+  expect solve(entries.parse("|G. -> *", 5).rule, puzzle_of("2-3"), _ => true) is :impossible
 }
 
 test "a deadline may be as tight as the signals allow" {

@@ -22,12 +22,12 @@ test "Mazoyer's table gets the plain verdicts, across the edges of blocks" {
   }
 
   lengths: List<Length> = [1, 2, 3, 4, 5, 33, 63, 64, 65, 66, 128, 129, 130]
-  expect_plain_verdicts(entries.parse(mazoyer, each(6, 7)), puzzle, lengths)
+  expect_plain_verdicts(entries.parse(mazoyer, each(6, 7)).rule, puzzle, lengths)
 }
 
 test "a table with a changed entry gets the plain verdicts" (seed: u64) {
   var rng = random.new(seed), rule = Rule.new(rng.between(6, 7))
-  whole = entries.parse(mazoyer, 6)
+  whole = entries.parse(mazoyer, 6).rule
   views = whole.views().filter(view => whole.next(view) != rules.blank and not view.is_quiet())
   changed = views[rng.below(views.size)]
   for view in views {
