@@ -6,6 +6,9 @@ pub data BadLine { number: Int, message: LogLine }
 // What a student typed: a table, and the entries in it that have a ! after them.
 pub data Entries { rule: Rule, marked: Set<View> = Set() }
 
+// A repair may not change it.
+pub fn Entries.is_firm(self, view: View) -> Bool { @marked.has(view) or view.is_quiet() }
+
 // A line ends with LF, CR LF or a lone CR.
 spec fn lines_in(text: Str) -> List<Str> { text.lines().flat_map(line => line.split('\r').list()) }
 

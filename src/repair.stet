@@ -1,0 +1,132 @@
+// Looks for the fewest of a student's entries that have to change before a table can work.
+//
+// It tries each way to make one change, then each way to make two, and so on. A table with those
+// changes is an ordinary search, which may be quick or take for ever. So a pass gives each table
+// only so many rounds, and the next pass gives more.
+import ./entries { Entries }
+import ./puzzle { Puzzle }
+import ./reasons { is_answer, is_impossible }
+import ./rules { Rule, Symbol, View, blank, flash }
+import ./solution { Solution, solves }
+import ./solver
+import ./time_limit { OutOfTime, TimeLimit }
+
+const first_rounds = 4
+
+// The tables that a pass left undecided share this many times its work in the next one.
+const growth = 4
+
+// The table works, and has a result for each given entry, which for a firm one is the given result.
+pub spec fn is_repair(rule: Rule, given: Entries, puzzle: Puzzle) -> Bool {
+  solves(rule, puzzle) and rule.states == given.rule.states and every view: View {
+    if given.rule.next(view) != blank {
+      rule.next(view) != blank
+        and if given.marked.has(view) or view.is_quiet() {
+          rule.next(view) == given.rule.next(view)
+        }
+    }
+  }
+}
+
+// How many of the given entries have a different result in this table.
+pub spec fn change_count(rule: Rule, given: Rule) -> Int {
+  given.views().count(view => given.next(view) != blank and rule.next(view) != given.next(view))
+}
+
+pub spec fn needs_at_least(count: Int, given: Entries, puzzle: Puzzle) -> Bool {
+  every rule: Rule {
+    if is_repair(rule, given, puzzle) { change_count(rule, given.rule) >= count }
+  }
+}
+
+// A table that works, and how many of the given entries it changes.
+pub data Repair { table: Solution, size: Int }
+
+// Returns a smallest repair, unless it would take more than this many changes.
+pub fn find(given: Entries, puzzle: Puzzle, most: Int, limit: TimeLimit) -> Repair? {
+  proved require is_impossible(given.rule, puzzle)
+  claim if succeeds and result is some(repair) {
+    is_repair(repair.table.rule, given, puzzle)
+      and repair.size == change_count(repair.table.rule, given.rule)
+      and 1 <= repair.size <= most
+      and needs_at_least(repair.size, given, puzzle)
+  }
+
+  claim if succeeds and result is none { needs_at_least(most + 1, given, puzzle) }
+  claim if fails OutOfTime(_) { limit.has_run_out() }
+
+  typed = given.rule.views().filter(view => given.rule.next(view) != blank)
+  loose = typed.filter(view => not given.is_firm(view))
+  firm =
+    with_given(Rule.new(given.rule.states), given.rule, typed.filter(view => given.is_firm(view)))
+  for size in 1..most + 1 {
+    var rounds = first_rounds
+    loop {
+      var pass = Pass { given: given.rule, puzzle, limit, rounds }
+      if pass.explore(firm, loose, size) is some(table) { return Repair { table, size } }
+      if pass.undecided_count == 0 { break }
+      rounds = growth * pass.work / pass.undecided_count
+    }
+  }
+
+  none
+}
+
+type Pass {
+  given: Rule,
+  puzzle: Puzzle,
+  limit: TimeLimit,
+  rounds: Int,    // for each table
+  work: Int = 0,  // in rounds, and not in time, so that every machine finds the same repair
+  undecided_count: Size = 0,
+}
+
+// Tries each table that keeps the settled entries, and changes just this many of the loose ones.
+fn Pass.explore(edit self, settled: Rule, loose: [View], changes: Size) -> Solution? {
+  if changes > loose.size { return none }
+  if changes == 0 { return @attempt(with_given(settled, @given, loose)) }
+
+  // Each entry in turn is the first that changes.
+  var kept = copy settled
+  for at, view in loose {
+    for state in kept.waiting_states() + [flash] {
+      if state == @given.next(view) { continue }
+      changed = with_entry(kept, view, state)
+      if @explore(changed, loose[at + 1..], changes - 1) is some(table) { return table }
+    }
+
+    kept = with_entry(kept, view, @given.next(view))
+  }
+
+  none
+}
+
+fn Pass.attempt(edit self, rule: Rule) -> Solution? {
+  if @limit.is_reached() { fail OutOfTime {} }
+  var rounds = 1
+  answer = solver.solve(rule, @puzzle, _ => {
+    rounds += 1
+    rounds <= @rounds and not @limit.is_reached()
+  }) catch _ {
+    @work += @rounds
+    @undecided_count += 1
+    return none
+  }
+
+  @work += rounds
+  if answer is :solved(table) { table } else { none }
+}
+
+// Adds the given entries for these views.
+fn with_given(take rule: Rule, given: Rule, views: [View]) -> Rule {
+  for view in views {
+    rule.choose(view, given.next(view)) catch _ { panic("each entry is settled only once") }
+  }
+
+  rule
+}
+
+fn with_entry(take rule: Rule, view: View, state: Symbol) -> Rule {
+  rule.choose(view, state) catch _ { panic("each entry is settled only once") }
+  rule
+}

@@ -1,0 +1,70 @@
+import random
+import ./helpers { puzzle_of, random_rule }
+import ./model
+import ./order { Order }
+
+fn is_solvable(rule: Rule, puzzle: Puzzle) -> Bool {
+  model.first_table(rule, puzzle, Order.rising(rule.states)) is not none
+}
+
+// Asks the plain search whether it's enough to delete at most this many of these entries.
+fn can_delete(rule: Rule, views: [View], most: Int, puzzle: Puzzle) -> Bool {
+  if is_solvable(rule, puzzle) { return true }
+  if most == 0 { return false }
+  for at, deleted in views {
+    var rest = Rule.new(rule.states)
+    for view in rule.views() {
+      if view != deleted and rule.next(view) != blank { rest.choose(view, rule.next(view)) }
+    }
+
+    if can_delete(rest, views[at + 1..], most - 1, puzzle) { return true }
+  }
+
+  false
+}
+
+fn changed_views(given: Rule, table: Rule) -> List<View> {
+  given.views().filter(view => given.next(view) != blank and table.next(view) != given.next(view))
+}
+
+test "a repair is as small as deleting entries in turn would show" (seed: u64) {
+  var rng = random.new(seed)
+  (states, lengths) = [(3, "2"), (3, "2-3"), (3, "4"), (4, "2-3"), (4, "3"), (5, "2")][rng.below(6)]
+  deadline = ["2n-2", "2n-1"][rng.below(2)]
+  puzzle = Puzzle { ..puzzle_of(lengths, deadline), is_exact: rng.below(2) == 0 }
+  rule = random_rule(edit rng, states, if states == 3 { 80 } else { 120 / states })
+  if is_solvable(rule, puzzle) { return }
+
+  typed = rule.views().filter(view => rule.next(view) != blank)
+  marked = Set.of(typed.filter(_ => rng.below(5) == 0))
+  loose = typed.filter(view => not view.is_quiet() and not marked.has(view))
+  most = rng.between(1, if states == 3 { 4 } else { 2 })
+  repair = find(Entries { rule, marked }, puzzle, most, time_limit.unlimited) else {
+    expect not can_delete(rule, loose, most, puzzle)
+    return
+  }
+
+  changed = changed_views(rule, repair.table.rule)
+  expect changed.size == repair.size <= most and changed.all(view => loose.has(view))
+  expect solution.plain_check(repair.table.rule, puzzle).rule.states == states
+  expect not can_delete(rule, loose, repair.size - 1, puzzle)
+}
+
+// Every entry that two cells need is wrong.
+const all_wrong = "|G. -> ., G.| -> ., |GG -> ., GG| -> ., |.G -> ., .G| -> ."
+
+fn size_of_repair(text: Str, most: Int) -> Int? {
+  find(entries.parse(text, 3), puzzle_of("2"), most, time_limit.unlimited)?.size
+}
+
+test "a firm entry is never changed, even if that takes more changes or leaves none" {
+  expect size_of_repair(all_wrong, 9) == 2
+  expect size_of_repair(all_wrong, 1) is none
+  expect size_of_repair("{all_wrong}, |G. -> .!", 9) == 3
+  expect size_of_repair("{all_wrong}, |G. -> .!, G.| -> .!", 9) is none
+}
+
+test "a repair that has no time claims nothing" {
+  limit = TimeLimit { end: Clock.monotonic() }
+  expect find(entries.parse(all_wrong, 3), puzzle_of("2"), 9, limit) fails OutOfTime {}
+}
