@@ -3,8 +3,15 @@ import ./rules { Rule, StateCount, Symbol, View, blank, letters }
 
 pub data BadLine { number: Int, message: LogLine }
 
-// What a student typed: a table, and the entries in it that have a ! after them.
-pub data Entries { rule: Rule, marked: Set<View> = Set() }
+// This line has the entry for this view.
+pub data Place { line: Int, view: View }
+
+// What a student typed.
+pub data Entries {
+  rule: Rule,
+  marked: Set<View> = Set(),   // the entries that have a ! after any copy
+  places: Set<Place> = Set(),  // by line, and then from left to right
+}
 
 // A repair may not change it.
 pub fn Entries.is_firm(self, view: View) -> Bool { @marked.has(view) or view.is_quiet() }
@@ -71,7 +78,7 @@ pub fn parse(text: Str, states: StateCount) -> Entries {
     if other.states == states and has_all_of(other, lines_in(text)) { succeeds }
   }
 
-  var rule = Rule.new(states), marked = Set<View>()
+  var rule = Rule.new(states), marked = Set<View>(), places = Set<Place>()
   lines = text.lines().flat_map(line => line.split('\r').list())
   for index, line in lines {
     invariant rule.states == states and has_all_of(rule, lines[..index])
@@ -101,10 +108,11 @@ pub fn parse(text: Str, states: StateCount) -> Entries {
         else fail BadLine { number, message: "expected an entry such as |G. -> A" }
       rule.choose(view, next) catch refusal { fail BadLine { number, message: refusal.message } }
       if is_marked { marked.add(view) }
+      places.add(Place { line: number, view })
     }
   }
 
-  Entries { rule, marked }
+  Entries { rule, marked, places }
 }
 
 fn parse_entry(entry: Str) -> (View, Symbol, Bool)? {

@@ -25,7 +25,7 @@ test "a line that isn't an entry is refused" {
 test "an entry is marked if any copy of it is, whatever the spaces" {
   text =
     each("|G. -> A!", "|G.->A  ! # sure", "|G. -> A !, |G. -> A", "|G. -> A\n|G. -> A!\n|G. -> A!")
-  Entries { rule, marked } = parse("G.| -> A # not sure!\n..| -> .!\n{text}", 4)
+  Entries { rule, marked, .. } = parse("G.| -> A # not sure!\n..| -> .!\n{text}", 4)
   expect format(rule, marked) == "... -> .\n..| -> .!\nG.| -> A\n|.. -> .\n|.| -> .\n|G. -> A!\n"
 }
 

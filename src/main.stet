@@ -4,6 +4,7 @@ import ./drawing
 import ./entries { Entries }
 import ./puzzle { Deadline, Lengths, Puzzle, Span }
 import ./reasons { is_impossible }
+import ./repair { Repair }
 import ./rules { Rule, StateCount, View }
 import ./solution { Flaw, Solution, solves }
 import ./solver
@@ -28,16 +29,23 @@ data Options {
   exact: Bool,  // flash on the deadline, and not sooner
   entries: cli.FileOrDash?,  // your own entries, such as |G. -> A
   check: Bool,  // run your entries as they are, with no search
-  time_limit: Duration?,  // give up the search or the check after this long, such as 30s
-  out: cli.File?,  // save an accepted table, as entries
+  repair: ChangeCount?,  // if your entries rule out every table, say how to change up to K of them
+  // give up the search, the repair or the check after this long, such as 30s
+  time_limit: Duration?,
+  out: cli.File?,               // save an accepted table, as entries
   pictures: Pictures = :every,  // which lengths to draw
 }
+  where repair is none or entries is not none, "--repair needs --entries",
+    repair is none or not check, "--repair can't be used with --check"
+
+type ChangeCount = Int where 1 <= it <= 9
 
 Options is cli.Cli {
   states as "-s --states N",
   lengths as "-n --lengths LIST",
   deadline as "-d --deadline TICK",
   entries as "-e --entries FILE",
+  repair as "--repair K",
   time_limit as "-t --time-limit TIME",
   out as "-o --out FILE",
   pictures as "--pictures"
@@ -188,9 +196,32 @@ fn search(given: Entries, puzzle: Puzzle, options: Options) -> u8 {
       table = if options.entries is none { "table" } else { "table that keeps your entries" }
       Console.print("Impossible: with {given.rule.states} states, no {table} makes all cells")
       Console.print("flash together {puzzle.timing()} for n = {puzzle.lengths}.")
+      if options.repair is some(most) {
+        _ = Stdout.flush()  // The verdict mustn't wait for the advice.
+        limit = TimeLimit { end: options.time_limit.map(allowed => start + allowed) }
+        advise(given, puzzle, most, limit)
+      }
+
       rejected
     }
   }
+}
+
+fn advise(given: Entries, puzzle: Puzzle, most: ChangeCount, limit: TimeLimit) {
+  proved require is_impossible(given.rule, puzzle)
+
+  found = repair.find(given, puzzle, most, limit) catch OutOfTime(_) {
+    Console.print("\nUndecided: time ran out before a repair was found or ruled out.")
+    return
+  }
+
+  smallest = found else {
+    Console.print("\nNo repair: changing up to {most} of your entries isn't enough.")
+    return
+  }
+
+  Console.print("\nRepair: changing {smallest.size} of your entries is enough, and fewer isn't.")
+  for change in smallest.changes(given) { Console.print("{change}") }
 }
 
 fn check(given: Entries, puzzle: Puzzle, options: Options) -> u8 {

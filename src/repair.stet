@@ -3,7 +3,7 @@
 // It tries each way to make one change, then each way to make two, and so on. A table with those
 // changes is an ordinary search, which may be quick or take for ever. So a pass gives each table
 // only so many rounds, and the next pass gives more.
-import ./entries { Entries }
+import ./entries { Entries, Place }
 import ./puzzle { Puzzle }
 import ./reasons { is_answer, is_impossible }
 import ./rules { Rule, Symbol, View, blank, flash }
@@ -39,8 +39,25 @@ pub spec fn needs_at_least(count: Int, given: Entries, puzzle: Puzzle) -> Bool {
   }
 }
 
+pub data Change { line: Int, view: View, from: Symbol, to: Symbol }
+
+pub Change is Shown {
+  fn text(self) -> Text {
+    "line {@line}: change {@view.letters()} -> {rules.letter(@from)} to {rules.letter(@to)}"
+  }
+}
+
 // A table that works, and how many of the given entries it changes.
 pub data Repair { table: Solution, size: Int }
+
+// Returns what to edit in the student's file, in the file's order.
+pub fn Repair.changes(self, given: Entries) -> List<Change> {
+  given.places.filter_map(place => {
+    Place { line, view } = place
+    (from, to) = (given.rule.next(view), @table.rule.next(view))
+    if from == to { none } else { Change { line, view, from, to } }
+  })
+}
 
 // Returns a smallest repair, unless it would take more than this many changes.
 pub fn find(given: Entries, puzzle: Puzzle, most: Int, limit: TimeLimit) -> Repair? {
