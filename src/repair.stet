@@ -1,17 +1,22 @@
 // Looks for the fewest of a student's entries that have to change before a table can work.
 //
-// It tries each way to make one change, then each way to make two, and so on. A table with those
-// changes is an ordinary search, which may be quick or take for ever. So a pass gives each table
-// only so many rounds, and the next pass gives more.
+// It tries one change, then two, and so on. Each change is to a suspect: one of a few entries that
+// can't all stay. A table with those changes needs an ordinary search, which may be quick or take
+// for ever. So a pass gives each table only so many rounds, and the next pass gives more.
 import ./entries { Entries, Place }
 import ./puzzle { Puzzle }
 import ./reasons { is_answer, is_impossible }
 import ./rules { Rule, Symbol, View, blank, flash }
+import ./search
 import ./solution { Solution, solves }
 import ./solver
 import ./time_limit { OutOfTime, TimeLimit }
 
 const first_rounds = 4
+
+// Most tables go wrong almost at once, so each gets a glance before a proper search.
+const glance_steps = 1024
+const glances_per_round = 32
 
 // The tables that a pass left undecided share this many times its work in the next one.
 const growth = 4
@@ -82,7 +87,7 @@ pub fn find(given: Entries, puzzle: Puzzle, most: Int, limit: TimeLimit) -> Repa
       var pass = Pass { given: given.rule, puzzle, limit, rounds }
       if pass.explore(firm, loose, size) is some(table) { return Repair { table, size } }
       if pass.undecided_count == 0 { break }
-      rounds = growth * pass.work / pass.undecided_count
+      rounds = growth * pass.work / (glances_per_round * pass.undecided_count)
     }
   }
 
@@ -94,7 +99,7 @@ type Pass {
   puzzle: Puzzle,
   limit: TimeLimit,
   rounds: Int,    // for each table
-  work: Int = 0,  // in rounds, and not in time, so that every machine finds the same repair
+  work: Int = 0,  // in glances, and not in time, so that every machine finds the same repair
   undecided_count: Size = 0,
 }
 
@@ -103,13 +108,14 @@ fn Pass.explore(edit self, settled: Rule, loose: [View], changes: Size) -> Solut
   if changes > loose.size { return none }
   if changes == 0 { return @attempt(with_given(settled, @given, loose)) }
 
-  // Each entry in turn is the first that changes.
-  var kept = copy settled
-  for at, view in loose {
+  // Each suspect in turn is the first that changes.
+  var kept = copy settled, views = copy loose
+  suspect_count = @bring_suspects_forward(settled, edit views)
+  for at, view in views[..suspect_count] {
     for state in kept.waiting_states() + [flash] {
       if state == @given.next(view) { continue }
       changed = with_entry(kept, view, state)
-      if @explore(changed, loose[at + 1..], changes - 1) is some(table) { return table }
+      if @explore(changed, views[at + 1..], changes - 1) is some(table) { return table }
     }
 
     kept = with_entry(kept, view, @given.next(view))
@@ -118,19 +124,49 @@ fn Pass.explore(edit self, settled: Rule, loose: [View], changes: Size) -> Solut
   none
 }
 
-fn Pass.attempt(edit self, rule: Rule) -> Solution? {
+// Moves some entries that can't all stay to the front, and returns how many there are. They're as
+// few as glances can show, and otherwise all.
+fn Pass.bring_suspects_forward(edit self, settled: Rule, edit views: [View]) -> Size {
+  if not @glance(with_given(settled, @given, views)) { return views.size }
+
+  // The first `count` can't all stay. It lets the last of them go, faster while that's still so,
+  // and moves one that it can't spare to the front.
+  var needed: Size = 0, count = views.size, stride = 1
+  while needed < count {
+    fewer = max(needed, count - stride)
+    if @glance(with_given(settled, @given, views[..fewer])) {
+      (count, stride) = (fewer, 2 * stride)
+    } else if fewer < count - 1 {
+      stride = 1
+    } else {
+      views[needed..count].rotate_right(1)
+      (needed, stride) = (needed + 1, 1)
+    }
+  }
+
+  count
+}
+
+// Says whether it's soon clear that no table keeps these entries.
+fn Pass.glance(edit self, rule: Rule) -> Bool {
   if @limit.is_reached() { fail OutOfTime {} }
+  @work += 1
+  search.is_soon_ruled_out(rule, @puzzle, glance_steps)
+}
+
+fn Pass.attempt(edit self, rule: Rule) -> Solution? {
+  if @glance(rule) { return none }
   var rounds = 1
   answer = solver.solve(rule, @puzzle, _ => {
     rounds += 1
     rounds <= @rounds and not @limit.is_reached()
   }) catch _ {
-    @work += @rounds
+    @work += glances_per_round * @rounds
     @undecided_count += 1
     return none
   }
 
-  @work += rounds
+  @work += glances_per_round * rounds
   if answer is :solved(table) { table } else { none }
 }
 

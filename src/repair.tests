@@ -1,5 +1,5 @@
 import random
-import ./helpers { puzzle_of, random_rule }
+import ./helpers { mazoyer, puzzle_of, random_rule }
 import ./model
 import ./order { Order }
 
@@ -62,6 +62,27 @@ test "a firm entry is never changed, even if that takes more changes or leaves n
   expect size_of_repair(all_wrong, 1) is none
   expect size_of_repair("{all_wrong}, |G. -> .!", 9) == 3
   expect size_of_repair("{all_wrong}, |G. -> .!, G.| -> .!", 9) is none
+}
+
+test "the suspects are just the entries behind a failure" {
+  given = entries.parse(mazoyer.replace("|G. -> A", "|G. -> *"), 6)
+  var pass = Pass {
+    given: given.rule,
+    puzzle: puzzle_of("2-20"),
+    limit: time_limit.unlimited,
+    rounds: first_rounds,
+  }
+
+  var views = given.rule.views().filter(view => given.rule.next(view) != blank)
+  count = pass.bring_suspects_forward(Rule.new(6), edit views)
+  expect views[..count].map(view => view.letters()) == ["|G."] and views.size == 121
+}
+
+test "two slips in Mazoyer's table are both found" {
+  given = entries.parse(mazoyer.replace("GG. -> B", "GG. -> *").replace("G.. -> C", "G.. -> *"), 6)
+  repair = find(given, puzzle_of("2-20"), 9, time_limit.unlimited) else panic("there's a repair")
+  expect repair.changes(given).map(change => "{change}")
+    == ["line 4: change G.. -> * to C", "line 11: change GG. -> * to B"]
 }
 
 test "a repair that has no time claims nothing" {

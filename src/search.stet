@@ -126,6 +126,21 @@ pub fn Search.restart(edit self, assumed: [Pick], length: Length, tries: Int) {
   @start_chain(length)
 }
 
+// Says whether a lone search rules out every table in about this many steps. It's far cheaper to
+// start than a sweep.
+pub fn is_soon_ruled_out(given: Rule, puzzle: Puzzle, steps: Int) -> Bool {
+  claim if result { reasons.is_impossible(given, puzzle) }
+
+  var search = Search.new<1>(given, puzzle), remaining = steps
+  loop {
+    match search.run(edit remaining) {
+      :entered(_) => {}
+      :searching | :found | :gave_up => return false
+      :exhausted => return search.final_blame.latest() is none
+    }
+  }
+}
+
 fn states_named_by(given: Rule) -> States {
   claim names_given(result, given)
 
