@@ -21,6 +21,9 @@ const glances_per_round = 32
 // The tables that a pass left undecided share this many times its work in the next one.
 const growth = 4
 
+// A pass does this many times the work that's then spent on asking whether any change could help.
+const work_per_aside = 4
+
 // The table works, and has a result for each given entry, which for a firm one is the given result.
 pub spec fn is_repair(rule: Rule, given: Entries, puzzle: Puzzle) -> Bool {
   solves(rule, puzzle) and rule.states == given.rule.states and every view: View {
@@ -86,6 +89,8 @@ pub fn find(given: Entries, puzzle: Puzzle, most: Int, limit: TimeLimit) -> Repa
     loop {
       var pass = Pass { given: given.rule, puzzle, limit, rounds }
       if pass.explore(firm, loose, size) is some(table) { return Repair { table, size } }
+      if pass.undecided_count == 0 and size == most { return none }
+      if pass.is_hopeless(firm) { return none }
       if pass.undecided_count == 0 { break }
       rounds = growth * pass.work / (glances_per_round * pass.undecided_count)
     }
@@ -122,6 +127,13 @@ fn Pass.explore(edit self, settled: Rule, loose: [View], changes: Size) -> Solut
   }
 
   none
+}
+
+// Says whether the firm entries alone rule out every table, if a short search can tell.
+fn Pass.is_hopeless(self, firm: Rule) -> Bool {
+  rounds = @work / (glances_per_round * work_per_aside)
+  var aside = Pass { given: @given, puzzle: @puzzle, limit: @limit, rounds }
+  aside.attempt(firm) is none and aside.undecided_count == 0
 }
 
 // Moves some entries that can't all stay to the front, and returns how many there are. They're as
