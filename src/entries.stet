@@ -36,6 +36,13 @@ spec fn spells(item: [u8], view: View, next: Symbol) -> Bool {
     and last == letters[next]
 }
 
+spec fn is_for(item: [u8], view: View) -> Bool {
+  squeezed(item) is [left, own, right, ..]
+    and left == letters[view.left]
+    and own == letters[view.own]
+    and right == letters[view.right]
+}
+
 spec fn is_empty(item: [u8]) -> Bool {
   every char in utf8_chars(item) { is_blank_char(char) }
 }
@@ -59,6 +66,22 @@ spec fn is_typed(lines: [Str], view: View, next: Symbol) -> Bool {
   }
 }
 
+spec fn has_entry_for(items: [List<u8>], view: View) -> Bool {
+  any item in items { is_for(item, view) }
+}
+
+spec fn has_mark_for(items: [List<u8>], view: View) -> Bool {
+  any item in items { is_for(item, view) and has_mark(item) }
+}
+
+spec fn is_marked_in(lines: [Str], view: View) -> Bool {
+  any line in lines { has_mark_for(items_in(line), view) }
+}
+
+spec fn is_place_in(lines: [Str], place: Place) -> Bool {
+  1 <= place.line <= lines.size and has_entry_for(items_in(lines[place.line - 1]), place.view)
+}
+
 pub fn parse(text: Str, states: StateCount) -> Entries {
   // The table has every entry that was typed. Its only others keep resting cells at rest.
   claim if succeeds {
@@ -71,6 +94,16 @@ pub fn parse(text: Str, states: StateCount) -> Entries {
         or view.is_quiet()
         or is_typed(lines_in(text), view, result.rule.next(view))
     }
+  }
+
+  // An entry is marked if any copy of it is, and its places are all the lines that have it.
+  claim if succeeds {
+    (every view: View {
+      result.marked.has(view) == is_marked_in(lines_in(text), view)
+    })
+      and every place: Place {
+        result.places.has(place) == is_place_in(lines_in(text), place)
+      }
   }
 
   // The text is refused only if no table could have all that it says.
@@ -90,6 +123,9 @@ pub fn parse(text: Str, states: StateCount) -> Entries {
       if other.states == states and has_all_of(other, lines) { other.keeps(rule) }
     }
 
+    invariant every view: View { marked.has(view) == is_marked_in(lines[..index], view) }
+    invariant every place: Place { places.has(place) == is_place_in(lines[..index], place) }
+
     number = index + 1
     (listed, _) = line.cut('#')
     for at, entry in listed.split(',').list() {
@@ -101,6 +137,17 @@ pub fn parse(text: Str, states: StateCount) -> Entries {
 
       invariant every other: Rule {
         if other.states == states and has_all_of(other, lines) { other.keeps(rule) }
+      }
+
+      invariant every view: View {
+        marked.has(view)
+          == (is_marked_in(lines[..index], view) or has_mark_for(items_in(line)[..at], view))
+      }
+
+      invariant every place: Place {
+        places.has(place)
+          == (is_place_in(lines[..index], place)
+            or (place.line == number and has_entry_for(items_in(line)[..at], place.view)))
       }
 
       if entry.is_blank() { continue }

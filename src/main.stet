@@ -4,7 +4,7 @@ import ./drawing
 import ./entries { Entries }
 import ./puzzle { Deadline, Lengths, Puzzle, Span }
 import ./reasons { is_impossible }
-import ./repair { Repair }
+import ./repair { Change }
 import ./rules { Rule, StateCount, View }
 import ./solution { Flaw, Solution, solves }
 import ./solver
@@ -167,6 +167,16 @@ fn search(given: Entries, puzzle: Puzzle, options: Options) -> u8 {
   claim every accept(_, _, _) returned code { result == code }
   claim before accept(_, marked, passed) { marked == given.marked and identical(passed, options) }
 
+  // A repair is of what was typed, and is only advice.
+  claim before advise(typed, asked, most, limit) {
+    identical(typed, given)
+      and asked == puzzle
+      and options.repair == most
+      and (limit.end is none) == (options.time_limit is none)
+  }
+
+  claim if advise called { result == rejected and accept never called }
+
   start = Clock.monotonic()
   var next_note = note_interval
   answer = solver.solve(given.rule, puzzle, furthest => {
@@ -209,6 +219,26 @@ fn search(given: Entries, puzzle: Puzzle, options: Options) -> u8 {
 
 fn advise(given: Entries, puzzle: Puzzle, most: ChangeCount, limit: TimeLimit) {
   proved require is_impossible(given.rule, puzzle)
+  claim before repair.find(typed, asked, count, allowed) {
+    identical(typed, given) and asked == puzzle and count == most and allowed == limit
+  }
+
+  // What's printed is what was found, and nothing else.
+  claim repair.find called
+  claim if repair.find failed _ {
+    io.printed() == "\nUndecided: time ran out before a repair was found or ruled out.\n".bytes
+  }
+
+  claim if repair.find returned none {
+    io.printed() == "\nNo repair: changing up to {most} of your entries isn't enough.\n".bytes
+  }
+
+  claim not repair.find returned some(_) or print_repair called
+  claim before print_repair(size, changes) {
+    any repair.find(_, _, _, _) returned some(smallest) {
+      size == smallest.size and changes == smallest.changes(given)
+    }
+  }
 
   found = repair.find(given, puzzle, most, limit) catch OutOfTime(_) {
     Console.print("\nUndecided: time ran out before a repair was found or ruled out.")
@@ -220,8 +250,21 @@ fn advise(given: Entries, puzzle: Puzzle, most: ChangeCount, limit: TimeLimit) {
     return
   }
 
-  Console.print("\nRepair: changing {smallest.size} of your entries is enough, and fewer isn't.")
-  for change in smallest.changes(given) { Console.print("{change}") }
+  print_repair(smallest.size, smallest.changes(given))
+}
+
+fn print_repair(size: Int, changes: [Change]) {
+  claim io.printed()
+    == "\nRepair: changing {size} of your entries is enough, and fewer isn't.\n".bytes
+      + changes.flat_map(change => "{change}\n".bytes)
+
+  Console.print("\nRepair: changing {size} of your entries is enough, and fewer isn't.")
+  spec heading = "\nRepair: changing {size} of your entries is enough, and fewer isn't.\n".bytes
+  for at, change in changes {
+    invariant io.printed() == heading + changes[..at].flat_map(done => "{done}\n".bytes)
+
+    Console.print("{change}")
+  }
 }
 
 fn check(given: Entries, puzzle: Puzzle, options: Options) -> u8 {

@@ -156,6 +156,9 @@ pub fn Rule.neighbors(self) -> List<Symbol> {
 // Returns every view that the table has room for.
 pub fn Rule.views(self) -> List<View> {
   claim every view: View { result.has(view) == view.fits(@states) }
+  claim every j in 0..result.size {
+    every i in 0..j { result[i] != result[j] }
+  }
 
   var views = List<View>()
   (owns, neighbors) = (@waiting_states(), @neighbors())

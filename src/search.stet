@@ -133,12 +133,18 @@ pub fn is_soon_ruled_out(given: Rule, puzzle: Puzzle, steps: Int) -> Bool {
 
   var search = Search.new<1>(given, puzzle), remaining = steps
   loop {
+    invariant search.is_for(given, puzzle) and search.is_sound(:searching)
+
     match search.run(edit remaining) {
       :entered(_) => {}
       :searching | :found | :gave_up => return false
-      :exhausted => return search.final_blame.latest() is none
+      :exhausted => break
     }
   }
+
+  if search.final_blame.latest() is not none { return false }
+  proof reasons.nothing_to_blame(search.case(search.choices.size), search.final_blame)
+  true
 }
 
 fn states_named_by(given: Rule) -> States {
