@@ -197,7 +197,6 @@ fn Pass.explore(edit self, settled: Rule, loose: [View], changes: Size) -> Solut
     }
 
     for tried, state in states {
-      invariant @is_like(old self) and @undecided_count >= undecided_count
       invariant if @undecided_count == undecided_count {
         every rule: Rule {
           if is_way(rule, settled, views, @puzzle) and differences(rule, @given, views) == changes {
@@ -241,11 +240,11 @@ fn Pass.bring_suspects_forward(edit self, settled: Rule, edit views: [View]) -> 
 
   if not @glance(with_given(settled, @given, views)) { return views.size }
 
-  // The first `count` can't all stay. It lets the last of them go, faster while that's still so,
-  // and moves one that it can't spare to the front.
+  // It lets entries go from the back, faster as it succeeds, and moves one that it can't spare to
+  // the front.
   var needed: Size = 0, count = views.size, stride = 1
   while needed < count {
-    invariant count <= views.size and stride >= 1 and is_permutation(views, old views)
+    // The first `count` are always enough to rule out every table.
     invariant cannot_all_stay(views[..count], settled, @given, @puzzle)
 
     fewer = max(needed, count - stride)
@@ -258,7 +257,6 @@ fn Pass.bring_suspects_forward(edit self, settled: Rule, edit views: [View]) -> 
       views[needed..count].rotate_right(1)
       prove views[needed] == before[count - 1]
       prove every i in needed..count - 1 { views[i + 1] == before[i] }
-      prove every i in 0..count { views[..count].has(before[i]) }
       (needed, stride) = (needed + 1, 1)
     }
   }
@@ -307,13 +305,7 @@ fn with_given(take rule: Rule, given: Rule, views: [View]) -> Rule {
     other.keeps(result) == has_given(other, old rule, given, views)
   }
 
-  for at, view in views {
-    invariant every other: Rule {
-      other.keeps(rule) == has_given(other, old rule, given, views[..at])
-    }
-
-    rule = with_entry(rule, view, given.next(view))
-  }
+  for view in views { rule = with_entry(rule, view, given.next(view)) }
 
   rule
 }

@@ -138,13 +138,9 @@ pub fn is_soon_ruled_out(given: Rule, puzzle: Puzzle, steps: Int) -> Bool {
     match search.run(edit remaining) {
       :entered(_) => {}
       :searching | :found | :gave_up => return false
-      :exhausted => break
+      :exhausted => return search.final_blame.latest() is none
     }
   }
-
-  if search.final_blame.latest() is not none { return false }
-  proof reasons.nothing_to_blame(search.case(search.choices.size), search.final_blame)
-  true
 }
 
 fn states_named_by(given: Rule) -> States {

@@ -36,9 +36,6 @@ proof fn first_change(rule: Rule, given: Rule, views: [View], at: Int) {
   require 0 <= at < views.size, rule.next(views[at]) != given.next(views[at])
   require every view in views[..at] { rule.next(view) == given.next(view) }
   claim differences(rule, given, views) == 1 + differences(rule, given, views[at + 1..])
-
-  prove differences(rule, given, views[..at]) == 0
-  prove views == views[..at] + [views[at]] + views[at + 1..]
 }
 
 proof fn order_is_ignored(a: [View], b: [View], settled: Rule, given: Rule, puzzle: Puzzle) {
