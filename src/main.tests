@@ -363,6 +363,17 @@ test "a repair that runs out of time leaves the verdict as it was" with scenario
   })
 }
 
+test "the repair gets only the time that the search has left" with scenarios {
+  (elapsed, outcome) = each((9s, "\nRepair:"), (10s, "\nUndecided:"))
+  with_tool(() => {
+    start = Clock.monotonic()
+    Clock.monotonic.answer_next(start)
+    Clock.monotonic.answer_next(start + elapsed)
+    advised = run_command("-s 4 -n 2-3 -e - --repair 1 -t 10s", input: "|G. -> *")
+    expect advised.exit_code == 1 and advised.stdout.contains(outcome)
+  })
+}
+
 test "--repair makes no difference unless the entries are to blame" with scenarios {
   request = each("-s 4 -n 2", "-s 4 -n 2-30 -d 25", "-s 5 -n 2-100 -t 0s")
   with_tool(() => {

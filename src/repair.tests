@@ -85,6 +85,12 @@ test "two slips in Mazoyer's table are both found" {
     == ["line 4: change G.. -> * to C", "line 11: change GG. -> * to B"]
 }
 
+// Ruling out some of the other changes would take far longer than a test may run.
+test "a hard change doesn't hold up an easy one" {
+  given = entries.parse(mazoyer.replace(".CA -> A", ".CA -> C"), 6)
+  expect find(given, puzzle_of("2-20"), 1, time_limit.unlimited)?.size == 1
+}
+
 test "a repair that has no time claims nothing" {
   limit = TimeLimit { end: Clock.monotonic() }
   expect find(entries.parse(all_wrong, 3), puzzle_of("2"), 9, limit) fails OutOfTime {}
