@@ -1,14 +1,17 @@
 # Notes
 
 ## Open questions
-None.
+- The ticket says to add the lengths in a `# Checked with …` line to an accepted table's list. But that
+  line stays as it was when I edit an entry or make a repair, and then it can be false, which would
+  break rule 4. So its lengths are run again, and those that fail, or that the time limit leaves no
+  time for, are left out. That takes as long as checking them did before. Is the wait acceptable?
 
 ## Rules that must always hold
 1. With an accepted table, every cell flashes on the same tick, by the deadline, and none flashes
    sooner, at every length that I asked for.
 2. A resting cell with resting neighbors stays at rest.
 3. The entries that I gave are never changed. A repair is only advice.
-4. Success is claimed only for lengths that were checked.
+4. Success is claimed only for lengths that were checked, with the very table that's accepted.
 5. I'm told that no table exists only if none does.
 6. The table and the pictures that I see are the ones that were checked.
 7. I'm told that a row repeats only if it does, at the two ticks that are named.
@@ -17,6 +20,10 @@ None.
 9. If I make exactly the changes that a repair lists, a table with my entries works at every length
    that I asked for. None of those changes is to a firm entry.
 10. I'm told that fewer changes, or up to K, aren't enough only if that's true.
+11. A request gets the same verdict, exit code, table and pictures with a `# Checked with …` line as
+    without it.
+12. An accepted table's list has every length that I asked for, and is the same on the screen and in
+    the saved file.
 
 ## Other rules
 - "None early" means before the other cells, so a chain may flash together ahead of its deadline.
@@ -38,7 +45,8 @@ None.
 - Each number in a deadline has to fit in a signed 32-bit integer.
 - A length that's over the cap is refused before any entries are read.
 - The time limit starts once the entries are read. It covers `--check`, or the search and the repair
-  together, and not the final check of a table that either finds, or the pictures.
+  together, and not the final check of a table that either finds, or the pictures. The lengths in a
+  `# Checked with …` line get the time that's left.
 - A long search reports the longest chain it has reached every 10 seconds, on standard error. A
   repair reports nothing until it ends.
 - A `!` with no entry before it, or a second one, is refused with its line.
@@ -48,3 +56,8 @@ None.
   "Undecided".
 - An entry that's typed twice on one line is listed once for that line, at its first place.
 - If the search blames the deadline, no repair is looked for, since no entries could meet it.
+- The list in a `# Checked with …` line may be any that `--lengths` reads, even one that's out of
+  order. The rest has to be just as `--out` writes it, so `3n+0` doesn't count for `3n`.
+- A byte order mark before that line is ignored.
+- Each of that line's lengths is kept or left out by itself, and a note on standard error lists those
+  that were left out.
