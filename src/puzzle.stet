@@ -5,6 +5,8 @@ pub type Length = Int where 1 <= it < 1 << 31
 
 pub data Span { first: Length, last: Length } where first <= last
 
+pub fn Span.only(length: Length) -> Span { Span { first: length, last: length } }
+
 pub type Lengths { pub readonly spans: List<Span> } where spans.size > 0
   claim are_apart(@spans)
 
@@ -20,6 +22,14 @@ spec fn cover(spans: [Span], length: Int) -> Bool {
 }
 
 pub spec fn Lengths.has(self, length: Int) -> Bool { cover(@spans, length) }
+
+// The spans may be in any order, and may overlap.
+pub fn Lengths.of(spans: [Span]) -> Lengths {
+  require spans.size > 0
+  claim every length: Int { result.has(length) == cover(spans, length) }
+
+  Lengths { spans: merged(spans.sorted_by(span => span.first)) }
+}
 
 pub fn Lengths.shortest(self) -> Length {
   claim @has(result) and every other: Int {
@@ -46,6 +56,22 @@ pub fn Lengths.after(self, length: Length) -> Length? {
 
   span = try @spans.first_where(span => span.last > length)
   max(span.first, length + 1)
+}
+
+// Returns each of these lengths that the other list lacks, in rising order.
+pub fn Lengths.missing_from(self, other: Lengths) -> List<Length> {
+  claim every length: Length {
+    result.has(length) == (@has(length) and not other.has(length))
+  }
+
+  var missing = List<Length>()
+  for span in @spans {
+    for length in span.first..span.last + 1 {
+      if not other.spans.any(held => held.first <= length <= held.last) { missing.push(length) }
+    }
+  }
+
+  missing
 }
 
 pub Lengths is Shown {
@@ -79,7 +105,7 @@ pub Lengths is FromText {
       given.push(try parse_span(item))
     }
 
-    Lengths { spans: merged(given.sorted_by(span => span.first)) }
+    Lengths.of(given)
   }
 }
 

@@ -25,6 +25,13 @@ test "the lengths are just those that were named" (first: (Few, Few), more: List
   expect Lengths.read("{lengths}") == lengths
 }
 
+test "the lengths that another list lacks are found" {
+  lengths = Lengths.read("2-8,12") else panic("they're valid")
+  other = Lengths.read("1-2,4-5,8-11") else panic("they're valid")
+  expect lengths.missing_from(other) == [3, 6, 7, 12]
+  expect lengths.missing_from(lengths).is_empty()
+}
+
 test "bad lengths are refused" {
   expect Lengths.read(each("", "0", "3-2", "2-", "-2", "2,,3", "2-3-4", "x", "2147483648")) is none
 }

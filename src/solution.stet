@@ -1,7 +1,8 @@
 // A table is accepted only here, by running it at every length.
+import cores
 import ./chain { Run }
 import ./endings
-import ./puzzle { Length, Puzzle }
+import ./puzzle { Length, Lengths, Puzzle, Span }
 import ./rules { Rule }
 import ./signals
 import ./survey
@@ -119,4 +120,38 @@ pub fn check_within(rule: Rule, puzzle: Puzzle, limit: TimeLimit) -> Solution {
 
 spec fn is_before(length: Int, next: Length?) -> Bool {
   if next is some(first) { length < first } else { true }
+}
+
+// This many lengths keep every core busy, and are quick to abandon when time runs out.
+const lengths_per_round = 192
+
+// Adds those of these lengths that the table is seen to work at, before time runs out.
+pub fn Solution.widened(self, more: Lengths, limit: TimeLimit) -> Solution {
+  table = wide.Table.new(@rule)
+  var spans = copy @puzzle.lengths.spans
+  for round in more.missing_from(@puzzle.lengths).chunks(lengths_per_round) {
+    if limit.is_reached() { break }
+    doubts = survey.doubtful(table, @puzzle, round, limit)
+    verdicts = cores.map(round, length => {
+      not doubts.has(length) or is_seen_to_work(table, @rule, @puzzle, length, limit)
+    })
+
+    for at, length in round {
+      if verdicts[at] { spans.push(Span.only(length)) }
+    }
+  }
+
+  Solution { rule: @rule, puzzle: Puzzle { ..@puzzle, lengths: Lengths.of(spans) } }
+}
+
+fn is_seen_to_work(
+  table: wide.Table,
+  rule: Rule,
+  puzzle: Puzzle,
+  length: Length,
+  limit: TimeLimit,
+) -> Bool {
+  run = endings.find(table, length, puzzle.deadline.tick(length), limit) catch _ { return false }
+  check_run(rule, puzzle, length, run) catch _ { return false }
+  true
 }

@@ -5,6 +5,9 @@ import ./helpers { mazoyer, puzzle_of, random_rule }
 
 const pair_only = "|G. -> G, G.| -> G, |GG -> *, GG| -> *"
 
+const counter =
+  "|G| -> A, |A| -> B, |B| -> C, |C| -> D, |D| -> E, |E| -> H, |H| -> I, |I| -> J, |J| -> *"
+
 test "a table that works at every length is accepted" {
   expect check(entries.parse(mazoyer, 6).rule, puzzle_of("2-12,33")).rule.states == 6
   expect check(entries.parse(pair_only, 3).rule, puzzle_of("2")).rule.states == 3
@@ -19,8 +22,6 @@ test "the shortest length that fails is named" {
 }
 
 test "a chain that's too slow for the survey is still judged" {
-  counter =
-    "|G| -> A, |A| -> B, |B| -> C, |C| -> D, |D| -> E, |E| -> H, |H| -> I, |I| -> J, |J| -> *"
   expect check(entries.parse(counter, 11).rule, puzzle_of("1", "9")).rule.states == 11
   expect check(entries.parse(counter, 11).rule, puzzle_of("1", "8")) fails Flaw { length: 1, .. }
 }
@@ -59,4 +60,58 @@ test "time may run out while several batches are surveyed, and no verdict is giv
   _ = tasks.sleep(1s)
   for _ in 0..in_time { Clock.monotonic.answer_next(now) }
   expect check_within(rule, puzzle, limit) fails OutOfTime {}
+}
+
+fn widened_list(
+  rule: Rule,
+  puzzle: Puzzle,
+  more: Str,
+  limit: TimeLimit = time_limit.unlimited,
+) -> Text {
+  "{check(rule, puzzle).widened(puzzle_of(more).lengths, limit).puzzle.lengths}"
+}
+
+test "a solution gains just the lengths that its table works at" {
+  rule = entries.parse(mazoyer, 6).rule
+  expect widened_list(rule, puzzle_of("9-12,20"), "2-8") == "2-12,20"
+  expect widened_list(rule, puzzle_of("9-12"), "10-11") == "9-12"
+  expect widened_list(rule, puzzle_of("300"), "1-250") == "2-250,300"
+  expect widened_list(rule, puzzle_of("5", "20"), "1-30") == "2-11"
+  expect widened_list(rule, Puzzle { ..puzzle_of("11", "20"), is_exact: true }, "1-30") == "11"
+}
+
+test "a chain that's too slow for the survey is still gained" {
+  rule = entries.parse("{counter}, {pair_only}", 11).rule
+  expect widened_list(rule, puzzle_of("2", "9"), "1") == "1-2"
+  expect widened_list(rule, puzzle_of("2", "8"), "1") == "2"
+}
+
+// Mazoyer's table with one entry changed often fails at some lengths and works at longer ones.
+test "it gains the lengths that the plain check accepts" (seed: u64, is_exact: Bool) {
+  var rng = random.new(seed)
+  var lines = entries.format(entries.parse(mazoyer, 6).rule).lines().map(line => "{line}")
+  at = rng.below(lines.size)
+  lines[at] = "{lines[at][..7]}{rules.letters[rng.below(5)..][..1]}"
+  rule = entries.parse(lines.join("\n"), 6).rule catch _ { return }
+  deadline = ["2n-2", "3n", "n+9"][rng.below(3)]
+  working = List.filled_by(16, n => "{n + 1}").filter(length => {
+    flaw_in(rule, Puzzle { ..puzzle_of(length, deadline), is_exact }, plain_check) is none
+  })
+
+  asked = rng.choice(working) else return
+  expect widened_list(rule, Puzzle { ..puzzle_of(asked, deadline), is_exact }, "1-16")
+    == "{puzzle_of(working.join(",")).lengths}"
+}
+
+test "when time runs out, it keeps the lengths that were seen to work, and no others" {
+  (rule, puzzle) = (entries.parse(mazoyer, 6).rule, puzzle_of("2"))
+  checked = check(rule, puzzle)
+  now = Clock.monotonic()
+  limit = TimeLimit { end: now + 1s }
+  _ = tasks.sleep(1s)
+
+  // The clock is read before the round, and then at ticks 1 and 65.
+  (in_time, list) = each((0, "2"), (1, "2"), (2, "2-5"), (3, "2-5,40"))
+  for _ in 0..in_time { Clock.monotonic.answer_next(now) }
+  expect "{checked.widened(puzzle_of("1-5,40").lengths, limit).puzzle.lengths}" == list
 }
