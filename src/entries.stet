@@ -11,6 +11,7 @@ pub data Entries {
   rule: Rule,
   marked: Set<View> = Set(),   // the entries that have a ! after any copy
   places: Set<Place> = Set(),  // by line, and then from left to right
+  first_line: Text = "",       // as it was typed, with any comment
 }
 
 // A repair may not change it.
@@ -159,7 +160,7 @@ pub fn parse(text: Str, states: StateCount) -> Entries {
     }
   }
 
-  Entries { rule, marked, places }
+  Entries { rule, marked, places, first_line: lines.first() else "" }
 }
 
 fn parse_entry(entry: Str) -> (View, Symbol, Bool)? {

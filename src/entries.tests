@@ -14,6 +14,12 @@ test "a comment ends at a lone carriage return" {
   expect format(parse("# mine\r|G. -> A\r", 4).rule) == quiet_entries + "|G. -> A\n"
 }
 
+test "the first line is kept as it was typed, however it ends" {
+  (start, end) = (each("", "\u{feff}"), each("", "\n", "\r\n", "\r", "\r|G. -> A\n# more"))
+  expect parse("{start} # mine {end}", 4).first_line == " # mine "
+  expect parse("{start}{end}", 4).first_line == ""
+}
+
 test "a line that isn't an entry is refused" {
   line = each("G. -> A", "|G. A", "|G. -> AA", "|g. -> A", "|G. -> é", "|G. -> A |AA -> *")
   expect parse("\n{line}", 4) fails BadLine {

@@ -2,6 +2,7 @@ import cli
 import io
 import ./drawing
 import ./entries { Entries }
+import ./heading
 import ./puzzle { Deadline, Lengths, Puzzle, Span }
 import ./reasons { is_impossible }
 import ./repair { Change }
@@ -339,7 +340,7 @@ fn save(checked: Solution, marked: Set<View>, path: Path) {
 
   Solution { rule, puzzle } = checked
   io.save_or_print(path, add => {
-    add("# Checked with {rule.states} states, {puzzle.timing()}, for n = {puzzle.lengths}.\n")
+    add("{heading.format(rule.states, puzzle)}\n")
     add(entries.format(rule, marked))
   })
 }
