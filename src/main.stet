@@ -161,12 +161,19 @@ fn is_read_from(input: cli.FileOrDash, path: Path) -> Bool {
 }
 
 fn search(given: Entries, puzzle: Puzzle, options: Options) -> u8 {
-  claim before accept(checked, _, _) { checked.puzzle == puzzle and checked.rule.keeps(given.rule) }
+  claim before accept(checked, _, _, _) {
+    checked.puzzle == puzzle and checked.rule.keeps(given.rule)
+  }
+
   claim if result == rejected { is_impossible(given.rule, puzzle) }
   claim if result == undecided { options.time_limit is not none }
   claim result == rejected or result == undecided or accept called
-  claim every accept(_, _, _) returned code { result == code }
-  claim before accept(_, marked, passed) { marked == given.marked and identical(passed, options) }
+  claim every accept(_, _, _, _) returned code { result == code }
+  claim before accept(_, typed, passed, limit) {
+    identical(typed, given)
+      and identical(passed, options)
+      and (limit.end is none) == (options.time_limit is none)
+  }
 
   // A repair is of what was typed, and is only advice.
   claim before advise(typed, asked, most, limit) {
@@ -179,6 +186,7 @@ fn search(given: Entries, puzzle: Puzzle, options: Options) -> u8 {
   claim if advise called { result == rejected and accept never called }
 
   start = Clock.monotonic()
+  limit = TimeLimit { end: options.time_limit.map(allowed => start + allowed) }
   var next_note = note_interval
   answer = solver.solve(given.rule, puzzle, furthest => {
     elapsed = Clock.monotonic() - start
@@ -187,7 +195,7 @@ fn search(given: Entries, puzzle: Puzzle, options: Options) -> u8 {
       next_note = elapsed + note_interval
     }
 
-    not (options.time_limit is some(limit) and elapsed >= limit)
+    not (options.time_limit is some(allowed) and elapsed >= allowed)
   }) catch stopped {
     Console.print("Undecided: time ran out, and a table may or may not exist.")
     Console.print("The longest chain that the search reached was n = {stopped.furthest}.")
@@ -195,7 +203,7 @@ fn search(given: Entries, puzzle: Puzzle, options: Options) -> u8 {
   }
 
   match answer {
-    :solved(found) => accept(found, given.marked, options)
+    :solved(found) => accept(found, given, options, limit)
     :rushed(length) => {
       Console.print(
         "Impossible: for n = {length}, the deadline is tick {puzzle.deadline.tick(length)}, but with these"
@@ -209,7 +217,6 @@ fn search(given: Entries, puzzle: Puzzle, options: Options) -> u8 {
       Console.print("flash together {puzzle.timing()} for n = {puzzle.lengths}.")
       if options.repair is some(most) {
         _ = Stdout.flush()  // The verdict mustn't wait for the advice.
-        limit = TimeLimit { end: options.time_limit.map(allowed => start + allowed) }
         advise(given, puzzle, most, limit)
       }
 
@@ -269,10 +276,14 @@ fn print_repair(size: Int, changes: [Change]) {
 }
 
 fn check(given: Entries, puzzle: Puzzle, options: Options) -> u8 {
-  claim before accept(checked, _, _) { checked.puzzle == puzzle and checked.rule == given.rule }
+  claim before accept(checked, _, _, _) { checked.puzzle == puzzle and checked.rule == given.rule }
   claim if result != undecided { (result == rejected) == not solves(given.rule, puzzle) }
   claim result == rejected or result == undecided or accept returned result
-  claim before accept(_, marked, passed) { marked == given.marked and identical(passed, options) }
+  claim before accept(_, typed, passed, limit) {
+    identical(typed, given)
+      and identical(passed, options)
+      and (limit.end is none) == (options.time_limit is none)
+  }
 
   // A rejection is explained and drawn from the table that was given.
   claim before print_flaw(_, rule, judged, _) { rule == given.rule and judged == puzzle }
@@ -304,17 +315,17 @@ fn check(given: Entries, puzzle: Puzzle, options: Options) -> u8 {
     }
   }
 
-  accept(checked, given.marked, options)
+  accept(checked, given, options, limit)
 }
 
 // A table may have taken hours to find. So it's saved before a closed pipe can end the program, and
 // it's printed even if it can't be saved.
-fn accept(checked: Solution, marked: Set<View>, options: Options) -> u8 {
+fn accept(checked: Solution, given: Entries, options: Options, limit: TimeLimit) -> u8 {
   claim result == if options.out is none or save returned _ { accepted } else { bad_input }
   claim drawing.print_table called and drawing.print_pictures called
 
   // What's shown and saved is what was checked.
-  claim before entries.format(rule, marks) { rule == checked.rule and marks == marked }
+  claim before entries.format(rule, marks) { rule == checked.rule and marks == given.marked }
   claim before drawing.print_table(rule, _) { rule == checked.rule }
   claim before drawing.print_pictures(rule, puzzle, spans) {
     rule == checked.rule and puzzle == checked.puzzle and every span in spans {
@@ -326,13 +337,34 @@ fn accept(checked: Solution, marked: Set<View>, options: Options) -> u8 {
     if options.pictures is :every { spans == puzzle.lengths.spans }
   }
 
+  listed = with_earlier_lengths(checked, given.first_line, limit)
   var exit_code = accepted
   if options.out is some(out) {
-    save(checked, marked, out.path()) catch e { exit_code = io.report(bad_input, "lights: {e}") }
+    save(listed, given.marked, out.path()) catch e {
+      exit_code = io.report(bad_input, "lights: {e}")
+    }
   }
 
-  print_solution(checked, options.pictures)
+  print_verdict(listed)
+  print_drawings(checked, options.pictures)
   exit_code
+}
+
+// The first line outlasts any edit to the entries below it. So its lengths are run again, and never
+// taken on trust.
+fn with_earlier_lengths(checked: Solution, first_line: Str, limit: TimeLimit) -> Solution {
+  earlier = heading.lengths_in(first_line, checked.rule.states, checked.puzzle) else return checked
+  if earlier.longest() > check_cap { return checked }
+
+  listed = checked.widened(earlier, limit)
+  left_out = earlier.missing_from(listed.puzzle.lengths)
+  if not left_out.is_empty() {
+    reason = if limit.is_reached() { "time ran out" } else { "this table fails there" }
+    lengths = Lengths.of(left_out.map(length => Span.only(length)))
+    io.print_error("lights: left out n = {lengths} from your first line, since {reason}")
+  }
+
+  listed
 }
 
 fn save(checked: Solution, marked: Set<View>, path: Path) {
@@ -345,16 +377,19 @@ fn save(checked: Solution, marked: Set<View>, path: Path) {
   })
 }
 
-fn print_solution(checked: Solution, pictures: Pictures) {
+fn print_verdict(checked: Solution) {
   Solution { rule, puzzle } = checked
   Console.print("Accepted: with {rule.states} states, all cells flash together {puzzle.timing()}.")
   Console.print("Checked for n = {puzzle.lengths}, and for no other length.")
+}
+
+fn print_drawings(checked: Solution, pictures: Pictures) {
+  Solution { rule, puzzle } = checked
   drawing.print_table(rule, line => Console.print(line))
 
-  longest = puzzle.lengths.longest()
   spans: List<Span> = match pictures {
     :every => puzzle.lengths.spans
-    :longest => [Span { first: longest, last: longest }]
+    :longest => [Span.only(puzzle.lengths.longest())]
     :off => []
   }
 
