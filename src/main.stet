@@ -71,6 +71,7 @@ spec fn is_asked(given: Entries, puzzle: Puzzle, options: Options) -> Bool {
 // Memory grows with the longest chain, so no job is ever given one that's over its cap.
 claim before solver.solve(_, puzzle, _) { has_none_over(puzzle.lengths, 10_000) }
 claim before solution.check_within(_, puzzle, _) { has_none_over(puzzle.lengths, 100_000) }
+claim before Solution.widened(_, more, _) { has_none_over(more, 100_000) }
 
 spec fn has_none_over(lengths: Lengths, cap: Int) -> Bool {
   every span in lengths.spans { span.last <= cap }
@@ -324,6 +325,18 @@ fn accept(checked: Solution, given: Entries, options: Options, limit: TimeLimit)
   claim result == if options.out is none or save returned _ { accepted } else { bad_input }
   claim drawing.print_table called and drawing.print_pictures called
 
+  // The screen and the file get one list, which has every length that was asked for.
+  claim print_verdict called and with_earlier_lengths.calls.size == 1
+  claim before with_earlier_lengths(found, line, allowed) {
+    found == checked and line == given.first_line and allowed == limit
+  }
+
+  claim before print_verdict(shown) {
+    with_earlier_lengths returned shown and shown.extends(checked)
+  }
+
+  claim before save(saved, _, _) { with_earlier_lengths returned saved }
+
   // What's shown and saved is what was checked.
   claim before entries.format(rule, marks) { rule == checked.rule and marks == given.marked }
   claim before drawing.print_table(rule, _) { rule == checked.rule }
@@ -353,6 +366,13 @@ fn accept(checked: Solution, given: Entries, options: Options, limit: TimeLimit)
 // The first line outlasts any edit to the entries below it. So its lengths are run again, and never
 // taken on trust.
 fn with_earlier_lengths(checked: Solution, first_line: Str, limit: TimeLimit) -> Solution {
+  claim if heading.lengths_in(first_line, checked.rule.states, checked.puzzle) is some(earlier)
+      and has_none_over(earlier, 100_000) {
+    result.is_widening(checked, earlier, limit)
+  } else {
+    result == checked
+  }
+
   earlier = heading.lengths_in(first_line, checked.rule.states, checked.puzzle) else return checked
   if earlier.longest() > check_cap { return checked }
 
@@ -369,6 +389,9 @@ fn with_earlier_lengths(checked: Solution, first_line: Str, limit: TimeLimit) ->
 
 fn save(checked: Solution, marked: Set<View>, path: Path) {
   claim if succeeds { io.save_or_print returned _ }
+  claim before heading.format(states, puzzle) {
+    states == checked.rule.states and puzzle == checked.puzzle
+  }
 
   Solution { rule, puzzle } = checked
   io.save_or_print(path, add => {
@@ -378,6 +401,8 @@ fn save(checked: Solution, marked: Set<View>, path: Path) {
 }
 
 fn print_verdict(checked: Solution) {
+  claim Console.print("Checked for n = {checked.puzzle.lengths}, and for no other length.") called
+
   Solution { rule, puzzle } = checked
   Console.print("Accepted: with {rule.states} states, all cells flash together {puzzle.timing()}.")
   Console.print("Checked for n = {puzzle.lengths}, and for no other length.")

@@ -122,26 +122,92 @@ spec fn is_before(length: Int, next: Length?) -> Bool {
   if next is some(first) { length < first } else { true }
 }
 
+// It has gained lengths only from `more`, and with no time limit, all of those that work.
+pub spec fn Solution.is_widening(self, first: Solution, more: Lengths, limit: TimeLimit) -> Bool {
+  @extends(first) and every length: Length {
+    (not @puzzle.lengths.has(length) or first.puzzle.lengths.has(length) or more.has(length))
+      and if limit.end is none and more.has(length) and works_at(@rule, @puzzle, length) {
+        @puzzle.lengths.has(length)
+      }
+  }
+}
+
+// It has the other's table, timing and lengths, and perhaps more lengths.
+pub spec fn Solution.extends(self, first: Solution) -> Bool {
+  @rule == first.rule
+    and @puzzle.deadline == first.puzzle.deadline
+    and @puzzle.is_exact == first.puzzle.is_exact
+    and every length: Int {
+      if first.puzzle.lengths.has(length) { @puzzle.lengths.has(length) }
+    }
+}
+
 // This many lengths keep every core busy, and are quick to abandon when time runs out.
 const lengths_per_round = 192
 
 // Adds those of these lengths that the table is seen to work at, before time runs out.
 pub fn Solution.widened(self, more: Lengths, limit: TimeLimit) -> Solution {
-  table = wide.Table.new(@rule)
-  var spans = copy @puzzle.lengths.spans
-  for round in more.missing_from(@puzzle.lengths).chunks(lengths_per_round) {
-    if limit.is_reached() { break }
-    doubts = survey.doubtful(table, @puzzle, round, limit)
-    verdicts = cores.map(round, length => {
-      not doubts.has(length) or is_seen_to_work(table, @rule, @puzzle, length, limit)
-    })
+  claim result.is_widening(self, more, limit)
 
-    for at, length in round {
-      if verdicts[at] { spans.push(Span.only(length)) }
-    }
+  gained = working(@rule, @puzzle, more.missing_from(@puzzle.lengths), limit)
+  lengths = Lengths.of(@puzzle.lengths.spans + gained.map(length => Span.only(length)))
+  prove every length: Length {
+    lengths.has(length) == (@puzzle.lengths.has(length) or gained.has(length))
   }
 
-  Solution { rule: @rule, puzzle: Puzzle { ..@puzzle, lengths: Lengths.of(spans) } }
+  prove every length: Length {
+    if lengths.has(length) { works_at(@rule, @puzzle, length) }
+  }
+
+  Solution { rule: @rule, puzzle: Puzzle { ..@puzzle, lengths } }
+}
+
+// Returns those of these lengths that it sees work.
+fn working(rule: Rule, puzzle: Puzzle, lengths: [Length], limit: TimeLimit) -> List<Length> {
+  claim picks_out(rule, puzzle, lengths, limit, result)
+
+  table = wide.Table.new(rule)
+  var seen = List<Length>(), done: Size = 0
+  while done < lengths.size and not limit.is_reached() {
+    invariant done <= lengths.size and picks_out(rule, puzzle, lengths[..done], limit, seen)
+
+    round = lengths[done..].first_items(lengths_per_round)
+    doubts = survey.doubtful(table, puzzle, round, limit)
+    verdicts = cores.map(round, length => {
+      not doubts.has(length) or is_seen_to_work(table, rule, puzzle, length, limit)
+    })
+
+    prove every at, length in round {
+      if verdicts[at] { works_at(rule, puzzle, length) }
+    }
+
+    prove every at, length in round {
+      if limit.end is none and works_at(rule, puzzle, length) { verdicts[at] }
+    }
+
+    for at, length in round {
+      invariant picks_out(rule, puzzle, lengths[..done + at], limit, seen)
+
+      if verdicts[at] { seen.push(length) }
+    }
+
+    done += round.size
+  }
+
+  seen
+}
+
+spec fn picks_out(
+  rule: Rule,
+  puzzle: Puzzle,
+  lengths: [Length],
+  limit: TimeLimit,
+  seen: [Length],
+) -> Bool {
+  (every length in seen { lengths.has(length) and works_at(rule, puzzle, length) })
+    and every length in lengths {
+      if limit.end is none and works_at(rule, puzzle, length) { seen.has(length) }
+    }
 }
 
 fn is_seen_to_work(
@@ -151,6 +217,10 @@ fn is_seen_to_work(
   length: Length,
   limit: TimeLimit,
 ) -> Bool {
+  proved require table.rule == rule
+  claim if result { works_at(rule, puzzle, length) }
+  claim if limit.end is none and works_at(rule, puzzle, length) { result }
+
   run = endings.find(table, length, puzzle.deadline.tick(length), limit) catch _ { return false }
   check_run(rule, puzzle, length, run) catch _ { return false }
   true
