@@ -72,3 +72,57 @@ README.md or NOTES.md names each of these gaps. I tried them, and each could hur
 - **Should a repair be offered when the search is undecided?** With tmp/typed.txt and
   `-s 6 -n 100 --repair 1`, there was no verdict after 60 s, so no advice, while `-n 2-100` names the
   slip at once. README.md warns that a long chain with no short ones is the hardest kind.
+
+## 2027-01-09, of c03e885
+A second look at the same code, where the review above didn't go. I found no wrong answer, lost data
+or panic. There are two more cases of minutes where seconds would do. I didn't retry the bugs above.
+
+### What I tried
+- Changing one of `--states`, `--deadline` and `--lengths` at a time, and comparing answers and times.
+  That included Mazoyer's table with each single slip, each entry removed, and its far end left open.
+- About 1,900 runs in sessions of five, with 4 to 16 states. Each took the file that its session had
+  last saved, often with entries removed or marked. A separate model agreed with all 843 saved tables,
+  their lists and their marks. Another 411 runs reached their limit of 200 ms or 2 s.
+- Eleven requests on four cores, on one, and without AVX-512 (under valgrind). The output was the same.
+- The released program's access to files, by each spelling of `-e` and `-o`, and through links.
+- `--out` over entries named as /dev/stdin or /dev/fd/3, twenty runs saving one file at once, closed
+  and full streams, a name that isn't UTF-8, 25 MB of entries and a first line with 50,000 spans.
+- Memory on long chains. The most was 580 MB, after a minute of `-s 16 -n 2000`.
+
+### Bugs, worst first
+Times are on four cores, after `stet build -o tmp/lights`.
+
+**1. A search gives no verdict in minutes, though the entries alone make a requested chain flash
+early.** This is Mazoyer's table with one slip, and with the far end's entries left for the search:
+
+    sed -E 's/, ..\| -> .//; s/CC\. -> C/CC. -> */' examples/mazoyer.txt > tmp/open.txt
+    tmp/lights -s 7 -n 2-40 -e tmp/open.txt --repair 1 -t 4m
+
+- Right: "Impossible" within seconds, and then a repair, since undoing the slip gives a table. No
+  open entry plays a part: `-n 40 --check` says "cell 11 flashes at tick 24, before some others",
+  and a search for `-n 40` says "Impossible" in 0.01 s. No table for 40 means none for 2-40.
+- Seen: "Undecided: time ran out, and a table may or may not exist" after 4 minutes, at n = 19, with
+  no repair. `-n 2-40 --check` doesn't show the slip either, since it stops at n = 2, which lacks an
+  entry.
+- A whole table with one slip does it too. With `sed 's/AAC -> C/AAC -> A/'` on Mazoyer's,
+  `-s 6 -d 3n -n 2-36` is "Undecided" after 3 minutes, at n = 11. Yet `-n 11` and `-n 36` are each
+  "Impossible" in 0.01 s.
+
+**2. A generous deadline turns a search of milliseconds into one of minutes.**
+
+    tmp/lights -s 6 -n 12 -d 1000 --pictures off
+
+- Right: "Accepted" within seconds. With no `-d`, or with `-d 3n`, it takes 0.01 s, and a table that
+  flashes by then flashes by tick 1000. A student who doesn't care about speed would ask for just this.
+- Seen: "Accepted" after 139 s, and after 175 s on a second run.
+- Likewise `-s 6 -n 8-12 -d 1000` takes 36 s, and `-s 5 -n 2-14 -d 10n` takes 21 s. Each takes 0.01 s
+  with no `-d`. README.md warns of luck and of lone long chains, but not of this, and what it says
+  of a generous deadline, for `--check`, is that it's "safe to try".
+
+### For the owner to decide
+- **Should a repair be offered when the search is undecided?** The review above asks that of a lone
+  long chain, but it also happens at README.md's own 2-20, given a spare state or a later deadline.
+  With `sed 's/AAA -> A/AAA -> G/'` on Mazoyer's table, `-s 7 -n 2-20 --repair 1` had no verdict after
+  3 minutes. Nor had `-s 6 -n 2-20 -d 3n --repair 1`, with `sed 's/GG\. -> B/GG. -> C/'`. With six
+  states and 2n-2, each slip is named within half a second. Unlike in bug 1, I don't know whether
+  these have a table.
