@@ -187,6 +187,16 @@ test "only an accepted table is saved, and never over the student's entries" wit
   })
 }
 
+const not_ours = "--out would overwrite a file that it didn't write"
+
+test "--out spares a table that was typed, even if it isn't named as the entries" with scenarios {
+  request = each("-n 2-4", "-n 2-4 -e -", "-n 2-4 -e - --check", "-n 1")
+  with_tool(() => {
+    expect run_command("-s 6 {request} -o mazoyer", input: mazoyer) == refusal(not_ours)
+    expect read_file("mazoyer") == mazoyer
+  })
+}
+
 test "a table that can't be saved is still printed" with scenarios {
   with_tool(() => {
     unsaved = run_command("-s 3 -n 2 -o nowhere/found")
