@@ -1,4 +1,7 @@
-import server/scenarios { CommandResult, check_all_or_nothing, read_file, run_command }
+import server/scenarios {
+  CommandResult, check_all_or_nothing, read_file, read_file_bytes, run_command, start_command,
+  write_file,
+}
 import ./helpers { mazoyer, puzzle_of }
 
 const pair_only = "|G. -> G, G.| -> G, |GG -> *, GG| -> *"
@@ -194,6 +197,51 @@ test "--out spares a table that was typed, even if it isn't named as the entries
   with_tool(() => {
     expect run_command("-s 6 {request} -o mazoyer", input: mazoyer) == refusal(not_ours)
     expect read_file("mazoyer") == mazoyer
+  })
+}
+
+const saved_pair = "# Checked with 3 states, by tick 2n-2, for n = 2.\n"
+const byte_order_mark = "\u{feff}"
+
+test "--out replaces just the files that are empty, or begin as its own do" with scenarios {
+  lead = each("", byte_order_mark, byte_order_mark.repeat(2), "\n", " ", "#")
+  rest: List<u8> = each([], copy pair_only.bytes, [0xff, 0])
+  contents = concat([lead, saved_pair[..each(0, 1, 9, 14, 15, 16, saved_pair.size)], rest])
+  is_spare = contents.is_empty()
+    or contents.starts_with("# Checked with ")
+    or contents.starts_with("{byte_order_mark}# Checked with ")
+  with_tool(() => {
+    write_file("found", contents)
+    result = run_command("-s 3 -n 2 -o found")
+    if is_spare {
+      expect result == run_command("-s 3 -n 2")
+      expect read_file("found") is some(saved) and saved.starts_with(saved_pair)
+    } else {
+      expect result == refusal(not_ours) and read_file_bytes("found") == contents
+    }
+  })
+}
+
+test "--out spares a file that it can't read" with scenarios {
+  contents = each("", saved_pair)
+  with_tool(() => {
+    write_file("found", contents)
+    scenarios.main_host().edit_disk(disk => { disk.denied = ["found"] })
+    expect run_command("-s 3 -n 2 -o found") == refusal(not_ours)
+    expect read_file("found") == contents
+  })
+}
+
+test "a file that's typed during a run is spared, and the table is still printed" with scenarios {
+  mode = each("--check", "")
+  with_tool(() => {
+    running = start_command("-s 3 -n 2 -e - {mode} -o found")
+    expect running.wait_for_exit(1s) is none  // It's waiting for its entries.
+    write_file("found", mazoyer)
+    running.type_text(pair_only)
+    running.close_input()
+    expect running.wait_for_exit(1s) == 2 and read_file("found") == mazoyer
+    expect running.stdout().starts_with("Accepted") and running.stderr().contains(not_ours)
   })
 }
 
