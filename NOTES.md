@@ -24,6 +24,7 @@
     without it.
 12. An accepted table's list has every length that I asked for, and is the same on the screen and in
     the saved file.
+13. `--out` never changes a non-empty ordinary file that doesn't begin with `# Checked with `.
 
 ## Other rules
 - "None early" means before the other cells, so a chain may flash together ahead of its deadline.
@@ -39,8 +40,13 @@
   a state beyond `--states`, or has a flashing cell before its arrow. Repeating one is fine.
 - `--check` doesn't guess: a table that lacks an entry that a chain needs is rejected, and `?` marks
   that cell in the picture.
-- `--out` is refused if it names the `--entries` file, or with `-e -`, the file that standard input
-  is redirected from. A table that can't be saved is still printed.
+- A saved file that I've edited can still be replaced while it begins with `# Checked with `, after
+  any UTF-8 byte order mark. It's spared only if it's the `--entries` file, or with `-e -`, if a plain
+  `<` gives it unread. That refusal comes first. A pipe, `<>` or a file that's partly read hides it.
+- A name in a folder that I may not look into counts as a file that can't be read.
+- A symbolic link to the file that standard output or error is redirected to counts as that stream,
+  as /dev/stdout does.
+- A table that can't be saved is still printed.
 - Nothing flashes at tick 0, so a chain of one cell needs a later deadline than 2n-2.
 - Each number in a deadline has to fit in a signed 32-bit integer.
 - A length that's over the cap is refused before any entries are read.

@@ -2,9 +2,12 @@
 import ./puzzle { Lengths, Puzzle }
 import ./rules { StateCount }
 
+// Every heading begins with these words.
+pub const first_words = "# Checked with "
+
 // All of it that comes before the list of lengths.
 fn opening(states: StateCount, puzzle: Puzzle) -> Text {
-  "# Checked with {states} states, {puzzle.timing()}, for n = "
+  "{first_words}{states} states, {puzzle.timing()}, for n = "
 }
 
 pub fn format(states: StateCount, puzzle: Puzzle) -> Text {

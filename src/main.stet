@@ -3,6 +3,7 @@ import io
 import ./drawing
 import ./entries { Entries }
 import ./heading
+import ./out_file
 import ./puzzle { Deadline, Lengths, Puzzle, Span }
 import ./reasons { is_impossible }
 import ./repair { Change }
@@ -17,6 +18,8 @@ const bad_input: u8 = 2
 const undecided: u8 = 3
 
 const note_interval = 10s
+
+const out_refusal: LogLine = "--out would overwrite a file that it didn't write"
 
 // The longest chain that each job takes.
 const search_cap = 10_000
@@ -72,6 +75,13 @@ spec fn is_asked(given: Entries, puzzle: Puzzle, options: Options) -> Bool {
 claim before solver.solve(_, puzzle, _) { has_none_over(puzzle.lengths, 10_000) }
 claim before solution.check_within(_, puzzle, _) { has_none_over(puzzle.lengths, 100_000) }
 claim before Solution.widened(_, more, _) { has_none_over(more, 100_000) }
+
+// A file is written only after a look at what it would replace.
+claim never uses files except [files.read, io.save_or_print]
+
+claim before io.save_or_print(out, _) {
+  out is some(path) and last out_file.is_protected(path) returned false
+}
 
 spec fn has_none_over(lengths: Lengths, cap: Int) -> Bool {
   every span in lengths.spans { span.last <= cap }
@@ -145,13 +155,19 @@ fn read_entries(options: Options) -> Entries {
     any io.Reader.read_all(_) returned bytes { text == bytes.utf8_lossy() }
   }
 
+  if options.out is some(out) { check_out(out.path(), options.entries) }
   file = options.entries else return Entries { rule: Rule.new(options.states) }
-  if options.out is some(out) and is_read_from(file, out.path()) {
+  var reader = io.reader_or_stdin(file.path())
+  entries.parse(reader.read_all().utf8_lossy(), options.states)
+}
+
+fn check_out(path: Path, input: cli.FileOrDash?) {
+  if input is some(file) and is_read_from(file, path) {
     fail cli.invalid("lights", "--out would overwrite your entries")
   }
 
-  var reader = io.reader_or_stdin(file.path())
-  entries.parse(reader.read_all().utf8_lossy(), options.states)
+  // A bad path is left for the save to report, so that the table is still printed.
+  if out_file.is_protected(path) catch _ { false } { fail cli.invalid("lights", out_refusal) }
 }
 
 // Standard input may be redirected from a file. What's behind a pipe can't be known.
@@ -354,7 +370,10 @@ fn accept(checked: Solution, given: Entries, options: Options, limit: TimeLimit)
   var exit_code = accepted
   if options.out is some(out) {
     save(listed, given.marked, out.path()) catch e {
-      exit_code = io.report(bad_input, "lights: {e}")
+      exit_code = match e {
+        cli.Error(error) => cli.report(error)
+        io.Error(error) => io.report(bad_input, "lights: {error}")
+      }
     }
   }
 
@@ -392,6 +411,9 @@ fn save(checked: Solution, marked: Set<View>, path: Path) {
   claim before heading.format(states, puzzle) {
     states == checked.rule.states and puzzle == checked.puzzle
   }
+
+  // The file may have been typed since the run began.
+  if out_file.is_protected(path) { fail cli.invalid("lights", out_refusal) }
 
   Solution { rule, puzzle } = checked
   io.save_or_print(path, add => {

@@ -42,19 +42,24 @@ for mode in '' --check; do
   # In these, it can't tell where the entries came from.
   for out in mine soft hard; do
     for line in 'lights -o $out' 'cat mine | lights -e - -o $out' 'lights -e - -o $out <> mine' \
-      '{ read -r _; lights -e - -o $out; } < mine' 'lights -e twin -o $out 2>> err >> mine'; do
+      '{ read -r _; lights -e - -o $out; } < mine'; do
       try "$line"
       is_refused "$foreign" && cmp -s "$pair" mine || complain "$mode $line, for $out"
     done
   done
+
+  for out in mine hard; do
+    try 'lights -e twin -o $out >> mine'
+    is_refused "$foreign" && cmp -s "$pair" mine || complain "$mode -o $out >> mine"
+  done
 done
 
-# A stream is written to, even if the shell adds it to a file.
+# A stream is written to, even if the shell adds it to a file. A link to that file names the stream.
 mode='-e twin'
 ln -s /dev/stderr errors
 mkfifo pipe
 for line in 'lights -o /dev/stdout >> mine' 'lights -o /dev/fd/1 >> mine' \
-  'lights -o /dev/stderr 2>> mine' 'lights -o errors 2>> mine' \
+  'lights -o /dev/stderr 2>> mine' 'lights -o errors 2>> mine' 'lights -o soft >> mine' \
   'timeout 10 cat pipe >> mine & lights -o pipe && wait' \
   'lights -o /dev/fd/3 3> new && cat new >> mine'; do
   try "$line"
