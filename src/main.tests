@@ -566,6 +566,23 @@ test "a table is still accepted if no time is left for its first line" with scen
   })
 }
 
+// Has the limit of 1s run out after this many readings of the clock.
+fn run_out_after(readings: Int) {
+  start = Clock.monotonic()
+  for at in 0..1000 {
+    Clock.monotonic.answer_next(if at <= readings { start } else { start + 1s })
+  }
+}
+
+test "lengths that failed aren't blamed on time that ran out later" with scenarios {
+  with_tool(() => {
+    run_out_after(100)
+    result = run_command("-s 6 -n 3 -e - -t 1s", input: headed(6, "2-9,9000", mistyped()))
+    expect result.stdout.contains("Checked for n = 2-6, and")
+    expect result.stderr == left_out("7-9") + left_out("9000", "time ran out")
+  })
+}
+
 // Returns how many notes a search makes if its rounds end at these seconds, and it then stops.
 fn note_count(seconds: [Int]) -> Int {
   start = Clock.monotonic()

@@ -26,3 +26,12 @@ for mode in '' --check; do
   expect_list 6 "$mazoyer" 2-8,50000-100000 '2-8\(,5[0-9,-]*\)\?' -t 1s $mode
   grep -q -- '-100000 .* time ran out' err
 done
+
+# The lengths that fail are named first, though time runs out on longer ones.
+sed 's/GC\. -> B/GC. -> G/' "$mazoyer" > typed
+for earlier in 2-40000 2-20,99000-100000; do
+  expect_list 6 typed $earlier 2-6 -t 1s
+  test "$(wc -l < err)" = 2
+  head -n 1 err | grep -q 'left out n = 7-[0-9,-]* from .* this table fails there'
+  tail -n 1 err | grep -q -- "-${earlier##*-} from .* time ran out"
+done
