@@ -583,6 +583,32 @@ test "lengths that failed aren't blamed on time that ran out later" with scenari
   })
 }
 
+// Returns the lengths in the line that ends with these words, if there is one.
+fn lengths_before(ending: Str, text: Str) -> List<Int> {
+  line = text.lines().first_where(line => line.ends_with(ending)) else return []
+  list = line.trim_suffix(ending).cut_text("n = ").1 else panic("it has a list")
+  spans = puzzle_of(list).lengths.spans
+  spans.flat_map(span => List.filled_by(span.last - span.first + 1, at => span.first + at))
+}
+
+test "whenever time runs out, each length is listed or is in the one note that's true of it"
+    with scenarios {
+  (table, longest_working) = each((copy mazoyer, 70), (mistyped(), 6))
+  with_tool(() => {
+    run_out_after(each(0..24))
+    result = run_command("-s 6 -n 3 -e - -t 1s", input: headed(6, "1-3,5,8,9,40,70", table))
+    listed = lengths_before(", and for no other length.", result.stdout)
+    failing = lengths_before(" from your first line, since this table fails there", result.stderr)
+    unfinished = lengths_before(" from your first line, since time ran out", result.stderr)
+    expect (listed + failing + unfinished).sorted() == [1, 2, 3, 5, 8, 9, 40, 70]
+    expect listed.all(length => 2 <= length <= longest_working)
+    expect failing.all(length => not (2 <= length <= longest_working))
+
+    // Short chains go first, so one isn't unfinished if a far longer one got its verdict.
+    expect unfinished.all(length => (listed + failing).all(other => other <= 4 * length))
+  })
+}
+
 // Returns how many notes a search makes if its rounds end at these seconds, and it then stops.
 fn note_count(seconds: [Int]) -> Int {
   start = Clock.monotonic()
