@@ -1,10 +1,7 @@
 # Notes
 
 ## Open questions
-- The ticket says to add the lengths in a `# Checked with …` line to an accepted table's list. But that
-  line stays as it was when I edit an entry or make a repair, and then it can be false, which would
-  break rule 4. So its lengths are run again, and those that fail, or that the time limit leaves no
-  time for, are left out. That takes as long as checking them did before. Is the wait acceptable?
+None.
 
 ## Rules that must always hold
 1. With an accepted table, every cell flashes on the same tick, by the deadline, and none flashes
@@ -25,6 +22,8 @@
 12. An accepted table's list has every length that I asked for, and is the same on the screen and in
     the saved file.
 13. `--out` never changes a non-empty ordinary file that doesn't begin with `# Checked with `.
+14. Each length that's left out of a `# Checked with …` line is in exactly one note, and is said to
+    fail only if it does.
 
 ## Other rules
 - "None early" means before the other cells, so a chain may flash together ahead of its deadline.
@@ -65,5 +64,4 @@
 - The list in a `# Checked with …` line may be any that `--lengths` reads, even one that's out of
   order. The rest has to be just as `--out` writes it, so `3n+0` doesn't count for `3n`.
 - A byte order mark before that line is ignored.
-- Each of that line's lengths is kept or left out by itself, and a note on standard error lists those
-  that were left out.
+- Each of that line's lengths is kept or left out by itself, and the short ones are run first.

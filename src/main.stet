@@ -4,7 +4,7 @@ import ./drawing
 import ./entries { Entries }
 import ./heading
 import ./out_file
-import ./puzzle { Deadline, Lengths, Puzzle, Span }
+import ./puzzle { Deadline, Length, Lengths, Puzzle, Span }
 import ./reasons { is_impossible }
 import ./repair { Change }
 import ./rules { Rule, StateCount, View }
@@ -395,15 +395,16 @@ fn with_earlier_lengths(checked: Solution, first_line: Str, limit: TimeLimit) ->
   earlier = heading.lengths_in(first_line, checked.rule.states, checked.puzzle) else return checked
   if earlier.longest() > check_cap { return checked }
 
-  listed = checked.widened(earlier, limit)
-  left_out = earlier.missing_from(listed.puzzle.lengths)
-  if not left_out.is_empty() {
-    reason = if limit.is_reached() { "time ran out" } else { "this table fails there" }
-    lengths = Lengths.of(left_out.map(length => Span.only(length)))
-    io.print_error("lights: left out n = {lengths} from your first line, since {reason}")
-  }
+  widening = checked.widened(earlier, limit)
+  note_left_out(widening.failing, "this table fails there")
+  note_left_out(widening.unfinished, "time ran out")
+  widening.solution
+}
 
-  listed
+fn note_left_out(left_out: [Length], reason: Str) {
+  if left_out.is_empty() { return }
+  lengths = Lengths.of(left_out.map(length => Span.only(length)))
+  io.print_error("lights: left out n = {lengths} from your first line, since {reason}")
 }
 
 fn save(checked: Solution, marked: Set<View>, path: Path) {

@@ -145,50 +145,75 @@ pub spec fn Solution.extends(self, first: Solution) -> Bool {
 // This many lengths keep every core busy, and are quick to abandon when time runs out.
 const lengths_per_round = 192
 
-// Adds those of these lengths that the table is seen to work at, before time runs out.
-pub fn Solution.widened(self, more: Lengths, limit: TimeLimit) -> Solution {
-  claim result.is_widening(self, more, limit)
+// A solution with more lengths, and those that it left out.
+pub data Widening { solution: Solution, failing: List<Length>, unfinished: List<Length> }
 
-  gained = working(@rule, @puzzle, more.missing_from(@puzzle.lengths), limit)
-  lengths = Lengths.of(@puzzle.lengths.spans + gained.map(length => Span.only(length)))
+// Adds those of these lengths that the table is seen to work at, before time runs out.
+pub fn Solution.widened(self, more: Lengths, limit: TimeLimit) -> Widening {
+  claim result.solution.is_widening(self, more, limit)
+
+  // Each length that's left out has just one reason, and is said to fail only if it does.
+  claim every length: Length {
+    if more.has(length) and not result.solution.puzzle.lengths.has(length) {
+      result.failing.has(length) != result.unfinished.has(length)
+    } else {
+      not result.failing.has(length) and not result.unfinished.has(length)
+    }
+  }
+
+  claim every length in result.failing { not works_at(@rule, @puzzle, length) }
+  claim if limit.end is none { result.unfinished.is_empty() }
+
+  seen = sort_out(@rule, @puzzle, more.missing_from(@puzzle.lengths), limit)
+  lengths = Lengths.of(@puzzle.lengths.spans + seen.working.map(length => Span.only(length)))
   prove every length: Length {
-    lengths.has(length) == (@puzzle.lengths.has(length) or gained.has(length))
+    lengths.has(length) == (@puzzle.lengths.has(length) or seen.working.has(length))
   }
 
   prove every length: Length {
     if lengths.has(length) { works_at(@rule, @puzzle, length) }
   }
 
-  Solution { rule: @rule, puzzle: Puzzle { ..@puzzle, lengths } }
+  left_out = more.missing_from(lengths)
+  Widening {
+    solution: Solution { rule: @rule, puzzle: Puzzle { ..@puzzle, lengths } },
+    failing: left_out.filter(length => seen.failing.has(length)),
+    unfinished: left_out.filter(length => not seen.failing.has(length)),
+  }
 }
 
-// Returns those of these lengths that it sees work.
-fn working(rule: Rule, puzzle: Puzzle, lengths: [Length], limit: TimeLimit) -> List<Length> {
-  claim picks_out(rule, puzzle, lengths, limit, result)
+// The lengths whose runs were finished.
+type Seen { working: List<Length> = [], failing: Set<Length> = Set() }
+
+// A round's lengths are of a similar size, so a long chain can't use up a short one's time.
+fn sort_out(rule: Rule, puzzle: Puzzle, lengths: [Length], limit: TimeLimit) -> Seen {
+  claim result.is_right(rule, puzzle, lengths, limit)
 
   table = wide.Table.new(rule)
-  var seen = List<Length>(), done: Size = 0
+  var seen = Seen {}, done: Size = 0
   while done < lengths.size and not limit.is_reached() {
-    invariant done <= lengths.size and picks_out(rule, puzzle, lengths[..done], limit, seen)
+    invariant done <= lengths.size and seen.is_right(rule, puzzle, lengths[..done], limit)
 
-    round = lengths[done..].first_items(lengths_per_round)
+    next = lengths[done..].first_items(lengths_per_round)
+    round = next[..next.count(length => length <= max_wave_ratio * next[0])]
     doubts = survey.doubtful(table, puzzle, round, limit)
-    verdicts = cores.map(round, length => {
-      not doubts.has(length) or is_seen_to_work(table, rule, puzzle, length, limit)
+    verdicts: List<Bool?> = cores.map(round, length => {
+      if doubts.has(length) { verdict_at(table, rule, puzzle, length, limit) } else { true }
     })
 
     prove every at, length in round {
-      if verdicts[at] { works_at(rule, puzzle, length) }
-    }
-
-    prove every at, length in round {
-      if limit.end is none and works_at(rule, puzzle, length) { verdicts[at] }
+      if verdicts[at] is some(works) {
+        works == works_at(rule, puzzle, length)
+      } else {
+        limit.end is not none
+      }
     }
 
     for at, length in round {
-      invariant picks_out(rule, puzzle, lengths[..done + at], limit, seen)
+      invariant seen.is_right(rule, puzzle, lengths[..done + at], limit)
 
-      if verdicts[at] { seen.push(length) }
+      works = verdicts[at] else continue
+      if works { seen.working.push(length) } else { seen.failing.add(length) }
     }
 
     done += round.size
@@ -197,31 +222,36 @@ fn working(rule: Rule, puzzle: Puzzle, lengths: [Length], limit: TimeLimit) -> L
   seen
 }
 
-spec fn picks_out(
+spec fn Seen.is_right(
+  self,
   rule: Rule,
   puzzle: Puzzle,
   lengths: [Length],
   limit: TimeLimit,
-  seen: [Length],
 ) -> Bool {
-  (every length in seen { lengths.has(length) and works_at(rule, puzzle, length) })
+  (every length in @working { lengths.has(length) and works_at(rule, puzzle, length) })
+    and (every length in @failing { not works_at(rule, puzzle, length) })
     and every length in lengths {
-      if limit.end is none and works_at(rule, puzzle, length) { seen.has(length) }
+      if limit.end is none { @working.has(length) or @failing.has(length) }
     }
 }
 
-fn is_seen_to_work(
+// Says whether the table works at this length, unless time runs out.
+fn verdict_at(
   table: wide.Table,
   rule: Rule,
   puzzle: Puzzle,
   length: Length,
   limit: TimeLimit,
-) -> Bool {
+) -> Bool? {
   proved require table.rule == rule
-  claim if result { works_at(rule, puzzle, length) }
-  claim if limit.end is none and works_at(rule, puzzle, length) { result }
+  claim if result is some(works) {
+    works == works_at(rule, puzzle, length)
+  } else {
+    limit.end is not none
+  }
 
-  run = endings.find(table, length, puzzle.deadline.tick(length), limit) catch _ { return false }
+  run = endings.find(table, length, puzzle.deadline.tick(length), limit) catch _ { return none }
   check_run(rule, puzzle, length, run) catch _ { return false }
   true
 }

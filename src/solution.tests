@@ -68,7 +68,7 @@ fn widened_list(
   more: Str,
   limit: TimeLimit = time_limit.unlimited,
 ) -> Text {
-  "{check(rule, puzzle).widened(puzzle_of(more).lengths, limit).puzzle.lengths}"
+  "{check(rule, puzzle).widened(puzzle_of(more).lengths, limit).solution.puzzle.lengths}"
 }
 
 test "a solution gains just the lengths that its table works at" {
@@ -110,8 +110,9 @@ test "when time runs out, it keeps the lengths that were seen to work, and no ot
   limit = TimeLimit { end: now + 1s }
   _ = tasks.sleep(1s)
 
-  // The clock is read before the round, and then at ticks 1 and 65.
-  (in_time, list) = each((0, "2"), (1, "2"), (2, "2-5"), (3, "2-5,40"))
+  // The clock is read before each round, and then at ticks 1 and 65. The rounds are 1-4, 5 and 40.
+  (in_time, list) =
+    each((0, "2"), (1, "2"), (2, "2-4"), (3, "2-4"), (4, "2-5"), (6, "2-5"), (7, "2-5,40"))
   for _ in 0..in_time { Clock.monotonic.answer_next(now) }
-  expect "{checked.widened(puzzle_of("1-5,40").lengths, limit).puzzle.lengths}" == list
+  expect "{checked.widened(puzzle_of("1-5,40").lengths, limit).solution.puzzle.lengths}" == list
 }
