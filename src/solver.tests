@@ -1,3 +1,4 @@
+import random
 import ./entries
 import ./helpers { mazoyer, puzzle_of }
 
@@ -32,4 +33,32 @@ test "a search that's stopped claims nothing" {
 
 test "spare states and a loose deadline don't get it lost" {
   expect solve(Rule.new(6), puzzle_of("3,5,6,7", "3n"), _ => true) is :solved(_)
+}
+
+// Returns the answer, unless it takes more than this many rounds.
+fn within_rounds(most: Int, given: Rule, puzzle: Puzzle) -> Answer? {
+  var rounds = 0
+  solve(given, puzzle, _ => {
+    rounds += 1
+    rounds < most
+  }) catch _ {
+    none
+  }
+}
+
+// Stepping these chains would take a search dozens of rounds.
+test "entries that need nothing filled in get the check's verdict in a few rounds" (seed: u64) {
+  var rng = random.new(seed)
+  given = entries.parse(mazoyer, rng.between(6, 16)).rule
+  longest = rng.between(200, 220)
+  deadline = ["2n-2", "2n", "1000", "{2 * longest - 3}", "n+{longest - 3}"][rng.below(5)]
+  asked = puzzle_of("{[2, 150][rng.below(2)]}-{longest}", deadline)
+  puzzle = Puzzle { ..asked, is_exact: deadline == "2n-2" and rng.chance(0.5) }
+  answer = within_rounds(6, given, puzzle)
+  checked = solution.check(given, puzzle) catch _ {
+    expect answer is some(:impossible)
+    return
+  }
+
+  expect answer is some(:solved(found)) and found == checked
 }

@@ -17,6 +17,11 @@ expect_line() {
 }
 
 expect_line 'Checked for n = 2-5000,' -s 6 -n 2-5000 -e "$mazoyer"
+expect_line 'Checked for n = 2-2000,' -s 16 -n 2-2000 -e "$mazoyer"
+expect_line 'Checked for n = 9990-10000,' -s 16 -n 9990-10000 -e "$mazoyer" --exact
+
+# These chains are too late from n = 4003 on.
+expect_line 'Impossible: with 6 states' -s 6 -n 2-4100 -d n+4000 -e "$mazoyer"
 
 sed 's/GC\. -> B/GC. -> G/' "$mazoyer" > typed
 expect_line 'line 31: change GC. -> G to B' -s 6 -n 2-5000 -e typed --repair 1
