@@ -50,8 +50,9 @@ None.
 - Each number in a deadline has to fit in a signed 32-bit integer.
 - A length that's over the cap is refused before any entries are read.
 - The time limit starts once the entries are read. It covers `--check`, or the search and the repair
-  together, and not the final check of a table that either finds, or the pictures. The lengths in a
-  `# Checked with …` line get the time that's left.
+  together, and not the final check of a table that either finds, or the pictures. It does cover a
+  search's run of entries that need nothing filled in. The lengths in a `# Checked with …` line get
+  the time that's left.
 - A long search reports the longest chain it has reached every 10 seconds, on standard error. A
   repair reports nothing until it ends.
 - A `!` with no entry before it, or a second one, is refused with its line.

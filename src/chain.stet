@@ -100,7 +100,10 @@ pub spec fn Run.is_of(self, rule: Rule, length: Int, deadline: Int) -> Bool {
     and is_fresh_before(rule, length, @tick)
     and match @ending {
       :together => 1 <= @tick and flashes_together(rule, length, @tick)
-      :early(_) | :missing(_) =>
+      :early(_) => not is_waiting_at(rule, length, @tick)
+        and not flashes_together(rule, length, @tick)
+        and every cell in 1..=length { state_at(rule, length, @tick, cell) != blank }
+      :missing(_) =>
         not is_waiting_at(rule, length, @tick) and not flashes_together(rule, length, @tick)
       :repeats(first) => 0 <= first < @tick and are_same_rows(rule, length, first, @tick)
       :late => @tick >= deadline
@@ -142,6 +145,9 @@ fn ending_of(row: [Symbol], next: [Symbol]) -> Ending? {
   require row.size == next.size, next.size >= 3
   claim (result is none) == every cell in 1..next.size - 1 { next[cell] < wall }
   claim (result is some(:together)) == every cell in 1..next.size - 1 { next[cell] == flash }
+  claim if result is some(:early(_)) {
+    every cell in 1..next.size - 1 { next[cell] != blank }
+  }
 
   cells = next[1..next.size - 1]
   if cells.all(state => state < wall) { return none }

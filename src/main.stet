@@ -72,7 +72,7 @@ spec fn is_asked(given: Entries, puzzle: Puzzle, options: Options) -> Bool {
 }
 
 // Memory grows with the longest chain, so no job is ever given one that's over its cap.
-claim before solver.solve(_, puzzle, _) { has_none_over(puzzle.lengths, 10_000) }
+claim before solver.solve(_, puzzle, _, _) { has_none_over(puzzle.lengths, 10_000) }
 claim before solution.check_within(_, puzzle, _) { has_none_over(puzzle.lengths, 100_000) }
 claim before Solution.widened(_, more, _) { has_none_over(more, 100_000) }
 
@@ -213,7 +213,7 @@ fn search(given: Entries, puzzle: Puzzle, options: Options) -> u8 {
     }
 
     not (options.time_limit is some(allowed) and elapsed >= allowed)
-  }) catch stopped {
+  }, limit) catch stopped {
     Console.print("Undecided: time ran out, and a table may or may not exist.")
     Console.print("The longest chain that the search reached was n = {stopped.furthest}.")
     return undecided
@@ -293,6 +293,7 @@ fn print_repair(size: Int, changes: [Change]) {
 }
 
 fn check(given: Entries, puzzle: Puzzle, options: Options) -> u8 {
+  proved require has_none_over(puzzle.lengths, 100_000)
   claim before accept(checked, _, _, _) { checked.puzzle == puzzle and checked.rule == given.rule }
   claim if result != undecided { (result == rejected) == not solves(given.rule, puzzle) }
   claim result == rejected or result == undecided or accept returned result

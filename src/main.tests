@@ -1,3 +1,4 @@
+import tasks
 import server/scenarios {
   CommandResult, check_all_or_nothing, read_file, read_file_bytes, run_command, start_command,
   write_file,
@@ -569,9 +570,8 @@ test "a table is still accepted if no time is left for its first line" with scen
 // Has the limit of 1s run out after this many readings of the clock.
 fn run_out_after(readings: Int) {
   start = Clock.monotonic()
-  for at in 0..1000 {
-    Clock.monotonic.answer_next(if at <= readings { start } else { start + 1s })
-  }
+  _ = tasks.sleep(1s)
+  for _ in 0..=readings { Clock.monotonic.answer_next(start) }
 }
 
 test "lengths that failed aren't blamed on time that ran out later" with scenarios {
@@ -593,14 +593,16 @@ fn lengths_before(ending: Str, text: Str) -> List<Int> {
 
 test "whenever time runs out, each length is listed or is in the one note that's true of it"
     with scenarios {
-  (table, longest_working) = each((copy mazoyer, 70), (mistyped(), 6))
+  (table, longest_working, enough) = each((copy mazoyer, 70, 8), (mistyped(), 6, 15))
+  readings = each(0..=enough)
   with_tool(() => {
-    run_out_after(each(0..24))
+    run_out_after(readings)
     result = run_command("-s 6 -n 3 -e - -t 1s", input: headed(6, "1-3,5,8,9,40,70", table))
     listed = lengths_before(", and for no other length.", result.stdout)
     failing = lengths_before(" from your first line, since this table fails there", result.stderr)
     unfinished = lengths_before(" from your first line, since time ran out", result.stderr)
     expect (listed + failing + unfinished).sorted() == [1, 2, 3, 5, 8, 9, 40, 70]
+    expect unfinished.is_empty() == (readings == enough)
     expect listed.all(length => 2 <= length <= longest_working)
     expect failing.all(length => not (2 <= length <= longest_working))
 

@@ -28,6 +28,12 @@ pub spec fn works_at(rule: Rule, puzzle: Puzzle, length: Int) -> Bool {
 // The shortest chain that a table fails on.
 pub data Flaw { length: Length, run: Run }
 
+pub spec fn Flaw.is_in(self, rule: Rule, puzzle: Puzzle) -> Bool {
+  puzzle.lengths.has(@length)
+    and not works_at(rule, puzzle, @length)
+    and @run.is_of(rule, @length, puzzle.deadline.tick(@length))
+}
+
 // Runs every chain a cell at a time. The tests compare `check` with this.
 pub fn plain_check(rule: Rule, puzzle: Puzzle) -> Solution {
   claim succeeds == solves(rule, puzzle)
@@ -69,7 +75,6 @@ pub fn check(rule: Rule, puzzle: Puzzle) -> Solution {
   check_within(rule, puzzle, time_limit.unlimited) catch OutOfTime(_) { panic("it has no limit") }
 }
 
-// Runs a length by itself only if a survey didn't see it work.
 pub fn check_within(rule: Rule, puzzle: Puzzle, limit: TimeLimit) -> Solution {
   claim if succeeds { result.rule == rule and result.puzzle == puzzle }
   claim if fails OutOfTime(_) { limit.has_run_out() }
@@ -82,40 +87,76 @@ pub fn check_within(rule: Rule, puzzle: Puzzle, limit: TimeLimit) -> Solution {
     flaw.run.is_of(rule, flaw.length, puzzle.deadline.tick(flaw.length))
   }
 
-  table = wide.Table.new(rule)
-  var next: Length? = puzzle.lengths.shortest()
-  while next is some(first) {
-    invariant if next is some(length) { puzzle.lengths.has(length) }
+  var underway = Check.new(rule, puzzle)
+  loop {
+    invariant underway.rule == rule and underway.puzzle == puzzle
 
-    // The table works at every length that the earlier waves had.
-    invariant every length: Length {
-      if puzzle.lengths.has(length) and is_before(length, next) { works_at(rule, puzzle, length) }
-    }
+    if underway.solution() is some(checked) { return checked }
+    _ = underway.run_wave(limit, max_ticks: Int.max_value())
+  }
+}
 
-    var wave = List<Length>(), cells = 0
-    while cells < max_wave_cells and next is some(length) and length <= max_wave_ratio * first {
-      invariant every other in wave { puzzle.lengths.has(other) }
-      invariant every other: Length {
-        if puzzle.lengths.has(other) and is_before(other, next) {
-          wave.has(other) or works_at(rule, puzzle, other)
-        }
-      }
-
-      wave.push(length)
-      cells += length
-      next = puzzle.lengths.after(length)
-    }
-
-    doubts = survey.doubtful(table, puzzle, wave, limit)
-    for at, length in doubts {
-      invariant every other in doubts[..at] { works_at(rule, puzzle, other) }
-
-      run = endings.find(table, length, puzzle.deadline.tick(length), limit)
-      check_run(rule, puzzle, length, run)
-    }
+// A check that's under way.
+pub type Check {
+  pub readonly rule: Rule,
+  pub readonly puzzle: Puzzle,
+  pub readonly next: Length?,
+  table: wide.Table,
+}
+  claim @table.rule == @rule and if @next is some(length) { @puzzle.lengths.has(length) }
+  // The table works at every length that the earlier waves had.
+  claim every length: Length {
+    if @puzzle.lengths.has(length) and is_before(length, @next) { works_at(@rule, @puzzle, length) }
   }
 
-  Solution { rule, puzzle }
+pub fn Check.new(rule: Rule, puzzle: Puzzle) -> Check {
+  claim result.rule == rule and result.puzzle == puzzle
+
+  Check { rule, puzzle, next: puzzle.lengths.shortest(), table: wide.Table.new(rule) }
+}
+
+// Returns none while there are lengths to go.
+pub fn Check.solution(self) -> Solution? {
+  claim if result is some(checked) { checked.rule == @rule and checked.puzzle == @puzzle }
+
+  if @next is none { Solution { rule: @rule, puzzle: @puzzle } } else { none }
+}
+
+// Runs a length by itself only if a survey didn't see it work. If one needs more ticks than these,
+// it returns false, and the wave is still to do.
+pub fn Check.run_wave(edit self, limit: TimeLimit, max_ticks: Int) -> Bool {
+  claim @rule == old @rule and @puzzle == old @puzzle
+  claim if fails OutOfTime(_) { limit.has_run_out() }
+  claim if fails Flaw(flaw) { flaw.is_in(@rule, @puzzle) }
+
+  first = @next else return true
+  var next = @next, wave = List<Length>(), cells = 0
+  while cells < max_wave_cells and next is some(length) and length <= max_wave_ratio * first {
+    invariant if next is some(other) { @puzzle.lengths.has(other) }
+    invariant every other in wave { @puzzle.lengths.has(other) }
+    invariant every other: Length {
+      if @puzzle.lengths.has(other) and is_before(other, next) {
+        wave.has(other) or works_at(@rule, @puzzle, other)
+      }
+    }
+
+    wave.push(length)
+    cells += length
+    next = @puzzle.lengths.after(length)
+  }
+
+  doubts = survey.doubtful(@table, @puzzle, wave, limit)
+  for at, length in doubts {
+    invariant every other in doubts[..at] { works_at(@rule, @puzzle, other) }
+
+    deadline = @puzzle.deadline.tick(length)
+    run = endings.find(@table, length, min(deadline, max_ticks), limit)
+    if run.ending is :late and max_ticks < deadline { return false }
+    check_run(@rule, @puzzle, length, run)
+  }
+
+  @next = next
+  true
 }
 
 spec fn is_before(length: Int, next: Length?) -> Bool {

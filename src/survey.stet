@@ -14,7 +14,7 @@ import ./wide { Chain, Table, block_size }
 const batch_size = 12
 
 // A chain that takes longer is left in doubt, so that it can't hold up a shorter one's failure.
-const max_ticks_per_cell = 8
+pub const max_ticks_per_cell = 8
 
 // A batch looks for a repeated row this often, which costs next to nothing.
 const ticks_per_look = 64

@@ -42,6 +42,9 @@ pub fn Sweep.furthest(self) -> Length {
   @workers.map(worker => worker.search.furthest).max() else panic("there are workers")
 }
 
+// Says whether it has come to an entry that wasn't given.
+pub fn Sweep.has_chosen(self) -> Bool { @workers.any(worker => worker.search.chosen_count() > 0) }
+
 // Gives each search about this many steps.
 pub fn Sweep.run(edit self, steps: Int) -> Verdict {
   proved require @is_searching()
