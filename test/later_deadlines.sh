@@ -1,0 +1,23 @@
+#!/bin/sh
+# A request that's accepted at once by tick 2n-2 is soon accepted by a later deadline too.
+set -u
+
+failed=0
+
+# Each takes a fraction of a second, but up to minutes if only its own deadline is searched.
+expect_accepted() {
+  states=$1 lengths=$2 deadline=$3
+  rm -f saved
+  "$PROGRAM" -s $states -n $lengths -d $deadline -t 5s -o saved --pictures off > out
+  grep -qx "Accepted: with $states states, all cells flash together by tick $deadline\." out &&
+    grep -qx "# Checked with $states states, by tick $deadline, for n = $lengths\." saved || {
+    echo "$*: $(head -n 1 out)"
+    failed=1
+  }
+}
+
+expect_accepted 6 12 1000
+expect_accepted 6 8-12 1000
+expect_accepted 5 2-14 10n
+
+exit $failed
