@@ -62,3 +62,22 @@ test "entries that need nothing filled in get the check's verdict in a few round
 
   expect answer is some(:solved(found)) and found == checked
 }
+
+test "what's soon accepted by tick 2n-2 is soon accepted by any later deadline" {
+  (given, lengths) = (Rule.new(each(5..=7)), each("7", "12", "2-9", "8-12"))
+  if within_rounds(5, given, puzzle_of(lengths)) is not some(:solved(_)) { return }
+
+  later = puzzle_of(lengths, each("2n-1", "10n", "n+30", "1000", "2147483647n"))
+  expect within_rounds(20, given, later) is some(:solved(found)) and found.puzzle == later
+}
+
+test "having no table by tick 2n-2 says nothing of a later deadline" {
+  given = entries.parse("|G. -> G, G.| -> G, |GG -> A, GG| -> A", 5).rule
+  expect solve(given, puzzle_of("2-8"), _ => true) is :impossible
+  expect solve(given, puzzle_of("2-8", "3n"), _ => true) is :solved(_)
+}
+
+test "a table for tick 2n-2 isn't offered for an exact deadline, or one that's sooner in part" {
+  puzzle = each(Puzzle { ..puzzle_of("2-6", "3n"), is_exact: true }, puzzle_of("2-8", "13"))
+  expect solve(Rule.new(5), puzzle, _ => true) is :solved(found) and found.puzzle == puzzle
+}

@@ -20,4 +20,14 @@ expect_accepted 6 12 1000
 expect_accepted 6 8-12 1000
 expect_accepted 5 2-14 10n
 
+for deadline in 2n-1 3n n+100 100 2147483647n; do
+  expect_accepted 5 2-14 $deadline
+  expect_accepted 6 2-17 $deadline
+  expect_accepted 8 12 $deadline
+  expect_accepted 16 10-12 $deadline
+done
+
+# One cell can't flash by tick 2n-2, but that needn't hold up the others.
+expect_accepted 6 1,12 1000
+
 exit $failed
