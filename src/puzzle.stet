@@ -211,6 +211,23 @@ pub data Puzzle { lengths: Lengths, deadline: Deadline, is_exact: Bool = false }
 // Words the deadline, as in "by tick 2n-2".
 pub fn Puzzle.timing(self) -> Text { "{if @is_exact { "at" } else { "by" }} tick {@deadline}" }
 
+// Returns the same request by the minimal time, if its own deadline is later and needn't be exact.
+pub fn Puzzle.hurried(self) -> Puzzle? {
+  // A table for that one will do for this one.
+  claim if result is some(sooner) {
+    not @is_exact and sooner.lengths == @lengths and every length: Length {
+      if @lengths.has(length) { 1 <= sooner.deadline.tick(length) <= @deadline.tick(length) }
+    }
+  }
+
+  // One cell can't flash by tick 0.
+  (shortest, longest) = (@lengths.shortest(), @lengths.longest())
+  deadline = if shortest == 1 { Deadline { ..minimal_time, extra: -1 } } else { minimal_time }
+  slacks = [shortest, longest].map(length => @deadline.tick(length) - deadline.tick(length))
+  if @is_exact or slacks.any(slack => slack < 0) or slacks == [0, 0] { return none }
+  Puzzle { ..self, deadline }
+}
+
 // No table that solves the puzzle flashes at this length before this tick.
 //
 // The touch moves at most one cell a tick, so the longest chain's far end rests until tick

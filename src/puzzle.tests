@@ -1,3 +1,5 @@
+import ./helpers { puzzle_of }
+
 fn listed(lengths: Lengths) -> List<Int> {
   var all = List<Int>(), next: Length? = lengths.shortest()
   while next is some(length) {
@@ -54,4 +56,22 @@ test "a rushed length is found in the widest range that can be read" {
   expect Puzzle { lengths, deadline: minimal_time }.rushed_length() is none
   expect Puzzle { lengths, deadline: Deadline { per_cell: 0, extra: 2147483645 } }.rushed_length()
     == 1073741824
+}
+
+fn hurried_deadline(lengths: Str, deadline: Str, is_exact: Bool = false) -> Text? {
+  Puzzle { ..puzzle_of(lengths, deadline), is_exact }.hurried().map(sooner => "{sooner.deadline}")
+}
+
+test "a puzzle is hurried only if its deadline is later somewhere, and sooner nowhere" {
+  for deadline in ["2n-1", "3n-4", "n+10", "22", "2147483647n"] {
+    expect hurried_deadline("2-12", deadline) == "2n-2"
+    expect hurried_deadline("2-12", deadline, is_exact: true) is none
+  }
+
+  for deadline in ["2n-2", "3n-5", "n+9", "21"] {
+    expect hurried_deadline("2-12", deadline) is none
+  }
+
+  expect hurried_deadline("12", "22") is none
+  expect hurried_deadline("1-12", "1000") == "2n-1"
 }

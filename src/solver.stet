@@ -1,23 +1,20 @@
 // Runs the search, and accepts what it finds only after checking it at every length.
 import ./codes
+import ./hunt { Hunt }
 import ./puzzle { Length, Puzzle }
 import ./reasons { is_impossible }
 import ./rules { Rule }
-import ./scouts { Scouts }
-import ./search { Pick, Sweep }
+import ./search { Pick }
 import ./signals
 import ./solution { Solution, solves }
 import ./time_limit { TimeLimit }
 import ./trial { Trial }
 
-// Rounds are counted in steps and not in time, so every machine finds the same table.
-const first_round_steps = 1 << 9
-const max_round_steps = 1 << 14
-
-// With few open entries the sweep usually answers first, and otherwise the scouts do. The other one
-// runs in one round of every few, until the favorite has had a fair chance, and then in all.
-const underdog_interval = 16
-const favored_rounds = 4000
+// A late deadline lets a search wander. So the same request by the minimal time has a turn in one
+// round of every few, and more seldom once it has had a fair chance.
+const hurried_interval = 3
+const hurried_rounds = 4000
+const late_hurried_interval = 16
 
 pub type Answer =
   | solved(Solution)
@@ -81,7 +78,6 @@ pub fn solve(
   }
 }
 
-// The scouts are likelier to find a table, but only the sweep can rule them all out.
 fn solve_with<w, scout_w>(
   given: Rule,
   puzzle: Puzzle,
@@ -91,32 +87,37 @@ fn solve_with<w, scout_w>(
   claim if succeeds { result.is_right(given, puzzle) }
   claim before solution.check_within(_, asked, _) { asked == puzzle }
 
-  var sweep = Sweep.new<w>(given, puzzle), team = Scouts.new<scout_w>(given, puzzle)
-  var trial = Trial.new(given, puzzle), steps = first_round_steps, round = 0
+  var own = Hunt.new<w, scout_w>(given, puzzle), trial = Trial.new(given, puzzle)
+  var hurried = puzzle.hurried().map(sooner => Hunt.new<w, scout_w>(given, sooner))
   loop {
-    invariant sweep.is_searching() and sweep.given == given and sweep.puzzle == puzzle
+    invariant own.is_after(given, puzzle)
     invariant trial.check.rule == given and trial.check.puzzle == puzzle
+    invariant if hurried is some(hunt) { hunt.sweep.is_searching() }
 
-    is_shared = round % underdog_interval == 0 or round >= favored_rounds
-    favors_sweep = w == 1 or team.is_idle()
-    if favors_sweep or is_shared {
-      match sweep.run(steps) {
+    round = own.round
+    match own.run() {
+      :searching => {}
+      :found(picks) => return :solved(completed(given, picks, puzzle))
+      :exhausted => return :impossible
+    }
+
+    if not own.sweep.has_chosen() and trial.run(round, limit) is some(answer) { return answer }
+
+    if edit hurried is some(hunt) and is_hurried_turn(round, hunt.round) {
+      match hunt.run() {
         :searching => {}
         :found(picks) => return :solved(completed(given, picks, puzzle))
-        :exhausted => return :impossible
+        :exhausted => hurried = none  // A slower table may still exist.
       }
     }
 
-    if (is_shared or not favors_sweep) and team.run(steps) is some(picks) {
-      return :solved(completed(given, picks, puzzle))
-    }
-
-    if not sweep.has_chosen() and trial.run(round, limit) is some(answer) { return answer }
-    furthest = max(max(sweep.furthest(), team.furthest()), trial.check.next else 1)
+    furthest = max(own.furthest(), trial.check.next else 1)
     if not keeps_going(furthest) { fail Stopped { furthest } }
-    steps = min(2 * steps, max_round_steps)
-    round += 1
   }
+}
+
+fn is_hurried_turn(round: Int, turns: Int) -> Bool {
+  (round + 1) % (if turns < hurried_rounds { hurried_interval } else { late_hurried_interval }) == 0
 }
 
 // Adds the entries that a search picked, and checks the table at every length.
