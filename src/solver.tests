@@ -81,3 +81,21 @@ test "a table for tick 2n-2 isn't offered for an exact deadline, or one that's s
   puzzle = each(Puzzle { ..puzzle_of("2-6", "3n"), is_exact: true }, puzzle_of("2-8", "13"))
   expect solve(Rule.new(5), puzzle, _ => true) is :solved(found) and found.puzzle == puzzle
 }
+
+// Mazoyer's table with one slip, and with the far end's entries left open.
+fn slipped(from: Str, to: Str, states: Int) -> Rule {
+  lines = entries.format(entries.parse(mazoyer.replace(from, to), 6).rule).lines()
+  entries.parse(lines.filter(line => line[2] != '|').join("\n"), states).rule
+}
+
+test "a length that's soon ruled out alone soon settles a list, wherever it comes" {
+  (given, deadline, hopeless) = each(
+    (slipped("CC. -> C", "CC. -> *", 7), "2n-2", 20),
+    (slipped("BBG -> B", "BBG -> *", 6), "3n", 23),
+    (entries.parse(mazoyer.replace("CCB -> B", "CCB -> C"), 6).rule, "1000", 19),
+  )
+
+  expect within_rounds(4, given, puzzle_of("{hopeless}", deadline)) is some(:impossible)
+  lengths = each("12-15,{hopeless}", "{hopeless - 3}-{hopeless + 2}", "15,{hopeless},30")
+  expect within_rounds(30, given, puzzle_of(lengths, deadline)) is some(:impossible)
+}

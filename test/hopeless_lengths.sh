@@ -24,4 +24,28 @@ expect_line 'flash together by tick 3n for n = 2-36\.' -s 6 -n 2-36 -d 3n -e sli
 expect_line 'Repair: changing 1 of' -s 7 -n 2-40 -e open --repair 1 -t 30s
 expect_line 'Repair: changing 1 of' -s 6 -n 2-36 -d 3n -e slip --repair 1 -t 30s
 
+# The longest lists, and a hopeless length that's neither first nor last.
+expect_line Impossible -s 7 -n 2-10000 -e open -t 10s
+expect_line Impossible -s 16 -n 2-18,10000 -e open -t 10s
+expect_line Impossible -s 6 -n 2-12 -d 3n -e slip -t 10s
+
+# Each entry in turn flashes by mistake.
+grep -v '^#' far | tr ',' '\n' | sed 's/^ *//; /^$/d' > listed
+tried=0
+for at in $(seq "$(wc -l < listed)"); do
+  sed "${at}s/.\$/*/" listed > typed
+  case $((at % 4)) in
+    0) request='-s 7' ;;
+    1) request='-s 6 -d 3n' ;;
+    2) request='-s 8 --exact' ;;
+    3) request='-s 6 -d 1000' ;;
+  esac
+
+  "$PROGRAM" $request -n 31 -e typed -t 0s 2> err | grep -q '^Impossible' || continue
+  tried=$((tried + 1))
+  expect_line Impossible $request -n 2-40 -e typed -t 10s
+  [ $failed = 0 ] || break
+done
+
+[ $failed = 1 ] || [ $tried -ge 40 ] || { echo "only $tried slips were tried" && failed=1; }
 exit $failed
