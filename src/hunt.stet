@@ -8,7 +8,7 @@ import ./search { Sweep, Verdict }
 
 // Rounds are counted in steps and not in time, so every machine finds the same table.
 const first_round_steps = 1 << 9
-const max_round_steps = 1 << 14
+pub const max_round_steps = 1 << 14
 
 // With few open entries the sweep usually answers first, and otherwise the scouts do. The other one
 // runs in one round of every few, until the favorite has had a fair chance, and then in all.

@@ -211,6 +211,19 @@ pub data Puzzle { lengths: Lengths, deadline: Deadline, is_exact: Bool = false }
 // Words the deadline, as in "by tick 2n-2".
 pub fn Puzzle.timing(self) -> Text { "{if @is_exact { "at" } else { "by" }} tick {@deadline}" }
 
+// It has the other's timing, and some of its lengths.
+pub spec fn Puzzle.is_part_of(self, whole: Puzzle) -> Bool {
+  @deadline == whole.deadline and @is_exact == whole.is_exact and every length: Int {
+    if @lengths.has(length) { whole.lengths.has(length) }
+  }
+}
+
+pub fn Puzzle.only(self, length: Length) -> Puzzle {
+  claim if @lengths.has(length) { result.is_part_of(self) }
+
+  Puzzle { ..self, lengths: Lengths.of([Span.only(length)]) }
+}
+
 // Returns the same request by the minimal time, if its own deadline is later and needn't be exact.
 pub fn Puzzle.hurried(self) -> Puzzle? {
   // A table for that one will do for this one.

@@ -1,6 +1,7 @@
 // Runs the search, and accepts what it finds only after checking it at every length.
 import ./codes
 import ./hunt { Hunt }
+import ./probes { Probes }
 import ./puzzle { Length, Puzzle }
 import ./reasons { is_impossible }
 import ./rules { Rule }
@@ -15,6 +16,11 @@ import ./trial { Trial }
 const hurried_interval = 3
 const hurried_rounds = 4000
 const late_hurried_interval = 16
+
+// Probes have a turn in one round of every few, and more often once the search is clearly hard.
+const probe_interval = 8
+const easy_rounds = 2000
+const hard_probe_interval = 3
 
 pub type Answer =
   | solved(Solution)
@@ -89,7 +95,9 @@ fn solve_with<w, scout_w>(
 
   var own = Hunt.new<w, scout_w>(given, puzzle), trial = Trial.new(given, puzzle)
   var hurried = puzzle.hurried().map(sooner => Hunt.new<w, scout_w>(given, sooner))
+  var probes = Probes.new<w>(given, puzzle)
   loop {
+    invariant probes.given == given and probes.puzzle == puzzle
     invariant own.is_after(given, puzzle)
     invariant trial.check.rule == given and trial.check.puzzle == puzzle
     invariant if hurried is some(hunt) { hunt.sweep.is_searching() }
@@ -111,6 +119,8 @@ fn solve_with<w, scout_w>(
       }
     }
 
+    if is_probe_turn(round) and probes.run() { return :impossible }
+
     furthest = max(own.furthest(), trial.check.next else 1)
     if not keeps_going(furthest) { fail Stopped { furthest } }
   }
@@ -118,6 +128,10 @@ fn solve_with<w, scout_w>(
 
 fn is_hurried_turn(round: Int, turns: Int) -> Bool {
   (round + 1) % (if turns < hurried_rounds { hurried_interval } else { late_hurried_interval }) == 0
+}
+
+fn is_probe_turn(round: Int) -> Bool {
+  (round + 1) % (if round < easy_rounds { probe_interval } else { hard_probe_interval }) == 0
 }
 
 // Adds the entries that a search picked, and checks the table at every length.

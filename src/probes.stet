@@ -1,0 +1,75 @@
+// Sweeps each length alone, for a short while.
+//
+// A search takes the chains shortest first. If the short ones have many ways to go wrong, it may
+// never come to a length that rules out every table by itself.
+import ./hunt { max_round_steps }
+import ./puzzle { Length, Lengths, Puzzle, Span }
+import ./reasons { is_impossible }
+import ./rules { Rule }
+import ./search { Sweep }
+
+// Each pass over the lengths gives them this many times the rounds that the last one did.
+const growth = 4
+
+// That's for this many at the front. The next as many get a half, then a third, and so on, so a
+// long list doesn't hold up the next pass.
+const front_size = 64
+
+// A length is given up after this many rounds for w = 1, and as much time for any other.
+const max_rounds = 1024
+
+pub type Probes<w> {
+  pub readonly given: Rule,
+  pub readonly puzzle: Puzzle,
+  open: List<Length>,  // those that are still worth a sweep
+  at: Size = 0,
+  front_rounds: Int = 1,
+  sweep: Sweep<w>? = none,  // for the length at `at`
+  rounds: Int = 0,          // how many that one has had
+}
+  claim every length in @open { @puzzle.lengths.has(length) }
+  claim if @sweep is some(sweep) {
+    sweep.is_searching() and sweep.given == @given and sweep.puzzle.is_part_of(@puzzle)
+  }
+
+pub fn Probes.new<w>(given: Rule, puzzle: Puzzle) -> Probes<w> {
+  claim result.given == given and result.puzzle == puzzle
+
+  // A flash that comes too soon in one chain usually does in every longer one.
+  longest = puzzle.lengths.longest()
+  others = puzzle.lengths.missing_from(Lengths.of([Span.only(longest)]))
+  Probes { given, puzzle, open: if others.is_empty() { [] } else { [longest] + others } }
+}
+
+// Runs one round, and says whether a length has ruled out every table.
+pub fn Probes.run(edit self) -> Bool {
+  claim @given == old @given and @puzzle == old @puzzle
+  claim if result { is_impossible(@given, @puzzle) }
+
+  if @open.is_empty() { return false }
+  if @at == @open.size or @allowance() == 0 {
+    (@at, @front_rounds) = (0, min(growth * @front_rounds, max_rounds / w))
+  }
+
+  var sweep = @sweep.take() else Sweep.new<w>(@given, @puzzle.only(@open[@at]))
+  verdict = sweep.run(max_round_steps)
+  if verdict is :exhausted {
+    proof reasons.part_rules_out_whole(@given, sweep.puzzle, @puzzle)
+    return true
+  }
+
+  @rounds += 1
+  if verdict is :found(_) or @rounds == max_rounds / w {
+    _ = @open.remove(@at)
+  } else if @rounds < @allowance() {
+    @sweep = sweep
+    return false
+  } else {
+    @at += 1
+  }
+
+  @rounds = 0
+  false
+}
+
+fn Probes.allowance(self) -> Int { @front_rounds / (1 + @at / front_size) }

@@ -1,0 +1,40 @@
+import random
+import ./entries
+import ./helpers { mazoyer, puzzle_of, random_rule }
+import ./model
+import ./order { Order }
+
+// Runs them until one rules out every table, or none is left.
+fn is_ruled_out<w>(given: Rule, puzzle: Puzzle) -> Bool {
+  var probes = Probes.new<w>(given, puzzle)
+  while not probes.open.is_empty() {
+    if probes.run() { return true }
+  }
+
+  false
+}
+
+test "they rule out a list just if the plain search rules out one of its lengths" (seed: u64) {
+  var rng = random.new(seed)
+  given = random_rule(edit rng, 4, rng.between(30, 70))
+  puzzle = Puzzle { ..puzzle_of("2-4", ["2n-2", "2n"][rng.below(2)]), is_exact: rng.chance(0.5) }
+  expect is_ruled_out<1>(given, puzzle) == [2, 3, 4].any(length => {
+    model.first_table(given, puzzle.only(length), Order.rising(4)) is none
+  })
+}
+
+test "a lone length is left to the search itself" {
+  expect not is_ruled_out<1>(entries.parse("|G. -> *", 4).rule, puzzle_of("3"))
+}
+
+test "a long list doesn't hold up the next pass" {
+  var probes = Probes.new<1>(entries.parse(mazoyer, 6).rule, puzzle_of("2-200"))
+  probes.at = front_size
+  expect not probes.run() and probes.front_rounds == growth
+}
+
+test "a hard length is given up in the end" {
+  var probes = Probes.new<64>(Rule.new(4), puzzle_of("5,40"))
+  (probes.front_rounds, probes.rounds) = (max_rounds / 64, max_rounds / 64 - 1)
+  expect not probes.run() and probes.open == [5]
+}
