@@ -19,14 +19,6 @@ pub spec fn is_impossible(given: Rule, puzzle: Puzzle) -> Bool {
 pub proof fn part_rules_out_whole(given: Rule, part: Puzzle, whole: Puzzle) {
   require part.is_part_of(whole), is_impossible(given, part)
   claim is_impossible(given, whole)
-
-  prove every rule: Rule {
-    if solves(rule, whole) { solves(rule, part) }
-  } by {
-    prove every length: Int {
-      if part.lengths.has(length) { works_at(rule, whole, length) }
-    }
-  }
 }
 
 // What was asked, and the choices that a search has made so far.

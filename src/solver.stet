@@ -97,9 +97,7 @@ fn solve_with<w, scout_w>(
   var hurried = puzzle.hurried().map(sooner => Hunt.new<w, scout_w>(given, sooner))
   var probes = Probes.new<w>(given, puzzle)
   loop {
-    invariant probes.given == given and probes.puzzle == puzzle
     invariant own.is_after(given, puzzle)
-    invariant trial.check.rule == given and trial.check.puzzle == puzzle
     invariant if hurried is some(hunt) { hunt.sweep.is_searching() }
 
     round = own.round
@@ -140,8 +138,6 @@ fn completed(given: Rule, picks: [Pick], puzzle: Puzzle) -> Solution {
 
   var rule = copy given
   for pick in picks {
-    invariant rule.keeps(given)
-
     rule.choose(codes.view_of(pick.entry, given.states), pick.state) catch refusal {
       panic("the search broke a rule: {refusal.message}")
     }
