@@ -7,6 +7,8 @@ import ./puzzle { Length, Lengths, Puzzle, Span }
 import ./reasons { is_impossible }
 import ./rules { Rule }
 import ./search { Sweep }
+import ./time_limit { TimeLimit }
+import ./trial { Trial }
 
 // Each pass over the lengths gives them this many times the rounds that the last one did.
 const growth = 4
@@ -42,7 +44,7 @@ pub fn Probes.new<w>(given: Rule, puzzle: Puzzle) -> Probes<w> {
 }
 
 // Runs one round, and says whether a length has ruled out every table.
-pub fn Probes.run(edit self) -> Bool {
+pub fn Probes.run(edit self, limit: TimeLimit) -> Bool {
   claim @given == old @given and @puzzle == old @puzzle
   claim if result { is_impossible(@given, @puzzle) }
 
@@ -51,7 +53,8 @@ pub fn Probes.run(edit self) -> Bool {
     (@at, @front_rounds) = (0, min(growth * @front_rounds, max_rounds / w))
   }
 
-  var sweep = @sweep.take() else Sweep.new<w>(@given, @puzzle.only(@open[@at]))
+  alone = @puzzle.only(@open[@at])
+  var sweep = @sweep.take() else Sweep.new<w>(@given, alone)
   verdict = sweep.run(max_round_steps)
   if verdict is :exhausted {
     proof reasons.part_rules_out_whole(@given, sweep.puzzle, @puzzle)
@@ -59,7 +62,18 @@ pub fn Probes.run(edit self) -> Bool {
   }
 
   @rounds += 1
-  if verdict is :found(_) or @rounds == max_rounds / w {
+  is_given_up = @rounds == max_rounds / w
+
+  // A chain may be too long for a sweep even to step, though it needs nothing filled in.
+  if is_given_up and not sweep.has_chosen() {
+    var trial = Trial.new(@given, alone)
+    if trial.run(0, limit) is some(:impossible) {
+      proof reasons.part_rules_out_whole(@given, alone, @puzzle)
+      return true
+    }
+  }
+
+  if verdict is :found(_) or is_given_up {
     _ = @open.remove(@at)
   } else if @rounds < @allowance() {
     @sweep = sweep

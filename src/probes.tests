@@ -8,7 +8,7 @@ import ./order { Order }
 fn is_ruled_out<w>(given: Rule, puzzle: Puzzle) -> Bool {
   var probes = Probes.new<w>(given, puzzle)
   while not probes.open.is_empty() {
-    if probes.run() { return true }
+    if probes.run(time_limit.unlimited) { return true }
   }
 
   false
@@ -30,11 +30,18 @@ test "a lone length is left to the search itself" {
 test "a long list doesn't hold up the next pass" {
   var probes = Probes.new<1>(entries.parse(mazoyer, 6).rule, puzzle_of("2-200"))
   probes.at = front_size
-  expect not probes.run() and probes.front_rounds == growth
+  expect not probes.run(time_limit.unlimited) and probes.front_rounds == growth
 }
 
 test "a hard length is given up in the end" {
   var probes = Probes.new<64>(Rule.new(4), puzzle_of("5,40"))
   (probes.front_rounds, probes.rounds) = (max_rounds / 64, max_rounds / 64 - 1)
-  expect not probes.run() and probes.open == [5]
+  expect not probes.run(time_limit.unlimited) and probes.open == [5]
+}
+
+test "a chain that's too long for its sweep is run as a check would run it" {
+  (deadline, is_late) = each(("997", true), ("998", false))
+  var probes = Probes.new<64>(entries.parse(mazoyer, 16).rule, puzzle_of("2,500", deadline))
+  (probes.front_rounds, probes.rounds) = (max_rounds / 64, max_rounds / 64 - 1)
+  expect probes.run(time_limit.unlimited) == is_late
 }

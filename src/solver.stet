@@ -117,7 +117,7 @@ fn solve_with<w, scout_w>(
       }
     }
 
-    if is_probe_turn(round) and probes.run() { return :impossible }
+    if is_probe_turn(round) and probes.run(limit) { return :impossible }
 
     furthest = max(own.furthest(), trial.check.next else 1)
     if not keeps_going(furthest) { fail Stopped { furthest } }
