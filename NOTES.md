@@ -32,6 +32,7 @@ None.
 - Sixteen states is the most, and vectors count as the "words" that rows are packed into.
 - The same request gives the same table on every machine, unless a time limit stops it first.
   Where many tables work, another version of the program may print another one.
+- An undecided search gets no repair.
 - A table may use fewer states than `--states` allows.
 - An option that is given twice is refused.
 - A line of entries, and any comment on it, ends with LF, CR LF or a lone CR.
