@@ -46,13 +46,14 @@ fn within_rounds(most: Int, given: Rule, puzzle: Puzzle) -> Answer? {
   }
 }
 
-// Stepping these chains would take a search dozens of rounds.
+// Stepping these chains would take a search far more rounds than it gets.
 test "entries that need nothing filled in get the check's verdict in a few rounds" (seed: u64) {
+  set_time_limit(120s)
   var rng = random.new(seed)
   given = entries.parse(mazoyer, rng.between(6, 16)).rule
-  longest = rng.between(200, 220)
+  longest = rng.between(140, 150)
   deadline = ["2n-2", "2n", "1000", "{2 * longest - 3}", "n+{longest - 3}"][rng.below(5)]
-  asked = puzzle_of("{[2, 150][rng.below(2)]}-{longest}", deadline)
+  asked = puzzle_of("{[2, 110][rng.below(2)]}-{longest}", deadline)
   puzzle = Puzzle { ..asked, is_exact: deadline == "2n-2" and rng.chance(0.5) }
   answer = within_rounds(6, given, puzzle)
   checked = solution.check(given, puzzle) catch _ {

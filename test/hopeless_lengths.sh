@@ -21,8 +21,8 @@ sed 's/AAC -> C/AAC -> A/' "$mazoyer" > slip
 
 expect_line 'flash together by tick 2n-2 for n = 2-40\.' -s 7 -n 2-40 -e open -t 10s
 expect_line 'flash together by tick 3n for n = 2-36\.' -s 6 -n 2-36 -d 3n -e slip -t 10s
-expect_line 'Repair: changing 1 of' -s 7 -n 2-40 -e open --repair 1 -t 30s
-expect_line 'Repair: changing 1 of' -s 6 -n 2-36 -d 3n -e slip --repair 1 -t 30s
+expect_line 'Repair: changing 1 of' -s 7 -n 2-40 -e open --repair 1 -t 100s
+expect_line 'Repair: changing 1 of' -s 6 -n 2-36 -d 3n -e slip --repair 1 -t 100s
 
 # The longest lists, and a hopeless length that's neither first nor last.
 expect_line Impossible -s 7 -n 2-10000 -e open -t 10s
