@@ -6,6 +6,7 @@ import server/scenarios {
 import ./helpers { mazoyer, puzzle_of }
 
 const pair_only = "|G. -> G, G.| -> G, |GG -> *, GG| -> *"
+const pair_through_a = "|G. -> A, G.| -> A\n|AA -> *, AA| -> *\n"
 
 fn with_tool(scene: fn()) {
   scenarios.run(main, autostart: false, files: [("mazoyer", mazoyer), ("pair", pair_only)], scene)
@@ -37,6 +38,71 @@ test "an accepted table is printed with its pictures" with scenarios {
   })
 }
 
+test "grids and pictures wrap at the page's edge" with scenarios {
+  with_tool(() => {
+    expect run_command("-s 6 -n 9,2-8 -e mazoyer") == CommandResult {
+      stdout: """
+        Accepted: with 6 states, all cells flash together by tick 2n-2.
+        Checked for n = 2-9, and for no other length.
+
+        A cell in [a state] looks up its left neighbor at the side and its right one
+        at the top. | is the chain's end, * is the flash, and - is left open.
+
+        [.] . G A B C |    [G] . G A B C |    [A] . G A B C |    [B] . G A B C |
+         .  . . - . . .     .  - - G G G -     .  - - A . G -     .  - B G B . -
+         G  C A . . . A     G  B * - G G *     G  - C - - C C     G  C G C - B G
+         A  G C . . . C     A  B - - G G -     A  A B A B C *     A  G - B B . -
+         B  . . . . . .     B  B G - G G G     B  G C - G C C     B  G B A B C -
+         C  A G . . . G     C  A A - G G A     C  A - A - - -     C  . . A - - .
+         |  . - - - - .     |  A * - G G -     |  - - * - G -     |  - - - - - -
+
+        [C] . G A B C |
+         .  C G A G C -
+         G  B B - B - B
+         A  B B - B - B
+         B  C G - - C G
+         C  C B A B C -
+         |  - - - - - -
+
+        tick    n=2    n=3      n=4        n=5          n=6            n=7
+           0    G .    G . .    G . . .    G . . . .    G . . . . .    G . . . . . .
+           1    A A    A C .    A C . .    A C . . .    A C . . . .    A C . . . . .
+           2    * *    G B G    G B A .    G B A . .    G B A . . .    G B A . . . .
+           3           G G G    G C G C    G C G G .    G C G G . .    G C G G . . .
+           4           * * *    G B G B    G B A B A    G B A B C .    G B A B C . .
+           5                    G G G G    G C G B C    G C G . C G    G C G . C A .
+           6                    * * * *    G B G B G    G B A . G A    G B A . A A C
+           7                               G G G G G    G C G C G C    G C G . A C B
+           8                               * * * * *    G B G B G B    G B A . G B .
+           9                                            G G G G G G    G C G C G C .
+          10                                            * * * * * *    G B G B G B G
+          11                                                           G G G G G G G
+          12                                                           * * * * * * *
+
+        tick    n=8                n=9
+           0    G . . . . . . .    G . . . . . . . .
+           1    A C . . . . . .    A C . . . . . . .
+           2    G B A . . . . .    G B A . . . . . .
+           3    G C G G . . . .    G C G G . . . . .
+           4    G B A B C . . .    G B A B C . . . .
+           5    G C G . C A . .    G C G . C A . . .
+           6    G B A . A A G .    G B A . A A G . .
+           7    G C G . A B B A    G C G . A B B C .
+           8    G B A . . B A C    G B A . . B C C G
+           9    G C G G . G C B    G C G G . . C B A
+          10    G B A B A G B .    G B A B C . G A C
+          11    G C G B C G C .    G C G . C G G C B
+          12    G B G B G G B G    G B A . G A G B .
+          13    G G G G G G G G    G C G C G C G C .
+          14    * * * * * * * *    G B G B G B G B G
+          15                       G G G G G G G G G
+          16                       * * * * * * * * *
+
+        """,
+    }
+  })
+}
+
 test "pictures can be cut down" with scenarios {
   with_tool(() => {
     expect run_command("-s 6 -n 2-5 -e mazoyer").stdout.count("n=") == 4
@@ -59,6 +125,65 @@ test "a rejected table is shown where it goes wrong" with scenarios {
       == rejection("for n = 8, no cell has flashed by tick 13.")
     expect run_command("-s 3 -n 2 -e - --check --pictures off", input: "|G. -> *, G.| -> G")
       == rejection("for n = 2, cell 1 flashes at tick 1, before some others.")
+  })
+}
+
+test "an entry that only a longer chain needs is missed there" with scenarios {
+  with_tool(() => {
+    expect run_command("-s 6 -n 2-20 -e - --check", input: mazoyer.replace("C.G -> G, ", ""))
+      == rejection("""
+        for n = 9, the entry C.G is missing at tick 11.
+
+        tick    n=9
+           0    G . . . . . . . .
+           1    A C . . . . . . .
+           2    G B A . . . . . .
+           3    G C G G . . . . .
+           4    G B A B C . . . .
+           5    G C G . C A . . .
+           6    G B A . A A G . .
+           7    G C G . A B B C .
+           8    G B A . . B C C G
+           9    G C G G . . C B A
+          10    G B A B C . G A C
+          11    G C G . C ? G C B
+        """)
+  })
+}
+
+test "an early flash is shown in the shortest chain that has it" with scenarios {
+  with_tool(() => {
+    expect run_command("-s 6 -n 2-40 -e - --check", input: mazoyer.replace("CC. -> C", "CC. -> *"))
+      == rejection("""
+        for n = 19, cell 11 flashes at tick 24, before some others.
+
+        tick    n=19
+           0    G . . . . . . . . . . . . . . . . . .
+           1    A C . . . . . . . . . . . . . . . . .
+           2    G B A . . . . . . . . . . . . . . . .
+           3    G C G G . . . . . . . . . . . . . . .
+           4    G B A B C . . . . . . . . . . . . . .
+           5    G C G . C A . . . . . . . . . . . . .
+           6    G B A . A A G . . . . . . . . . . . .
+           7    G C G . A B B C . . . . . . . . . . .
+           8    G B A . . B C C A . . . . . . . . . .
+           9    G C G G . . C A A G . . . . . . . . .
+          10    G B A B C . A A B B C . . . . . . . .
+          11    G C G . C . A B B C C A . . . . . . .
+          12    G B A . C . . B C C A A G . . . . . .
+          13    G C G . C A . . C A A B B C . . . . .
+          14    G B A . A A G . A A B B C C A . . . .
+          15    G C G . A B B . A B B C C A A G . . .
+          16    G B A . . B G . . B C C A A B B C . .
+          17    G C G G . B B C . . C A A B B C C A .
+          18    G B A B . B C C A . A A B B C C A A C
+          19    G C G G . . C A A . A B B C C A A C B
+          20    G B A B C . A A A . . B C C A A C B .
+          21    G C G . C . A A A G . . C A A C B . .
+          22    G B A . C . A A B B C . A A C B . . .
+          23    G C G . C . A B B C C . A C B . . . .
+          24    G B A . C . . B C C * . G B . . . . .
+        """)
   })
 }
 
@@ -126,6 +251,20 @@ test "with --exact, a flash ahead of the deadline doesn't count" with scenarios 
 
     found = run_command("-s 4 -n 3 -d 5 --exact").stdout
     expect found.contains("together at tick 5.") and found.ends_with("   5    * * *\n")
+  })
+}
+
+test "a flash ahead of an exact deadline is drawn" with scenarios {
+  with_tool(() => {
+    expect run_command("-s 4 -n 2 -d 2n --exact -e - --check", input: pair_through_a)
+      == rejection("""
+        for n = 2, all cells flash at tick 2, ahead of the deadline.
+
+        tick    n=2
+           0    G .
+           1    A A
+           2    * *
+        """)
   })
 }
 
@@ -253,6 +392,66 @@ test "a table that can't be saved is still printed" with scenarios {
   })
 }
 
+const one_or_two_cells = "|G| -> *\n|G. -> A!, G.| -> A\n|AA -> *, AA| -> *, ..| -> .!\n"
+
+test "a missing folder is named, and the table is printed with its pictures" with scenarios {
+  with_tool(() => {
+    unsaved = run_command("-s 4 -n 1-2 -d n -e - -o nowhere/saved.txt", input: one_or_two_cells)
+    expect unsaved.exit_code == 2 and unsaved.stderr.contains("nowhere")
+    expect unsaved.stdout == """
+      Accepted: with 4 states, all cells flash together by tick n.
+      Checked for n = 1-2, and for no other length.
+
+      A cell in [a state] looks up its left neighbor at the side and its right one
+      at the top. | is the chain's end, * is the flash, and - is left open.
+
+      [.] . G A |    [G] . G A |    [A] . G A |
+       .  . - - .     .  - - - -     .  - - - -
+       G  - - - A     G  - - - -     G  - - - -
+       A  - - - -     A  - - - -     A  - - - *
+       |  . - - .     |  A - - *     |  - - * -
+
+      tick    n=1    n=2
+         0    G      G .
+         1    *      A A
+         2           * *
+
+      """
+  })
+}
+
+test "a table that's saved to standard output comes before its verdict" with scenarios {
+  request = "-s 4 -n 1-2 -d n --exact -e - -o /dev/stdout --pictures off"
+  with_tool(() => {
+    expect run_command(request, input: one_or_two_cells) == CommandResult {
+      stdout: """
+        # Checked with 4 states, at tick n, for n = 1-2.
+        ... -> .
+        ..| -> .!
+        G.| -> A
+        |.. -> .
+        |.| -> .
+        |G. -> A!
+        |G| -> *
+        AA| -> *
+        |AA -> *
+        Accepted: with 4 states, all cells flash together at tick n.
+        Checked for n = 1-2, and for no other length.
+
+        A cell in [a state] looks up its left neighbor at the side and its right one
+        at the top. | is the chain's end, * is the flash, and - is left open.
+
+        [.] . G A |    [G] . G A |    [A] . G A |
+         .  . - - .     .  - - - -     .  - - - -
+         G  - - - A     G  - - - -     G  - - - -
+         A  - - - -     A  - - - -     A  - - - *
+         |  . - - .     |  A - - *     |  - - * -
+
+        """,
+    }
+  })
+}
+
 test "a kill or a failing disk leaves the old saved table or the new one" with scenarios {
   with_tool(() => {
     expect run_command("-s 3 -n 2 -e pair --check -o found").exit_code == 0
@@ -273,6 +472,16 @@ test "bad input exits with 2" with scenarios {
       refused = run_command(arguments)
       expect refused.exit_code == 2 and refused.stdout == ""
     }
+  })
+}
+
+test "a bad entry's line is counted through every kind of line ending" with scenarios {
+  with_tool(() => {
+    expect run_command("-s 4 -n 2 -e -", input: "# Mine\r|G. -> A, G.| -> A\r\n\n|G. -> G\n")
+      == CommandResult {
+        exit_code: 2,
+        stderr: "lights: line 4: this entry already has a different state\n",
+      }
   })
 }
 
@@ -439,6 +648,20 @@ test "--repair makes no difference unless the entries are to blame" with scenari
     typed = "|G. -> A!, G.| -> A\n|AA -> *, AA| -> *!\n"
     expect run_command("{request} -e - --repair 1", input: typed)
       == run_command("{request} -e -", input: typed)
+  })
+}
+
+test "a deadline that's too soon gets no repair" with scenarios {
+  with_tool(() => {
+    expect run_command("-s 5 -n 3,9,20 -d n+4 -e - --repair 1", input: pair_through_a)
+      == CommandResult {
+        exit_code: 1,
+        stdout: """
+          Impossible: for n = 9, the deadline is tick 13, but with these
+          lengths no table can flash there before tick 16.
+
+          """,
+      }
   })
 }
 
