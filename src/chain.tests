@@ -1,8 +1,8 @@
 import ./entries
-import ./helpers { mazoyer }
+import ./helpers { mazoyer_rule }
 
 test "Mazoyer's table flashes at tick 2n-2, and no sooner" {
-  rule = entries.parse(mazoyer, 6).rule
+  rule = mazoyer_rule()
   for length in 2..=40 {
     expect run(rule, length, 1000) == Run { tick: 2 * length - 2, ending: :together }
     expect run(rule, length, 2 * length - 2).ending is :together

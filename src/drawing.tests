@@ -1,7 +1,7 @@
 import random
 import ./chain
 import ./entries
-import ./helpers { mazoyer, puzzle_of, random_rule }
+import ./helpers { mazoyer_rule, pair_only, puzzle_of, random_rule }
 import ./rules { StateCount }
 
 fn pictures(rule: Rule, puzzle: Puzzle) -> List<Text> {
@@ -19,7 +19,7 @@ fn grids(rule: Rule) -> List<Text> {
 }
 
 test "a grid has the left neighbor at its side, and the right one at its top" {
-  expect grids(entries.parse("|G. -> G, G.| -> G, |GG -> *, GG| -> *", 3).rule).join("\n") == """
+  expect grids(entries.parse(pair_only, 3).rule).join("\n") == """
     [.] . G |    [G] . G |
      .  . - .     .  - - -
      G  - - G     G  - - *
@@ -28,7 +28,7 @@ test "a grid has the left neighbor at its side, and the right one at its top" {
 }
 
 test "each entry is drawn in its place, however the grids wrap" {
-  rule = entries.parse(mazoyer, each(6, 9)).rule
+  rule = mazoyer_rule(each(6, 9))
   lines = grids(rule)
   for view in rule.views() {
     heading = "[{letter(view.own)}]"
@@ -51,7 +51,7 @@ test "every grid fits on the page" (states: StateCount) {
 }
 
 test "pictures stand side by side, and each ends at its flash" {
-  expect pictures(entries.parse(mazoyer, 6).rule, puzzle_of("2-4")).join("\n") == """
+  expect pictures(mazoyer_rule(), puzzle_of("2-4")).join("\n") == """
 
     tick    n=2    n=3      n=4
        0    G .    G . .    G . . .
@@ -70,7 +70,7 @@ test "a picture ends where an entry is missing" {
 }
 
 test "pictures wrap at the page's edge, and none is lost" {
-  lines = pictures(entries.parse(mazoyer, 6).rule, puzzle_of("2-20"))
+  lines = pictures(mazoyer_rule(), puzzle_of("2-20"))
   expect lines.all(line => line.size <= 80)
   expect lines.sum(line => line.count("n=")) == 19
   expect lines.sum(line => line.count("*")) == 20 * 21 / 2 - 1
@@ -125,7 +125,7 @@ fn expect_plain_pictures(rule: Rule, puzzle: Puzzle) {
 
 test "Mazoyer's pictures match the plain ones" {
   puzzle = puzzle_of("1-12,31-33,64,65,129", each("2n-2", "n", "0", "-3"))
-  expect_plain_pictures(entries.parse(mazoyer, each(6, 7)).rule, puzzle)
+  expect_plain_pictures(mazoyer_rule(each(6, 7)), puzzle)
 }
 
 test "any table's pictures match the plain ones" (seed: u64) {

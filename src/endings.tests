@@ -1,6 +1,6 @@
 import random
 import ./entries
-import ./helpers { mazoyer, random_rule }
+import ./helpers { lacking, limit_of_readings, mazoyer, mazoyer_rule, random_rule }
 import ./time_limit { unlimited }
 
 const spreading = "|G. -> G, G.. -> G, G.| -> G, |GG -> G, GG. -> G, GGG -> G, GG| -> G"
@@ -28,7 +28,7 @@ test "a loop of any length is found where it begins, if the deadline allows" {
 }
 
 test "a flash just after the deadline is late" {
-  table = Table.new(entries.parse(mazoyer, each(6, 7)).rule)
+  table = Table.new(mazoyer_rule(each(6, 7)))
   expect find(table, 70, 137, unlimited) == Run { tick: 137, ending: :late }
   expect find(table, 70, 138, unlimited) == Run { tick: 138, ending: :together }
 }
@@ -55,23 +55,16 @@ test "a table that never flashes ends as it does in the plain run" (seed: u64) {
 }
 
 test "time may run out at any reading of the clock, and no ending is given then" {
-  (entries_text, deadline) = each(
-    (mazoyer, 1000),
-    (mazoyer.replace("GGG -> *,", ""), 1000),
-    (spreading, 1000),
-    (spreading, 80),
-  )
+  (entries_text, deadline) =
+    each((mazoyer, 1000), (lacking("GGG"), 1000), (spreading, 1000), (spreading, 80))
 
   rule = entries.parse(entries_text, 6).rule
-  (table, now) = (Table.new(rule), Clock.monotonic())
-  limit = TimeLimit { end: now + 1s }
+  (table, limit) = (Table.new(rule), TimeLimit { end: Clock.monotonic() + 1s })
   expect find(table, 70, deadline, limit) == chain.run(rule, 70, deadline)
 
   readings = Clock.monotonic.calls.size - 1
   expect readings > 1
   for in_time in 0..readings {
-    for _ in 0..in_time { Clock.monotonic.answer_next(now) }
-    Clock.monotonic.answer_next(now + 1s)
-    expect find(table, 70, deadline, limit) fails OutOfTime {}
+    expect find(table, 70, deadline, limit_of_readings(in_time)) fails OutOfTime {}
   }
 }

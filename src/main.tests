@@ -1,12 +1,11 @@
-import tasks
 import server/scenarios {
   CommandResult, check_all_or_nothing, read_file, read_file_bytes, run_command, start_command,
   write_file,
 }
-import ./helpers { mazoyer, puzzle_of }
-
-const pair_only = "|G. -> G, G.| -> G, |GG -> *, GG| -> *"
-const pair_through_a = "|G. -> A, G.| -> A\n|AA -> *, AA| -> *\n"
+import ./helpers {
+  lacking, mazoyer, one_slip, pair_only, pair_through_a, puzzle_of, run_out_after, slipped,
+  stub_clock, two_slips,
+}
 
 fn with_tool(scene: fn()) {
   scenarios.run(main, autostart: false, files: [("mazoyer", mazoyer), ("pair", pair_only)], scene)
@@ -130,60 +129,58 @@ test "a rejected table is shown where it goes wrong" with scenarios {
 
 test "an entry that only a longer chain needs is missed there" with scenarios {
   with_tool(() => {
-    expect run_command("-s 6 -n 2-20 -e - --check", input: mazoyer.replace("C.G -> G, ", ""))
-      == rejection("""
-        for n = 9, the entry C.G is missing at tick 11.
+    expect run_command("-s 6 -n 2-20 -e - --check", input: lacking("C.G")) == rejection("""
+      for n = 9, the entry C.G is missing at tick 11.
 
-        tick    n=9
-           0    G . . . . . . . .
-           1    A C . . . . . . .
-           2    G B A . . . . . .
-           3    G C G G . . . . .
-           4    G B A B C . . . .
-           5    G C G . C A . . .
-           6    G B A . A A G . .
-           7    G C G . A B B C .
-           8    G B A . . B C C G
-           9    G C G G . . C B A
-          10    G B A B C . G A C
-          11    G C G . C ? G C B
-        """)
+      tick    n=9
+         0    G . . . . . . . .
+         1    A C . . . . . . .
+         2    G B A . . . . . .
+         3    G C G G . . . . .
+         4    G B A B C . . . .
+         5    G C G . C A . . .
+         6    G B A . A A G . .
+         7    G C G . A B B C .
+         8    G B A . . B C C G
+         9    G C G G . . C B A
+        10    G B A B C . G A C
+        11    G C G . C ? G C B
+      """)
   })
 }
 
 test "an early flash is shown in the shortest chain that has it" with scenarios {
   with_tool(() => {
-    expect run_command("-s 6 -n 2-40 -e - --check", input: mazoyer.replace("CC. -> C", "CC. -> *"))
-      == rejection("""
-        for n = 19, cell 11 flashes at tick 24, before some others.
+    expect run_command("-s 6 -n 2-40 -e - --check", input: slipped("CC. -> *")) == rejection("""
+      for n = 19, cell 11 flashes at tick 24, before some others.
 
-        tick    n=19
-           0    G . . . . . . . . . . . . . . . . . .
-           1    A C . . . . . . . . . . . . . . . . .
-           2    G B A . . . . . . . . . . . . . . . .
-           3    G C G G . . . . . . . . . . . . . . .
-           4    G B A B C . . . . . . . . . . . . . .
-           5    G C G . C A . . . . . . . . . . . . .
-           6    G B A . A A G . . . . . . . . . . . .
-           7    G C G . A B B C . . . . . . . . . . .
-           8    G B A . . B C C A . . . . . . . . . .
-           9    G C G G . . C A A G . . . . . . . . .
-          10    G B A B C . A A B B C . . . . . . . .
-          11    G C G . C . A B B C C A . . . . . . .
-          12    G B A . C . . B C C A A G . . . . . .
-          13    G C G . C A . . C A A B B C . . . . .
-          14    G B A . A A G . A A B B C C A . . . .
-          15    G C G . A B B . A B B C C A A G . . .
-          16    G B A . . B G . . B C C A A B B C . .
-          17    G C G G . B B C . . C A A B B C C A .
-          18    G B A B . B C C A . A A B B C C A A C
-          19    G C G G . . C A A . A B B C C A A C B
-          20    G B A B C . A A A . . B C C A A C B .
-          21    G C G . C . A A A G . . C A A C B . .
-          22    G B A . C . A A B B C . A A C B . . .
-          23    G C G . C . A B B C C . A C B . . . .
-          24    G B A . C . . B C C * . G B . . . . .
-        """)
+      tick    n=19
+         0    G . . . . . . . . . . . . . . . . . .
+         1    A C . . . . . . . . . . . . . . . . .
+         2    G B A . . . . . . . . . . . . . . . .
+         3    G C G G . . . . . . . . . . . . . . .
+         4    G B A B C . . . . . . . . . . . . . .
+         5    G C G . C A . . . . . . . . . . . . .
+         6    G B A . A A G . . . . . . . . . . . .
+         7    G C G . A B B C . . . . . . . . . . .
+         8    G B A . . B C C A . . . . . . . . . .
+         9    G C G G . . C A A G . . . . . . . . .
+        10    G B A B C . A A B B C . . . . . . . .
+        11    G C G . C . A B B C C A . . . . . . .
+        12    G B A . C . . B C C A A G . . . . . .
+        13    G C G . C A . . C A A B B C . . . . .
+        14    G B A . A A G . A A B B C C A . . . .
+        15    G C G . A B B . A B B C C A A G . . .
+        16    G B A . . B G . . B C C A A B B C . .
+        17    G C G G . B B C . . C A A B B C C A .
+        18    G B A B . B C C A . A A B B C C A A C
+        19    G C G G . . C A A . A B B C C A A C B
+        20    G B A B C . A A A . . B C C A A C B .
+        21    G C G . C . A A A G . . C A A C B . .
+        22    G B A . C . A A B B C . A A C B . . .
+        23    G C G . C . A B B C C . A C B . . . .
+        24    G B A . C . . B C C * . G B . . . . .
+      """)
   })
 }
 
@@ -541,21 +538,6 @@ test "an option that's given twice is refused, and not cut down to its last valu
   })
 }
 
-// Mazoyer's table, with one slip.
-fn mistyped() -> Text { mazoyer.replace("GC. -> B", "GC. -> G") }
-
-const two_slips = """
-  # Four states, for up to six cells.
-  ..G -> A, ..A -> G, G.. -> A, G.| -> G, A.. -> G, A.| -> A, |.G -> *, |.A -> .
-  .G. -> ., .GG -> *, .G| -> *, GG. -> G, GGG -> *, GG| -> *
-  AGG -> G, AGA -> G, AG| -> G, |G. -> .
-
-  .A. -> ., .AG -> G, .AA -> ., .A| -> G, GA| -> *, AA. -> G, AAG -> A, AAA -> A
-
-  """
-
-fn one_slip() -> Text { two_slips.replace(".G. -> .", ".G. -> A") }
-
 fn advice(states: Int, timing: Str, lengths: Str, lines: [Str]) -> CommandResult {
   verdict = "Impossible: with {states} states, no table that keeps your entries makes all cells"
   CommandResult {
@@ -566,7 +548,7 @@ fn advice(states: Int, timing: Str, lengths: Str, lines: [Str]) -> CommandResult
 
 test "a slip in Mazoyer's table is named, and nothing is saved" with scenarios {
   with_tool(() => {
-    expect run_command("-s 6 -n 2-20 -e - --repair 2 -o found", input: mistyped())
+    expect run_command("-s 6 -n 2-20 -e - --repair 2 -o found", input: slipped("GC. -> G"))
       == advice(6, "by", "2-20", [
         "Repair: changing 1 of your entries is enough, and fewer isn't.",
         "line 31: change GC. -> G to B",
@@ -634,9 +616,7 @@ test "a repair that runs out of time leaves the verdict as it was" with scenario
 test "the repair gets only the time that the search has left" with scenarios {
   (elapsed, outcome) = each((9s, "\nRepair:"), (10s, "\nUndecided:"))
   with_tool(() => {
-    start = Clock.monotonic()
-    Clock.monotonic.answer_next(start)
-    Clock.monotonic.answer_next(start + elapsed)
+    stub_clock([0s, elapsed])
     advised = run_command("-s 4 -n 2-3 -e - --repair 1 -t 10s", input: "|G. -> *")
     expect advised.exit_code == 1 and advised.stdout.contains(outcome)
   })
@@ -696,7 +676,7 @@ fn expect_list(request: Str, typed: Str, list: Str, note: Str = "") {
 
 test "a saved table's list grows from one run to the next" with scenarios {
   with_tool(() => {
-    var typed = headed(6, "2-8", mazoyer.replace("C.G -> G, ", ""))
+    var typed = headed(6, "2-8", lacking("C.G"))
     steps = [("9-12", "2-12"), ("20,13,5 --check", "2-13,20"), ("15", "2-13,15,20")]
     for (request, list) in steps {
       expect_list("-s 6 -n {request}", typed, list)
@@ -708,7 +688,7 @@ test "a saved table's list grows from one run to the next" with scenarios {
 }
 
 // It works for n = 2-6.
-fn four_states() -> Text { one_slip().replace("GA| -> *", "GA| -> G") }
+fn four_states() -> Text { slipped("GA| -> G", one_slip()) }
 
 test "the first line may have any ending, and adds no pictures" with scenarios {
   (ending, options) = (each("\n", "\r\n", "\r"), each("", "--check --pictures longest"))
@@ -764,7 +744,7 @@ test "a length that the table fails at is never listed, whatever its first line 
     with scenarios {
   mode = each("--check", "")
   with_tool(() => {
-    expect_list("-s 6 -n 3 {mode}", headed(6, "2-20", mistyped()), "2-6", left_out("7-20"))
+    expect_list("-s 6 -n 3 {mode}", headed(6, "2-20", slipped("GC. -> G")), "2-6", left_out("7-20"))
     expect_list(
       "-s 4 -n 3 {mode}",
       headed(4, "1,5,100000", four_states()),
@@ -776,7 +756,7 @@ test "a length that the table fails at is never listed, whatever its first line 
 
 test "the first line's lengths are run with the entries that the search adds" with scenarios {
   with_tool(() => {
-    typed = headed(6, "2-12", mazoyer.replace("C.G -> G, ", ""))
+    typed = headed(6, "2-12", lacking("C.G"))
     expect_list("-s 6 -n 9-12", typed, "2-12")
     expect_list("-s 3 -n 2", headed(3, "2-3", ""), "2", left_out("3"))
   })
@@ -790,17 +770,10 @@ test "a table is still accepted if no time is left for its first line" with scen
   })
 }
 
-// Has the limit of 1s run out after this many readings of the clock.
-fn run_out_after(readings: Int) {
-  start = Clock.monotonic()
-  _ = tasks.sleep(1s)
-  for _ in 0..=readings { Clock.monotonic.answer_next(start) }
-}
-
 test "lengths that failed aren't blamed on time that ran out later" with scenarios {
   with_tool(() => {
     run_out_after(100)
-    result = run_command("-s 6 -n 3 -e - -t 1s", input: headed(6, "2-9,9000", mistyped()))
+    result = run_command("-s 6 -n 3 -e - -t 1s", input: headed(6, "2-9,9000", slipped("GC. -> G")))
     expect result.stdout.contains("Checked for n = 2-6, and")
     expect result.stderr == left_out("7-9") + left_out("9000", "time ran out")
   })
@@ -816,7 +789,7 @@ fn lengths_before(ending: Str, text: Str) -> List<Int> {
 
 test "whenever time runs out, each length is listed or is in the one note that's true of it"
     with scenarios {
-  (table, longest_working, enough) = each((copy mazoyer, 70, 8), (mistyped(), 6, 15))
+  (table, longest_working, enough) = each((copy mazoyer, 70, 8), (slipped("GC. -> G"), 6, 15))
   readings = each(0..=enough)
   with_tool(() => {
     run_out_after(readings)
@@ -836,11 +809,7 @@ test "whenever time runs out, each length is listed or is in the one note that's
 
 // Returns how many notes a search makes if its rounds end at these seconds, and it then stops.
 fn note_count(seconds: [Int]) -> Int {
-  start = Clock.monotonic()
-  for second in [0] + seconds {
-    Clock.monotonic.answer_next(start + Duration.from_seconds(second))
-  }
-
+  stub_clock(([0] + seconds).map(second => Duration.from_seconds(second)))
   puzzle = puzzle_of("2-100")
   options = Options {
     states: 5,

@@ -1,6 +1,6 @@
 import random
 import ./entries
-import ./helpers { mazoyer, puzzle_of, random_rule }
+import ./helpers { mazoyer_rule, puzzle_of, random_rule }
 import ./model
 import ./order { Order }
 
@@ -28,7 +28,7 @@ test "a lone length is left to the search itself" {
 }
 
 test "a long list doesn't hold up the next pass" {
-  var probes = Probes.new<1>(entries.parse(mazoyer, 6).rule, puzzle_of("2-200"))
+  var probes = Probes.new<1>(mazoyer_rule(), puzzle_of("2-200"))
   probes.at = front_size
   expect not probes.run(time_limit.unlimited) and probes.front_rounds == growth
 }
@@ -41,7 +41,7 @@ test "a hard length is given up in the end" {
 
 test "a chain that's too long for its sweep is run as a check would run it" {
   (deadline, is_late) = each(("997", true), ("998", false))
-  var probes = Probes.new<64>(entries.parse(mazoyer, 16).rule, puzzle_of("2,500", deadline))
+  var probes = Probes.new<64>(mazoyer_rule(16), puzzle_of("2,500", deadline))
   (probes.front_rounds, probes.rounds) = (max_rounds / 64, max_rounds / 64 - 1)
   expect probes.run(time_limit.unlimited) == is_late
 }

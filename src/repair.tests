@@ -1,5 +1,5 @@
 import random
-import ./helpers { mazoyer, puzzle_of, random_rule }
+import ./helpers { puzzle_of, random_rule, slipped }
 import ./model
 import ./order { Order }
 
@@ -65,7 +65,7 @@ test "a firm entry is never changed, even if that takes more changes or leaves n
 }
 
 test "the suspects are just the entries behind a failure" {
-  given = entries.parse(mazoyer.replace("|G. -> A", "|G. -> *"), 6)
+  given = entries.parse(slipped("|G. -> *"), 6)
   var pass = Pass {
     given: given.rule,
     puzzle: puzzle_of("2-20"),
@@ -79,7 +79,7 @@ test "the suspects are just the entries behind a failure" {
 }
 
 test "two slips in Mazoyer's table are both found" {
-  given = entries.parse(mazoyer.replace("GG. -> B", "GG. -> *").replace("G.. -> C", "G.. -> *"), 6)
+  given = entries.parse(slipped("G.. -> *", slipped("GG. -> *")), 6)
   repair = find(given, puzzle_of("2-20"), 9, time_limit.unlimited) else panic("there's a repair")
   expect repair.changes(given).map(change => "{change}")
     == ["line 4: change G.. -> * to C", "line 11: change GG. -> * to B"]
@@ -87,7 +87,7 @@ test "two slips in Mazoyer's table are both found" {
 
 // Ruling out some of the other changes would take far longer than a test may run.
 test "a hard change doesn't hold up an easy one" {
-  given = entries.parse(mazoyer.replace(".CA -> A", ".CA -> C"), 6)
+  given = entries.parse(slipped(".CA -> C"), 6)
   expect find(given, puzzle_of("2-20"), 1, time_limit.unlimited)?.size == 1
 }
 

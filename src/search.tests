@@ -1,7 +1,7 @@
 import random
 import ./chain
 import ./entries
-import ./helpers { mazoyer, puzzle_of, random_rule }
+import ./helpers { mazoyer_rule, puzzle_of, random_rule }
 import ./model
 import ./solution
 
@@ -78,7 +78,7 @@ test "with too many states for shuffles, it finds the plain search's table" (see
 
 // Its unused entries are filled in too, or a wrong guess would open up a search of them all.
 fn mazoyer_without(holes: [Text]) -> Rule {
-  whole = entries.parse(mazoyer, 6).rule
+  whole = mazoyer_rule()
   var given = Rule.new(6)
   for view in whole.views() {
     if holes.has(view.letters()) { continue }

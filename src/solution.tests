@@ -1,21 +1,17 @@
 import random
-import tasks
 import ./entries
-import ./helpers { mazoyer, puzzle_of, random_rule }
-
-const pair_only = "|G. -> G, G.| -> G, |GG -> *, GG| -> *"
-
-const counter =
-  "|G| -> A, |A| -> B, |B| -> C, |C| -> D, |D| -> E, |E| -> H, |H| -> I, |I| -> J, |J| -> *"
+import ./helpers {
+  counter, limit_of_readings, mazoyer_rule, pair_only, puzzle_of, random_rule, slipped,
+}
 
 test "a table that works at every length is accepted" {
-  expect check(entries.parse(mazoyer, 6).rule, puzzle_of("2-12,33")).rule.states == 6
+  expect check(mazoyer_rule(), puzzle_of("2-12,33")).rule.states == 6
   expect check(entries.parse(pair_only, 3).rule, puzzle_of("2")).rule.states == 3
 }
 
 test "the shortest length that fails is named" {
   expect check(entries.parse(pair_only, 3).rule, puzzle_of("2,5-7")) fails Flaw { length: 5, .. }
-  expect check(entries.parse(mazoyer, 6).rule, puzzle_of("2-12", "20")) fails Flaw {
+  expect check(mazoyer_rule(), puzzle_of("2-12", "20")) fails Flaw {
     length: 12,
     run: Run { tick: 20, ending: :late },
   }
@@ -27,7 +23,7 @@ test "a chain that's too slow for the survey is still judged" {
 }
 
 test "a long chain doesn't hold up a short one's rejection" {
-  expect check(entries.parse(mazoyer, 6).rule, puzzle_of("1,1000000")) fails Flaw { length: 1, .. }
+  expect check(mazoyer_rule(), puzzle_of("1,1000000")) fails Flaw { length: 1, .. }
 }
 
 fn flaw_in(rule: Rule, puzzle: Puzzle, judge: fn(Rule, Puzzle) -> Solution fails Flaw) -> Flaw? {
@@ -38,7 +34,7 @@ fn flaw_in(rule: Rule, puzzle: Puzzle, judge: fn(Rule, Puzzle) -> Solution fails
 test "it names the same flaw as the plain check" (seed: u64, is_exact: Bool) {
   var rng = random.new(seed)
   rule = if rng.chance(0.5) {
-    entries.parse(mazoyer, rng.between(6, 7)).rule
+    mazoyer_rule(rng.between(6, 7))
   } else {
     random_rule(edit rng, rng.between(3, 16), rng.between(90, 100))
   }
@@ -49,17 +45,12 @@ test "it names the same flaw as the plain check" (seed: u64, is_exact: Bool) {
 }
 
 test "time may run out while several batches are surveyed, and no verdict is given then" {
-  (rule, puzzle) = (entries.parse(mazoyer, 6).rule, puzzle_of("2-36"))
-  now = Clock.monotonic()
-  limit = TimeLimit { end: now + 1s }
-  expect check_within(rule, puzzle, limit).puzzle == puzzle
+  (rule, puzzle) = (mazoyer_rule(), puzzle_of("2-36"))
+  expect check_within(rule, puzzle, TimeLimit { end: Clock.monotonic() + 1s }).puzzle == puzzle
 
   readings = Clock.monotonic.calls.size - 1
   expect readings > 3
-  in_time = each(0..readings)
-  _ = tasks.sleep(1s)
-  for _ in 0..in_time { Clock.monotonic.answer_next(now) }
-  expect check_within(rule, puzzle, limit) fails OutOfTime {}
+  expect check_within(rule, puzzle, limit_of_readings(each(0..readings))) fails OutOfTime {}
 }
 
 fn widened_list(
@@ -72,7 +63,7 @@ fn widened_list(
 }
 
 test "a solution gains just the lengths that its table works at" {
-  rule = entries.parse(mazoyer, 6).rule
+  rule = mazoyer_rule()
   expect widened_list(rule, puzzle_of("9-12,20"), "2-8") == "2-12,20"
   expect widened_list(rule, puzzle_of("9-12"), "10-11") == "9-12"
   expect widened_list(rule, puzzle_of("300"), "1-250") == "2-250,300"
@@ -89,10 +80,10 @@ test "a chain that's too slow for the survey is still gained" {
 // Mazoyer's table with one entry changed often fails at some lengths and works at longer ones.
 test "it gains the lengths that the plain check accepts" (seed: u64, is_exact: Bool) {
   var rng = random.new(seed)
-  var lines = entries.format(entries.parse(mazoyer, 6).rule).lines().map(line => "{line}")
-  at = rng.below(lines.size)
-  lines[at] = "{lines[at][..7]}{rules.letters[rng.below(5)..][..1]}"
-  rule = entries.parse(lines.join("\n"), 6).rule catch _ { return }
+  table = entries.format(mazoyer_rule())
+  lines = table.lines()
+  slip = "{lines[rng.below(lines.size)][..7]}{rules.letters[rng.below(5)..][..1]}"
+  rule = entries.parse(slipped(slip, table), 6).rule catch _ { return }
   deadline = ["2n-2", "3n", "n+9"][rng.below(3)]
   working = List.filled_by(16, n => "{n + 1}").filter(length => {
     flaw_in(rule, Puzzle { ..puzzle_of(length, deadline), is_exact }, plain_check) is none
@@ -104,15 +95,12 @@ test "it gains the lengths that the plain check accepts" (seed: u64, is_exact: B
 }
 
 test "when time runs out, it keeps the lengths that were seen to work, and no others" {
-  (rule, puzzle) = (entries.parse(mazoyer, 6).rule, puzzle_of("2"))
+  (rule, puzzle) = (mazoyer_rule(), puzzle_of("2"))
   checked = check(rule, puzzle)
-  now = Clock.monotonic()
-  limit = TimeLimit { end: now + 1s }
-  _ = tasks.sleep(1s)
 
   // The clock is read before each round, and then at ticks 1 and 65. The rounds are 1-4, 5 and 40.
   (in_time, list) =
     each((0, "2"), (1, "2"), (2, "2-4"), (3, "2-4"), (4, "2-5"), (6, "2-5"), (7, "2-5,40"))
-  for _ in 0..in_time { Clock.monotonic.answer_next(now) }
+  limit = limit_of_readings(in_time)
   expect "{checked.widened(puzzle_of("1-5,40").lengths, limit).solution.puzzle.lengths}" == list
 }

@@ -1,6 +1,6 @@
 import random
 import ./entries
-import ./helpers { mazoyer, puzzle_of }
+import ./helpers { mazoyer, mazoyer_rule, puzzle_of, slipped }
 
 test "every number of states can solve short chains, and keeps what was given" {
   given = entries.parse("|G. -> A, G.| -> G", each(4..=16)).rule
@@ -50,7 +50,7 @@ fn within_rounds(most: Int, given: Rule, puzzle: Puzzle) -> Answer? {
 test "entries that need nothing filled in get the check's verdict in a few rounds" (seed: u64) {
   set_time_limit(120s)
   var rng = random.new(seed)
-  given = entries.parse(mazoyer, rng.between(6, 16)).rule
+  given = mazoyer_rule(rng.between(6, 16))
   longest = rng.between(140, 150)
   deadline = ["2n-2", "2n", "1000", "{2 * longest - 3}", "n+{longest - 3}"][rng.below(5)]
   asked = puzzle_of("{[2, 110][rng.below(2)]}-{longest}", deadline)
@@ -83,17 +83,16 @@ test "a table for tick 2n-2 isn't offered for an exact deadline, or one that's s
   expect solve(Rule.new(5), puzzle, _ => true) is :solved(found) and found.puzzle == puzzle
 }
 
-// Mazoyer's table with one slip, and with the far end's entries left open.
-fn slipped(from: Str, to: Str, states: Int) -> Rule {
-  lines = entries.format(entries.parse(mazoyer.replace(from, to), 6).rule).lines()
+fn with_far_end_open(table: Str, states: Int) -> Rule {
+  lines = entries.format(entries.parse(table, 6).rule).lines()
   entries.parse(lines.filter(line => line[2] != '|').join("\n"), states).rule
 }
 
 test "a length that's soon ruled out alone soon settles a list, wherever it comes" {
   (given, deadline, hopeless) = each(
-    (slipped("CC. -> C", "CC. -> *", 7), "2n-2", 20),
-    (slipped("BBG -> B", "BBG -> *", 6), "3n", 23),
-    (entries.parse(mazoyer.replace("CCB -> B", "CCB -> C"), 6).rule, "1000", 19),
+    (with_far_end_open(slipped("CC. -> *"), 7), "2n-2", 20),
+    (with_far_end_open(slipped("BBG -> *"), 6), "3n", 23),
+    (entries.parse(slipped("CCB -> C"), 6).rule, "1000", 19),
   )
 
   expect within_rounds(4, given, puzzle_of("{hopeless}", deadline)) is some(:impossible)

@@ -1,7 +1,7 @@
 import random
 import ./chain
 import ./entries
-import ./helpers { mazoyer, puzzle_of }
+import ./helpers { lacking, mazoyer_rule, puzzle_of, slipped }
 import ./rules { Rule, Symbol }
 
 // None of these deadlines is so late that a chain is left in doubt for being slow.
@@ -22,24 +22,24 @@ test "Mazoyer's table gets the plain verdicts, across the edges of blocks" {
   }
 
   lengths: List<Length> = [1, 2, 3, 4, 5, 33, 63, 64, 65, 66, 128, 129, 130]
-  expect_plain_verdicts(entries.parse(mazoyer, each(6, 7)).rule, puzzle, lengths)
+  expect_plain_verdicts(mazoyer_rule(each(6, 7)), puzzle, lengths)
 }
 
 test "a table with a changed entry gets the plain verdicts" (seed: u64) {
-  var rng = random.new(seed), rule = Rule.new(rng.between(6, 7))
-  whole = entries.parse(mazoyer, 6).rule
+  var rng = random.new(seed)
+  (states, whole) = (rng.between(6, 7), mazoyer_rule())
   views = whole.views().filter(view => whole.next(view) != rules.blank and not view.is_quiet())
-  changed = views[rng.below(views.size)]
-  for view in views {
-    if view != changed { rule.choose(view, whole.next(view)) }
-  }
-
-  if rng.chance(0.8) {
-    rule.choose(changed, if rng.chance(0.3) { flash } else { Symbol(rng.below(5)) })
+  changed = views[rng.below(views.size)].letters()
+  table = if rng.chance(0.8) {
+    slipped(
+      "{changed} -> {rules.letter(if rng.chance(0.3) { flash } else { Symbol(rng.below(5)) })}"
+    )
+  } else {
+    lacking(changed)
   }
 
   lengths = rng.sample(List.filled_by(80, at => Length(at + 1)), 5).sorted()
-  expect_plain_verdicts(rule, puzzle_of("1-80", "2n"), lengths)
+  expect_plain_verdicts(entries.parse(table, states).rule, puzzle_of("1-80", "2n"), lengths)
 }
 
 test "short chains get the plain verdicts when a longer one ends first" {

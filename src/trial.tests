@@ -1,6 +1,6 @@
 import random
 import ./entries
-import ./helpers { mazoyer, puzzle_of, random_rule }
+import ./helpers { counter, lacking, mazoyer_rule, puzzle_of, random_rule }
 import ./model
 import ./order { Order }
 import ./rules { Symbol }
@@ -23,13 +23,11 @@ test "its verdicts are the plain search's, and it gives one for any whole table"
 }
 
 test "a missing entry settles nothing, and ends the trial" {
-  var trial = Trial.new(entries.parse(mazoyer.replace("C.G -> G, ", ""), 6).rule, puzzle_of("9-20"))
+  var trial = Trial.new(entries.parse(lacking("C.G"), 6).rule, puzzle_of("9-20"))
   expect trial.run(0, no_limit) is none and trial.next_round is none
 }
 
 test "a chain that's too slow for one round is finished in a later one" {
-  counter =
-    "|G| -> A, |A| -> B, |B| -> C, |C| -> D, |D| -> E, |E| -> H, |H| -> I, |I| -> J, |J| -> *"
   var trial = Trial.new(entries.parse(counter, 11).rule, puzzle_of("1", "1000"))
   expect trial.run(0, no_limit) is none
   expect trial.run(1, no_limit) is some(:solved(_))
@@ -48,6 +46,6 @@ test "a chain that never ends holds up no round" {
 }
 
 test "it claims nothing when time runs out" {
-  var trial = Trial.new(entries.parse(mazoyer, 6).rule, puzzle_of("2-5", each("2n-2", "7")))
+  var trial = Trial.new(mazoyer_rule(), puzzle_of("2-5", each("2n-2", "7")))
   expect trial.run(0, TimeLimit { end: Clock.monotonic() }) is none
 }
