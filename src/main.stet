@@ -8,7 +8,7 @@ import ./out_file
 import ./puzzle { Length, Lengths, Puzzle, Span }
 import ./reasons { is_impossible }
 import ./repair { Change }
-import ./rules { Rule, View }
+import ./rules { Rule }
 import ./solution { Flaw, Solution, solves }
 import ./solver
 import ./time_limit { OutOfTime, TimeLimit }
@@ -19,8 +19,6 @@ const bad_input: u8 = 2
 const undecided: u8 = 3
 
 const note_interval = 10s
-
-const out_refusal: LogLine = "--out would overwrite a file that it didn't write"
 
 spec fn are_typed(options: Options) -> Bool {
   any cli.read<Options>(_, _, _, _, _) returned typed { identical(typed, options) }
@@ -62,12 +60,17 @@ fn main() -> u8 {
   claim every check(_, _, _) returned code { result == code }
   claim every search(_, _, _) returned code { result == code }
   claim not read_entries returned _ or check called or search called
-  claim not read_lengths returned _ or read_entries called
-  claim if read_lengths failed _ or read_entries failed _ { result == bad_input }
+  claim not read_lengths returned _ or out_file.refuse_if_unsafe failed _ or read_entries called
+  claim if read_lengths failed _ or out_file.refuse_if_unsafe failed _ or read_entries failed _ {
+    result == bad_input
+  }
 
   options = cli.read<Options>("lights", reject_repeats: true) catch e { return cli.report(e) }
-  lengths = read_lengths(options) catch e { return cli.report(e) }
-  given = read_entries(options) catch e {
+  (lengths, given) = {
+    allowed = read_lengths(options)
+    if options.out is some(out) { out_file.refuse_if_unsafe(out.path(), options.entries) }
+    (allowed, read_entries(options))
+  } catch e {
     return match e {
       entries.BadLine(bad) => io.report(bad_input, "lights: line {bad.number}: {bad.message}")
       cli.Error(error) => cli.report(error)
@@ -93,26 +96,9 @@ fn read_entries(options: Options) -> Entries {
     any io.Reader.read_all(_) returned bytes { text == bytes.utf8_lossy() }
   }
 
-  if options.out is some(out) { check_out(out.path(), options.entries) }
   file = options.entries else return Entries { rule: Rule.new(options.states) }
   var reader = io.reader_or_stdin(file.path())
   entries.parse(reader.read_all().utf8_lossy(), options.states)
-}
-
-fn check_out(path: Path, input: cli.FileOrDash?) {
-  if input is some(file) and is_read_from(file, path) {
-    fail cli.invalid("lights", "--out would overwrite your entries")
-  }
-
-  // A bad path is left for the save to report, so that the table is still printed.
-  if out_file.is_protected(path) catch _ { false } { fail cli.invalid("lights", out_refusal) }
-}
-
-// Standard input may be redirected from a file. What's behind a pipe can't be known.
-fn is_read_from(input: cli.FileOrDash, path: Path) -> Bool {
-  if input.path() is some(named) { return io.is_same_file(named, path) }
-  :ok(redirected) = Stdin.stat_file() else return false
-  io.stat(path) is some(stat) and stat.is_same_file(redirected)
 }
 
 fn search(given: Entries, puzzle: Puzzle, options: Options) -> u8 {
@@ -277,7 +263,7 @@ fn check(given: Entries, puzzle: Puzzle, options: Options) -> u8 {
 // A table may have taken hours to find. So it's saved before a closed pipe can end the program, and
 // it's printed even if it can't be saved.
 fn accept(checked: Solution, given: Entries, options: Options, limit: TimeLimit) -> u8 {
-  claim result == if options.out is none or save returned _ { accepted } else { bad_input }
+  claim result == if options.out is none or out_file.save returned _ { accepted } else { bad_input }
   claim drawing.print_table called and drawing.print_pictures called
 
   // The screen and the file get one list, which has every length that was asked for.
@@ -290,7 +276,7 @@ fn accept(checked: Solution, given: Entries, options: Options, limit: TimeLimit)
     with_earlier_lengths returned shown and shown.extends(checked)
   }
 
-  claim before save(saved, _, _) { with_earlier_lengths returned saved }
+  claim before out_file.save(saved, _, _) { with_earlier_lengths returned saved }
 
   // What's shown and saved is what was checked.
   claim before entries.format(rule, marks) { rule == checked.rule and marks == given.marked }
@@ -308,7 +294,7 @@ fn accept(checked: Solution, given: Entries, options: Options, limit: TimeLimit)
   listed = with_earlier_lengths(checked, given.first_line, limit)
   var exit_code = accepted
   if options.out is some(out) {
-    save(listed, given.marked, out.path()) catch e {
+    out_file.save(listed, given.marked, out.path()) catch e {
       exit_code = match e {
         cli.Error(error) => cli.report(error)
         io.Error(error) => io.report(bad_input, "lights: {error}")
@@ -344,22 +330,6 @@ fn note_left_out(left_out: [Length], reason: Str) {
   if left_out.is_empty() { return }
   lengths = Lengths.of(left_out.map(length => Span.only(length)))
   io.print_error("lights: left out n = {lengths} from your first line, since {reason}")
-}
-
-fn save(checked: Solution, marked: Set<View>, path: Path) {
-  claim if succeeds { io.save_or_print returned _ }
-  claim before heading.format(states, puzzle) {
-    states == checked.rule.states and puzzle == checked.puzzle
-  }
-
-  // The file may have been typed since the run began.
-  if out_file.is_protected(path) { fail cli.invalid("lights", out_refusal) }
-
-  Solution { rule, puzzle } = checked
-  io.save_or_print(path, add => {
-    add("{heading.format(rule.states, puzzle)}\n")
-    add(entries.format(rule, marked))
-  })
 }
 
 fn print_verdict(checked: Solution) {
