@@ -2,11 +2,11 @@ import cli
 import io
 import ./advice { advise }
 import ./drawing
+import ./earlier_lengths { with_earlier_lengths }
 import ./entries { Entries }
-import ./heading
-import ./options { Options, Pictures, check_cap, has_none_over, read_lengths }
+import ./options { Options, Pictures, has_none_over, read_lengths }
 import ./out_file
-import ./puzzle { Length, Lengths, Puzzle, Span }
+import ./puzzle { Puzzle, Span }
 import ./reasons { is_impossible }
 import ./rules { Rule }
 import ./solution { Flaw, Solution, solves }
@@ -255,31 +255,6 @@ fn accept(checked: Solution, given: Entries, options: Options, limit: TimeLimit)
   print_verdict(listed)
   print_drawings(checked, options.pictures)
   exit_code
-}
-
-// The first line outlasts any edit to the entries below it. So its lengths are run again, and never
-// taken on trust.
-fn with_earlier_lengths(checked: Solution, first_line: Str, limit: TimeLimit) -> Solution {
-  claim if heading.lengths_in(first_line, checked.rule.states, checked.puzzle) is some(earlier)
-      and has_none_over(earlier, 100_000) {
-    result.is_widening(checked, earlier, limit)
-  } else {
-    result == checked
-  }
-
-  earlier = heading.lengths_in(first_line, checked.rule.states, checked.puzzle) else return checked
-  if earlier.longest() > check_cap { return checked }
-
-  widening = checked.widened(earlier, limit)
-  note_left_out(widening.failing, "this table fails there")
-  note_left_out(widening.unfinished, "time ran out")
-  widening.solution
-}
-
-fn note_left_out(left_out: [Length], reason: Str) {
-  if left_out.is_empty() { return }
-  lengths = Lengths.of(left_out.map(length => Span.only(length)))
-  io.print_error("lights: left out n = {lengths} from your first line, since {reason}")
 }
 
 fn print_verdict(checked: Solution) {
