@@ -4,14 +4,15 @@ import ./advice { advise }
 import ./drawing
 import ./earlier_lengths { with_earlier_lengths }
 import ./entries { Entries }
-import ./options { Options, Pictures, has_none_over, read_lengths }
+import ./options { Options, has_none_over, read_lengths }
 import ./out_file
-import ./puzzle { Puzzle, Span }
+import ./puzzle { Puzzle }
 import ./reasons { is_impossible }
 import ./rules { Rule }
 import ./solution { Flaw, Solution, solves }
 import ./solver
 import ./time_limit { OutOfTime, TimeLimit }
+import ./verdicts
 
 const accepted: u8 = 0
 const rejected: u8 = 1
@@ -138,24 +139,18 @@ fn search(given: Entries, puzzle: Puzzle, options: Options) -> u8 {
 
     not (options.time_limit is some(allowed) and elapsed >= allowed)
   }, limit) catch stopped {
-    Console.print("Undecided: time ran out, and a table may or may not exist.")
-    Console.print("The longest chain that the search reached was n = {stopped.furthest}.")
+    verdicts.print_unfinished_search(stopped.furthest)
     return undecided
   }
 
   match answer {
     :solved(found) => accept(found, given, options, limit)
     :rushed(length) => {
-      Console.print(
-        "Impossible: for n = {length}, the deadline is tick {puzzle.deadline.tick(length)}, but with these"
-      )
-      Console.print("lengths no table can flash there before tick {puzzle.earliest(length)}.")
+      verdicts.print_rushed(puzzle, length)
       rejected
     }
     :impossible => {
-      table = if options.entries is none { "table" } else { "table that keeps your entries" }
-      Console.print("Impossible: with {given.rule.states} states, no {table} makes all cells")
-      Console.print("flash together {puzzle.timing()} for n = {puzzle.lengths}.")
+      verdicts.print_impossible(given.rule.states, puzzle, has_entries: options.entries is not none)
       if options.repair is some(most) {
         _ = Stdout.flush()  // The verdict mustn't wait for the advice.
         advise(given, puzzle, most, limit)
@@ -178,7 +173,7 @@ fn check(given: Entries, puzzle: Puzzle, options: Options) -> u8 {
   }
 
   // A rejection is explained and drawn from the table that was given.
-  claim before print_flaw(_, rule, judged, _) { rule == given.rule and judged == puzzle }
+  claim before verdicts.print_flaw(_, rule, judged, _) { rule == given.rule and judged == puzzle }
 
   // It's cut short only if the time that was asked for has gone by, and then it claims nothing.
   claim if result == undecided {
@@ -188,7 +183,7 @@ fn check(given: Entries, puzzle: Puzzle, options: Options) -> u8 {
 
   claim if result == undecided {
     accept never called
-      and print_flaw never called
+      and verdicts.print_flaw never called
       and io.printed() == "Undecided: time ran out before the check was finished.\n".bytes
   }
 
@@ -197,11 +192,11 @@ fn check(given: Entries, puzzle: Puzzle, options: Options) -> u8 {
   checked = solution.check_within(given.rule, puzzle, limit) catch e {
     return match e {
       Flaw(flaw) => {
-        print_flaw(flaw, given.rule, puzzle, options.pictures)
+        verdicts.print_flaw(flaw, given.rule, puzzle, options.pictures)
         rejected
       }
       OutOfTime(_) => {
-        Console.print("Undecided: time ran out before the check was finished.")
+        verdicts.print_unfinished_check()
         undecided
       }
     }
@@ -217,12 +212,12 @@ fn accept(checked: Solution, given: Entries, options: Options, limit: TimeLimit)
   claim drawing.print_table called and drawing.print_pictures called
 
   // The screen and the file get one list, which has every length that was asked for.
-  claim print_verdict called and with_earlier_lengths.calls.size == 1
+  claim verdicts.print_accepted called and with_earlier_lengths.calls.size == 1
   claim before with_earlier_lengths(found, line, allowed) {
     found == checked and line == given.first_line and allowed == limit
   }
 
-  claim before print_verdict(shown) {
+  claim before verdicts.print_accepted(shown) {
     with_earlier_lengths returned shown and shown.extends(checked)
   }
 
@@ -252,54 +247,7 @@ fn accept(checked: Solution, given: Entries, options: Options, limit: TimeLimit)
     }
   }
 
-  print_verdict(listed)
-  print_drawings(checked, options.pictures)
+  verdicts.print_accepted(listed)
+  verdicts.print_drawings(checked, options.pictures)
   exit_code
-}
-
-fn print_verdict(checked: Solution) {
-  claim Console.print("Checked for n = {checked.puzzle.lengths}, and for no other length.") called
-
-  Solution { rule, puzzle } = checked
-  Console.print("Accepted: with {rule.states} states, all cells flash together {puzzle.timing()}.")
-  Console.print("Checked for n = {puzzle.lengths}, and for no other length.")
-}
-
-fn print_drawings(checked: Solution, pictures: Pictures) {
-  Solution { rule, puzzle } = checked
-  drawing.print_table(rule, line => Console.print(line))
-
-  spans: List<Span> = match pictures {
-    :every => puzzle.lengths.spans
-    :longest => [Span.only(puzzle.lengths.longest())]
-    :off => []
-  }
-
-  drawing.print_pictures(rule, puzzle, spans)
-}
-
-fn print_flaw(flaw: Flaw, rule: Rule, puzzle: Puzzle, pictures: Pictures) {
-  proved require flaw.run.is_of(rule, flaw.length, puzzle.deadline.tick(flaw.length))
-  claim before drawing.print_run(drawn, length, last_tick) {
-    drawn == rule and length == flaw.length and last_tick == flaw.run.tick
-  }
-
-  // A repeat is reported at the ticks that were found.
-  claim if flaw.run.ending is :repeats(first) {
-    Console.print(
-      "Rejected: for n = {flaw.length}, the row at tick {flaw.run.tick} repeats tick {first}, so no cell will ever flash."
-    ) called
-  }
-
-  Flaw { length, run } = flaw
-  reason = match run.ending {
-    :early(cell) => "cell {cell} flashes at tick {run.tick}, before some others"
-    :missing(view) => "the entry {view.letters()} is missing at tick {run.tick}"
-    :repeats(first) => "the row at tick {run.tick} repeats tick {first}, so no cell will ever flash"
-    :late => "no cell has flashed by tick {puzzle.deadline.tick(length)}"
-    :together => "all cells flash at tick {run.tick}, ahead of the deadline"
-  }
-
-  Console.print("Rejected: for n = {length}, {reason}.")
-  if pictures is not :off { drawing.print_run(rule, length, run.tick) }
 }
