@@ -7,6 +7,7 @@ import ./earlier_lengths { with_earlier_lengths }
 import ./entries { Entries }
 import ./options { Options, has_none_over }
 import ./out_file
+import ./progress_notes { ProgressNotes }
 import ./puzzle { Puzzle }
 import ./reasons { is_impossible }
 import ./solution { Flaw, Solution, solves }
@@ -18,8 +19,6 @@ const accepted: u8 = 0
 const rejected: u8 = 1
 pub const bad_input: u8 = 2
 const undecided: u8 = 3
-
-const note_interval = 10s
 
 pub fn search(given: Entries, puzzle: Puzzle, options: Options) -> u8 {
   claim before accept(checked, _, _, _) {
@@ -47,17 +46,11 @@ pub fn search(given: Entries, puzzle: Puzzle, options: Options) -> u8 {
   claim if advise called { result == rejected and accept never called }
 
   start = Clock.monotonic()
-  limit = TimeLimit { end: options.time_limit.map(allowed => start + allowed) }
-  var next_note = note_interval
-  answer = solver.solve(given.rule, puzzle, furthest => {
-    elapsed = Clock.monotonic() - start
-    if elapsed >= next_note {
-      Log.line("lights: still searching after {elapsed.seconds()}s, and has reached n = {furthest}")
-      next_note = elapsed + note_interval
-    }
-
-    not (options.time_limit is some(allowed) and elapsed >= allowed)
-  }, limit) catch stopped {
+  limit = TimeLimit.new(start, options.time_limit)
+  var notes = ProgressNotes.new(start)
+  answer = solver.solve(given.rule, puzzle, limit, after_round: furthest => {
+    notes.print_if_due(furthest)
+  }) catch stopped {
     verdicts.print_unfinished_search(stopped.furthest)
     return undecided
   }
@@ -106,8 +99,7 @@ pub fn check(given: Entries, puzzle: Puzzle, options: Options) -> u8 {
       and io.printed() == "Undecided: time ran out before the check was finished.\n".bytes
   }
 
-  start = Clock.monotonic()
-  limit = TimeLimit { end: options.time_limit.map(allowed => start + allowed) }
+  limit = TimeLimit.new(Clock.monotonic(), options.time_limit)
   checked = solution.check_within(given.rule, puzzle, limit) catch e {
     return match e {
       Flaw(flaw) => {

@@ -63,7 +63,8 @@ test "a verdict that's reached in time is as it would be with no limit" with sce
 
 // Returns how many notes a search makes if its rounds end at these seconds, and it then stops.
 fn note_count(seconds: [Int]) -> Int {
-  stub_clock(([0] + seconds).map(second => Duration.from_seconds(second)))
+  // After each round, the clock is read for the limit and for the notes.
+  stub_clock([0s] + seconds.flat_map(second => List.filled(2, Duration.from_seconds(second))))
   puzzle = puzzle_of("2-100")
   options = Options {
     states: 5,

@@ -25,7 +25,7 @@ spec fn is_asked(given: Entries, puzzle: Puzzle, options: Options) -> Bool {
 }
 
 // Memory grows with the longest chain, so no job is ever given one that's over its cap.
-claim before solver.solve(_, puzzle, _, _) { has_none_over(puzzle.lengths, 10_000) }
+claim before solver.solve(_, puzzle, _, _, _) { has_none_over(puzzle.lengths, 10_000) }
 claim before solution.check_within(_, puzzle, _) { has_none_over(puzzle.lengths, 100_000) }
 claim before Solution.widened(_, more, _) { has_none_over(more, 100_000) }
 

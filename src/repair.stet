@@ -85,7 +85,7 @@ pub fn Repair.changes(self, given: Entries) -> List<Change> {
 // Returns a smallest repair, unless it would take more than this many changes.
 pub fn find(given: Entries, puzzle: Puzzle, most: Int, limit: TimeLimit) -> Repair? {
   proved require is_impossible(given.rule, puzzle)
-  claim before solver.solve(_, asked, _, _) { asked == puzzle }
+  claim before solver.solve(_, asked, _, _, _) { asked == puzzle }
   claim before solution.check_within(_, asked, _) { asked == puzzle }
   claim if succeeds and result is some(repair) {
     is_repair(repair.table.rule, given, puzzle)
@@ -144,7 +144,7 @@ type Pass {
 
 // Tries each table that keeps the settled entries, and changes just this many of the loose ones.
 fn Pass.explore(edit self, settled: Rule, loose: [View], changes: Size) -> Solution? {
-  claim before solver.solve(_, asked, _, _) { asked == old @puzzle }
+  claim before solver.solve(_, asked, _, _, _) { asked == old @puzzle }
   claim before solution.check_within(_, asked, _) { asked == old @puzzle }
   claim @is_like(old self) and @undecided_count >= old @undecided_count
   claim if fails OutOfTime(_) { @limit.has_run_out() }
@@ -286,10 +286,9 @@ fn Pass.attempt(edit self, rule: Rule) -> Solution? {
 
   if @glance(rule) { return none }
   var rounds = 1
-  answer = solver.solve(rule, @puzzle, _ => {
+  answer = solver.solve(rule, @puzzle, @limit, max_rounds: @rounds, after_round: _ => {
     rounds += 1
-    rounds <= @rounds and not @limit.is_reached()
-  }, @limit) catch _ {
+  }) catch _ {
     @work += glances_per_round * @rounds
     @undecided_count += 1
     return none

@@ -39,14 +39,16 @@ pub spec fn Answer.is_right(self, given: Rule, puzzle: Puzzle) -> Bool {
 // The search was stopped with no answer. This is the longest chain that it had started.
 pub data Stopped { furthest: Length }
 
-// Between rounds, it calls `keeps_going` with the longest chain that it has started. Only that can
-// stop it, and the limit just cuts a long round short.
+// It always runs one round. After each that gives no answer, it calls `after_round` with the
+// longest chain that it has started, and stops if its time or its rounds have run out.
 pub fn solve(
   given: Rule,
   puzzle: Puzzle,
-  keeps_going: fn(Length) -> Bool,
   limit: TimeLimit = time_limit.unlimited,
+  max_rounds: Int? = none,
+  after_round: fn(Length) = do_nothing,
 ) -> Answer {
+  claim if fails { max_rounds is not none or limit.has_run_out() }
   claim before solution.check_within(_, asked, _) { asked == puzzle }
   claim if succeeds and result is :solved(found) {
     found.puzzle == puzzle and found.rule.keeps(given)
@@ -74,22 +76,26 @@ pub fn solve(
   // A scout makes only a few choices on each trip, so its sets are narrower.
   open_count = given.views().count(view => given.next(view) == rules.blank)
   match open_count.ceil_div(64) {
-    0..=1 => solve_with<1, 1>(given, puzzle, keeps_going, limit)
-    2 => solve_with<2, 1>(given, puzzle, keeps_going, limit)
-    3 => solve_with<3, 2>(given, puzzle, keeps_going, limit)
-    4 => solve_with<4, 2>(given, puzzle, keeps_going, limit)
-    5..=8 => solve_with<8, 4>(given, puzzle, keeps_going, limit)
-    9..=16 => solve_with<16, 4>(given, puzzle, keeps_going, limit)
-    else => solve_with<64, 16>(given, puzzle, keeps_going, limit)
+    0..=1 => solve_with<1, 1>(given, puzzle, limit, max_rounds, after_round)
+    2 => solve_with<2, 1>(given, puzzle, limit, max_rounds, after_round)
+    3 => solve_with<3, 2>(given, puzzle, limit, max_rounds, after_round)
+    4 => solve_with<4, 2>(given, puzzle, limit, max_rounds, after_round)
+    5..=8 => solve_with<8, 4>(given, puzzle, limit, max_rounds, after_round)
+    9..=16 => solve_with<16, 4>(given, puzzle, limit, max_rounds, after_round)
+    else => solve_with<64, 16>(given, puzzle, limit, max_rounds, after_round)
   }
 }
+
+pub fn do_nothing(_furthest: Length) {}
 
 fn solve_with<w, scout_w>(
   given: Rule,
   puzzle: Puzzle,
-  keeps_going: fn(Length) -> Bool,
   limit: TimeLimit,
+  max_rounds: Int?,
+  after_round: fn(Length),
 ) -> Answer {
+  claim if fails { max_rounds is not none or limit.has_run_out() }
   claim if succeeds { result.is_right(given, puzzle) }
   claim before solution.check_within(_, asked, _) { asked == puzzle }
 
@@ -120,7 +126,9 @@ fn solve_with<w, scout_w>(
     if is_probe_turn(round) and probes.run(limit) { return :impossible }
 
     furthest = max(own.furthest(), trial.check.next else 1)
-    if not keeps_going(furthest) { fail Stopped { furthest } }
+    is_last = (max_rounds is some(most) and own.round >= most) or limit.is_reached()
+    after_round(furthest)
+    if is_last { fail Stopped { furthest } }
   }
 }
 

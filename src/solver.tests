@@ -4,7 +4,7 @@ import ./helpers { mazoyer, mazoyer_rule, puzzle_of, slipped }
 
 test "every number of states can solve short chains, and keeps what was given" {
   given = entries.parse("|G. -> A, G.| -> G", each(4..=16)).rule
-  :solved(found) = solve(given, puzzle_of("2-4"), _ => true) else panic("there's a table")
+  :solved(found) = solve(given, puzzle_of("2-4")) else panic("there's a table")
   expect entries.format(found.rule).contains("|G. -> A\n")
   expect entries.format(found.rule).contains("G.| -> G\n")
 }
@@ -12,38 +12,43 @@ test "every number of states can solve short chains, and keeps what was given" {
 test "a table that has lost a few lines is mended" {
   lost = ["AC", "BC", "CC"]
   kept = mazoyer.lines().filter(line => not lost.any(start => line.starts_with(start)))
-  expect solve(entries.parse(kept.join("\n"), 6).rule, puzzle_of("2-16"), _ => true) is :solved(_)
+  expect solve(entries.parse(kept.join("\n"), 6).rule, puzzle_of("2-16")) is :solved(_)
 }
 
 test "a given entry can rule out every table" {
-  expect solve(entries.parse("|G. -> *", 5).rule, puzzle_of("2"), _ => true) is :solved(_)
-  expect solve(entries.parse("|G. -> *", 5).rule, puzzle_of("2-3"), _ => true) is :impossible
+  expect solve(entries.parse("|G. -> *", 5).rule, puzzle_of("2")) is :solved(_)
+  expect solve(entries.parse("|G. -> *", 5).rule, puzzle_of("2-3")) is :impossible
 }
 
 test "a deadline may be as tight as the signals allow" {
-  expect solve(Rule.new(4), puzzle_of("6", "n-1"), _ => true) is :solved(_)
-  expect solve(Rule.new(4), puzzle_of("6", "n-2"), _ => true) is :rushed(6)
-  expect solve(Rule.new(4), puzzle_of("3-4", "3"), _ => true) is :solved(_)
-  expect solve(Rule.new(4), puzzle_of("3,5", "n"), _ => true) is :rushed(3)
+  expect solve(Rule.new(4), puzzle_of("6", "n-1")) is :solved(_)
+  expect solve(Rule.new(4), puzzle_of("6", "n-2")) is :rushed(6)
+  expect solve(Rule.new(4), puzzle_of("3-4", "3")) is :solved(_)
+  expect solve(Rule.new(4), puzzle_of("3,5", "n")) is :rushed(3)
 }
 
 test "a search that's stopped claims nothing" {
-  expect solve(Rule.new(5), puzzle_of("2-100"), _ => false) fails Stopped { .. }
+  (limit, most, expected) = each<(TimeLimit, Int?, Int)>(
+    (time_limit.unlimited, 0, 1),
+    (time_limit.unlimited, 3, 3),
+    (TimeLimit { end: Clock.monotonic() }, none, 1),
+  )
+
+  var rounds = 0
+  expect solve(Rule.new(5), puzzle_of("2-100"), limit, most, _ => { rounds += 1 }) fails Stopped {
+    ..,
+  }
+
+  expect rounds == expected
 }
 
 test "spare states and a loose deadline don't get it lost" {
-  expect solve(Rule.new(6), puzzle_of("3,5,6,7", "3n"), _ => true) is :solved(_)
+  expect solve(Rule.new(6), puzzle_of("3,5,6,7", "3n")) is :solved(_)
 }
 
 // Returns the answer, unless it takes more than this many rounds.
 fn within_rounds(most: Int, given: Rule, puzzle: Puzzle) -> Answer? {
-  var rounds = 0
-  solve(given, puzzle, _ => {
-    rounds += 1
-    rounds < most
-  }) catch _ {
-    none
-  }
+  solve(given, puzzle, max_rounds: most) catch _ { none }
 }
 
 // Stepping these chains would take a search far more rounds than it gets.
@@ -74,13 +79,13 @@ test "what's soon accepted by tick 2n-2 is soon accepted by any later deadline" 
 
 test "having no table by tick 2n-2 says nothing of a later deadline" {
   given = entries.parse("|G. -> G, G.| -> G, |GG -> A, GG| -> A", 5).rule
-  expect solve(given, puzzle_of("2-8"), _ => true) is :impossible
-  expect solve(given, puzzle_of("2-8", "3n"), _ => true) is :solved(_)
+  expect solve(given, puzzle_of("2-8")) is :impossible
+  expect solve(given, puzzle_of("2-8", "3n")) is :solved(_)
 }
 
 test "a table for tick 2n-2 isn't offered for an exact deadline, or one that's sooner in part" {
   puzzle = each(Puzzle { ..puzzle_of("2-6", "3n"), is_exact: true }, puzzle_of("2-8", "13"))
-  expect solve(Rule.new(5), puzzle, _ => true) is :solved(found) and found.puzzle == puzzle
+  expect solve(Rule.new(5), puzzle) is :solved(found) and found.puzzle == puzzle
 }
 
 fn with_far_end_open(table: Str, states: Int) -> Rule {

@@ -1,9 +1,14 @@
-// The time limit of a check, which each of its loops asks about at every tick, or of a repair.
+// The time limit of a whole job. A check asks about it at every tick, a search after each round,
+// and a repair at each glance.
 
 // The clock is read this often. For the longest chains, that's every few hundredths of a second.
 const ticks_per_reading = 64
 
 pub data TimeLimit { end: MonotonicTime? }
+
+pub fn TimeLimit.new(start: MonotonicTime, allowed: Duration?) -> TimeLimit {
+  TimeLimit { end: allowed.map(duration => start + duration) }
+}
 
 pub const unlimited = TimeLimit { end: none }
 
