@@ -5,15 +5,11 @@ import ./reasons { is_impossible }
 import ./rules { Rule }
 import ./scouts { Scouts }
 import ./search { Sweep, Verdict }
+import ./turns { Turn }
 
 // Rounds are counted in steps and not in time, so every machine finds the same table.
 const first_round_steps = 1 << 9
 pub const max_round_steps = 1 << 14
-
-// With few open entries the sweep usually answers first, and otherwise the scouts do. The other one
-// runs in one round of every few, until the favorite has had a fair chance, and then in all.
-const underdog_interval = 16
-const favored_rounds = 4000
 
 pub type Hunt<w, scout_w> {
   pub readonly sweep: Sweep<w>,
@@ -41,8 +37,10 @@ pub fn Hunt.run(edit self) -> Verdict {
   claim if result is :searching { @is_after(old @sweep.given, old @sweep.puzzle) }
   claim if result is :exhausted { is_impossible(old @sweep.given, old @sweep.puzzle) }
 
-  is_shared = @round % underdog_interval == 0 or @round >= favored_rounds
+  // With few open entries the sweep usually answers first, and otherwise the scouts do. That one is
+  // the favorite, and the other is the underdog.
   favors_sweep = w == 1 or @team.is_idle()
+  is_shared = Turn.underdog.comes_in(@round)
   if favors_sweep or is_shared {
     verdict = @sweep.run(@steps)
     if verdict is not :searching { return verdict }

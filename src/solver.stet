@@ -10,17 +10,7 @@ import ./signals
 import ./solution { Solution, solves }
 import ./time_limit { TimeLimit }
 import ./trial { Trial }
-
-// A late deadline lets a search wander. So the same request by the minimal time has a turn in one
-// round of every few, and more seldom once it has had a fair chance.
-const hurried_interval = 3
-const hurried_rounds = 4000
-const late_hurried_interval = 16
-
-// Probes have a turn in one round of every few, and more often once the search is clearly hard.
-const probe_interval = 8
-const easy_rounds = 2000
-const hard_probe_interval = 3
+import ./turns { Turn }
 
 pub type Answer =
   | solved(Solution)
@@ -100,8 +90,10 @@ fn solve_with<w, scout_w>(
   claim before solution.check_within(_, asked, _) { asked == puzzle }
 
   var own = Hunt.new<w, scout_w>(given, puzzle), trial = Trial.new(given, puzzle)
-  var hurried = puzzle.hurried().map(sooner => Hunt.new<w, scout_w>(given, sooner))
   var probes = Probes.new<w>(given, puzzle)
+
+  // A late deadline lets a search wander, so the same request by the minimal time is hunted too.
+  var hurried = puzzle.hurried().map(sooner => Hunt.new<w, scout_w>(given, sooner))
   loop {
     invariant own.is_after(given, puzzle)
     invariant if hurried is some(hunt) { hunt.sweep.is_searching() }
@@ -115,7 +107,7 @@ fn solve_with<w, scout_w>(
 
     if not own.sweep.has_chosen() and trial.run(round, limit) is some(answer) { return answer }
 
-    if edit hurried is some(hunt) and is_hurried_turn(round, hunt.round) {
+    if edit hurried is some(hunt) and Turn.hurried.comes_in(round) {
       match hunt.run() {
         :searching => {}
         :found(picks) => return :solved(completed(given, picks, puzzle))
@@ -123,21 +115,13 @@ fn solve_with<w, scout_w>(
       }
     }
 
-    if is_probe_turn(round) and probes.run(limit) { return :impossible }
+    if Turn.probes.comes_in(round) and probes.run(limit) { return :impossible }
 
     furthest = max(own.furthest(), trial.check.next else 1)
     is_last = (max_rounds is some(most) and own.round >= most) or limit.is_reached()
     after_round(furthest)
     if is_last { fail Stopped { furthest } }
   }
-}
-
-fn is_hurried_turn(round: Int, turns: Int) -> Bool {
-  (round + 1) % (if turns < hurried_rounds { hurried_interval } else { late_hurried_interval }) == 0
-}
-
-fn is_probe_turn(round: Int) -> Bool {
-  (round + 1) % (if round < easy_rounds { probe_interval } else { hard_probe_interval }) == 0
 }
 
 // Adds the entries that a search picked, and checks the table at every length.

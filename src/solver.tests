@@ -102,6 +102,6 @@ test "a length that's soon ruled out alone soon settles a list, wherever it come
 
   expect within_rounds(4, given, puzzle_of("{hopeless}", deadline)) is some(:impossible)
   lengths = each("12-15,{hopeless}", "{hopeless - 3}-{hopeless + 2}", "15,{hopeless},30")
-  expect within_rounds(6 * probe_interval + 1, given, puzzle_of(lengths, deadline))
+  expect within_rounds(6 * Turn.probes.early_interval + 1, given, puzzle_of(lengths, deadline))
     is some(:impossible)
 }
