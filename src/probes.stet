@@ -26,12 +26,11 @@ pub type Probes<w> {
   open: List<Length>,  // those that are still worth a sweep
   at: Size = 0,
   front_rounds: Int = 1,
-  sweep: Sweep<w>? = none,  // for the length at `at`
-  rounds: Int = 0,          // how many that one has had
+  probe: Probe<w>? = none,  // for the length at `at`
 }
   claim every length in @open { @puzzle.lengths.has(length) }
-  claim if @sweep is some(sweep) {
-    sweep.is_searching() and sweep.given == @given and sweep.puzzle.is_part_of(@puzzle)
+  claim if @probe is some(probe) {
+    probe.is_searching() and probe.given == @given and probe.alone.is_part_of(@puzzle)
   }
 
 pub fn Probes.new<w>(given: Rule, puzzle: Puzzle) -> Probes<w> {
@@ -53,37 +52,58 @@ pub fn Probes.run(edit self, limit: TimeLimit) -> Bool {
     (@at, @front_rounds) = (0, min(growth * @front_rounds, max_rounds / w))
   }
 
-  alone = @puzzle.only(@open[@at])
-  var sweep = @sweep.take() else Sweep.new<w>(@given, alone)
-  verdict = sweep.run(max_round_steps)
-  if verdict is :exhausted {
-    proof reasons.part_rules_out_whole(@given, sweep.puzzle, @puzzle)
-    return true
-  }
-
-  @rounds += 1
-  is_given_up = @rounds == max_rounds / w
-
-  // A chain may be too long for a sweep even to step, though it needs nothing filled in.
-  if is_given_up and not sweep.has_chosen() {
-    var trial = Trial.new(@given, alone)
-    if trial.run(0, limit) is some(:impossible) {
-      proof reasons.part_rules_out_whole(@given, alone, @puzzle)
+  var probe = @probe.take() else Probe.new<w>(@given, @puzzle.only(@open[@at]))
+  match probe.run(limit) {
+    :hopeless => {
+      proof reasons.part_rules_out_whole(@given, probe.alone, @puzzle)
       return true
     }
+    :dropped => { _ = @open.remove(@at) }
+    :undecided => if probe.rounds < @allowance() { @probe = probe } else { @at += 1 }
   }
 
-  if verdict is :found(_) or is_given_up {
-    _ = @open.remove(@at)
-  } else if @rounds < @allowance() {
-    @sweep = sweep
-    return false
-  } else {
-    @at += 1
-  }
-
-  @rounds = 0
   false
 }
 
 fn Probes.allowance(self) -> Int { @front_rounds / (1 + @at / front_size) }
+
+// The sweep of one length, and how many rounds it has had.
+type Probe<w> { given: Rule, alone: Puzzle, sweep: Sweep<w>, rounds: Int = 0 }
+
+type Finding =
+  | undecided
+  | hopeless  // no table works at its length
+  | dropped   // one does, or it has had all its rounds
+
+spec fn Probe.is_searching(self) -> Bool {
+  @sweep.is_searching() and @sweep.given == @given and @sweep.puzzle == @alone
+}
+
+fn Probe.new<w>(given: Rule, alone: Puzzle) -> Probe<w> {
+  claim result.given == given and result.alone == alone and result.is_searching()
+
+  Probe { given, alone, sweep: Sweep.new<w>(given, alone) }
+}
+
+fn Probe.run(edit self, limit: TimeLimit) -> Finding {
+  proved require @is_searching()
+  claim @given == old @given and @alone == old @alone
+  claim if result is :undecided { @is_searching() }
+  claim if result is :hopeless { is_impossible(@given, @alone) }
+
+  verdict = @sweep.run(max_round_steps)
+  if verdict is :exhausted { return :hopeless }
+  @rounds += 1
+  if @rounds == max_rounds / w { return @give_up(limit) }
+  if verdict is :found(_) { :dropped } else { :undecided }
+}
+
+// A chain may be too long for a sweep even to step, though it needs nothing filled in. So it gets a
+// trial first.
+fn Probe.give_up(self, limit: TimeLimit) -> Finding {
+  claim result is :dropped or (result is :hopeless and is_impossible(@given, @alone))
+
+  if @sweep.has_chosen() { return :dropped }
+  var trial = Trial.new(@given, @alone)
+  if trial.run(0, limit) is some(:impossible) { :hopeless } else { :dropped }
+}

@@ -33,15 +33,21 @@ test "a long list doesn't hold up the next pass" {
   expect not probes.run(time_limit.unlimited) and probes.front_rounds == growth
 }
 
+// Leaves the first length's probe just one more round.
+fn Probes.skip_to_last_round(edit self) {
+  @front_rounds = max_rounds / w
+  @probe = Probe { ..Probe.new<w>(@given, @puzzle.only(@open[0])), rounds: max_rounds / w - 1 }
+}
+
 test "a hard length is given up in the end" {
   var probes = Probes.new<64>(Rule.new(4), puzzle_of("5,40"))
-  (probes.front_rounds, probes.rounds) = (max_rounds / 64, max_rounds / 64 - 1)
+  probes.skip_to_last_round()
   expect not probes.run(time_limit.unlimited) and probes.open == [5]
 }
 
 test "a chain that's too long for its sweep is run as a check would run it" {
   (deadline, is_late) = each(("997", true), ("998", false))
   var probes = Probes.new<64>(mazoyer_rule(16), puzzle_of("2,500", deadline))
-  (probes.front_rounds, probes.rounds) = (max_rounds / 64, max_rounds / 64 - 1)
+  probes.skip_to_last_round()
   expect probes.run(time_limit.unlimited) == is_late
 }
