@@ -1,9 +1,9 @@
 // Runs the search, and accepts what it finds only after checking it at every length.
+import ./answer { Answer }
 import ./codes
 import ./hunt { Hunt }
 import ./probes { Probes }
 import ./puzzle { Length, Puzzle }
-import ./reasons { is_impossible }
 import ./rules { Rule }
 import ./search { Pick }
 import ./signals
@@ -11,20 +11,6 @@ import ./solution { Solution, solves }
 import ./time_limit { TimeLimit }
 import ./trial { Trial }
 import ./turns { Turn }
-
-pub type Answer =
-  | solved(Solution)
-  | impossible
-  | rushed(Length)  // it's impossible, because this length's deadline is too soon for any table
-
-// It's a table that works and keeps the given entries, or says truly that there's none.
-pub spec fn Answer.is_right(self, given: Rule, puzzle: Puzzle) -> Bool {
-  match self {
-    :solved(found) => found.puzzle == puzzle and found.rule.keeps(given)
-    :impossible => is_impossible(given, puzzle)
-    :rushed(_) => every rule: Rule { not solves(rule, puzzle) }
-  }
-}
 
 // The search was stopped with no answer. This is the longest chain that it had started.
 pub data Stopped { furthest: Length }

@@ -1,12 +1,12 @@
 // Runs the given entries by themselves, as --check does. If they need nothing filled in, that
 // settles a request, and far sooner than a search could step its chains.
+import ./answer { Answer }
 import ./chain { flashes_together, state_at }
 import ./puzzle { Puzzle }
 import ./reasons { is_impossible }
 import ./rules { Rule, blank }
 import ./signals
 import ./solution { Check, Flaw, works_at }
-import ./solver { Answer }
 import ./survey
 import ./time_limit { OutOfTime, TimeLimit }
 
