@@ -6,13 +6,14 @@ import ./options { check_cap, has_none_over }
 import ./puzzle { Length, Lengths, Span }
 import ./solution { Solution }
 import ./time_limit { TimeLimit }
+import ./widening { is_widening, widen }
 
 // The first line outlasts any edit to the entries below it. So its lengths are run again, and never
 // taken on trust.
 pub fn with_earlier_lengths(checked: Solution, first_line: Str, limit: TimeLimit) -> Solution {
   claim if heading.lengths_in(first_line, checked.rule.states, checked.puzzle) is some(earlier)
       and has_none_over(earlier, 100_000) {
-    result.is_widening(checked, earlier, limit)
+    is_widening(result, checked, earlier, limit)
   } else {
     result == checked
   }
@@ -20,7 +21,7 @@ pub fn with_earlier_lengths(checked: Solution, first_line: Str, limit: TimeLimit
   earlier = heading.lengths_in(first_line, checked.rule.states, checked.puzzle) else return checked
   if earlier.longest() > check_cap { return checked }
 
-  widening = checked.widened(earlier, limit)
+  widening = widen(checked, earlier, limit)
   note_left_out(widening.failing, "this table fails there")
   note_left_out(widening.unfinished, "time ran out")
   widening.solution

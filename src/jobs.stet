@@ -2,6 +2,7 @@
 import cli
 import io
 import ./advice { advise }
+import ./checker
 import ./drawing
 import ./earlier_lengths { with_earlier_lengths }
 import ./entries { Entries }
@@ -100,7 +101,7 @@ pub fn check(given: Entries, puzzle: Puzzle, options: Options) -> u8 {
   }
 
   limit = TimeLimit.new(Clock.monotonic(), options.time_limit)
-  checked = solution.check_within(given.rule, puzzle, limit) catch e {
+  checked = checker.check_within(given.rule, puzzle, limit) catch e {
     return match e {
       Flaw(flaw) => {
         verdicts.print_flaw(flaw, given.rule, puzzle, options.pictures)

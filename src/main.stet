@@ -1,14 +1,15 @@
 // Reads the request, and hands it to one of the jobs.
 import cli
 import io
+import ./checker
 import ./entries { Entries }
 import ./jobs { bad_input, check, search }
 import ./options { Options, has_none_over, read_lengths }
 import ./out_file
 import ./puzzle { Puzzle }
 import ./rules { Rule }
-import ./solution { Solution }
 import ./solver
+import ./widening
 
 spec fn are_typed(options: Options) -> Bool {
   any cli.read<Options>(_, _, _, _, _) returned typed { identical(typed, options) }
@@ -26,8 +27,8 @@ spec fn is_asked(given: Entries, puzzle: Puzzle, options: Options) -> Bool {
 
 // Memory grows with the longest chain, so no job is ever given one that's over its cap.
 claim before solver.solve(_, puzzle, _, _, _) { has_none_over(puzzle.lengths, 10_000) }
-claim before solution.check_within(_, puzzle, _) { has_none_over(puzzle.lengths, 100_000) }
-claim before Solution.widened(_, more, _) { has_none_over(more, 100_000) }
+claim before checker.check_within(_, puzzle, _) { has_none_over(puzzle.lengths, 100_000) }
+claim before widening.widen(_, more, _) { has_none_over(more, 100_000) }
 
 // A file is written only after a look at what it would replace.
 claim never uses files except [files.read, io.save_or_print]

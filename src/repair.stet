@@ -5,6 +5,7 @@
 // for ever. So a pass gives each table only so many rounds, and the next pass gives more.
 part proofs/repair
 
+import ./checker
 import ./entries { Entries, Place }
 import ./puzzle { Puzzle }
 import ./reasons { is_answer, is_impossible }
@@ -86,7 +87,7 @@ pub fn Repair.changes(self, given: Entries) -> List<Change> {
 pub fn find(given: Entries, puzzle: Puzzle, most: Int, limit: TimeLimit) -> Repair? {
   proved require is_impossible(given.rule, puzzle)
   claim before solver.solve(_, asked, _, _, _) { asked == puzzle }
-  claim before solution.check_within(_, asked, _) { asked == puzzle }
+  claim before checker.check_within(_, asked, _) { asked == puzzle }
   claim if succeeds and result is some(repair) {
     is_repair(repair.table.rule, given, puzzle)
       and repair.size == change_count(repair.table.rule, given.rule)
@@ -145,7 +146,7 @@ type Pass {
 // Tries each table that keeps the settled entries, and changes just this many of the loose ones.
 fn Pass.explore(edit self, settled: Rule, loose: [View], changes: Size) -> Solution? {
   claim before solver.solve(_, asked, _, _, _) { asked == old @puzzle }
-  claim before solution.check_within(_, asked, _) { asked == old @puzzle }
+  claim before checker.check_within(_, asked, _) { asked == old @puzzle }
   claim @is_like(old self) and @undecided_count >= old @undecided_count
   claim if fails OutOfTime(_) { @limit.has_run_out() }
   claim if succeeds and result is some(table) {

@@ -1,5 +1,6 @@
 // Runs the search, and accepts what it finds only after checking it at every length.
 import ./answer { Answer }
+import ./checker
 import ./codes
 import ./hunt { Hunt }
 import ./probes { Probes }
@@ -25,7 +26,7 @@ pub fn solve(
   after_round: fn(Length) = do_nothing,
 ) -> Answer {
   claim if fails { max_rounds is not none or limit.has_run_out() }
-  claim before solution.check_within(_, asked, _) { asked == puzzle }
+  claim before checker.check_within(_, asked, _) { asked == puzzle }
   claim if succeeds and result is :solved(found) {
     found.puzzle == puzzle and found.rule.keeps(given)
   }
@@ -73,7 +74,7 @@ fn solve_with<w, scout_w>(
 ) -> Answer {
   claim if fails { max_rounds is not none or limit.has_run_out() }
   claim if succeeds { result.is_right(given, puzzle) }
-  claim before solution.check_within(_, asked, _) { asked == puzzle }
+  claim before checker.check_within(_, asked, _) { asked == puzzle }
 
   var own = Hunt.new<w, scout_w>(given, puzzle), trial = Trial.new(given, puzzle)
   var probes = Probes.new<w>(given, puzzle)
@@ -121,7 +122,5 @@ fn completed(given: Rule, picks: [Pick], puzzle: Puzzle) -> Solution {
     }
   }
 
-  solution.check(rule, puzzle) catch flaw {
-    panic("the search's table fails for n = {flaw.length}")
-  }
+  checker.check(rule, puzzle) catch flaw { panic("the search's table fails for n = {flaw.length}") }
 }

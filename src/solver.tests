@@ -61,7 +61,7 @@ test "entries that need nothing filled in get the check's verdict in a few round
   asked = puzzle_of("{[2, 110][rng.below(2)]}-{longest}", deadline)
   puzzle = Puzzle { ..asked, is_exact: deadline == "2n-2" and rng.chance(0.5) }
   answer = within_rounds(6, given, puzzle)
-  checked = solution.check(given, puzzle) catch _ {
+  checked = checker.check(given, puzzle) catch _ {
     expect answer is some(:impossible)
     return
   }

@@ -2,11 +2,12 @@
 // settles a request, and far sooner than a search could step its chains.
 import ./answer { Answer }
 import ./chain { flashes_together, state_at }
+import ./checker { Check }
 import ./puzzle { Puzzle }
 import ./reasons { is_impossible }
 import ./rules { Rule, blank }
 import ./signals
-import ./solution { Check, Flaw, works_at }
+import ./solution { Flaw, works_at }
 import ./survey
 import ./time_limit { OutOfTime, TimeLimit }
 
