@@ -1,15 +1,13 @@
 // Runs a table at every length, shortest first. The command accepts a table only after this.
-import ./endings
 import ./puzzle { Length, Puzzle }
 import ./rules { Rule }
-import ./solution { Flaw, Solution, check_run, plain_check, solves, works_at }
-import ./survey
+import ./solution { Flaw, Solution, plain_check, solves, works_at }
 import ./time_limit { OutOfTime, TimeLimit }
+import ./waves { WaveSize, is_before }
 import ./wide
 
-// Lengths are surveyed in waves of a similar size, so a short chain's flaw is found at once.
-pub const max_wave_ratio = 4
-const max_wave_cells = 1 << 20
+// A trial runs one wave in each round of a search.
+const wave_size = WaveSize { cells: 1 << 20 }
 
 // Takes as long as it needs.
 pub fn check(rule: Rule, puzzle: Puzzle) -> Solution {
@@ -62,43 +60,21 @@ pub fn Check.solution(self) -> Solution? {
   if @next is none { Solution.new(@rule, @puzzle) } else { none }
 }
 
-// Runs a length by itself only if a survey didn't see it work. If one needs more ticks than these,
-// it returns false, and the wave is still to do.
+// Stops at the wave's first flaw. If a chain needs more ticks than these, it returns false, and the
+// wave is still to do.
 pub fn Check.run_wave(edit self, limit: TimeLimit, max_ticks: Int) -> Bool {
   claim @rule == old @rule and @puzzle == old @puzzle
   claim if fails OutOfTime(_) { limit.has_run_out() }
   claim if fails Flaw(flaw) { flaw.is_in(@rule, @puzzle) }
 
   first = @next else return true
-  var next = @next, wave = List<Length>(), cells = 0
-  while cells < max_wave_cells and next is some(length) and length <= max_wave_ratio * first {
-    invariant if next is some(other) { @puzzle.lengths.has(other) }
-    invariant every other in wave { @puzzle.lengths.has(other) }
-    invariant every other: Length {
-      if @puzzle.lengths.has(other) and is_before(other, next) {
-        wave.has(other) or works_at(@rule, @puzzle, other)
-      }
-    }
+  wave = waves.survey_from(first, @puzzle.lengths, wave_size, @table, @puzzle, limit)
+  for at, length in wave.doubts {
+    invariant every other in wave.doubts[..at] { works_at(@rule, @puzzle, other) }
 
-    wave.push(length)
-    cells += length
-    next = @puzzle.lengths.after(length)
+    if not waves.run_alone(@table, @puzzle, length, limit, max_ticks) { return false }
   }
 
-  doubts = survey.doubtful(@table, @puzzle, wave, limit)
-  for at, length in doubts {
-    invariant every other in doubts[..at] { works_at(@rule, @puzzle, other) }
-
-    deadline = @puzzle.deadline.tick(length)
-    run = endings.find(@table, length, min(deadline, max_ticks), limit)
-    if run.ending is :late and max_ticks < deadline { return false }
-    check_run(@rule, @puzzle, length, run)
-  }
-
-  @next = next
+  @next = wave.next
   true
-}
-
-spec fn is_before(length: Int, next: Length?) -> Bool {
-  if next is some(first) { length < first } else { true }
 }

@@ -54,7 +54,8 @@ pub fn Lengths.after(self, length: Length) -> Length? {
     if other > length and @has(other) { result is some(next) and next <= other }
   }
 
-  span = try @spans.first_where(span => span.last > length)
+  // A saved table's first line may have tens of thousands of spans.
+  span = try @spans.get(@spans.partition_point(span => span.last <= length))
   max(span.first, length + 1)
 }
 

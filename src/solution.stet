@@ -55,7 +55,8 @@ pub fn plain_check(rule: Rule, puzzle: Puzzle) -> Solution {
 
   for span in puzzle.lengths.spans {
     for length in span.first..span.last + 1 {
-      check_run(rule, puzzle, length, chain.run(rule, length, puzzle.deadline.tick(length)))
+      run = chain.run(rule, length, puzzle.deadline.tick(length))
+      check_run(proof_only(rule), puzzle, length, run)
     }
   }
 
@@ -63,7 +64,7 @@ pub fn plain_check(rule: Rule, puzzle: Puzzle) -> Solution {
 }
 
 // Fails unless the run is one that works.
-pub fn check_run(rule: Rule, puzzle: Puzzle, length: Length, run: Run) {
+pub fn check_run(rule: ProofOnly<Rule>, puzzle: Puzzle, length: Length, run: Run) {
   proved require run.is_of(rule, length, puzzle.deadline.tick(length))
   claim succeeds == works_at(rule, puzzle, length)
   claim if fails flaw { flaw == Flaw { length, run } }

@@ -1,16 +1,14 @@
 // Adds more lengths to an accepted table's list, by running each of them.
 import cores
-import ./checker { max_wave_ratio }
-import ./endings
 import ./puzzle { Length, Lengths, Puzzle, Span }
 import ./rules { Rule }
-import ./solution { Solution, check_run, works_at }
-import ./survey
-import ./time_limit { TimeLimit }
+import ./solution { Flaw, Solution, works_at }
+import ./time_limit { OutOfTime, TimeLimit }
+import ./waves { WaveSize, is_before }
 import ./wide
 
 // This many lengths keep every core busy, and are quick to abandon when time runs out.
-const lengths_per_round = 192
+const wave_size = WaveSize { lengths: 192 }
 
 // A solution with more lengths, and those that it left out.
 pub data Widening { solution: Solution, failing: List<Length>, unfinished: List<Length> }
@@ -41,10 +39,11 @@ pub fn widen(checked: Solution, more: Lengths, limit: TimeLimit) -> Widening {
   claim every length in result.failing { not works_at(checked.rule, checked.puzzle, length) }
   claim if limit.end is none { result.unfinished.is_empty() }
 
-  seen = sort_out(checked.rule, checked.puzzle, more.missing_from(checked.puzzle.lengths), limit)
-  lengths = Lengths.of(checked.puzzle.lengths.spans + seen.working.map(length => Span.only(length)))
+  tally = sort_out(checked.rule, checked.puzzle, more.missing_from(checked.puzzle.lengths), limit)
+  lengths =
+    Lengths.of(checked.puzzle.lengths.spans + tally.working.map(length => Span.only(length)))
   prove every length: Length {
-    lengths.has(length) == (checked.puzzle.lengths.has(length) or seen.working.has(length))
+    lengths.has(length) == (checked.puzzle.lengths.has(length) or tally.working.has(length))
   }
 
   prove every length: Length {
@@ -54,31 +53,45 @@ pub fn widen(checked: Solution, more: Lengths, limit: TimeLimit) -> Widening {
   left_out = more.missing_from(lengths)
   Widening {
     solution: Solution.new(checked.rule, Puzzle { ..checked.puzzle, lengths }),
-    failing: left_out.filter(length => seen.failing.has(length)),
-    unfinished: left_out.filter(length => not seen.failing.has(length)),
+    failing: left_out.filter(length => tally.failing.has(length)),
+    unfinished: left_out.filter(length => not tally.failing.has(length)),
   }
 }
 
 // The lengths whose runs were finished.
-type Seen { working: List<Length> = [], failing: Set<Length> = Set() }
+type Tally { working: List<Length> = [], failing: Set<Length> = Set() }
 
-// A round's lengths are of a similar size, so a long chain can't use up a short one's time.
-fn sort_out(rule: Rule, puzzle: Puzzle, lengths: [Length], limit: TimeLimit) -> Seen {
-  claim result.is_right(rule, puzzle, lengths, limit)
+// Each length is counted as it should be, and those that work are among these.
+spec fn Tally.is_right(self, rule: Rule, puzzle: Puzzle, lengths: [Length]) -> Bool {
+  (every length in @working { lengths.has(length) and works_at(rule, puzzle, length) })
+    and every length in @failing { not works_at(rule, puzzle, length) }
+}
 
-  table = wide.Table.new(rule)
-  var seen = Seen {}, done: Size = 0
-  while done < lengths.size and not limit.is_reached() {
-    invariant done <= lengths.size and seen.is_right(rule, puzzle, lengths[..done], limit)
+spec fn Tally.has(self, length: Length) -> Bool { @working.has(length) or @failing.has(length) }
 
-    next = lengths[done..].first_items(lengths_per_round)
-    round = next[..next.count(length => length <= max_wave_ratio * next[0])]
-    doubts = survey.doubtful(table, puzzle, round, limit)
-    verdicts: List<Bool?> = cores.map(round, length => {
-      if doubts.has(length) { verdict_at(table, rule, puzzle, length, limit) } else { true }
+// Unlike a check, it goes on past a flaw, so it runs a wave's doubts side by side.
+fn sort_out(rule: Rule, puzzle: Puzzle, lengths: [Length], limit: TimeLimit) -> Tally {
+  claim result.is_right(rule, puzzle, lengths)
+  claim if limit.end is none {
+    every length in lengths { result.has(length) }
+  }
+
+  if lengths.is_empty() { return Tally {} }
+  (table, list) = (wide.Table.new(rule), Lengths.of(lengths.map(length => Span.only(length))))
+  prove every length: Length { list.has(length) == lengths.has(length) }
+  var tally = Tally {}, next: Length? = list.shortest()
+  while next is some(first) and not limit.is_reached() {
+    invariant tally.is_right(rule, puzzle, lengths) and if next is some(length) { list.has(length) }
+    invariant every length: Length {
+      if limit.end is none and list.has(length) and is_before(length, next) { tally.has(length) }
+    }
+
+    wave = waves.survey_from(first, list, wave_size, table, puzzle, limit)
+    verdicts: List<Bool?> = cores.map(wave.lengths, length => {
+      if wave.doubts.has(length) { verdict_at(table, puzzle, length, limit) } else { true }
     })
 
-    prove every at, length in round {
+    prove every at, length in wave.lengths {
       if verdicts[at] is some(works) {
         works == works_at(rule, puzzle, length)
       } else {
@@ -86,49 +99,37 @@ fn sort_out(rule: Rule, puzzle: Puzzle, lengths: [Length], limit: TimeLimit) -> 
       }
     }
 
-    for at, length in round {
-      invariant seen.is_right(rule, puzzle, lengths[..done + at], limit)
+    spec before = tally
+    for at, length in wave.lengths {
+      invariant tally.is_right(rule, puzzle, lengths)
+      invariant every other: Length {
+        if before.has(other) or (limit.end is none and wave.lengths[..at].has(other)) {
+          tally.has(other)
+        }
+      }
 
       works = verdicts[at] else continue
-      if works { seen.working.push(length) } else { seen.failing.add(length) }
+      if works { tally.working.push(length) } else { tally.failing.add(length) }
     }
 
-    done += round.size
+    next = wave.next
   }
 
-  seen
-}
-
-spec fn Seen.is_right(
-  self,
-  rule: Rule,
-  puzzle: Puzzle,
-  lengths: [Length],
-  limit: TimeLimit,
-) -> Bool {
-  (every length in @working { lengths.has(length) and works_at(rule, puzzle, length) })
-    and (every length in @failing { not works_at(rule, puzzle, length) })
-    and every length in lengths {
-      if limit.end is none { @working.has(length) or @failing.has(length) }
-    }
+  tally
 }
 
 // Says whether the table works at this length, unless time runs out.
-fn verdict_at(
-  table: wide.Table,
-  rule: Rule,
-  puzzle: Puzzle,
-  length: Length,
-  limit: TimeLimit,
-) -> Bool? {
-  proved require table.rule == rule
+fn verdict_at(table: wide.Table, puzzle: Puzzle, length: Length, limit: TimeLimit) -> Bool? {
   claim if result is some(works) {
-    works == works_at(rule, puzzle, length)
+    works == works_at(table.rule, puzzle, length)
   } else {
     limit.end is not none
   }
 
-  run = endings.find(table, length, puzzle.deadline.tick(length), limit) catch _ { return none }
-  check_run(rule, puzzle, length, run) catch _ { return false }
-  true
+  waves.run_alone(table, puzzle, length, limit) catch e {
+    match e {
+      Flaw(_) => false
+      OutOfTime(_) => none
+    }
+  }
 }

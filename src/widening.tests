@@ -49,7 +49,7 @@ test "when time runs out, it keeps the lengths that were seen to work, and no ot
   (rule, puzzle) = (mazoyer_rule(), puzzle_of("2"))
   checked = check(rule, puzzle)
 
-  // The clock is read before each round, and then at ticks 1 and 65. The rounds are 1-4, 5 and 40.
+  // The clock is read before each wave, and then at ticks 1 and 65. The waves are 1-4, 5 and 40.
   (in_time, list) =
     each((0, "2"), (1, "2"), (2, "2-4"), (3, "2-4"), (4, "2-5"), (6, "2-5"), (7, "2-5,40"))
   limit = limit_of_readings(in_time)
