@@ -1,7 +1,7 @@
 #!/bin/sh
 # The lengths in a saved table's first line are run again, up to the cap and within the time limit.
 set -eu
-mazoyer=$(dirname "$0")/../examples/mazoyer.txt
+. "$(dirname "$0")/helpers.sh"
 
 expect_list() {
   states=$1 table=$2 earlier=$3 list=$4
@@ -28,7 +28,7 @@ for mode in '' --check; do
 done
 
 # The lengths that fail are named first, though time runs out on longer ones.
-sed 's/GC\. -> B/GC. -> G/' "$mazoyer" > typed
+slipped 'GC. -> G' > typed
 for earlier in 2-40000 2-20,99000-100000; do
   expect_list 6 typed $earlier 2-6 -t 1s
   test "$(wc -l < err)" = 2

@@ -1,23 +1,12 @@
 #!/bin/sh
 # One length that's ruled out at once settles its list, even if the shorter ones are hard.
 set -u
-mazoyer=$(dirname "$0")/../examples/mazoyer.txt
-
-failed=0
-expect_line() {
-  line=$1
-  shift
-  "$PROGRAM" "$@" > out 2> err
-  grep -q "^$line" out || {
-    echo "$*: $(head -n 4 out)"
-    failed=1
-  }
-}
+. "$(dirname "$0")/helpers.sh"
 
 # The far end's entries are left for the search.
 sed -E 's/, ..\| -> .//' "$mazoyer" > far
-sed 's/CC\. -> C/CC. -> */' far > open
-sed 's/AAC -> C/AAC -> A/' "$mazoyer" > slip
+slipped 'CC. -> *' far > open
+slipped 'AAC -> A' > slip
 
 expect_line 'flash together by tick 2n-2 for n = 2-40\.' -s 7 -n 2-40 -e open -t 10s
 expect_line 'flash together by tick 3n for n = 2-36\.' -s 6 -n 2-36 -d 3n -e slip -t 10s
@@ -30,7 +19,7 @@ expect_line Impossible -s 16 -n 2-18,10000 -e open -t 10s
 expect_line Impossible -s 6 -n 2-12 -d 3n -e slip -t 10s
 
 # Each entry in turn flashes by mistake.
-grep -v '^#' far | tr ',' '\n' | sed 's/^ *//; /^$/d' > listed
+list_entries far > listed
 tried=0
 for at in $(seq "$(wc -l < listed)"); do
   sed "${at}s/.\$/*/" listed > typed
@@ -44,8 +33,6 @@ for at in $(seq "$(wc -l < listed)"); do
   "$PROGRAM" $request -n 31 -e typed -t 0s 2> err | grep -q '^Impossible' || continue
   tried=$((tried + 1))
   expect_line Impossible $request -n 2-40 -e typed -t 10s
-  [ $failed = 0 ] || break
 done
 
-[ $failed = 1 ] || [ $tried -ge 40 ] || { echo "only $tried slips were tried" && failed=1; }
-exit $failed
+[ $tried -ge 40 ] || fail "only $tried slips were tried"

@@ -1,7 +1,7 @@
 #!/bin/sh
 # Runs the built program on long chains, and on a table with holes in it.
 set -eu
-mazoyer=$(dirname "$0")/../examples/mazoyer.txt
+. "$(dirname "$0")/helpers.sh"
 
 "$PROGRAM" -s 6 -n 2-300,5000 --exact -e "$mazoyer" --pictures off > out
 grep -q '^Checked for n = 2-300,5000, ' out

@@ -2,13 +2,8 @@
 # --out never replaces the file that the student's entries came from, or any that the student typed,
 # however each is named.
 set -eu
-pair=$(dirname "$0")/../examples/pair.txt
-
-failed=0
-complain() {
-  echo "$1: exit code $code $(cat err)"
-  failed=1
-}
+. "$(dirname "$0")/helpers.sh"
+pair=$examples/pair.txt
 
 # Runs this line of shell, in which `lights` is a request that the pair's entries satisfy.
 lights() { "$PROGRAM" -s 4 -n 2 $mode "$@"; }
@@ -35,7 +30,7 @@ for mode in '' --check; do
         saved | new) test "$code" = 0 && grep -q '^# Checked with 4 states' "$out" ;;
         twin) is_refused "$foreign" && cmp -s "$pair" twin ;;
         *) is_refused 'your entries' ;;
-      esac && cmp -s "$pair" mine || complain "$mode -o $out -e $entries"
+      esac && cmp -s "$pair" mine || fail "$mode -o $out -e $entries: exit code $code $(cat err)"
     done
   done
 
@@ -44,13 +39,15 @@ for mode in '' --check; do
     for line in 'lights -o $out' 'cat mine | lights -e - -o $out' 'lights -e - -o $out <> mine' \
       '{ read -r _; lights -e - -o $out; } < mine'; do
       try "$line"
-      is_refused "$foreign" && cmp -s "$pair" mine || complain "$mode $line, for $out"
+      is_refused "$foreign" && cmp -s "$pair" mine ||
+        fail "$mode $line, for $out: exit code $code $(cat err)"
     done
   done
 
   for out in mine hard; do
     try 'lights -e twin -o $out >> mine'
-    is_refused "$foreign" && cmp -s "$pair" mine || complain "$mode -o $out >> mine"
+    is_refused "$foreign" && cmp -s "$pair" mine ||
+      fail "$mode -o $out >> mine: exit code $code $(cat err)"
   done
 done
 
@@ -64,10 +61,8 @@ for line in 'lights -o /dev/stdout >> mine' 'lights -o /dev/fd/1 >> mine' \
   'lights -o /dev/fd/3 3> new && cat new >> mine'; do
   try "$line"
   test "$code" = 0 && head -n 3 mine | cmp -s "$pair" - && grep -q '^# Checked with 4 states' mine ||
-    complain "$line"
+    fail "$line: exit code $code $(cat err)"
 done
 
 try 'lights -o /dev/null'
-test "$code" = 0 || complain /dev/null
-
-exit $failed
+test "$code" = 0 || fail "/dev/null: exit code $code $(cat err)"

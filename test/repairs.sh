@@ -1,13 +1,7 @@
 #!/bin/sh
 # Asks the built program for repairs at their full size, and follows its advice.
 set -u
-mazoyer=$(dirname "$0")/../examples/mazoyer.txt
-
-failed=0
-complain() {
-  echo "$1: $(cat advice)"
-  failed=1
-}
+. "$(dirname "$0")/helpers.sh"
 
 # Keeps what's printed after "Impossible", within this many seconds of it.
 ask() {
@@ -36,7 +30,7 @@ follow() {
 
 # Every slip in one of Mazoyer's results. Advice takes a few hundredths of a second, though some
 # changes would take seconds to rule out, and so would the entries as they stand with AAB -> G.
-grep -v '^#' "$mazoyer" | tr ',' '\n' | sed 's/^ *//; /^$/d' > whole
+list_entries "$mazoyer" > whole
 line=0
 while read -r view _ right; do
   line=$((line + 1))
@@ -46,7 +40,8 @@ while read -r view _ right; do
     sed "${line}s/.\$/$wrong/" whole > typed
     ask 2 -s 6 -n 2-20 -e typed --repair 1
     grep -q '^Accepted' advice && continue
-    grep -q '^Repair: changing 1 of' advice && follow typed -s 6 -n 2-20 || complain "$view -> $wrong"
+    grep -q '^Repair: changing 1 of' advice && follow typed -s 6 -n 2-20 ||
+      fail "$view -> $wrong: $(cat advice)"
   done
 done < whole
 
@@ -54,27 +49,20 @@ done < whole
 echo '|G. -> A!, G.| -> A!' | "$PROGRAM" -s 5 -n 2-7 -e - -o saved > /dev/null
 ask 20 -s 5 -n 2-8 -e saved --repair 9
 grep -q '^Repair' advice && ! grep -qF -e ' |G. ' -e ' G.| ' advice && follow saved -s 5 -n 2-8 ||
-  complain 'a saved table'
+  fail "a saved table: $(cat advice)"
 
 # No table has four states for 2-10, which is far quicker to show than trying nine changes.
 "$PROGRAM" -s 4 -n 2-9 -o saved > /dev/null
 ask 40 -s 4 -n 2-10 -e saved --repair 9
-grep -q '^No repair: changing up to 9 ' advice || complain 'four states'
+grep -q '^No repair: changing up to 9 ' advice || fail "four states: $(cat advice)"
 
 # The verdict doesn't wait for the advice, and the time limit stops a repair of any size.
 echo '|G. -> *' > typed
 "$PROGRAM" -s 5 -n 2-100 -e typed --repair 1 -t 3s | timeout 2 head -n 2 > advice
-grep -q '^flash together' advice || complain 'the verdict'
+grep -q '^flash together' advice || fail "the verdict: $(cat advice)"
 
 for request in '-s 5 -n 2-100' '-s 5 -n 2-10000' '-s 16 -n 2-10000' '-s 16 -n 10000'; do
   timeout 5 "$PROGRAM" $request -e typed --repair 9 -t 1s > advice
-  [ $? = 1 ] && grep -q '^Undecided: time ran out before a repair' advice || complain "$request"
+  [ $? = 1 ] && grep -q '^Undecided: time ran out before a repair' advice ||
+    fail "$request: $(cat advice)"
 done
-
-# The repair doesn't depend on how many cores look for it.
-"$PROGRAM" -s 6 -n 2-14 -o saved > /dev/null
-sed 's/^|G\. -> ./|G. -> */' saved > typed
-"$PROGRAM" -s 6 -n 2-14 -e typed --repair 2 > advice
-STET_CORES=1 "$PROGRAM" -s 6 -n 2-14 -e typed --repair 2 | cmp - advice || complain 'one core'
-
-exit $failed

@@ -2,7 +2,7 @@
 # The time limit stops a check wherever its time goes: in many chains or a long one, in the survey
 # or after it, and with either way of stepping. It doesn't stop the pictures.
 set -u
-mazoyer=$(dirname "$0")/../examples/mazoyer.txt
+. "$(dirname "$0")/helpers.sh"
 
 # Each cell takes the sum of the three that it sees, modulo 5. That never flashes, and 100 cells
 # don't repeat a row for far longer than any test could wait.
@@ -12,14 +12,12 @@ awk 'BEGIN {
     print letter[l + 1] letter[o + 1] letter[r + 1], "->", letter[(l + o + r) % 5 + 1]
 }' > endless
 
-failed=0
 expect_cut_short() {
   timeout 3 "$PROGRAM" "$@" --check -t 50ms -o saved > out 2>&1
   code=$?
   if [ $code != 3 ] || [ -e saved ] ||
     [ "$(cat out)" != 'Undecided: time ran out before the check was finished.' ]; then
-    echo "$*: exit code $code $(head -c 100 out)"
-    failed=1
+    fail "$*: exit code $code $(head -c 100 out)"
   fi
 }
 
@@ -37,6 +35,5 @@ expect_cut_short -s 16 -n 100000 -e "$mazoyer"
 
 # The pictures are held up by a reader that starts after the limit.
 "$PROGRAM" -s 6 -n 2-100 -e "$mazoyer" --check > whole
-"$PROGRAM" -s 6 -n 2-100 -e "$mazoyer" --check -t 2s | (sleep 2.5; cmp - whole) || failed=1
-
-exit $failed
+"$PROGRAM" -s 6 -n 2-100 -e "$mazoyer" --check -t 2s | (sleep 2.5; cmp - whole) ||
+  fail 'the pictures were cut short'
