@@ -39,7 +39,7 @@ pub type Check {
   pub readonly rule: Rule,
   pub readonly puzzle: Puzzle,
   pub readonly next: Length?,
-  table: wide.Table,
+  table: wide.WideTable,
 }
   claim @table.rule == @rule and if @next is some(length) { @puzzle.lengths.has(length) }
   // The table works at every length that the earlier waves had.
@@ -50,7 +50,7 @@ pub type Check {
 pub fn Check.new(rule: Rule, puzzle: Puzzle) -> Check {
   claim result.rule == rule and result.puzzle == puzzle
 
-  Check { rule, puzzle, next: puzzle.lengths.shortest(), table: wide.Table.new(rule) }
+  Check { rule, puzzle, next: puzzle.lengths.shortest(), table: wide.WideTable.new(rule) }
 }
 
 // Returns none while there are lengths to go.

@@ -229,7 +229,7 @@ pub inline fn Small.choose(edit self, entry: u8, state: Symbol, mark: u8) {
 pub data Slot { code: u8, mark: Mark }
 
 // It uses `small` if it can, and otherwise `slots` and `chosen`.
-pub type Table {
+pub type CodeTable {
   pub readonly states: StateCount,
   pub readonly small: Small,
   slots: List<Slot>,
@@ -237,14 +237,14 @@ pub type Table {
 }
   claim @small.states == @states
 
-pub fn Table.new(given: Rule) -> Table {
+pub fn CodeTable.new(given: Rule) -> CodeTable {
   claim result.states == given.states
   claim every case: Case {
     if case.given == given and case.picks.size == 0 { result.is_current(case) }
   }
 
   states = given.states
-  var table = Table { states, small: Small.new(states), slots: [], chosen: [] }
+  var table = CodeTable { states, small: Small.new(states), slots: [], chosen: [] }
   if not table.is_small() {
     table.slots.grow_to(states.pow(3), Slot { code: wall, mark: 0 })
   }
@@ -281,16 +281,16 @@ pub fn Table.new(given: Rule) -> Table {
 }
 
 // Takes back a copy of `small` that has had choices made in it.
-pub inline fn Table.set_small(edit self, small: Small) {
+pub inline fn CodeTable.set_small(edit self, small: Small) {
   proved require small.states == @states
 
   @small = small
 }
 
-pub inline fn Table.is_small(self) -> Bool { @states <= max_small_states }
+pub inline fn CodeTable.is_small(self) -> Bool { @states <= max_small_states }
 
 // Sets an entry that no choice has filled.
-pub inline fn Table.give(edit self, entry: Entry, symbol: Symbol) {
+pub inline fn CodeTable.give(edit self, entry: Entry, symbol: Symbol) {
   claim @states == old @states and @chosen == old @chosen and @slots.size == old @slots.size
   claim every other in 0..entry_limit(@states) {
     was = (old self).slot(other)
@@ -304,12 +304,12 @@ pub inline fn Table.give(edit self, entry: Entry, symbol: Symbol) {
   }
 }
 
-pub inline fn Table.code(self, entry: Entry) -> u8 {
+pub inline fn CodeTable.code(self, entry: Entry) -> u8 {
   if @is_small() { @small.codes[entry / page_size][entry % page_size] } else { @slots[entry].code }
 }
 
 // Makes the choice at this depth, in place of any that were at or beyond it.
-pub inline fn Table.choose(edit self, depth: Size, entry: Entry, state: Symbol) {
+pub inline fn CodeTable.choose(edit self, depth: Size, entry: Entry, state: Symbol) {
   claim @states == old @states
   claim every case: Case {
     if (old self).is_right(case) and case.picks.size == depth and entry < entry_count(@states) {
@@ -323,7 +323,7 @@ pub inline fn Table.choose(edit self, depth: Size, entry: Entry, state: Symbol) 
   @slots[entry] = Slot { code: code_of(state), mark: Mark(depth + 1) }
 }
 
-pub inline fn Table.reopen_from(edit self, depth: Size) {
+pub inline fn CodeTable.reopen_from(edit self, depth: Size) {
   claim @states == old @states
   claim if not @is_small() {
     @chosen == (old @chosen)[..depth]
@@ -344,7 +344,7 @@ pub inline fn Table.reopen_from(edit self, depth: Size) {
   @chosen.truncate(depth)
 }
 
-pub inline fn Table.entries(self, left: Bytes, own: Bytes, right: Bytes) -> [u16; lanes] {
+pub inline fn CodeTable.entries(self, left: Bytes, own: Bytes, right: Bytes) -> [u16; lanes] {
   claim every k in 0..lanes { is_entry_for(result[k], left[k], own[k], right[k], @states) }
 
   var entries = [u16(0); lanes]
@@ -368,7 +368,7 @@ pub inline fn Table.entries(self, left: Bytes, own: Bytes, right: Bytes) -> [u16
 }
 
 // Returns the entries' codes and marks.
-pub inline fn Table.read(self, entries: [u16; lanes]) -> (Bytes, [Mark; lanes]) {
+pub inline fn CodeTable.read(self, entries: [u16; lanes]) -> (Bytes, [Mark; lanes]) {
   claim every k in 0..lanes {
     if entries[k] < entry_limit(@states) {
       @slot(entries[k]) == Slot { code: result.0[k], mark: result.1[k] }

@@ -2,7 +2,7 @@ import random
 import ./helpers { random_rule }
 
 // Returns what the table has for this view, from a lane that the view picks.
-fn Table.look_up(self, view: View) -> (u8, Mark) {
+fn CodeTable.look_up(self, view: View) -> (u8, Mark) {
   lane = Int(view.left + view.right) % lanes
   var left = [u8(wall); lanes], own = [u8(wall); lanes], right = [u8(wall); lanes]
   (left[lane], own[lane], right[lane]) = (view.left, view.own, view.right)
@@ -17,7 +17,7 @@ test "each view has an entry of its own" {
 
 test "a wall stays a wall, whatever is on its left" {
   rule = Rule.new(each(3..=16))
-  table = Table.new(rule)
+  table = CodeTable.new(rule)
   for left in rule.neighbors() {
     expect table.look_up(View { left, own: wall, right: wall }) == (wall, 0)
   }
@@ -28,7 +28,7 @@ test "a choice replaces the later ones, and keeps the earlier ones and the given
   var rng = random.new(states)
   given = random_rule(edit rng, states, 20)
   open = given.views().filter(view => given.next(view) == rules.blank)
-  var table = Table.new(given), chosen = List<(View, Symbol)>()
+  var table = CodeTable.new(given), chosen = List<(View, Symbol)>()
   for kept_percent in [0, 100, 50, 0] {
     chosen.truncate(chosen.size * kept_percent / 100)
     unchosen = open.filter(view => not chosen.any(((other, _)) => other == view))
@@ -48,5 +48,5 @@ test "a choice replaces the later ones, and keeps the earlier ones and the given
   }
 
   table.reopen_from(0)
-  expect table == Table.new(given)
+  expect table == CodeTable.new(given)
 }

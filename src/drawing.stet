@@ -4,7 +4,7 @@ part page
 import ./chain { ends_at, is_waiting_at, state_at }
 import ./puzzle { Length, Puzzle, Span }
 import ./rules { Rule, Symbol, View, letter }
-import ./wide { Chain, Table }
+import ./wide { Chain, WideTable }
 
 const page_width = 80
 const gap = "    "
@@ -59,21 +59,21 @@ fn Picture.width(self) -> Int {
 
 // Prints each of these lengths' chains, from the touch until its run ends.
 pub fn print_pictures(rule: Rule, puzzle: Puzzle, spans: [Span]) {
-  claim any page: Page {
-    page.is_of(rule, puzzle, lengths_in(spans)) and printed() == page.text(rule)
+  claim any layout: Layout {
+    layout.is_of(rule, puzzle, lengths_in(spans)) and printed() == layout.text(rule)
   }
 
-  table = Table.new(rule)
+  table = WideTable.new(rule)
   var band = List<Picture>(), out = List<u8>()
-  spec var page = Page { bands: [] }
+  spec var layout = Layout { bands: [] }
   for at, span in spans {
-    invariant printed() + out == page.text(rule)
-    invariant are_pictures_of(page.pictures() + band, rule, puzzle, lengths_in(spans[..at]))
+    invariant printed() + out == layout.text(rule)
+    invariant are_pictures_of(layout.pictures() + band, rule, puzzle, lengths_in(spans[..at]))
 
     for length in span.first..span.last + 1 {
-      invariant printed() + out == page.text(rule)
+      invariant printed() + out == layout.text(rule)
       invariant are_pictures_of(
-        page.pictures() + band,
+        layout.pictures() + band,
         rule,
         puzzle,
         lengths_in(spans[..at]) + range_list(span.first, length),
@@ -83,7 +83,7 @@ pub fn print_pictures(rule: Rule, puzzle: Puzzle, spans: [Span]) {
       band.push(Picture { length, last_tick })
       if band.size > 1 and band_width(band) > page_width {
         print_band(table, band[..band.size - 1], edit out)
-        spec page = Page { bands: page.bands + [band[..band.size - 1]] }
+        spec layout = Layout { bands: layout.bands + [band[..band.size - 1]] }
         band.remove_range(0, band.size - 1)
       }
     }
@@ -91,11 +91,11 @@ pub fn print_pictures(rule: Rule, puzzle: Puzzle, spans: [Span]) {
 
   if not band.is_empty() {
     print_band(table, band, edit out)
-    spec page = Page { bands: page.bands + [band] }
+    spec layout = Layout { bands: layout.bands + [band] }
   }
 
   Stdout.write(out)
-  prove page.is_of(rule, puzzle, lengths_in(spans)) and printed() == page.text(rule)
+  prove layout.is_of(rule, puzzle, lengths_in(spans)) and printed() == layout.text(rule)
 }
 
 // Prints one chain, from the touch until this tick.
@@ -104,7 +104,7 @@ pub fn print_run(rule: Rule, length: Length, last_tick: Int) {
   claim printed() == band_text(rule, [Picture { length, last_tick }])
 
   var out = List<u8>()
-  print_band(Table.new(rule), [Picture { length, last_tick }], edit out)
+  print_band(WideTable.new(rule), [Picture { length, last_tick }], edit out)
   Stdout.write(out)
 }
 
@@ -122,17 +122,17 @@ fn band_width(band: [Picture]) -> Int {
 
 // A long chain's picture is huge, so this holds only one row of each. It leaves the last piece of
 // its text in `out`.
-simd fn print_band(table: Table, band: [Picture], edit out: List<u8>) {
+simd fn print_band(table: WideTable, band: [Picture], edit out: List<u8>) {
   proved require every picture in band { picture.stops_in_time(table.rule) }
   claim printed() + out == old out + band_text(table.rule, band)
 
   margin = margin_width(band)
   widths = band.map(picture => picture.width())
-  add_heading(edit out, band, margin)
+  add_title_line(edit out, band, margin)
   var chains = band.map(picture => Chain.new(picture.length))
   for tick in 0..last_tick_of(band) + 1 {
     invariant every at, picture in band { picture.is_at(chains[at], table.rule, tick - 1) }
-    invariant printed() + out == old out + heading(band) + lines(table.rule, band, tick)
+    invariant printed() + out == old out + title_line(band) + lines(table.rule, band, tick)
 
     add_line(edit out, edit chains, table, band, widths, margin, tick)
     if out.size >= piece_size {
@@ -142,9 +142,9 @@ simd fn print_band(table: Table, band: [Picture], edit out: List<u8>) {
   }
 }
 
-fn add_heading(edit out: List<u8>, band: [Picture], margin: Int) {
+fn add_title_line(edit out: List<u8>, band: [Picture], margin: Int) {
   proved require margin == margin_of(band)
-  claim out == old out + heading(band)
+  claim out == old out + title_line(band)
 
   out.push('\n')
   spec start = out
@@ -166,7 +166,7 @@ fn add_heading(edit out: List<u8>, band: [Picture], margin: Int) {
 inline fn add_line(
   edit out: List<u8>,
   edit chains: [Chain],
-  table: Table,
+  table: WideTable,
   band: [Picture],
   widths: [Int],
   margin: Int,

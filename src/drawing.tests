@@ -31,9 +31,9 @@ test "each entry is drawn in its place, however the grids wrap" {
   rule = mazoyer_rule(each(6, 9))
   lines = grids(rule)
   for view in rule.views() {
-    heading = "[{letter(view.own)}]"
-    top = lines.find_where(line => line.contains(heading)) else panic("each state has a grid")
-    edge = lines[top].find_bytes(heading) else panic("it's on this line")
+    label = "[{letter(view.own)}]"
+    top = lines.find_where(line => line.contains(label)) else panic("each state has a grid")
+    edge = lines[top].find_bytes(label) else panic("it's on this line")
     down = rule.neighbors().find(view.left) else panic("it's a neighbor")
     across = rule.neighbors().find(view.right) else panic("it's a neighbor")
     line = lines[top + 1 + down]

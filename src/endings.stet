@@ -7,9 +7,9 @@ import ./puzzle { Length }
 import ./rules { Rule, Symbol, View, blank, flash, wall }
 import ./signals
 import ./time_limit { OutOfTime, TimeLimit }
-import ./wide { Chain, Table }
+import ./wide { Chain, WideTable }
 
-pub simd fn find(table: Table, length: Length, deadline: Int, limit: TimeLimit) -> Run {
+pub simd fn find(table: WideTable, length: Length, deadline: Int, limit: TimeLimit) -> Run {
   claim if succeeds { result.is_of(table.rule, length, deadline) } else { limit.has_run_out() }
 
   var walk = Walk.new(length)
@@ -59,7 +59,7 @@ spec fn Walk.is_waiting(self, rule: Rule, length: Int) -> Bool {
 }
 
 // Returns whether a cell has flashed or needed a blank entry.
-inline fn Walk.step(edit self, table: Table, limit: TimeLimit) -> Bool {
+inline fn Walk.step(edit self, table: WideTable, limit: TimeLimit) -> Bool {
   proved require @is_waiting(table.rule, @chain.length)
   claim if fails { limit.has_run_out() }
   claim if succeeds {
@@ -85,7 +85,7 @@ inline fn Walk.has_row_of(self, other: Walk, rule: ProofOnly<Rule>) -> Bool {
 type Lap = stopped | returned | ran_on
 
 // Steps until a cell flashes or needs a blank entry, this row comes back or these ticks are up.
-inline fn Walk.lap(edit self, table: Table, ticks: Int, limit: TimeLimit) -> Lap {
+inline fn Walk.lap(edit self, table: WideTable, ticks: Int, limit: TimeLimit) -> Lap {
   proved require @is_waiting(table.rule, @chain.length), ticks >= 0
   claim if fails { limit.has_run_out() }
   claim if succeeds {
@@ -123,7 +123,7 @@ spec fn is_period(rule: Rule, length: Int, tick: Int, period: Int) -> Bool {
 }
 
 // Runs the chain again from the touch.
-simd fn walk_to(table: Table, length: Length, tick: Int, limit: TimeLimit) -> Walk {
+simd fn walk_to(table: WideTable, length: Length, tick: Int, limit: TimeLimit) -> Walk {
   proved require tick >= 0, has_waited(table.rule, length, tick)
   claim if fails { limit.has_run_out() }
   claim if succeeds {
@@ -138,7 +138,7 @@ simd fn walk_to(table: Table, length: Length, tick: Int, limit: TimeLimit) -> Wa
 
 // Two walks that are a period apart first agree where the loop begins.
 simd fn first_repeat(
-  table: Table,
+  table: WideTable,
   length: Length,
   in_loop: ProofOnly<Int>,
   period: Int,
@@ -182,7 +182,7 @@ proof fn is_first_repeat(rule: Rule, length: Int, in_loop: Int, period: Int, fir
   }
 }
 
-fn stopped_run(table: Table, walk: Walk, limit: TimeLimit) -> Run {
+fn stopped_run(table: WideTable, walk: Walk, limit: TimeLimit) -> Run {
   proved require walk.is_right(table.rule, walk.chain.length),
     not is_waiting_at(table.rule, walk.chain.length, walk.tick)
   claim if fails { limit.has_run_out() }

@@ -1,7 +1,7 @@
 // Spots a partial table that's bound to fail, however its open entries are filled.
 import masks
 import cpu/simd512
-import ./codes { Table, flashes, is_open }
+import ./codes { CodeTable, flashes, is_open }
 import ./puzzle { Length, Puzzle }
 import ./rules { View, rest, touched, wall }
 
@@ -13,14 +13,15 @@ const max_length = 256
 
 const block_size = 64
 
-// The chains lie end to end in one row, with a wall between each two.
-type Chain { start: Size, end: Size, earliest: Int, deadline: Int }
+// The chains lie end to end in one row, with a wall between each two. This is where one of them is.
+type Stretch { start: Size, end: Size, earliest: Int, deadline: Int }
 
-type Seen { has_waiting: Bool, has_flashing: Bool }
+// What a step saw anywhere in the row.
+type Sighting { has_waiting: Bool, has_flashing: Bool }
 
 // Runs a few chains, from this length up, around the cells that depend on an open entry. It only
 // guides the scouts, so it may miss a failure, and it stops at tick 3n whatever the deadline is.
-pub simd fn is_doomed(table: Table, puzzle: Puzzle, from: Length) -> Bool {
+pub simd fn is_doomed(table: CodeTable, puzzle: Puzzle, from: Length) -> Bool {
   simd512.enable()
   chains = lay_out(puzzle, from)
   last = chains.last() else return false
@@ -48,12 +49,12 @@ pub simd fn is_doomed(table: Table, puzzle: Puzzle, from: Length) -> Bool {
   false
 }
 
-fn lay_out(puzzle: Puzzle, from: Length) -> List<Chain> {
-  var chains = List<Chain>(), length = from, start = 1
+fn lay_out(puzzle: Puzzle, from: Length) -> List<Stretch> {
+  var chains = List<Stretch>(), length = from, start = 1
   chains.reserve(chain_count)
   while chains.size < chain_count and length <= max_length {
     (earliest, deadline) = (puzzle.earliest(length), puzzle.deadline.tick(length))
-    chains.push(Chain { start, end: start + length, earliest, deadline })
+    chains.push(Stretch { start, end: start + length, earliest, deadline })
     start += length + 1
     length = puzzle.lengths.after(length) else break
   }
@@ -62,7 +63,7 @@ fn lay_out(puzzle: Puzzle, from: Length) -> List<Chain> {
 }
 
 // A chain that has flashed in good time is walled up.
-inline fn Chain.goes_wrong(self, edit row: [u8], tick: Int) -> Bool {
+inline fn Stretch.goes_wrong(self, edit row: [u8], tick: Int) -> Bool {
   edit cells = row[@start..@end]
   has_waiting = cells.any(code => code < wall)
   if not cells.has(flashes) { return has_waiting and tick == @deadline }
@@ -70,7 +71,7 @@ inline fn Chain.goes_wrong(self, edit row: [u8], tick: Int) -> Bool {
   has_waiting or tick < @earliest
 }
 
-inline fn step(table: Table, row: [u8], edit next: [u8]) -> Seen {
+inline fn step(table: CodeTable, row: [u8], edit next: [u8]) -> Sighting {
   var waiting: u64 = 0, flashing: u64 = 0
   for at in 0..row.size - 2 by block_size {
     window = row[at..][..block_size + 2]
@@ -95,10 +96,10 @@ inline fn step(table: Table, row: [u8], edit next: [u8]) -> Seen {
     flashing |= masks.bitmask_x64(k => found[k] == flashes)
   }
 
-  Seen { has_waiting: waiting != 0, has_flashing: flashing != 0 }
+  Sighting { has_waiting: waiting != 0, has_flashing: flashing != 0 }
 }
 
-fn look_up_singly(table: Table, window: [u8]) -> [u8; block_size] {
+fn look_up_singly(table: CodeTable, window: [u8]) -> [u8; block_size] {
   var found = [is_open; block_size]
   for k in 0..block_size {
     (left, own, right) = (window[k], window[k + 1], window[k + 2])

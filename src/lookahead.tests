@@ -3,7 +3,7 @@ import ./entries
 import ./helpers { mazoyer, puzzle_of }
 
 fn dooms(text: Str, puzzle: Puzzle) -> Bool {
-  is_doomed(Table.new(entries.parse(text, each(6, 7)).rule), puzzle, puzzle.lengths.shortest())
+  is_doomed(CodeTable.new(entries.parse(text, each(6, 7)).rule), puzzle, puzzle.lengths.shortest())
 }
 
 test "an early flash is seen past an open entry" {

@@ -5,9 +5,9 @@ import ./codes
 import ./puzzle { Puzzle }
 import ./rules { Rule, Symbol, View, blank, flash, rest, touched, wall }
 
-type Trial = works | broken | needs(View)
+type ChainOutcome = works | broken | needs(View)
 
-fn try_chain(rule: Rule, length: Int, deadline: Int, is_exact: Bool) -> Trial {
+fn try_chain(rule: Rule, length: Int, deadline: Int, is_exact: Bool) -> ChainOutcome {
   var cells = List.filled_by(length, at => if at == 0 { touched } else { rest })
   for tick in 1..=deadline {
     views = List.filled_by(length, at => View {

@@ -5,8 +5,8 @@ import masks
 import ./chain { state_at }
 import ./choice_set { ChoiceSet }
 import ./codes {
-  Bytes, Entry, Slot, Small, Table, code_of, entry_limit, max_small_states, flashes, is_entry_for,
-  is_open, lanes,
+  Bytes, Entry, Slot, Small, CodeTable, code_of, entry_limit, max_small_states, flashes,
+  is_entry_for, is_open, lanes,
 }
 import ./puzzle { Length }
 import ./reasons { Case }
@@ -111,7 +111,7 @@ inline fn bit_for(mark: u64, part: Size) -> u64 {
 }
 
 // Writes a chain's row at tick 1, but leaves its entries to be read.
-pub inline fn start<w>(edit row: [Word<w>], table: Table, length: Length) {
+pub inline fn start<w>(edit row: [Word<w>], table: CodeTable, length: Length) {
   claim every scene: Scene {
     if scene.length == length
         and scene.tick == 1
@@ -148,7 +148,7 @@ pub inline fn start<w>(edit row: [Word<w>], table: Table, length: Length) {
 }
 
 // Reads the row's entries again. Returns whether a cell has flashed or is open.
-pub inline fn read<w>(edit row: [Word<w>], table: Table) -> Bool {
+pub inline fn read<w>(edit row: [Word<w>], table: CodeTable) -> Bool {
   claim result or every word in row { goes_on(word.codes) }
   claim every scene: Scene {
     if are_aimed(old row, scene)
@@ -196,7 +196,7 @@ pub inline fn read<w>(edit row: [Word<w>], table: Table) -> Bool {
 }
 
 // Moves a row of waiting cells on a tick, but leaves its entries to be read.
-pub inline fn advance<w>(edit row: [Word<w>], table: Table) {
+pub inline fn advance<w>(edit row: [Word<w>], table: CodeTable) {
   claim every scene: Scene {
     if are_read(old row, scene)
         and scene.case.given.states == table.states
@@ -272,7 +272,7 @@ pub inline fn advance<w>(edit row: [Word<w>], table: Table) {
 // moved on.
 pub inline fn run_row<w>(
   edit row: [Word<w>],
-  table: Table,
+  table: CodeTable,
   max_ticks: Int,
   edit steps: Int,
 ) -> Int {

@@ -3,7 +3,7 @@ import ./chain
 import ./rules { Rule, Symbol, View }
 
 // No entry flashes or is open, and the latest 128 were chosen.
-type Setup { rule: Rule, table: Table, chosen: List<View> }
+type Setup { rule: Rule, table: CodeTable, chosen: List<View> }
 
 fn Setup.new(states: Int, seed: u64) -> Setup {
   var rng = random.new(seed), rule = Rule.new(states)
@@ -11,7 +11,7 @@ fn Setup.new(states: Int, seed: u64) -> Setup {
   chosen = rng.sample(open, min(open.size, 128))
   for view in open { rule.choose(view, Symbol(rng.below(states - 1))) }
 
-  var table = Table.new(rule)
+  var table = CodeTable.new(rule)
   for depth, view in chosen {
     table.choose(depth, codes.entry_of(view, states), rule.next(view))
   }

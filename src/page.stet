@@ -4,11 +4,11 @@ part of drawing
 spec fn printed() -> [u8] { Stdout.write.calls.flat_map(call => call.args.data) }
 
 // The pictures of a band stand side by side. Where one band ends and the next begins is left open.
-spec data Page { bands: List<List<Picture>> }
+spec data Layout { bands: List<List<Picture>> }
 
-spec fn Page.pictures(self) -> [Picture] { @bands.flat_map(band => band) }
+spec fn Layout.pictures(self) -> [Picture] { @bands.flat_map(band => band) }
 
-spec fn Page.is_of(self, rule: Rule, puzzle: Puzzle, lengths: [Int]) -> Bool {
+spec fn Layout.is_of(self, rule: Rule, puzzle: Puzzle, lengths: [Int]) -> Bool {
   are_pictures_of(@pictures(), rule, puzzle, lengths)
 }
 
@@ -24,16 +24,16 @@ spec fn are_pictures_of(pictures: [Picture], rule: Rule, puzzle: Puzzle, lengths
   }
 }
 
-spec fn Page.text(self, rule: Rule) -> [u8] { @bands.flat_map(band => band_text(rule, band)) }
+spec fn Layout.text(self, rule: Rule) -> [u8] { @bands.flat_map(band => band_text(rule, band)) }
 
 spec fn band_text(rule: Rule, band: [Picture]) -> [u8] {
   opaque
-  heading(band) + lines(rule, band, height_of(band))
+  title_line(band) + lines(rule, band, height_of(band))
 }
 
-spec fn heading(band: [Picture]) -> [u8] { ['\n'] + titles(band, band.size) + ['\n'] }
+spec fn title_line(band: [Picture]) -> [u8] { ['\n'] + titles(band, band.size) + ['\n'] }
 
-// The heading's line, as far as this many pictures.
+// The title line, as far as this many pictures.
 spec fn titles(band: [Picture], count: Int) -> [u8] {
   decreases count
 

@@ -63,7 +63,7 @@ pub Change is Shown {
 }
 
 // A table that works, and how many of the given entries it changes.
-pub data Repair { table: Solution, size: Int }
+pub data Repair { solution: Solution, size: Int }
 
 // Returns what to edit in the student's file, in the file's order.
 pub fn Repair.changes(self, given: Entries) -> List<Change> {
@@ -72,13 +72,13 @@ pub fn Repair.changes(self, given: Entries) -> List<Change> {
     result.has(change)
       == (given.places.has(Place { line: change.line, view: change.view })
         and change.from == given.rule.next(change.view)
-        and change.to == @table.rule.next(change.view)
+        and change.to == @solution.rule.next(change.view)
         and change.from != change.to)
   }
 
   given.places.filter_map(place => {
     Place { line, view } = place
-    (from, to) = (given.rule.next(view), @table.rule.next(view))
+    (from, to) = (given.rule.next(view), @solution.rule.next(view))
     if from == to { none } else { Change { line, view, from, to } }
   })
 }
@@ -89,8 +89,8 @@ pub fn find(given: Entries, puzzle: Puzzle, most: Int, limit: TimeLimit) -> Repa
   claim before solver.solve(_, asked, _, _, _) { asked == puzzle }
   claim before checker.check_within(_, asked, _) { asked == puzzle }
   claim if succeeds and result is some(repair) {
-    is_repair(repair.table.rule, given, puzzle)
-      and repair.size == change_count(repair.table.rule, given.rule)
+    is_repair(repair.solution.rule, given, puzzle)
+      and repair.size == change_count(repair.solution.rule, given.rule)
       and 1 <= repair.size <= most
       and needs_at_least(repair.size, given, puzzle)
   }
@@ -105,7 +105,7 @@ pub fn find(given: Entries, puzzle: Puzzle, most: Int, limit: TimeLimit) -> Repa
     var rounds = first_rounds
     loop {
       var pass = Pass { given: given.rule, puzzle, limit, rounds }
-      if pass.explore(firm, loose, size) is some(table) { return Repair { table, size } }
+      if pass.explore(firm, loose, size) is some(solution) { return Repair { solution, size } }
       if pass.undecided_count == 0 and size == most { return none }
       if pass.is_hopeless(firm) { return none }
       if pass.undecided_count == 0 { break }
@@ -149,9 +149,9 @@ fn Pass.explore(edit self, settled: Rule, loose: [View], changes: Size) -> Solut
   claim before checker.check_within(_, asked, _) { asked == old @puzzle }
   claim @is_like(old self) and @undecided_count >= old @undecided_count
   claim if fails OutOfTime(_) { @limit.has_run_out() }
-  claim if succeeds and result is some(table) {
-    is_way(table.rule, settled, loose, @puzzle)
-      and differences(table.rule, @given, loose) == changes
+  claim if succeeds and result is some(solution) {
+    is_way(solution.rule, settled, loose, @puzzle)
+      and differences(solution.rule, @given, loose) == changes
   }
 
   claim if succeeds and result is none and @undecided_count == old @undecided_count {
@@ -209,7 +209,7 @@ fn Pass.explore(edit self, settled: Rule, loose: [View], changes: Size) -> Solut
 
       if state == @given.next(view) { continue }
       changed = with_entry(kept, view, state)
-      if @explore(changed, views[at + 1..], changes - 1) is some(table) { return table }
+      if @explore(changed, views[at + 1..], changes - 1) is some(solution) { return solution }
     }
 
     kept = with_entry(kept, view, @given.next(view))
@@ -278,7 +278,7 @@ fn Pass.glance(edit self, rule: Rule) -> Bool {
 
 fn Pass.attempt(edit self, rule: Rule) -> Solution? {
   claim @is_like(old self) and @undecided_count >= old @undecided_count
-  claim if succeeds and result is some(table) { is_answer(table.rule, rule, @puzzle) }
+  claim if succeeds and result is some(solution) { is_answer(solution.rule, rule, @puzzle) }
   claim if succeeds and result is none and @undecided_count == old @undecided_count {
     is_impossible(rule, @puzzle)
   }
@@ -296,7 +296,7 @@ fn Pass.attempt(edit self, rule: Rule) -> Solution? {
   }
 
   @work += glances_per_round * rounds
-  if answer is :solved(table) { table } else { none }
+  if answer is :solved(solution) { solution } else { none }
 }
 
 // Adds the given entries for these views.

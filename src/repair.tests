@@ -44,9 +44,9 @@ test "a repair is as small as deleting entries in turn would show" (seed: u64) {
     return
   }
 
-  changed = changed_views(rule, repair.table.rule)
+  changed = changed_views(rule, repair.solution.rule)
   expect changed.size == repair.size <= most and changed.all(view => loose.has(view))
-  expect solution.plain_check(repair.table.rule, puzzle).rule.states == states
+  expect solution.plain_check(repair.solution.rule, puzzle).rule.states == states
   expect not can_delete(rule, loose, repair.size - 1, puzzle)
 }
 

@@ -41,10 +41,10 @@ pub spec fn is_neighbor(symbol: Int, states: Int) -> Bool { symbol < states - 1 
 
 pub spec fn is_state(symbol: Int, states: Int) -> Bool { symbol < states - 1 or symbol == flash }
 
-type Entries = [[[Symbol; symbol_count]; symbol_count]; symbol_count]
+type NextStates = [[[Symbol; symbol_count]; symbol_count]; symbol_count]
 
 // A table of entries, some of which may be blank.
-pub type Rule { pub readonly states: StateCount, entries: Entries }
+pub type Rule { pub readonly states: StateCount, entries: NextStates }
   // A resting cell with resting neighbors stays at rest, at either end too.
   claim @entries[rest][rest][rest] == rest and @entries[wall][rest][wall] == rest
   claim @entries[wall][rest][rest] == rest and @entries[rest][rest][wall] == rest
@@ -61,7 +61,7 @@ pub fn Rule.new(states: StateCount) -> Rule {
     result.next(view) == if view.is_quiet() { rest } else { blank }
   }
 
-  var entries: Entries = [[[blank; symbol_count]; symbol_count]; symbol_count]
+  var entries: NextStates = [[[blank; symbol_count]; symbol_count]; symbol_count]
   entries[rest][rest][rest] = rest
   entries[wall][rest][rest] = rest
   entries[rest][rest][wall] = rest

@@ -9,7 +9,7 @@ part sweep, proofs/search, proofs/sweep
 import masks
 import cpu/simd512
 import ./choice_set { ChoiceSet }
-import ./codes { Entry, Table, lanes }
+import ./codes { Entry, CodeTable, lanes }
 import ./order { Order, States, only }
 import ./chain { state_at }
 import ./packed { Cells, Kinds, Scene, Word, has_none_open }
@@ -55,7 +55,7 @@ pub type Search<w> {
   given_states: States,
   assumed: List<Pick>,  // these count as given, until the next `restart`
   assumed_states: States,
-  pub readonly table: Table,  // it takes in the latest choice only when the search runs on
+  pub readonly table: CodeTable,  // it takes in the latest choice only when the search runs on
   choices: List<Choice<w>>,
   tries_left: Int,
   floor: Size = 0,  // in a sweep, other searches may share this many of its choices
@@ -92,7 +92,7 @@ pub fn Search.new<w>(given: Rule, puzzle: Puzzle) -> Search<w> {
     given_states: states_named_by(given),
     assumed: [],
     assumed_states: 0,
-    table: Table.new(given),
+    table: CodeTable.new(given),
     choices: [],
     final_blame: ChoiceSet.empty<w>(),
     tries_left: Int.max_value(),

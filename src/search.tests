@@ -159,9 +159,9 @@ fn expect_blame_is_enough(given: Rule, puzzle: Puzzle, ordering: Ordering, steps
     (view, current) = chosen[chosen.size - 1]
     for state in given.waiting_states() + [rules.flash] {
       if state == current or choice.untried & only(state) != 0 { continue }
-      var trial = copy blamed
-      trial.choose(view, state)
-      expect model.first_table(trial, puzzle, search.order) is none
+      var candidate = copy blamed
+      candidate.choose(view, state)
+      expect model.first_table(candidate, puzzle, search.order) is none
     }
   }
 }
@@ -368,9 +368,9 @@ test "the blame that a sweep's searches pass to each other is enough" {
 
         for state in given.waiting_states() + [rules.flash] {
           if pending & only(state) != 0 { continue }
-          var trial = copy blamed
-          trial.choose(codes.view_of(choice.entry, given.states), state)
-          expect searched(trial, puzzle) is none
+          var candidate = copy blamed
+          candidate.choose(codes.view_of(choice.entry, given.states), state)
+          expect searched(candidate, puzzle) is none
         }
       }
     }

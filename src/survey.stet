@@ -9,7 +9,7 @@ import ./rules { Rule, flash, wall }
 import ./signals
 import ./solution { works_at }
 import ./time_limit { TimeLimit }
-import ./wide { Chain, Table, block_size }
+import ./wide { Chain, WideTable, block_size }
 
 const batch_size = 12
 
@@ -21,7 +21,12 @@ const ticks_per_look = 64
 
 // Returns those of these lengths that it didn't see work, as when time runs out. Both lists are in
 // rising order.
-pub fn doubtful(table: Table, puzzle: Puzzle, lengths: [Length], limit: TimeLimit) -> List<Length> {
+pub fn doubtful(
+  table: WideTable,
+  puzzle: Puzzle,
+  lengths: [Length],
+  limit: TimeLimit,
+) -> List<Length> {
   claim sorts_out(table.rule, puzzle, lengths, result)
 
   cores
@@ -76,7 +81,7 @@ proof fn shared_cells_match(rule: Rule, length: Int, longest: Int, tick: Int) {
 }
 
 simd fn run_batch(
-  table: Table,
+  table: WideTable,
   puzzle: Puzzle,
   lengths: [Length],
   limit: TimeLimit,
@@ -122,7 +127,7 @@ fn is_stuck(runners: [Runner], look: Int, edit landmark: Chain?) -> Bool {
 inline fn step_all(
   edit shorter: [Runner],
   edit longest: Runner,
-  table: Table,
+  table: WideTable,
   tick: Int,
   puzzle: Puzzle,
 ) -> Bool {
@@ -215,7 +220,7 @@ inline fn Runner.follow(
   edit self,
   longest: Chain,
   has_longest_ended: Bool,
-  table: Table,
+  table: WideTable,
   puzzle: Puzzle,
   tick: Int,
 ) {

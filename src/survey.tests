@@ -12,7 +12,7 @@ fn expect_plain_verdicts(rule: Rule, puzzle: Puzzle, lengths: [Length]) {
     run.ending is not :together or (puzzle.is_exact and run.tick < deadline)
   })
 
-  expect doubtful(Table.new(rule), puzzle, lengths, time_limit.unlimited) == failing
+  expect doubtful(WideTable.new(rule), puzzle, lengths, time_limit.unlimited) == failing
 }
 
 test "Mazoyer's table gets the plain verdicts, across the edges of blocks" {

@@ -7,7 +7,7 @@ import ./puzzle { Length, Lengths, Puzzle }
 import ./solution { Flaw, check_run, works_at }
 import ./survey
 import ./time_limit { OutOfTime, TimeLimit }
-import ./wide { Table }
+import ./wide { WideTable }
 
 // No length in a wave is more than this many times its first.
 const max_ratio = 4
@@ -30,7 +30,7 @@ pub fn survey_from(
   first: Length,
   list: Lengths,
   size: WaveSize,
-  table: Table,
+  table: WideTable,
   puzzle: Puzzle,
   limit: TimeLimit,
 ) -> Wave {
@@ -67,7 +67,7 @@ pub fn survey_from(
 
 // Fails with the chain's flaw, if it has one. Returns false if it needs more ticks than these.
 pub fn run_alone(
-  table: Table,
+  table: WideTable,
   puzzle: Puzzle,
   length: Length,
   limit: TimeLimit,

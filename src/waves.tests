@@ -3,7 +3,7 @@ import ./puzzle { Span }
 
 // Returns each wave's lengths, as a list is written.
 fn waves_of(lengths: Str, size: WaveSize) -> List<Text> {
-  (table, puzzle) = (Table.new(mazoyer_rule()), puzzle_of(lengths))
+  (table, puzzle) = (WideTable.new(mazoyer_rule()), puzzle_of(lengths))
   var listed = List<Text>(), next: Length? = puzzle.lengths.shortest()
   while next is some(first) {
     wave = survey_from(first, puzzle.lengths, size, table, puzzle, time_limit.unlimited)

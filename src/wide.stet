@@ -6,7 +6,7 @@ import ./rules { Rule, Symbol, View, flash, rest, touched, wall }
 import ./signals
 
 pub const block_size = 64
-const entry_count = 1 << 12
+const index_count = 1 << 12
 
 // Up to this many states, a table fits in three vectors.
 const max_vector_states = 6
@@ -25,15 +25,15 @@ fn weights(unit: u8, for_wall: u8) -> [u8; block_size] {
   table
 }
 
-pub type Table {
+pub type WideTable {
   pub readonly rule: ProofOnly<Rule>,
   fits_vectors: Bool,
   vectors: [Block; 3],
-  by_entry: [u8; entry_count],
+  by_index: [u8; index_count],
 }
   claim every view: View {
     if view.fits(@rule.states) {
-      @by_entry[entry_of(view.left, view.own, view.right)] == @rule.next(view)
+      @by_index[index_of(view.left, view.own, view.right)] == @rule.next(view)
         and if @fits_vectors {
           vector_at(@vectors, place_of(view.left, view.own, view.right)) == @rule.next(view)
         }
@@ -41,7 +41,7 @@ pub type Table {
   }
   claim if @fits_vectors { @rule.states <= max_vector_states and keeps_walls(@vectors) }
 
-spec fn entry_of(left: u8, own: u8, right: u8) -> Int {
+spec fn index_of(left: u8, own: u8, right: u8) -> Int {
   left % 16 + 16 * (own % 16) + 256 * (right % 16)
 }
 
@@ -63,11 +63,11 @@ proof fn place_is_sum(left: u8, own: u8, right: u8) {
     == min(left, 5) + 6 * min(right, 5) + if own == wall { 150 } else { 36 * own }
 }
 
-pub fn Table.new(rule: Rule) -> Table {
+pub fn WideTable.new(rule: Rule) -> WideTable {
   claim result.rule == rule
 
   fits_vectors = rule.states <= max_vector_states
-  var vectors = [[u8(wall); block_size]; 3], by_entry = [u8(wall); entry_count]
+  var vectors = [[u8(wall); block_size]; 3], by_index = [u8(wall); index_count]
   views = rule.views()
   prove every view: View {
     if fits_vectors and view.fits(rule.states) {
@@ -87,8 +87,8 @@ pub fn Table.new(rule: Rule) -> Table {
 
     prove view.fits(rule.states)
     prove (Int(view.left) | (Int(view.own) << 4) | (Int(view.right) << 8))
-      == entry_of(view.left, view.own, view.right)
-    by_entry[Int(view.left) | (Int(view.own) << 4) | (Int(view.right) << 8)] = rule.next(view)
+      == index_of(view.left, view.own, view.right)
+    by_index[Int(view.left) | (Int(view.own) << 4) | (Int(view.right) << 8)] = rule.next(view)
     if fits_vectors {
       place = own_weights[view.own] + right_weights[view.right] + left_weight(view.left)
       prove place == place_of(view.left, view.own, view.right)
@@ -96,7 +96,7 @@ pub fn Table.new(rule: Rule) -> Table {
     }
   }
 
-  Table { rule: proof_only(rule), fits_vectors, vectors, by_entry }
+  WideTable { rule: proof_only(rule), fits_vectors, vectors, by_index: by_index }
 }
 
 // A row is a wall, whole blocks of cells that are filled out with walls, and one more wall.
@@ -142,7 +142,7 @@ pub fn Chain.view_of(self, cell: Int) -> View {
 }
 
 // Returns the tick at which a cell first flashes or needs a blank entry, or else the deadline.
-pub simd fn last_tick(table: Table, length: Length, deadline: Int) -> Int {
+pub simd fn last_tick(table: WideTable, length: Length, deadline: Int) -> Int {
   claim ends_at(table.rule, length, deadline, result)
 
   var chain = Chain.new(length), tick = 0
@@ -156,7 +156,7 @@ pub simd fn last_tick(table: Table, length: Length, deadline: Int) -> Int {
 
 // Steps to this tick, and returns whether a cell has flashed or needed a blank entry. Cells before
 // `first`, which starts a block, are left stale.
-pub inline fn Chain.step(edit self, table: Table, first: Size, tick: Int) -> Bool {
+pub inline fn Chain.step(edit self, table: WideTable, first: Size, tick: Int) -> Bool {
   proved require tick >= 1, first % block_size == 0, first < min(tick + 1, @length)
   proved require @shows(table.rule, tick - 1, first)
   proved require every cell in max(first, 1)..=@length {
@@ -188,12 +188,12 @@ pub inline fn Chain.step(edit self, table: Table, first: Size, tick: Int) -> Boo
   if table.fits_vectors {
     step_blocks(table.vectors, edit @row[first..count.round_up(block_size) + 2])
   } else {
-    step_cells(table.by_entry, edit @row[first..count + 2])
+    step_cells(table.by_index, edit @row[first..count + 2])
   }
 }
 
-spec fn Table.looks_up(self, left: u8, own: u8, right: u8, next: u8) -> Bool {
-  (own == wall or @by_entry[entry_of(left, own, right)] == next)
+spec fn WideTable.looks_up(self, left: u8, own: u8, right: u8, next: u8) -> Bool {
+  (own == wall or @by_index[index_of(left, own, right)] == next)
     and if @fits_vectors { vector_at(@vectors, place_of(left, own, right)) == next }
 }
 
@@ -265,11 +265,11 @@ inline fn places_in(row: [u8]) -> Block {
   places
 }
 
-fn step_cells(by_entry: [u8; entry_count], edit row: [u8]) -> Bool {
+fn step_cells(by_index: [u8; index_count], edit row: [u8]) -> Bool {
   proved require row.size >= 2, every symbol in row { symbol <= wall }
   claim row[0] == old row[0] and row[row.size - 1] == old row[row.size - 1]
   claim every cell in 1..row.size - 1 {
-    row[cell] == by_entry[entry_of((old row)[cell - 1], (old row)[cell], (old row)[cell + 1])]
+    row[cell] == by_index[index_of((old row)[cell - 1], (old row)[cell], (old row)[cell + 1])]
   }
 
   claim result == any cell in 1..row.size - 1 { row[cell] >= flash }
@@ -279,7 +279,7 @@ fn step_cells(by_entry: [u8; entry_count], edit row: [u8]) -> Bool {
     invariant row[0] == old row[0] and window >> 4 == (old row)[cell - 1] + 16 * (old row)[cell]
 
     window = (window >> 4) | (u32(row[cell + 1]) << 8)
-    row[cell] = by_entry[window]
+    row[cell] = by_index[window]
     seen |= row[cell]
   }
 

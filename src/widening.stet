@@ -77,7 +77,7 @@ fn sort_out(rule: Rule, puzzle: Puzzle, lengths: [Length], limit: TimeLimit) -> 
   }
 
   if lengths.is_empty() { return Tally {} }
-  (table, list) = (wide.Table.new(rule), Lengths.of(lengths.map(length => Span.only(length))))
+  (table, list) = (wide.WideTable.new(rule), Lengths.of(lengths.map(length => Span.only(length))))
   prove every length: Length { list.has(length) == lengths.has(length) }
   var tally = Tally {}, next: Length? = list.shortest()
   while next is some(first) and not limit.is_reached() {
@@ -119,7 +119,7 @@ fn sort_out(rule: Rule, puzzle: Puzzle, lengths: [Length], limit: TimeLimit) -> 
 }
 
 // Says whether the table works at this length, unless time runs out.
-fn verdict_at(table: wide.Table, puzzle: Puzzle, length: Length, limit: TimeLimit) -> Bool? {
+fn verdict_at(table: wide.WideTable, puzzle: Puzzle, length: Length, limit: TimeLimit) -> Bool? {
   claim if result is some(works) {
     works == works_at(table.rule, puzzle, length)
   } else {

@@ -67,7 +67,7 @@ pub spec fn Small.slot(self, entry: Int) -> Slot {
   Slot { code: @codes[page][k], mark: @marks[page][k] }
 }
 
-pub spec fn Table.slot(self, entry: Int) -> Slot {
+pub spec fn CodeTable.slot(self, entry: Int) -> Slot {
   if @states <= max_small_states {
     @small.slot(entry)
   } else {
@@ -100,7 +100,7 @@ pub spec fn Small.is_right(self, case: Case) -> Bool {
     and every entry in 0..entry_limit(@states) { @slot(entry).is_right(case, Entry(entry)) }
 }
 
-pub spec fn Table.is_right(self, case: Case) -> Bool {
+pub spec fn CodeTable.is_right(self, case: Case) -> Bool {
   if @states <= max_small_states { return @small.is_right(case) }
   @states == case.given.states
     and @slots.size == entry_limit(@states)
@@ -117,12 +117,12 @@ pub spec fn Small.is_current(self, case: Case) -> Bool {
     and every entry in 0..entry_limit(@states) { @slot(entry).mark <= case.picks.size }
 }
 
-pub spec fn Table.is_current(self, case: Case) -> Bool {
+pub spec fn CodeTable.is_current(self, case: Case) -> Bool {
   @is_right(case)
     and every entry in 0..entry_limit(@states) { @slot(entry).mark <= case.picks.size }
 }
 
-pub proof fn is_right_earlier(table: Table, small: Small, case: Case, earlier: Case) {
+pub proof fn is_right_earlier(table: CodeTable, small: Small, case: Case, earlier: Case) {
   require case.extends(earlier)
   claim if table.is_right(case) { table.is_right(earlier) }
   claim if small.is_right(case) { small.is_right(earlier) }
