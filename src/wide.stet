@@ -6,21 +6,34 @@ import ./rules { Rule, Symbol, View, flash, rest, touched, wall }
 import ./signals
 
 pub const block_size = 64
+
+// A view's index has four bits for each of its symbols.
 const index_count = 1 << 12
 
 // Up to this many states, a table fits in three vectors.
 const max_vector_states = 6
 
-// A view's place in those vectors is the sum of its symbols' weights. A wall always has a wall on
-// its right, so its places can follow straight after the others.
-const own_weights = weights(36, for_wall: 150)
-const right_weights = weights(6, for_wall: 30)
+// A view's place in those vectors is the sum of its symbols' weights. It's a number in base six,
+// whose digits are the cell's own symbol, its right neighbor's and its left one's. Each waiting
+// state is its own digit, and the wall is the last.
+const wall_digit = max_vector_states - 1
+const right_unit = max_vector_states
+const own_unit = max_vector_states * right_unit
 
-inline fn left_weight(symbol: u8) -> u8 { min(symbol, 5) }
+// A wall always has a wall on its right. So its own weight takes that neighbor's off again, and its
+// places follow straight after the others, in the last vector.
+const first_wall_place = wall_digit * own_unit
+const right_wall_weight = wall_digit * right_unit
+const own_wall_weight = first_wall_place - right_wall_weight
+
+const own_weights = weights(own_unit, for_wall: own_wall_weight)
+const right_weights = weights(right_unit, for_wall: right_wall_weight)
+
+inline fn left_weight(symbol: u8) -> u8 { min(symbol, wall_digit) }
 
 fn weights(unit: u8, for_wall: u8) -> [u8; block_size] {
   var table = [u8(0); block_size]
-  for state in 0..max_vector_states - 1 { table[state] = unit * u8(state) }
+  for state in 0..wall_digit { table[state] = unit * u8(state) }
   table[wall] = for_wall
   table
 }
@@ -54,13 +67,15 @@ spec fn vector_at(vectors: [Block; 3], place: u8) -> u8 {
 }
 
 spec fn keeps_walls(vectors: [Block; 3]) -> Bool {
-  every k in 52..block_size { vectors[2][k] == wall }
+  every k in first_wall_place - 2 * block_size..block_size { vectors[2][k] == wall }
 }
 
 proof fn place_is_sum(left: u8, own: u8, right: u8) {
-  require own < 5 or own == wall, right < 5 or right == wall
+  require own < wall_digit or own == wall, right < wall_digit or right == wall
   claim place_of(left, own, right)
-    == min(left, 5) + 6 * min(right, 5) + if own == wall { 150 } else { 36 * own }
+    == min(left, wall_digit)
+      + right_unit * min(right, wall_digit)
+      + if own == wall { own_wall_weight } else { own_unit * own }
 }
 
 pub fn WideTable.new(rule: Rule) -> WideTable {
@@ -72,7 +87,9 @@ pub fn WideTable.new(rule: Rule) -> WideTable {
   prove every view: View {
     if fits_vectors and view.fits(rule.states) {
       place_of(view.left, view.own, view.right)
-        == min(view.left, 5) + 6 * min(view.right, 5) + 36 * view.own
+        == min(view.left, wall_digit)
+          + right_unit * min(view.right, wall_digit)
+          + own_unit * view.own
     }
   } by {
     place_is_sum(view.left, view.own, view.right)
