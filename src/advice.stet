@@ -3,8 +3,8 @@ import io
 import ./entries { Entries }
 import ./options { ChangeCount }
 import ./puzzle { Puzzle }
-import ./reasons { is_impossible }
 import ./repair { Change }
+import ./solution { is_impossible }
 import ./time_limit { OutOfTime, TimeLimit }
 
 pub fn advise(given: Entries, puzzle: Puzzle, most: ChangeCount, limit: TimeLimit) {

@@ -1,8 +1,7 @@
 // What a search or a trial says of a request.
 import ./puzzle { Length, Puzzle }
-import ./reasons { is_impossible }
 import ./rules { Rule }
-import ./solution { Solution, solves }
+import ./solution { Solution, is_impossible, solves }
 
 pub type Answer =
   | solved(Solution)

@@ -1,7 +1,7 @@
 // The search's form of a table, which looks up 16 cells at once.
 part proofs/codes
 
-import ./reasons { Case }
+import ./proofs/reasons { Case }
 import ./rules { Rule, StateCount, Symbol, View, wall }
 
 // An entry is a view's number, with a digit for each symbol. The base is the number of states.

@@ -1,5 +1,5 @@
 // Draws rule tables and space-time pictures, side by side as far as they fit.
-part page
+part proofs/drawing
 
 import ./chain { ends_at, is_waiting_at, state_at }
 import ./puzzle { Length, Puzzle, Span }

@@ -3,9 +3,9 @@
 // A long run's rows wouldn't fit in memory. So it looks for a loop in laps that double in length,
 // and remembers only the row that each lap starts from. That's Brent's method.
 import ./chain { Ending, Run, are_same_rows, has_waited, is_fresh_before, is_waiting_at, state_at }
+import ./proofs/signals
 import ./puzzle { Length }
 import ./rules { Rule, Symbol, View, blank, flash, wall }
-import ./signals
 import ./time_limit { OutOfTime, TimeLimit }
 import ./wide { Chain, WideTable }
 

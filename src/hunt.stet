@@ -1,10 +1,10 @@
 // A sweep and scouts that take turns at one puzzle. The scouts are likelier to find a table, but
 // only the sweep can rule them all out.
 import ./puzzle { Length, Puzzle }
-import ./reasons { is_impossible }
 import ./rules { Rule }
 import ./scouts { Scouts }
 import ./search { Sweep, Verdict }
+import ./solution { is_impossible }
 import ./turns { Turn }
 
 // Rounds are counted in steps and not in time, so every machine finds the same table.

@@ -10,8 +10,7 @@ import ./options { Options, has_none_over }
 import ./out_file
 import ./progress_notes { ProgressNotes }
 import ./puzzle { Puzzle }
-import ./reasons { is_impossible }
-import ./solution { Flaw, Solution, solves }
+import ./solution { Flaw, Solution, is_impossible, solves }
 import ./solver
 import ./time_limit { OutOfTime, TimeLimit }
 import ./verdicts

@@ -8,8 +8,8 @@ import ./codes {
   Bytes, Entry, Slot, Small, CodeTable, code_of, entry_limit, max_small_states, flashes,
   is_entry_for, is_open, lanes,
 }
+import ./proofs/reasons { Case }
 import ./puzzle { Length }
-import ./reasons { Case }
 import ./rules { Rule, rest, touched, wall }
 
 // For each cell, 64 bits of the set of choices that were used anywhere in its past.

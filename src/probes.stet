@@ -3,10 +3,11 @@
 // A search takes the chains shortest first. If the short ones have many ways to go wrong, it may
 // never come to a length that rules out every table by itself.
 import ./hunt { max_round_steps }
+import ./proofs/reasons
 import ./puzzle { Length, Lengths, Puzzle, Span }
-import ./reasons { is_impossible }
 import ./rules { Rule }
 import ./search { Sweep }
+import ./solution { is_impossible }
 import ./time_limit { TimeLimit }
 import ./trial { Trial }
 

@@ -8,10 +8,9 @@ part proofs/repair
 import ./checker
 import ./entries { Entries, Place }
 import ./puzzle { Puzzle }
-import ./reasons { is_answer, is_impossible }
 import ./rules { Rule, Symbol, View, blank, flash }
 import ./search
-import ./solution { Solution, solves }
+import ./solution { Solution, is_answer, is_impossible, solves }
 import ./solver
 import ./time_limit { OutOfTime, TimeLimit }
 

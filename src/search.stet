@@ -8,15 +8,16 @@ part sweep, proofs/search, proofs/sweep
 
 import masks
 import cpu/simd512
+import ./chain { state_at }
 import ./choice_set { ChoiceSet }
 import ./codes { Entry, CodeTable, lanes }
 import ./order { Order, States, only }
-import ./chain { state_at }
 import ./packed { Cells, Kinds, Scene, Word, has_none_open }
-import ./signals
+import ./proofs/reasons { Case, are_named, names_given }
+import ./proofs/signals
 import ./puzzle { Length, Puzzle }
-import ./reasons { Case, are_named, names_given }
 import ./rules { Rule, Symbol, View, blank }
+import ./solution
 
 // A step is the time that one word of a row takes. Each choice or failure takes about this many.
 const steps_per_turn = 4
@@ -129,7 +130,7 @@ pub fn Search.restart(edit self, assumed: [Pick], length: Length, tries: Int) {
 // Says whether a lone search rules out every table in about this many steps. It's far cheaper to
 // start than a sweep.
 pub fn is_soon_ruled_out(given: Rule, puzzle: Puzzle, steps: Int) -> Bool {
-  claim if result { reasons.is_impossible(given, puzzle) }
+  claim if result { solution.is_impossible(given, puzzle) }
 
   var search = Search.new<1>(given, puzzle), remaining = steps
   loop {

@@ -1,9 +1,10 @@
 // What it means for a table to work, and the plain check that follows that word for word.
 import ./chain { Run }
+import ./proofs/signals
 import ./puzzle { Length, Puzzle }
 import ./rules { Rule }
-import ./signals
 
+// Nothing can be accepted without one of these.
 pub type Solution { pub readonly rule: Rule, pub readonly puzzle: Puzzle }
   claim solves(@rule, @puzzle)
 
@@ -12,16 +13,6 @@ pub fn Solution.new(rule: Rule, puzzle: Puzzle) -> Solution {
   claim result.rule == rule and result.puzzle == puzzle
 
   Solution { rule, puzzle }
-}
-
-// It has the other's table, timing and lengths, and perhaps more lengths.
-pub spec fn Solution.extends(self, first: Solution) -> Bool {
-  @rule == first.rule
-    and @puzzle.deadline == first.puzzle.deadline
-    and @puzzle.is_exact == first.puzzle.is_exact
-    and every length: Int {
-      if first.puzzle.lengths.has(length) { @puzzle.lengths.has(length) }
-    }
 }
 
 pub spec fn solves(rule: Rule, puzzle: Puzzle) -> Bool {
@@ -35,6 +26,24 @@ pub spec fn works_at(rule: Rule, puzzle: Puzzle, length: Int) -> Bool {
   any tick in 1..=deadline {
     chain.flashes_together(rule, length, tick) and (tick == deadline or not puzzle.is_exact)
   }
+}
+
+pub spec fn is_answer(rule: Rule, given: Rule, puzzle: Puzzle) -> Bool {
+  rule.keeps(given) and solves(rule, puzzle)
+}
+
+pub spec fn is_impossible(given: Rule, puzzle: Puzzle) -> Bool {
+  every rule: Rule { not is_answer(rule, given, puzzle) }
+}
+
+// It has the other's table, timing and lengths, and perhaps more lengths.
+pub spec fn Solution.extends(self, first: Solution) -> Bool {
+  @rule == first.rule
+    and @puzzle.deadline == first.puzzle.deadline
+    and @puzzle.is_exact == first.puzzle.is_exact
+    and every length: Int {
+      if first.puzzle.lengths.has(length) { @puzzle.lengths.has(length) }
+    }
 }
 
 // The shortest chain that a table fails on.

@@ -4,10 +4,10 @@ import ./checker
 import ./codes
 import ./hunt { Hunt }
 import ./probes { Probes }
+import ./proofs/signals
 import ./puzzle { Length, Puzzle }
 import ./rules { Rule }
 import ./search { Pick }
-import ./signals
 import ./solution { Solution, solves }
 import ./time_limit { TimeLimit }
 import ./trial { Trial }

@@ -4,9 +4,9 @@
 // batches, and each steps only the cells that may differ from those of the batch's longest.
 import cores
 import ./chain { flashes_together, has_waited, is_waiting_at, state_at }
+import ./proofs/signals
 import ./puzzle { Length, Puzzle }
 import ./rules { Rule, flash, wall }
-import ./signals
 import ./solution { works_at }
 import ./time_limit { TimeLimit }
 import ./wide { Chain, WideTable, block_size }

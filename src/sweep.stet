@@ -50,7 +50,7 @@ pub fn Sweep.run(edit self, steps: Int) -> Verdict {
   proved require @is_searching()
   claim @given == old @given and @puzzle == old @puzzle
   claim if result is :searching { @is_searching() }
-  claim if result is :exhausted { reasons.is_impossible(@given, @puzzle) }
+  claim if result is :exhausted { solution.is_impossible(@given, @puzzle) }
 
   for at in 0..worker_count {
     if not @workers[at].is_busy { @find_work_for(at) }
@@ -167,7 +167,7 @@ fn Sweep.hand_in_blame(edit self, finished: Size) -> Bool {
   claim if result {
     not @workers[finished].is_exhausted()
   } else {
-    reasons.is_impossible(@given, @puzzle)
+    solution.is_impossible(@given, @puzzle)
   }
 
   claim @has_no_more_exhausted(old self)

@@ -1,9 +1,9 @@
 // Steps long rows 64 cells at a time, with a byte for each cell of a vector.
 import masks
 import ./chain { ends_at, is_waiting_at, state_at }
+import ./proofs/signals
 import ./puzzle { Length }
 import ./rules { Rule, Symbol, View, flash, rest, touched, wall }
-import ./signals
 
 pub const block_size = 64
 

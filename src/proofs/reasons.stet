@@ -1,20 +1,12 @@
 // What the search's blame means, and why it may skip spare states. Only proofs use this.
-import ./chain { flashes_together, is_waiting_at, state_at }
-import ./choice_set { ChoiceSet }
-import ./codes { Entry, view_at }
-import ./order { States }
-import ./puzzle { Puzzle }
-import ./rules { Rule, Symbol, View, blank, flash, rest, swapped, touched, wall }
-import ./search { Pick }
-import ./solution { solves, works_at }
-
-pub spec fn is_answer(rule: Rule, given: Rule, puzzle: Puzzle) -> Bool {
-  rule.keeps(given) and solves(rule, puzzle)
-}
-
-pub spec fn is_impossible(given: Rule, puzzle: Puzzle) -> Bool {
-  every rule: Rule { not is_answer(rule, given, puzzle) }
-}
+import ../chain { flashes_together, is_waiting_at, state_at }
+import ../choice_set { ChoiceSet }
+import ../codes { Entry, view_at }
+import ../order { States }
+import ../puzzle { Puzzle }
+import ../rules { Rule, Symbol, View, blank, flash, rest, swapped, touched, wall }
+import ../search { Pick }
+import ../solution { is_answer, is_impossible, solves, works_at }
 
 pub proof fn part_rules_out_whole(given: Rule, part: Puzzle, whole: Puzzle) {
   require part.is_part_of(whole), is_impossible(given, part)

@@ -1,8 +1,8 @@
 // What follows, for every table, from news moving only one cell a tick.
-import ./chain { Run, are_same_rows, flashes_together, is_waiting_at, state_at }
-import ./puzzle { Length, Puzzle }
-import ./rules { Rule, blank, flash, rest, wall }
-import ./solution { solves }
+import ../chain { Run, are_same_rows, flashes_together, is_waiting_at, state_at }
+import ../puzzle { Length, Puzzle }
+import ../rules { Rule, blank, flash, rest, wall }
+import ../solution { solves }
 
 // A cell that the touch hasn't reached is still at rest.
 pub proof fn rests_ahead(rule: Rule, length: Int, tick: Int, cell: Int) {
