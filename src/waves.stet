@@ -25,6 +25,17 @@ pub spec fn is_before(length: Int, next: Length?) -> Bool {
   if next is some(first) { length < first } else { true }
 }
 
+// These are the list's lengths from `first` until `next`, in rising order.
+spec fn covers(lengths: [Length], list: Lengths, first: Length, next: Length?) -> Bool {
+  is_before(first - 1, next)
+    and (every length: Length {
+      lengths.has(length) == (list.has(length) and first <= length and is_before(length, next))
+    })
+    and every j in 0..lengths.size {
+      every i in 0..j { lengths[i] < lengths[j] }
+    }
+}
+
 // Gathers the wave that starts at this length of the list, and surveys it.
 pub fn survey_from(
   first: Length,
@@ -38,23 +49,16 @@ pub fn survey_from(
   claim if result.next is some(next) { list.has(next) }
   claim every length in result.doubts { list.has(length) }
   claim every length in result.lengths {
-    list.has(length) and (result.doubts.has(length) or works_at(table.rule, puzzle, length))
+    result.doubts.has(length) or works_at(table.rule, puzzle, length)
   }
 
-  // It skips none.
-  claim every length: Length {
-    if list.has(length) and first <= length and is_before(length, result.next) {
-      result.lengths.has(length)
-    }
-  }
+  // It skips none, and repeats none.
+  claim covers(result.lengths, list, first, result.next)
 
   var next: Length? = first, lengths = List<Length>(), cells = 0
   while next is some(length) and length <= max_ratio * first {
     invariant if next is some(other) { list.has(other) }
-    invariant every other in lengths { list.has(other) }
-    invariant every other: Length {
-      if list.has(other) and first <= other and is_before(other, next) { lengths.has(other) }
-    }
+    invariant covers(lengths, list, first, next)
 
     if lengths.size >= size.lengths or cells >= size.cells { break }
     lengths.push(length)

@@ -50,40 +50,38 @@ pub fn widen(checked: Solution, more: Lengths, limit: TimeLimit) -> Widening {
     if lengths.has(length) { works_at(checked.rule, checked.puzzle, length) }
   }
 
-  left_out = more.missing_from(lengths)
-  Widening {
-    solution: Solution.new(checked.rule, Puzzle { ..checked.puzzle, lengths }),
-    failing: left_out.filter(length => tally.failing.has(length)),
-    unfinished: left_out.filter(length => not tally.failing.has(length)),
-  }
+  solution = Solution.new(checked.rule, Puzzle { ..checked.puzzle, lengths })
+  Widening { solution, failing: tally.failing, unfinished: tally.unfinished }
 }
 
-// The lengths whose runs were finished.
-type Tally { working: List<Length> = [], failing: Set<Length> = Set() }
+type Tally { working: List<Length> = [], failing: List<Length> = [], unfinished: List<Length> = [] }
 
-// Each length is counted as it should be, and those that work are among these.
-spec fn Tally.is_right(self, rule: Rule, puzzle: Puzzle, lengths: [Length]) -> Bool {
-  (every length in @working { lengths.has(length) and works_at(rule, puzzle, length) })
-    and every length in @failing { not works_at(rule, puzzle, length) }
+spec fn Tally.has(self, length: Length) -> Bool {
+  @working.has(length) or @failing.has(length) or @unfinished.has(length)
 }
 
-spec fn Tally.has(self, length: Length) -> Bool { @working.has(length) or @failing.has(length) }
+// Each length that it has is in just one list, which is true of it.
+spec fn Tally.is_right(self, rule: Rule, puzzle: Puzzle, limit: TimeLimit) -> Bool {
+  (every length in @working { works_at(rule, puzzle, length) })
+    and (every length in @failing { not works_at(rule, puzzle, length) })
+    and every length in @unfinished {
+      limit.end is not none and not @working.has(length) and not @failing.has(length)
+    }
+}
 
 // Unlike a check, it goes on past a flaw, so it runs a wave's doubts side by side.
 fn sort_out(rule: Rule, puzzle: Puzzle, lengths: [Length], limit: TimeLimit) -> Tally {
-  claim result.is_right(rule, puzzle, lengths)
-  claim if limit.end is none {
-    every length in lengths { result.has(length) }
-  }
+  claim result.is_right(rule, puzzle, limit)
+  claim every length: Length { result.has(length) == lengths.has(length) }
 
   if lengths.is_empty() { return Tally {} }
   (table, list) = (wide.WideTable.new(rule), Lengths.of(lengths.map(length => Span.only(length))))
   prove every length: Length { list.has(length) == lengths.has(length) }
   var tally = Tally {}, next: Length? = list.shortest()
   while next is some(first) and not limit.is_reached() {
-    invariant tally.is_right(rule, puzzle, lengths) and if next is some(length) { list.has(length) }
+    invariant tally.is_right(rule, puzzle, limit) and if next is some(length) { list.has(length) }
     invariant every length: Length {
-      if limit.end is none and list.has(length) and is_before(length, next) { tally.has(length) }
+      tally.has(length) == (list.has(length) and is_before(length, next))
     }
 
     wave = waves.survey_from(first, list, wave_size, table, puzzle, limit)
@@ -99,20 +97,24 @@ fn sort_out(rule: Rule, puzzle: Puzzle, lengths: [Length], limit: TimeLimit) -> 
       }
     }
 
-    spec before = tally
     for at, length in wave.lengths {
-      invariant tally.is_right(rule, puzzle, lengths)
+      invariant tally.is_right(rule, puzzle, limit)
       invariant every other: Length {
-        if before.has(other) or (limit.end is none and wave.lengths[..at].has(other)) {
-          tally.has(other)
-        }
+        tally.has(other) == ((list.has(other) and other < first) or wave.lengths[..at].has(other))
       }
 
-      works = verdicts[at] else continue
-      if works { tally.working.push(length) } else { tally.failing.add(length) }
+      match verdicts[at] {
+        some(true) => tally.working.push(length)
+        some(false) => tally.failing.push(length)
+        none => tally.unfinished.push(length)
+      }
     }
 
     next = wave.next
+  }
+
+  if next is some(first) {
+    tally.unfinished += lengths.filter(length => length >= first)
   }
 
   tally
