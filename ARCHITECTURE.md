@@ -36,9 +36,9 @@ deadline. chain.stet defines what a chain does, and solution.stet what it is for
 These and the pictures step their rows with a `WideTable` (wide.stet), 64 cells at a time.
 
 ### Looking for a table
-A `Search` (search.stet) steps the chains shortest first, and chooses an entry when a cell first needs
-it. Each cell carries the choices in its past (choice_set.stet). So a failure jumps straight back to
-the latest choice behind it, and resumes from that choice's row. It packs 16 cells to a word
+A `Search` (search.stet) steps the chains shortest first, and chooses an entry when a cell first
+needs it. Each cell carries the choices in its past (choice_set.stet). So a failure jumps straight
+back to the latest choice behind it, and resumes from that choice's row. It packs 16 cells to a word
 (packed.stet), looks them up in a `CodeTable` (codes.stet) and tries states in an `Order`
 (order.stet). The sweep, the scouts and a glance are three ways to use it.
 
@@ -62,10 +62,10 @@ same table on every machine, and a change to any of those counts may change whic
 proofs/ has the files that only proofs use. signals.stet there says how fast news can travel, and
 reasons.stet what blame means. Each of the others is named for the file whose lemmas it holds.
 
-Some code says the same thing twice on purpose. The spec functions, such as `state_at` and `view_at`,
-and the slow models (`chain.run`, `plain_check`, model.tests and the plain pictures in drawing.tests)
-have to stay apart from the code that they check. The caps' numbers are spelled out in their claims
-for the same reason.
+Some code says the same thing twice on purpose. The spec functions, such as `state_at` and
+`view_at`, and the slow models (`chain.run`, `plain_check`, model.tests and the plain pictures in
+drawing.tests) have to stay apart from the code that they check. The caps' numbers are spelled out
+in their claims for the same reason.
 
 A file's tests are beside it. They share tables, slips and clocks from helpers.tests, and run the
 whole command by `with_tool` in main.tests. The scripts in the project's test/ folder run the built

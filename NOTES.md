@@ -9,9 +9,11 @@ None.
    same tick, by the deadline, and none flashes sooner. The table and the pictures that I see are
    the ones that were checked.
 2. A resting cell with resting neighbors stays at rest.
-3. The entries that I gave are never changed, so a repair is only advice. It lists no firm entry, and
-   if I make exactly its changes, a table with my entries works at every length that I asked for.
-4. I'm told that no table exists, or that fewer changes or up to K aren't enough, only if that's true.
+3. The entries that I gave are never changed, so a repair is only advice. It lists no firm entry,
+   and if I make exactly its changes, a table with my entries works at every length that I asked
+   for.
+4. I'm told that no table exists, or that fewer changes or up to K aren't enough, only if that's
+   true.
 5. When `--check` gives a verdict, it accepts my table exactly when the table works, and says that a
    row repeats only if it does, at the two ticks that it names. A check that was cut short claims
    nothing.
@@ -34,8 +36,8 @@ Entries:
 - An end cell with a resting neighbor stays at rest, so `|..`, `..|` and `|.|` do as `...` does.
 - A line of entries, and any comment on it, ends with LF, CR LF or a lone CR.
 - An entry is refused, with its line, if it wakes a resting cell, contradicts an earlier entry, uses
-  a state beyond `--states`, or has a flashing cell before its arrow. So is a `!` with no entry before
-  it, or a second one. Repeating an entry is fine.
+  a state beyond `--states`, or has a flashing cell before its arrow. So is a `!` with no entry
+  before it, or a second one. Repeating an entry is fine.
 - `--check` doesn't guess: a table that lacks an entry that a chain needs is rejected, and `?` marks
   that cell in the picture.
 
