@@ -167,6 +167,8 @@ inline fn step_all(
   var is_any_running = longest.outcome is :running
   for at, edit runner in shorter {
     invariant every i in at..shorter.size { shorter[i] == ready[i] }
+
+    // Those before this one have reached the tick.
     invariant every i in 0..at {
       shorter[i].chain.length == ready[i].chain.length
         and shorter[i].is_right(table.rule, puzzle, tick)

@@ -221,8 +221,9 @@ fn Sweep.hand_in_blame(edit self, finished: Size) -> Bool {
     search.final_blame = search.choices[depth].blame
   }
 
-  // No answer agrees with its final blame, and every table agrees with an empty one.
   spec last = @workers[finished].search
+
+  // No answer agrees with its final blame, and every table agrees with an empty one.
   proof reasons.nothing_to_blame(last.case(last.choices.size), last.final_blame)
   false
 }

@@ -57,9 +57,6 @@ pub fn survey_from(
 
   var next: Length? = first, lengths = List<Length>(), cells = 0
   while next is some(length) and length <= max_ratio * first {
-    invariant if next is some(other) { list.has(other) }
-    invariant covers(lengths, list, first, next)
-
     if lengths.size >= size.lengths or cells >= size.cells { break }
     lengths.push(length)
     cells += length

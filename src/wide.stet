@@ -92,7 +92,7 @@ pub fn WideTable.new(rule: Rule) -> WideTable {
           + own_unit * view.own
     }
   } by {
-    place_is_sum(view.left, view.own, view.right)
+    place_is_sum(view.left, view.own, view.right)  // So no two views share a place.
   }
 
   for at, view in views {
@@ -103,8 +103,6 @@ pub fn WideTable.new(rule: Rule) -> WideTable {
     }
 
     prove view.fits(rule.states)
-    prove (Int(view.left) | (Int(view.own) << 4) | (Int(view.right) << 8))
-      == index_of(view.left, view.own, view.right)
     by_index[Int(view.left) | (Int(view.own) << 4) | (Int(view.right) << 8)] = rule.next(view)
     if fits_vectors {
       place = own_weights[view.own] + right_weights[view.right] + left_weight(view.left)

@@ -32,7 +32,7 @@ proof fn flashes_without_help(rule: Rule, given: Rule, flaw: Flaw, deadline: Int
     }
   } by {
     if run.ending is :repeats(first) { signals.waits_forever(given, length, first, run.tick, tick) }
-    keeps_cell(rule, given, length, tick, cell)
+    keeps_cell(rule, given, length, tick, cell)  // So the added entries play no part.
   }
 }
 
